@@ -1,0 +1,15 @@
+// The kinds of text that callers send.
+
+// Names a brand, a segment, a partner or a category. It has no capitals or spaces, so that another
+// spelling can't get past an opt-out, or put two competitors on one page.
+pub type Name = Text where is_name(it), "must be 1 to 64 lower-case letters, digits, - or _"
+
+fn is_name(text: Str) -> Bool {
+  1 <= text.size <= 64 and text.bytes.all(byte => byte is 'a'..='z' | '0'..='9' | '-' | '_')
+}
+
+pub type Title = Text
+  where not it.is_blank() and it.char_count() <= 200, "must be 1 to 200 characters"
+
+expect is_name("credit-cards_2")
+expect not is_name("") and not is_name("Cards") and not is_name("cards ")
