@@ -1,5 +1,6 @@
 // A feed service that promises showings to promoted posts. NOTES.md lists the rules that must
 // always hold, and README.md says what checks each one.
+import codec
 import cores
 import settings
 import system
@@ -16,7 +17,14 @@ fn add_routes(edit router: http.Router<Text>) {
 }
 
 fn sign_in(operators: config.Tokens, request: http.SignInRequest) -> auth.SignIn<Text> {
-  auth.by_proof(auth.verify_token(request.bearer(), operators), operator_role)
+  if auth.verify_token(request.bearer(), operators) is some(proof) {
+    return auth.by_proof(proof, operator_role)
+  }
+
+  auth.by_hash(request.bearer(), hash => {
+    (id, _) = database.state().keys.find(it => it.hash, codec.hex(hash)) else return :unknown
+    :found(id, 0)
+  })
 }
 
 fn main() {

@@ -1,9 +1,23 @@
 // These tests break each rule in `State.rules` on purpose. The routes never do, so nothing else
 // would notice if a rule were weakened or removed.
 
+// Each key's id is its brand and its role, as in "north manager".
+fn sample_state() -> State {
+  var state = State {}
+  for brand in ["north", "south"] {
+    state.brands.insert(brand, Brand { name: "A bank" })
+    for role in Role.all {
+      id = "{brand} {role.name}"
+      state.keys.insert(id, Key { brand, role, label: "A key", hash: id })
+    }
+  }
+
+  state
+}
+
 // Returns the name of the rule that this user's edit breaks, or "" if it's allowed.
 fn broken_rule(user_id: Str, make_edit: fn(edit State)) -> Text {
-  before = State {}
+  before = sample_state()
   role = if user_id == "operator" { operator_role } else { 0 }
   var after = copy before, tx = saved_state.fake_tx(user_id, Moment.epoch(), role)
   make_edit(edit after)
@@ -13,7 +27,9 @@ fn broken_rule(user_id: Str, make_edit: fn(edit State)) -> Text {
 
 fn add_brand(edit state: State) { state.brands.put("west", Brand { name: "West" }) }
 
-test "only the operator sets up brands" {
+test "only the operator sets up brands and keys" {
+  rule = "only the operator sets up brands and keys"
   expect broken_rule("operator", add_brand) == ""
-  expect broken_rule("", add_brand) == "only the operator sets up brands"
+  expect broken_rule(each("", "north manager"), add_brand) == rule
+  expect broken_rule("north manager", state => state.keys.remove("north app")) == rule
 }

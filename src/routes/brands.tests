@@ -1,5 +1,5 @@
 import server/scenarios { anonymous, kill, start }
-import ../scenes { operator, with_server }
+import ../scenes { new_bank, new_key, operator, with_server }
 
 with scenarios
 
@@ -13,5 +13,26 @@ test "the operator adds a brand once, and it survives a crash" {
     kill()
     start([])
     expect operator().post("/brands", north).status() == 409
+  })
+}
+
+test "a key acts for its brand until it's revoked" {
+  with_server(() => {
+    north = new_bank("north")
+    (spare, spare_id) = new_key("north", "app")
+    expect spare.get("/brand").text_at("name") == "north bank"
+    expect operator().get("/brands/north/keys").int_at("keys.size") == 3
+
+    expect north.manager.delete("/keys/{spare_id}").status() == 403
+    expect operator().delete("/keys/{spare_id}").status() == 204
+    expect spare.get("/brand").status() == 401
+    expect north.app.get("/brand").status() == 200
+  })
+}
+
+test "the operator has no brand, and a key needs one" {
+  with_server(() => {
+    expect operator().get("/brand").status() == 403
+    expect operator().post("/brands/west/keys", `{"role":"app","label":"a"}`).status() == 404
   })
 }
