@@ -1,7 +1,7 @@
 // Who may do what. A request's brand comes from its key alone, and never from its path or body.
 import error
 import server/http
-import server/private_rows
+import server/private_rows { Private }
 import ./state { Role, State }
 
 // Who is asking. The field is private, so that handlers can read rows only through this module.
@@ -21,3 +21,16 @@ pub fn viewer_for(state: State, caller: http.SignedIn<Text>, roles: [Role]) -> V
 }
 
 pub fn Viewer.brand(self) -> Str { @rows.owner }
+
+// The key of one of the brand's rows.
+pub fn Viewer.key(self, id: Str) -> (Text, Text) { (@brand(), id) }
+
+// Wraps a row to be saved under one of those keys.
+pub fn Viewer.own<T>(self, take row: T) -> Private<T> { Private(@brand(), row) }
+
+// Looks inside a row that was found under the viewer's brand.
+pub fn Viewer.open<T>(self, row: Private<T>) -> read T {
+  claim row.owner == @rows.owner
+
+  row.read(@rows) else panic("a row is owned by the brand in its key")
+}

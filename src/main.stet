@@ -7,12 +7,19 @@ import system
 import server/auth
 import server/config
 import server/http
+import server/private_rows
 import server/saved_state
+import ./access
 import ./routes/brands
+import ./routes/posts
 import ./state { database, operator_role }
+
+// A brand's rows can only be read for a caller who holds one of its keys.
+claim never uses private_rows.read_as except [access.viewer_for]
 
 fn add_routes(edit router: http.Router<Text>) {
   brands.add_routes(edit router)
+  posts.add_routes(edit router)
   router.health("/healthz", () => true)
 }
 

@@ -11,5 +11,7 @@ fn is_name(text: Str) -> Bool {
 pub type Title = Text
   where not it.is_blank() and it.char_count() <= 200, "must be 1 to 200 characters"
 
+pub type Body = Text where it.char_count() <= 5_000, "must be at most 5,000 characters"
+
 expect is_name("credit-cards_2")
 expect not is_name("") and not is_name("Cards") and not is_name("cards ")

@@ -1,8 +1,9 @@
 // The stored data, and the rules that every change to it has to follow.
 import error
+import server/private_rows { Private }
 import server/saved_state { Tx }
 import server/store
-import ./names { Title }
+import ./names { Body, Title }
 
 // The server's role for the operator, who sets up brands.
 pub const operator_role = 1
@@ -22,9 +23,13 @@ pub KeyIndexes is store.Indexes<Text, Key> {
   }
 }
 
+pub data Post { title: Title, body: Body, posted_at: Moment }
+
+// A brand's own rows are keyed by brand and id, and can only be read through access.stet.
 pub type State {
   pub brands: store.Table<Text, Brand> = store.Table(),
   pub keys: store.Table<Text, Key, store.InMemory, KeyIndexes> = store.Table(),
+  pub posts: store.Table<(Text, Text), Private<Post>> = store.Table(),
 }
 
 pub State is store.Tables
@@ -40,7 +45,7 @@ pub State is saved_state.Stored {
 
   fn rules(before: State, after: State, edit tx: Tx) {
     // A new table won't compile until it's listed here.
-    State { brands, keys } = after
+    State { brands, keys, posts } = after
 
     is_operator = tx.role >= operator_role
     tx.guard_rule(
@@ -48,5 +53,21 @@ pub State is saved_state.Stored {
       brands.all_changes(before.brands, (_, _, _) => is_operator)
         and keys.all_changes(before.keys, (_, _, _) => is_operator),
     )
+
+    tx.guard_rule(
+      "only a brand's managers change its posts",
+      posts.all_changes(before.posts, ((brand, _), _, row) => {
+        before.has_role(tx.user_id, brand, :manager) and is_owned_by(row, brand)
+      }),
+    )
   }
+}
+
+fn State.has_role(self, key_id: Str, brand: Str, role: Role) -> Bool {
+  @keys.get(key_id) is some(key) and key.brand == brand and key.role == role
+}
+
+// A row's owner decides who can read it, so it has to be the brand in the row's key.
+fn is_owned_by<T>(row: Private<T>?, brand: Str) -> Bool {
+  if row is some(stored) { stored.owner == brand } else { true }
 }

@@ -33,3 +33,16 @@ test "only the operator sets up brands and keys" {
   expect broken_rule(each("", "north manager"), add_brand) == rule
   expect broken_rule("north manager", state => state.keys.remove("north app")) == rule
 }
+
+fn add_post(edit state: State, brand: Str, owner: Str) {
+  post = Post { title: "News", body: "", posted_at: Moment.epoch() }
+  state.posts.put((brand, "post"), Private(owner, post))
+}
+
+test "only a brand's managers change its posts" {
+  rule = "only a brand's managers change its posts"
+  expect broken_rule("north manager", state => add_post(edit state, "north", "north")) == ""
+  expect broken_rule("north manager", state => add_post(edit state, "north", "south")) == rule
+  other = each("north app", "south manager", "operator", "")
+  expect broken_rule(other, state => add_post(edit state, "north", "north")) == rule
+}

@@ -1,0 +1,33 @@
+// Tests that find every route by themselves. If one can't make a request work, send that route one
+// in `set_up_brand`.
+import json
+import server/access_test { Customer }
+import server/request_search
+import server/scenarios
+import ./scenes { new_bank, new_key, operator, with_server }
+
+with scenarios
+
+fn set_up_brand(name: Str) -> Customer {
+  bank = new_bank(name)
+  (spare, spare_id) = new_key(name, "manager")
+  post = json.object().put("title", "{name} news").finish()
+  expect spare.post("/posts", post).status() == 201
+
+  Customer {
+    people: [bank.manager, bank.app],
+    staff: [operator()],
+    staff_only: ["/brands/*", "/keys/*"],
+    refused: [(bank.app, "/posts/*")],
+    leavers: [(spare, operator().new_request("DELETE", "/keys/{spare_id}", ""))],
+  }
+}
+
+test "each route keeps brands apart" {
+  set_time_limit(5m)
+  access_test.run(with_server, set_up_brand)
+}
+
+test "no sequence of requests breaks a rule" (seed: request_search.Seed) {
+  request_search.run(with_server, seed, set_up_brand)
+}
