@@ -2,6 +2,7 @@
 import error
 import server/http
 import server/private_rows { Private }
+import ./reader { Reader }
 import ./state { Role, State }
 
 // Who is asking. The field is private, so that handlers can read rows only through this module.
@@ -33,4 +34,10 @@ pub fn Viewer.open<T>(self, row: Private<T>) -> read T {
   claim row.owner == @rows.owner
 
   row.read(@rows) else panic("a row is owned by the brand in its key")
+}
+
+// Fails with 404 unless the brand has such a reader.
+pub fn Viewer.reader(self, state: State, id: Str) -> Reader {
+  row = error.found(state.readers.get(@key(id)))
+  @open(row)
 }

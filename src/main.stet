@@ -12,6 +12,7 @@ import server/saved_state
 import ./access
 import ./routes/brands
 import ./routes/posts
+import ./routes/readers
 import ./state { database, operator_role }
 
 // A brand's rows can only be read for a caller who holds one of its keys.
@@ -20,6 +21,7 @@ claim never uses private_rows.read_as except [access.viewer_for]
 fn add_routes(edit router: http.Router<Text>) {
   brands.add_routes(edit router)
   posts.add_routes(edit router)
+  readers.add_routes(edit router)
   router.health("/healthz", () => true)
 }
 

@@ -13,12 +13,13 @@ fn set_up_brand(name: Str) -> Customer {
   (spare, spare_id) = new_key(name, "manager")
   post = json.object().put("title", "{name} news").finish()
   expect spare.post("/posts", post).status() == 201
+  expect bank.app.put("/readers/{name}-ann", `{"segments":["students"]}`).status() == 200
 
   Customer {
     people: [bank.manager, bank.app],
     staff: [operator()],
     staff_only: ["/brands/*", "/keys/*"],
-    refused: [(bank.app, "/posts/*")],
+    refused: [(bank.app, "/posts/*"), (bank.manager, "/readers/*")],
     leavers: [(spare, operator().new_request("DELETE", "/keys/{spare_id}", ""))],
   }
 }

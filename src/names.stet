@@ -8,6 +8,11 @@ fn is_name(text: Str) -> Bool {
   1 <= text.size <= 64 and text.bytes.all(byte => byte is 'a'..='z' | '0'..='9' | '-' | '_')
 }
 
+pub type Names = List<Name> where it.size <= 200, "must have at most 200 names"
+
+// The brand's own id for a reader.
+pub type ReaderId = Text where 1 <= it.size <= 128, "must be 1 to 128 bytes"
+
 pub type Title = Text
   where not it.is_blank() and it.char_count() <= 200, "must be 1 to 200 characters"
 

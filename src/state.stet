@@ -4,6 +4,7 @@ import server/private_rows { Private }
 import server/saved_state { Tx }
 import server/store
 import ./names { Body, Title }
+import ./reader { Reader }
 
 // The server's role for the operator, who sets up brands.
 pub const operator_role = 1
@@ -30,6 +31,7 @@ pub type State {
   pub brands: store.Table<Text, Brand> = store.Table(),
   pub keys: store.Table<Text, Key, store.InMemory, KeyIndexes> = store.Table(),
   pub posts: store.Table<(Text, Text), Private<Post>> = store.Table(),
+  pub readers: store.Table<(Text, Text), Private<Reader>> = store.Table(),
 }
 
 pub State is store.Tables
@@ -45,7 +47,7 @@ pub State is saved_state.Stored {
 
   fn rules(before: State, after: State, edit tx: Tx) {
     // A new table won't compile until it's listed here.
-    State { brands, keys, posts } = after
+    State { brands, keys, posts, readers } = after
 
     is_operator = tx.role >= operator_role
     tx.guard_rule(
@@ -58,6 +60,13 @@ pub State is saved_state.Stored {
       "only a brand's managers change its posts",
       posts.all_changes(before.posts, ((brand, _), _, row) => {
         before.has_role(tx.user_id, brand, :manager) and is_owned_by(row, brand)
+      }),
+    )
+
+    tx.guard_rule(
+      "only a brand's app changes its readers",
+      readers.all_changes(before.readers, ((brand, _), _, row) => {
+        before.has_role(tx.user_id, brand, :app) and is_owned_by(row, brand)
       }),
     )
   }

@@ -46,3 +46,15 @@ test "only a brand's managers change its posts" {
   other = each("north app", "south manager", "operator", "")
   expect broken_rule(other, state => add_post(edit state, "north", "north")) == rule
 }
+
+fn add_reader(edit state: State, brand: Str, owner: Str) {
+  state.readers.put((brand, "bo"), Private(owner, Reader.new()))
+}
+
+test "only a brand's app changes its readers" {
+  rule = "only a brand's app changes its readers"
+  expect broken_rule("north app", state => add_reader(edit state, "north", "north")) == ""
+  expect broken_rule("north app", state => add_reader(edit state, "north", "south")) == rule
+  other = each("north manager", "south app", "operator", "")
+  expect broken_rule(other, state => add_reader(edit state, "north", "north")) == rule
+}

@@ -1,0 +1,31 @@
+import server/scenarios
+import ../scenes { new_bank, with_server }
+
+with scenarios
+
+test "a reader's opt-outs outlast a change of segments" {
+  with_server(() => {
+    app = new_bank("north").app
+    opt_outs = `{"everything":false,"partners":["acme"],"categories":["loans"]}`
+    expect app.put("/readers/ann/opt-outs", opt_outs).status() == 404
+    expect app.put("/readers/ann", `{"segments":["students"]}`).status() == 200
+    expect app.put("/readers/ann/opt-outs", opt_outs).status() == 200
+    expect app.put("/readers/ann", `{"segments":["savers"]}`).status() == 200
+
+    ann = app.get("/readers/ann")
+    expect ann.json_at("segments") == `["savers"]` and ann.json_at("opt_outs") == opt_outs
+  })
+}
+
+test "opt-outs that are incomplete, or spelled so as never to match, are refused" {
+  with_server(() => {
+    app = new_bank("north").app
+    expect app.put("/readers/ann", `{"segments":[]}`).status() == 200
+    for body in [
+      `{"partners":["acme"]}`,
+      `{"everything":false,"partners":["Acme"],"categories":[]}`,
+    ] {
+      expect app.put("/readers/ann/opt-outs", body).status() == 400
+    }
+  })
+}
