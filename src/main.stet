@@ -11,6 +11,7 @@ import server/private_rows
 import server/saved_state
 import ./access
 import ./routes/brands
+import ./routes/feed
 import ./routes/posts
 import ./routes/readers
 import ./state { database, operator_role }
@@ -22,6 +23,7 @@ fn add_routes(edit router: http.Router<Text>) {
   brands.add_routes(edit router)
   posts.add_routes(edit router)
   readers.add_routes(edit router)
+  feed.add_routes(edit router)
   router.health("/healthz", () => true)
 }
 

@@ -13,7 +13,8 @@ fn set_up_brand(name: Str) -> Customer {
   (spare, spare_id) = new_key(name, "manager")
   post = json.object().put("title", "{name} news").finish()
   expect spare.post("/posts", post).status() == 201
-  expect bank.app.put("/readers/{name}-ann", `{"segments":["students"]}`).status() == 200
+  bank.add_reader("{name}-ann", ["students"])
+  expect bank.load(bank.visit("{name}-ann"), 1).status() == 200
 
   Customer {
     people: [bank.manager, bank.app],

@@ -1,6 +1,6 @@
 // Helpers for the tests that run the real server on a simulated network, disk and clock.
 import json
-import server/scenarios { TestClient, as_user }
+import server/scenarios { Reply, TestClient, as_user }
 import ./main
 
 const operator_token = "a-token-for-the-operator-in-tests"
@@ -28,4 +28,29 @@ pub fn new_bank(id: Str) -> Bank {
   body = json.object().put("id", id).put("name", "{id} bank").finish()
   expect operator().post("/brands", body).status() == 201
   Bank { manager: new_key(id, "manager").0, app: new_key(id, "app").0 }
+}
+
+// Adds posts titled "1", "2" and so on, and returns their ids.
+pub fn Bank.add_posts(self, count: Size) -> List<Text> {
+  List.filled_by(count, i => {
+    @manager.post("/posts", json.object().put("title", "{i + 1}").finish()).text_at("id")
+  })
+}
+
+pub fn Bank.add_reader(self, id: Str, take segments: List<Text>) {
+  expect @app.put("/readers/{id}", json.object().put("segments", segments).finish()).status() == 200
+}
+
+// Opens the reader's feed, and returns the path of that visit's pages.
+pub fn Bank.visit(self, reader: Str) -> Text {
+  id = @app.post("/readers/{reader}/visits", "").text_at("id")
+  "/readers/{reader}/visits/{id}/pages"
+}
+
+pub fn Bank.load(self, pages: Str, number: Int) -> Reply { @app.put("{pages}/{number}", "") }
+
+pub fn titles(page: Reply) -> Text {
+  var found = List<Text>()
+  for i in 0..page.int_at("items.size") { found.push(page.text_at("items.{i}.title")) }
+  found.join(" ")
 }

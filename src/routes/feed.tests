@@ -1,0 +1,44 @@
+import server/scenarios { move_clock }
+import ../scenes { new_bank, titles, with_server }
+
+with scenarios
+
+test "a visit pages through the posts, newest first, while posts come and go" {
+  with_server(() => {
+    bank = new_bank("north")
+    bank.add_reader("ann", [])
+    pages = bank.visit("ann")
+    expect titles(bank.load(pages, 1)) == ""
+
+    ids = bank.add_posts(12)
+    expect bank.load(pages, 2).status() == 409
+    first = bank.load(pages, 1)
+    expect titles(first) == "12 11 10 9 8 7 6 5 4 3" and first.json_at("has_more") == "true"
+
+    expect bank.manager.post("/posts", `{"title":"new"}`).status() == 201
+    for id in ids[2..4] { expect bank.manager.delete("/posts/{id}").status() == 204 }
+    second = bank.load(pages, 2)
+    expect titles(second) == "2 1" and second.json_at("has_more") == "false"
+
+    expect titles(bank.load(pages, 1)) == "new 12 11 10 9 8 7 6 5 2"
+    expect titles(bank.load(pages, 2)) == "1"
+    expect bank.load(pages, 0).status() == 404
+  })
+}
+
+test "a visit goes on until the reader has been away for half an hour" {
+  with_server(() => {
+    bank = new_bank("north")
+    bank.add_reader("ann", [])
+    _ = bank.add_posts(1)
+    pages = bank.visit("ann")
+    move_clock(29m)
+    expect bank.load(pages, 1).status() == 200
+    move_clock(29m)
+    expect bank.visit("ann") == pages
+
+    move_clock(31m)
+    expect bank.visit("ann") != pages
+    expect bank.load(pages, 1).status() == 404
+  })
+}
