@@ -20,7 +20,11 @@ fn set_up_brand(name: Str) -> Customer {
     people: [bank.manager, bank.app],
     staff: [operator()],
     staff_only: ["/brands/*", "/keys/*"],
-    refused: [(bank.app, "/posts/*"), (bank.manager, "/readers/*")],
+    refused: [
+      (bank.app, "/posts/*"),
+      (bank.manager, "/readers/*"),
+      (bank.manager, "/reader-imports"),
+    ],
     leavers: [(spare, operator().new_request("DELETE", "/keys/{spare_id}", ""))],
   }
 }

@@ -2,6 +2,7 @@
 import json { Json }
 import server/store
 import ./names { Names }
+import ./usage { Usage }
 
 // The offers that a reader has declined. No field has a default, so a request that leaves one out
 // is refused, and doesn't clear it.
@@ -16,6 +17,7 @@ const visit_gap = 30m
 pub type Reader {
   pub segments: Names = [],
   pub opt_outs: OptOuts = OptOuts { everything: false, partners: [], categories: [] },
+  pub usage: Usage = Usage.new(),
 
   // Only the latest visit is kept, so the pages of an earlier one can't be loaded again.
   pub readonly visit_id: Text? = none,
@@ -47,5 +49,7 @@ pub fn Reader.load_page(edit self, index: Size, last_post: Str, now: Moment) {
     @pages[index].last_post = last_post
   } else {
     @pages.push(Page { last_post })
+    @usage.record(now, 1)
+    @usage.forget_old(now)
   }
 }

@@ -23,6 +23,9 @@ test "a visit pages through the posts, newest first, while posts come and go" {
     expect titles(bank.load(pages, 1)) == "new 12 11 10 9 8 7 6 5 2"
     expect titles(bank.load(pages, 2)) == "1"
     expect bank.load(pages, 0).status() == 404
+
+    // Neither a reload nor an empty page counts as use.
+    expect bank.app.get("/readers/ann").int_at("recent_pages") == 2
   })
 }
 

@@ -29,3 +29,27 @@ test "opt-outs that are incomplete, or spelled so as never to match, are refused
     }
   })
 }
+
+fn import_of(at: Str) -> Text {
+  `{"readers":[{"id":"ann","segments":["savers"],"visits":[{"at":"AT","pages":3}]}]}`.replace(
+    "AT",
+    at,
+  )
+}
+
+test "an import replaces past use and keeps opt-outs" {
+  with_server(() => {
+    app = new_bank("north").app
+    for _ in 0..2 {
+      expect app.post("/reader-imports", import_of("2027-02-20T10:00:00Z")).status() == 204
+      expect app.get("/readers/ann").int_at("recent_pages") == 3
+    }
+
+    opt_outs = `{"everything":true,"partners":[],"categories":[]}`
+    expect app.put("/readers/ann/opt-outs", opt_outs).status() == 200
+    expect app.post("/reader-imports", import_of("2027-03-02T10:00:00Z")).status() == 400
+    expect app.post("/reader-imports", import_of("2026-02-20T10:00:00Z")).status() == 204
+    ann = app.get("/readers/ann")
+    expect ann.int_at("recent_pages") == 0 and ann.json_at("opt_outs") == opt_outs
+  })
+}
