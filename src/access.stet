@@ -2,8 +2,9 @@
 import error
 import server/http
 import server/private_rows { Private }
+import ./offer { Offer }
 import ./reader { Reader }
-import ./state { Role, State }
+import ./state { Post, Role, State }
 
 // Who is asking. The field is private, so that handlers can read rows only through this module.
 pub check Viewer { rows: private_rows.Reader }
@@ -40,4 +41,21 @@ pub fn Viewer.open<T>(self, row: Private<T>) -> read T {
 pub fn Viewer.reader(self, state: State, id: Str) -> Reader {
   row = error.found(state.readers.get(@key(id)))
   @open(row)
+}
+
+// Fails with 404 unless the brand has such an offer.
+pub fn Viewer.offer(self, state: State, id: Str) -> Offer {
+  row = error.found(state.offers.get(@key(id)))
+  @open(row)
+}
+
+pub fn Viewer.promoted_post(self, state: State, offer_id: Str) -> Post {
+  row = state.promoted_posts.get(@key(offer_id)) else panic("an offer is saved with its post")
+  @open(row)
+}
+
+// Oldest first.
+pub fn Viewer.open_offers(self, state: State) -> List<Offer> {
+  rows = state.offers.all_with_key(it => it.open_in_brand, @brand()).values()
+  rows.map(row => copy @open(row))
 }

@@ -12,18 +12,20 @@ import server/saved_state
 import ./access
 import ./routes/brands
 import ./routes/feed
+import ./routes/offers
 import ./routes/posts
 import ./routes/readers
 import ./state { database, operator_role }
 
-// A brand's rows can only be read for a caller who holds one of its keys.
-claim never uses private_rows.read_as except [access.viewer_for]
+// A brand's rows can only be read for a caller who holds one of its keys, or by the rules.
+claim never uses private_rows.read_as except [access.viewer_for, state.State.rules]
 
 fn add_routes(edit router: http.Router<Text>) {
   brands.add_routes(edit router)
   posts.add_routes(edit router)
   readers.add_routes(edit router)
   feed.add_routes(edit router)
+  offers.add_routes(edit router)
   router.health("/healthz", () => true)
 }
 

@@ -4,7 +4,8 @@ import json
 import server/access_test { Customer }
 import server/request_search
 import server/scenarios
-import ./scenes { new_bank, new_key, operator, with_server }
+import ./samples { sample_offer }
+import ./scenes { new_bank, new_key, offer_body, operator, with_server }
 
 with scenarios
 
@@ -13,8 +14,9 @@ fn set_up_brand(name: Str) -> Customer {
   (spare, spare_id) = new_key(name, "manager")
   post = json.object().put("title", "{name} news").finish()
   expect spare.post("/posts", post).status() == 201
-  bank.add_reader("{name}-ann", ["students"])
-  expect bank.load(bank.visit("{name}-ann"), 1).status() == 200
+  bank.add_regulars(name, 2, ["students"])
+  expect spare.post("/offers", offer_body(sample_offer(name, 2).terms)).status() == 201
+  expect bank.load(bank.visit("{name}-0"), 1).status() == 200
 
   Customer {
     people: [bank.manager, bank.app],
@@ -22,6 +24,7 @@ fn set_up_brand(name: Str) -> Customer {
     staff_only: ["/brands/*", "/keys/*"],
     refused: [
       (bank.app, "/posts/*"),
+      (bank.app, "/offers/*"),
       (bank.manager, "/readers/*"),
       (bank.manager, "/reader-imports"),
     ],

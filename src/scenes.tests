@@ -1,7 +1,9 @@
 // Helpers for the tests that run the real server on a simulated network, disk and clock.
-import json
+import json { Json }
 import server/scenarios { Reply, TestClient, as_user }
 import ./main
+import ./offer { Terms }
+import ./samples { day }
 
 const operator_token = "a-token-for-the-operator-in-tests"
 
@@ -53,4 +55,28 @@ pub fn titles(page: Reply) -> Text {
   var found = List<Text>()
   for i in 0..page.int_at("items.size") { found.push(page.text_at("items.{i}.title")) }
   found.join(" ")
+}
+
+data PastVisit { at: Moment, pages: Int }
+data PastReader is Json { id: Text, segments: List<Text>, visits: List<PastVisit> }
+
+// Adds readers called NAME-0, NAME-1 and so on, who each opened one page at 09:00 on every day of
+// the last four weeks.
+pub fn Bank.add_regulars(self, name: Str, count: Size, take segments: List<Text>) {
+  visits = List.filled_by(28, i => PastVisit { at: day(i - 28).start_of_day() + 9h, pages: 1 })
+  readers = List.filled_by(count, i => PastReader { id: "{name}-{i}", segments, visits })
+  expect @app.post("/reader-imports", json.object().put("readers", readers).finish()).status()
+    == 204
+}
+
+// The offer's title is its partner.
+pub fn offer_body(terms: Terms) -> Text {
+  json.object().put("title", terms.partner).put("terms", terms).finish()
+}
+
+// Posts an offer that has to be accepted, and returns its id.
+pub fn Bank.promise(self, terms: Terms) -> Text {
+  reply = @manager.post("/offers", offer_body(terms))
+  expect reply.status() == 201
+  reply.text_at("id")
 }

@@ -4,6 +4,7 @@ import server/private_rows { Private }
 import server/saved_state { Tx }
 import server/store
 import ./names { Body, Title }
+import ./offer { Offer }
 import ./reader { Reader }
 
 // The server's role for the operator, who sets up brands.
@@ -26,12 +27,25 @@ pub KeyIndexes is store.Indexes<Text, Key> {
 
 pub data Post { title: Title, body: Body, posted_at: Moment }
 
+pub data OfferIndexes { open_in_brand: store.Index<Text> }
+
+pub OfferIndexes is store.Indexes<(Text, Text), Private<Offer>> {
+  fn add_keys(edit self, key: (Text, Text), row: Private<Offer>) {
+    if row.read_for_index(@open_in_brand).stage is :open { @open_in_brand.add(key.0) }
+  }
+}
+
 // A brand's own rows are keyed by brand and id, and can only be read through access.stet.
 pub type State {
   pub brands: store.Table<Text, Brand> = store.Table(),
   pub keys: store.Table<Text, Key, store.InMemory, KeyIndexes> = store.Table(),
   pub posts: store.Table<(Text, Text), Private<Post>> = store.Table(),
   pub readers: store.Table<(Text, Text), Private<Reader>> = store.Table(),
+  pub offers: store.Table<(Text, Text), Private<Offer>, store.InMemory, OfferIndexes> =
+    store.Table(),
+
+  // Each offer's text, which is apart from it since an offer is written at every showing.
+  pub promoted_posts: store.Table<(Text, Text), Private<Post>> = store.Table(),
 }
 
 pub State is store.Tables
@@ -47,7 +61,7 @@ pub State is saved_state.Stored {
 
   fn rules(before: State, after: State, edit tx: Tx) {
     // A new table won't compile until it's listed here.
-    State { brands, keys, posts, readers } = after
+    State { brands, keys, posts, readers, offers, promoted_posts } = after
 
     is_operator = tx.role >= operator_role
     tx.guard_rule(
@@ -58,9 +72,8 @@ pub State is saved_state.Stored {
 
     tx.guard_rule(
       "only a brand's managers change its posts",
-      posts.all_changes(before.posts, ((brand, _), _, row) => {
-        before.has_role(tx.user_id, brand, :manager) and is_owned_by(row, brand)
-      }),
+      before.is_manager_edit(tx.user_id, before.posts, posts)
+        and before.is_manager_edit(tx.user_id, before.promoted_posts, promoted_posts),
     )
 
     tx.guard_rule(
@@ -69,7 +82,30 @@ pub State is saved_state.Stored {
         before.has_role(tx.user_id, brand, :app) and is_owned_by(row, brand)
       }),
     )
+
+    tx.guard_rule(
+      "only a brand's managers make and withdraw its promises, whose terms never change",
+      offers.all_changes(before.offers, ((brand, id), old_row, new_row) => {
+        rows = private_rows.read_as(brand)
+        offer = new_row?.read(rows) else return false
+        is_manager = before.has_role(tx.user_id, brand, :manager)
+        was = old_row?.read(rows) else return is_manager and offer.id == id
+        keeps_stage = offer.stage == was.stage or (was.stage is :open and is_manager)
+        offer.id == id and offer.terms == was.terms and keeps_stage
+      }),
+    )
   }
+}
+
+fn State.is_manager_edit(
+  self,
+  key_id: Str,
+  old_posts: store.Table<(Text, Text), Private<Post>>,
+  new_posts: store.Table<(Text, Text), Private<Post>>,
+) -> Bool {
+  new_posts.all_changes(old_posts, ((brand, _), _, row) => {
+    @has_role(key_id, brand, :manager) and is_owned_by(row, brand)
+  })
 }
 
 fn State.has_role(self, key_id: Str, brand: Str, role: Role) -> Bool {

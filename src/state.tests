@@ -1,5 +1,6 @@
 // These tests break each rule in `State.rules` on purpose. The routes never do, so nothing else
 // would notice if a rule were weakened or removed.
+import ./samples { sample_offer }
 
 // Each key's id is its brand and its role, as in "north manager".
 fn sample_state() -> State {
@@ -12,6 +13,9 @@ fn sample_state() -> State {
     }
   }
 
+  state.offers.insert(("north", "loans"), Private("north", sample_offer("loans", 5)))
+  withdrawn = Offer { ..sample_offer("cards", 5), stage: :withdrawn }
+  state.offers.insert(("north", "cards"), Private("north", withdrawn))
   state
 }
 
@@ -57,4 +61,20 @@ test "only a brand's app changes its readers" {
   expect broken_rule("north app", state => add_reader(edit state, "north", "south")) == rule
   other = each("north manager", "south app", "operator", "")
   expect broken_rule(other, state => add_reader(edit state, "north", "north")) == rule
+}
+
+fn broken_by_offer(user_id: Str, offer: Offer) -> Text {
+  broken_rule(user_id, state => state.offers.put(("north", offer.id), Private("north", offer)))
+}
+
+test "only a brand's managers make and withdraw its promises, whose terms never change" {
+  rule = "only a brand's managers make and withdraw its promises, whose terms never change"
+  for offer in [sample_offer("new", 5), Offer { ..sample_offer("loans", 5), stage: :withdrawn }] {
+    expect broken_by_offer("north manager", offer) == ""
+    for other in ["north app", "south manager", ""] { expect broken_by_offer(other, offer) == rule }
+  }
+
+  expect broken_by_offer("north manager", sample_offer("loans", 6)) == rule
+  expect broken_by_offer("north manager", sample_offer("cards", 5)) == rule
+  expect broken_rule("north manager", state => state.offers.remove(("north", "loans"))) == rule
 }

@@ -1,0 +1,59 @@
+// A promoted post's terms, and how far its promise has been kept.
+import json { Json }
+import time { Date }
+import ./names { Name, Names }
+
+// An empty list asks for nothing, so `{}` is every reader.
+pub data Audience is Json { all_of: Names = [], any_of: Names = [], none_of: Names = [] }
+
+pub fn Audience.includes(self, segments: [Name]) -> Bool {
+  claim if result {
+    every segment in @all_of { segments.has(segment) }
+  }
+
+  claim if result {
+    every segment in @none_of { not segments.has(segment) }
+  }
+
+  claim if result {
+    @any_of.is_empty() or any segment in @any_of { segments.has(segment) }
+  }
+
+  @all_of.all(segment => segments.has(segment))
+    and not @none_of.any(segment => segments.has(segment))
+    and (@any_of.is_empty() or @any_of.any(segment => segments.has(segment)))
+}
+
+pub type Showings = Int where 1 <= it <= 1_000_000_000
+pub type ReaderLimit = Int where 1 <= it <= 1_000
+
+// An offer runs on the days from `starts` to `ends`, including both.
+pub data Terms is Json {
+  partner: Name,
+  category: Name,
+  audience: Audience,
+  starts: Date,
+  ends: Date,
+  showings: Showings,
+  max_per_reader: ReaderLimit,
+  max_per_reader_per_day: ReaderLimit,
+} where starts <= ends, "starts can't be after ends"
+
+pub fn Terms.runs_on(self, day: Date) -> Bool { @starts <= day <= @ends }
+
+// An offer that has left `open` never goes back, even if the clock does.
+pub type Stage = open | withdrawn
+
+pub data Offer { id: Text, terms: Terms, delivered: Size = 0, stage: Stage = :open }
+  where delivered <= terms.showings
+
+pub fn Offer.owed(self) -> Size { @terms.showings - @delivered }
+
+pub type Status = scheduled | running | delivered | fell_short | withdrawn
+
+pub fn Offer.status(self, today: Date) -> Status {
+  if @owed() == 0 { return :delivered }
+  if @stage is :withdrawn { return :withdrawn }
+  if today > @terms.ends { return :fell_short }
+  if today < @terms.starts { :scheduled } else { :running }
+}

@@ -1,0 +1,24 @@
+// Values for the tests that need no server.
+import time { Date }
+import ./offer { Audience, Offer, Terms }
+
+// Day 0 is Monday 2027-03-01, as in a scene.
+pub fn day(number: Int) -> Date {
+  Date.of(2027, 3, 1)?.plus_days(number) else panic("tests stay near that date")
+}
+
+// An offer to everyone, for days 0 to 9. Its id is also its partner and its category.
+pub fn sample_offer(id: Str, showings: Int) -> Offer {
+  terms = Terms {
+    partner: id,
+    category: id,
+    audience: Audience {},
+    starts: day(0),
+    ends: day(9),
+    showings,
+    max_per_reader: 1_000,
+    max_per_reader_per_day: 1_000,
+  }
+
+  Offer { id, terms }
+}
