@@ -1,7 +1,9 @@
 // What the service knows about one reader.
 import json { Json }
+import time { Date }
 import server/store
 import ./names { Names }
+import ./offer { Offer, Terms }
 import ./usage { Usage }
 
 // The offers that a reader has declined. No field has a default, so a request that leaves one out
@@ -9,7 +11,7 @@ import ./usage { Usage }
 pub data OptOuts is Json { everything: Bool, partners: Names, categories: Names }
 
 // A page that has been loaded. The next one goes on from its last post.
-pub data Page { last_post: Text }
+pub data Page { offers: List<Text>, last_post: Text }
 
 // Coming back within this time continues a visit.
 const visit_gap = 30m
@@ -18,6 +20,9 @@ pub type Reader {
   pub segments: Names = [],
   pub opt_outs: OptOuts = OptOuts { everything: false, partners: [], categories: [] },
   pub usage: Usage = Usage.new(),
+
+  // The day of each showing, by the offer's id.
+  pub readonly showings: Map<Text, List<Date>> = Map(),
 
   // Only the latest visit is kept, so the pages of an earlier one can't be loaded again.
   pub readonly visit_id: Text? = none,
@@ -40,16 +45,63 @@ pub fn Reader.start_visit(edit self, new_id: Str, now: Moment) -> Text {
   new_id
 }
 
-// Records that the visit's next page has been loaded, or an earlier one reloaded.
-pub fn Reader.load_page(edit self, index: Size, last_post: Str, now: Moment) {
-  require index <= @pages.size
+pub fn Reader.add_page(edit self, take offers: List<Text>, last_post: Str, now: Moment) {
+  @last_seen = now
+  @pages.push(Page { offers, last_post })
+  @usage.record(now, 1)
+  @usage.forget_old(now)
+}
+
+// A page's ordinary posts are fresh at each load, but its offers stay as they were.
+pub fn Reader.reload_page(edit self, index: Size, last_post: Str, now: Moment) {
+  require index < @pages.size
 
   @last_seen = now
-  if index < @pages.size {
-    @pages[index].last_post = last_post
-  } else {
-    @pages.push(Page { last_post })
-    @usage.record(now, 1)
-    @usage.forget_old(now)
+  @pages[index].last_post = last_post
+}
+
+// Whether the reader is in the audience, and hasn't opted out.
+pub fn Reader.accepts(self, terms: Terms) -> Bool {
+  not @opt_outs.everything
+    and not @opt_outs.partners.has(terms.partner)
+    and not @opt_outs.categories.has(terms.category)
+    and terms.audience.includes(@segments)
+}
+
+pub fn Reader.days_shown(self, offer_id: Str) -> [Date] { @showings.get(offer_id) else return [] }
+
+pub fn times_on(days: [Date], day: Date) -> Size { days.count(each => each == day) }
+
+// How many more times the offer's limits let the reader see it, in all and on one day.
+pub fn Reader.showings_left(self, offer: Offer) -> Int {
+  offer.terms.max_per_reader - @days_shown(offer.id).size
+}
+
+pub fn Reader.showings_left_on(self, offer: Offer, day: Date) -> Int {
+  offer.terms.max_per_reader_per_day - times_on(@days_shown(offer.id), day)
+}
+
+pub fn Reader.may_be_shown(self, offer: Offer, today: Date) -> Bool {
+  offer.terms.runs_on(today)
+    and @accepts(offer.terms)
+    and @showings_left(offer) > 0
+    and @showings_left_on(offer, today) > 0
+}
+
+pub fn Reader.count_showing(edit self, offer: Offer, today: Date) {
+  claim @days_shown(offer.id) == (old self).days_shown(offer.id) + [today]
+  claim times_on(@days_shown(offer.id), today)
+    == times_on((old self).days_shown(offer.id), today) + 1
+  claim every other: Text {
+    other == offer.id or @days_shown(other) == (old self).days_shown(other)
   }
+
+  @showings.get_or_insert(offer.id, []).push(today)
+}
+
+// An offer that has closed is never shown again, so its showings needn't be kept.
+pub fn Reader.forget_closed(edit self, open: [Offer]) {
+  claim every offer in open { @days_shown(offer.id) == (old self).days_shown(offer.id) }
+
+  @showings.retain((id, _) => open.any(offer => offer.id == id))
 }

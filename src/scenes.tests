@@ -80,3 +80,7 @@ pub fn Bank.promise(self, terms: Terms) -> Text {
   expect reply.status() == 201
   reply.text_at("id")
 }
+
+pub fn Bank.delivered(self, offer_id: Str) -> Int {
+  @manager.get("/offers/{offer_id}").int_at("delivered")
+}

@@ -6,7 +6,9 @@ import server/rules
 import server/verbs { Verbs }
 import ../access { Viewer }
 import ../names { ReaderId }
-import ../state { State, database }
+import ../offer { Offer }
+import ../placement
+import ../state { Post, State, database }
 
 pub fn add_routes(edit router: http.Router<Text>) {
   router.write("POST /readers/:reader_id/visits", start_visit)
@@ -14,6 +16,9 @@ pub fn add_routes(edit router: http.Router<Text>) {
 }
 
 const posts_per_page = 10
+
+// How many ordinary posts come before each of a page's offers, if it has that many.
+const posts_before_place: [Size; placement.places_per_page] = [2, 7]
 
 // A visit's pages are stored in the reader's row, so there has to be a last one.
 const max_pages = 500
@@ -26,13 +31,15 @@ fn start_visit(caller: SignedIn<Text>, request: Request, reader_id: ReaderId) ->
     viewer = access.viewer_for(state, caller, [:app])
     var reader = viewer.reader(state, reader_id)
     id = reader.start_visit(tx.new_id(), tx.now)
+    reader.forget_closed(viewer.open_offers(state))
     state.readers.put(viewer.key(reader_id), viewer.own(reader))
     http.json_of(200, VisitJson { id })
   })
 }
 
 data PostItem { id: Text, title: Text, body: Text, posted_at: Moment }
-type Item = post(PostItem)
+data OfferItem { id: Text, partner: Text, category: Text, title: Text, body: Text }
+type Item = post(PostItem) | offer(OfferItem)
 Item is Json { tag = :member("type") }
 data PageJson is Json { items: List<Item>, has_more: Bool }
 
@@ -50,6 +57,26 @@ fn posts_after(state: State, viewer: Viewer, last_post: Text?) -> (List<PostItem
   (posts, has_more)
 }
 
+fn offer_item(state: State, viewer: Viewer, offer: Offer) -> OfferItem {
+  Post { title, body, .. } = viewer.promoted_post(state, offer.id)
+  OfferItem {
+    id: offer.id,
+    partner: offer.terms.partner,
+    category: offer.terms.category,
+    title,
+    body,
+  }
+}
+
+fn interleave(posts: [PostItem], offers: [OfferItem]) -> List<Item> {
+  var items = posts.map(post => Item.post(post))
+  for place, offer in offers {
+    items.insert(min(posts_before_place[place], posts.size) + place, :offer(offer))
+  }
+
+  items
+}
+
 fn load_page(
   caller: SignedIn<Text>,
   request: Request,
@@ -57,7 +84,7 @@ fn load_page(
   visit_id: Str,
   number: PageNumber,
 ) -> Response {
-  // The path already makes this safe to repeat, and a stored response could be out of date.
+  // The path already makes this safe to repeat, and a stored response could undo an opt-out.
   database.write(request, rules.caller(caller).ignore_idempotency_key(), (state, tx) => {
     viewer = access.viewer_for(state, caller, [:app])
     var reader = viewer.reader(state, reader_id)
@@ -72,9 +99,11 @@ fn load_page(
     (posts, has_more) = posts_after(state, viewer, previous)
     last = posts.last() else return http.json_of(200, PageJson { items: [], has_more: false })
 
-    reader.load_page(index, last.id, tx.now)
+    offers = placement.load_page(edit reader, viewer.open_offers(state), index, last.id, tx.now)
+    for offer in offers { state.offers.put(viewer.key(offer.id), viewer.own(offer)) }
     state.readers.put(viewer.key(reader_id), viewer.own(reader))
-    items = posts.map(post => Item.post(post))
+
+    items = interleave(posts, offers.map(offer => offer_item(state, viewer, offer)))
     http.json_of(200, PageJson { items, has_more: has_more and number < max_pages })
   })
 }

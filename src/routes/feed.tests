@@ -1,4 +1,5 @@
 import server/scenarios { move_clock }
+import ../samples { sample_offer }
 import ../scenes { new_bank, titles, with_server }
 
 with scenarios
@@ -43,5 +44,43 @@ test "a visit goes on until the reader has been away for half an hour" {
     move_clock(31m)
     expect bank.visit("ann") != pages
     expect bank.load(pages, 1).status() == 404
+  })
+}
+
+test "offers sit among the posts, and no kind of reload counts them again" {
+  with_server(() => {
+    bank = new_bank("north")
+    bank.add_regulars("reader", 3, [])
+    _ = bank.add_posts(11)
+    ids = ["cards", "loans"].map(name => bank.promise(sample_offer(name, 30).terms))
+
+    pages = bank.visit("reader-0")
+    first = "11 10 cards 9 8 7 6 5 loans 4 3 2"
+    expect titles(bank.load(pages, 1)) == first
+    expect titles(bank.load(bank.visit("reader-0"), 1)) == first
+    move_clock(48h)
+    expect titles(bank.load(pages, 1)) == first
+    expect ids.map(id => bank.delivered(id)) == [1, 1]
+
+    expect titles(bank.load(pages, 2)) == "1 cards loans"
+    expect ids.map(id => bank.delivered(id)) == [2, 2]
+  })
+}
+
+test "an opt-out or a withdrawal takes an offer off a page at once, whatever key a retry has" {
+  with_server(() => {
+    bank = new_bank("north")
+    bank.add_regulars("reader", 3, [])
+    _ = bank.add_posts(1)
+    ids = ["cards", "loans"].map(name => bank.promise(sample_offer(name, 30).terms))
+    retrying = bank.app.with_header("idempotency-key", "k")
+    page = "{bank.visit("reader-0")}/1"
+    expect titles(retrying.put(page, "")) == "1 cards loans"
+
+    opt_outs = `{"everything":false,"partners":["cards"],"categories":[]}`
+    expect bank.app.put("/readers/reader-0/opt-outs", opt_outs).status() == 200
+    expect titles(retrying.put(page, "")) == "1 loans"
+    expect bank.manager.post("/offers/{ids[1]}/withdrawal", "").status() == 200
+    expect titles(retrying.put(page, "")) == "1"
   })
 }

@@ -1,0 +1,113 @@
+// Decides which offers go on a page, and counts their showings.
+import time { Date }
+import ./offer { Offer }
+import ./reader { Reader, times_on }
+
+pub const places_per_page = 2
+
+// Loads the page at `index` of the reader's visit, and returns its offers with their new counts.
+// `open` is all of the brand's open offers.
+pub fn load_page(
+  edit reader: Reader,
+  open: [Offer],
+  index: Size,
+  last_post: Str,
+  now: Moment,
+) -> List<Offer> {
+  require index <= reader.pages.size
+  spec today = time.date(now)
+  spec is_reload = index < (old reader).pages.size
+
+  // Opt-outs, audiences and dates hold on every page, new or reloaded.
+  claim every offer in result {
+    not (old reader).opt_outs.everything
+      and not (old reader).opt_outs.partners.has(offer.terms.partner)
+      and not (old reader).opt_outs.categories.has(offer.terms.category)
+      and offer.terms.audience.includes((old reader).segments)
+      and offer.terms.starts <= today <= offer.terms.ends
+  }
+
+  // Competing offers never share a page.
+  claim result.size <= 2
+  claim if result.size == 2 { result[0].terms.category != result[1].terms.category }
+
+  // A reload counts nothing, and shows nothing that the page didn't already have.
+  claim if is_reload {
+    identical(reader.showings, (old reader).showings)
+      and identical(reader.usage, (old reader).usage)
+      and every offer in result {
+        open.has(offer) and (old reader).pages[index].offers.has(offer.id)
+      }
+  }
+
+  // A new page counts each of its offers once, and leaves the reader within that offer's limits.
+  claim if not is_reload {
+    every offer in result {
+      reader.days_shown(offer.id) == (old reader).days_shown(offer.id) + [today]
+        and reader.days_shown(offer.id).size <= offer.terms.max_per_reader
+        and times_on(reader.days_shown(offer.id), today) <= offer.terms.max_per_reader_per_day
+        and any was in open {
+          was.id == offer.id and was.terms == offer.terms and offer.delivered == was.delivered + 1
+        }
+    }
+  }
+
+  // The page is then part of the visit, so loading it again is a reload.
+  claim index < reader.pages.size
+
+  day = time.date(now)
+  if index < reader.pages.size {
+    shown = pick(still_showable(reader, open, reader.pages[index].offers, day))
+    reader.reload_page(index, last_post, now)
+    return shown
+  }
+
+  chosen = pick(open.filter(offer => offer.owed() > 0 and reader.may_be_shown(offer, day)))
+  reader.add_page(chosen.map(offer => copy offer.id), last_post, now)
+  match chosen {
+    [first, second] => [show(edit reader, first, day), show(edit reader, second, day)]
+    [only] => [show(edit reader, only, day)]
+    else => []
+  }
+}
+
+// Counts one showing, for both the reader and the offer.
+fn show(edit reader: Reader, offer: Offer, today: Date) -> Offer {
+  reader.count_showing(offer, today)
+  Offer { ..offer, delivered: offer.delivered + 1 }
+}
+
+// An offer drops off a page that it was on if it has since stopped, or the reader has opted out of
+// it or left its audience. Nothing takes its place.
+fn still_showable(reader: Reader, open: [Offer], ids: [Text], today: Date) -> List<Offer> {
+  claim every offer in result {
+    open.has(offer)
+      and ids.has(offer.id)
+      and offer.terms.runs_on(today)
+      and reader.accepts(offer.terms)
+  }
+
+  var kept = List<Offer>()
+  for id in ids {
+    offer = open.first_where(each => each.id == id) else continue
+    if offer.terms.runs_on(today) and reader.accepts(offer.terms) { kept.push(offer) }
+  }
+
+  kept
+}
+
+// The first candidate, and the next that doesn't compete with it.
+fn pick(candidates: [Offer]) -> List<Offer> {
+  claim result.size <= 2 and result.is_empty() == candidates.is_empty()
+  claim every offer in result { candidates.has(offer) }
+  claim if result.size == 2 {
+    result[0].id != result[1].id and result[0].terms.category != result[1].terms.category
+  }
+
+  first = candidates.first() else return []
+  second = candidates.first_where(other => {
+    other.id != first.id and other.terms.category != first.terms.category
+  })
+
+  if second is some(found) { [first, found] } else { [first] }
+}
