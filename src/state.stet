@@ -1,8 +1,10 @@
 // The stored data, and the rules that every change to it has to follow.
 import error
+import time
 import server/private_rows { Private }
 import server/saved_state { Tx }
 import server/store
+import ./audit
 import ./names { Body, Title }
 import ./offer { Offer }
 import ./reader { Reader }
@@ -94,6 +96,33 @@ pub State is saved_state.Stored {
         offer.id == id and offer.terms == was.terms and keeps_stage
       }),
     )
+
+    // The showings that readers' rows have gained and offers' rows haven't yet been seen to match.
+    var unmatched = Map<(Text, Text), Int>()
+    are_allowed = readers.all_changes(before.readers, ((brand, _), old_row, new_row) => {
+      rows = private_rows.read_as(brand)
+      reader = new_row?.read(rows) else return false
+      was = old_row?.read(rows) else Reader.new()
+      counted = audit.counted_offers(was, reader, time.date(tx.now), id => {
+        row = try before.offers.get((brand, id))
+        offer = try row.read(rows)
+        if offer.stage is :open { copy offer } else { none }
+      })
+
+      for id in counted else return false { unmatched.increment((brand, id)) }
+      true
+    })
+
+    tx.guard_rule("a showing is on a new page, is allowed, and is never forgotten", are_allowed)
+
+    _ = offers.all_changes(before.offers, (key, old_row, new_row) => {
+      rows = private_rows.read_as(key.0)
+      gained = (new_row?.read(rows)?.delivered else 0) - (old_row?.read(rows)?.delivered else 0)
+      unmatched.get_or_insert(key, 0) -= gained
+      true
+    })
+
+    tx.guard_rule("an offer counts just its readers' showings", unmatched.all((_, n) => n == 0))
   }
 }
 

@@ -1,6 +1,8 @@
 // These tests break each rule in `State.rules` on purpose. The routes never do, so nothing else
 // would notice if a rule were weakened or removed.
-import ./samples { sample_offer }
+import ./samples { day, sample_offer }
+
+fn noon() -> Moment { day(0).start_of_day() + 12h }
 
 // Each key's id is its brand and its role, as in "north manager".
 fn sample_state() -> State {
@@ -21,9 +23,12 @@ fn sample_state() -> State {
 
 // Returns the name of the rule that this user's edit breaks, or "" if it's allowed.
 fn broken_rule(user_id: Str, make_edit: fn(edit State)) -> Text {
-  before = sample_state()
+  broken_from(sample_state(), user_id, make_edit)
+}
+
+fn broken_from(before: State, user_id: Str, make_edit: fn(edit State)) -> Text {
   role = if user_id == "operator" { operator_role } else { 0 }
-  var after = copy before, tx = saved_state.fake_tx(user_id, Moment.epoch(), role)
+  var after = copy before, tx = saved_state.fake_tx(user_id, noon(), role)
   make_edit(edit after)
   saved_state.run_rules(before, after, edit tx)
   if tx.broken_rule is some(rule) { "{rule.text()}" } else { "" }
@@ -77,4 +82,86 @@ test "only a brand's managers make and withdraw its promises, whose terms never 
   expect broken_by_offer("north manager", sample_offer("loans", 6)) == rule
   expect broken_by_offer("north manager", sample_offer("cards", 5)) == rule
   expect broken_rule("north manager", state => state.offers.remove(("north", "loans"))) == rule
+}
+
+const showing_rule = "a showing is on a new page, is allowed, and is never forgotten"
+
+fn put_rows(edit state: State, reader: Reader, offers: [Offer]) {
+  state.readers.put(("north", "ann"), Private("north", reader))
+  for offer in offers {
+    state.offers.put(("north", offer.id), Private("north", offer))
+  }
+}
+
+// Makes an edit to a reader and to these offers, and returns the rule that it breaks.
+fn broken_by(was: Reader, offers: [Offer], change: fn(edit Reader, edit List<Offer>)) -> Text {
+  var before = sample_state(), reader = copy was, changed = copy offers
+  put_rows(edit before, was, offers)
+  change(edit reader, edit changed)
+  broken_from(before, "north app", state => put_rows(edit state, reader, changed))
+}
+
+fn count_all(edit reader: Reader, edit offers: List<Offer>) {
+  for edit offer in offers {
+    reader.count_showing(offer, day(0))
+    offer.delivered += 1
+  }
+}
+
+fn show_all(edit reader: Reader, edit offers: List<Offer>) {
+  reader.add_page(offers.map(offer => copy offer.id), "", noon())
+  count_all(edit reader, edit offers)
+}
+
+type Fault =
+  | opted_out
+  | partner_declined
+  | category_declined
+  | outside_audience
+  | not_started
+  | withdrawn
+  | over_limit
+  | over_daily_limit
+  | competing
+
+test "a showing has to be allowed" {
+  var offers = [sample_offer("a", 5), sample_offer("b", 5)].map(offer => offer)
+  var reader = Reader.new()
+  show_all(edit reader, edit offers)
+  expect broken_by(reader, offers, show_all) == ""
+
+  match each(Fault.all) {
+    :opted_out => reader.opt_outs.everything = true
+    :partner_declined => reader.opt_outs.partners = ["a"]
+    :category_declined => reader.opt_outs.categories = ["b"]
+    :outside_audience => offers[0].terms.audience.all_of = ["students"]
+    :not_started => offers[0].terms.starts = day(1)
+    :withdrawn => offers[0].stage = :withdrawn
+    :over_limit => offers[0].terms.max_per_reader = 1
+    :over_daily_limit => offers[0].terms.max_per_reader_per_day = 1
+    :competing => offers[0].terms.category = "b"
+  }
+
+  expect broken_by(reader, offers, show_all) == showing_rule
+}
+
+test "a showing is on a new page, and is never forgotten" {
+  var offers: List<Offer> = [sample_offer("a", 5)], reader = Reader.new()
+  show_all(edit reader, edit offers)
+  expect broken_by(reader, offers, count_all) == showing_rule
+  expect broken_by(reader, offers, (ann, _) => ann.add_page(["a"], "", noon())) == showing_rule
+  expect broken_by(reader, offers, (ann, _) => ann.forget_closed([])) == showing_rule
+
+  offers[0].stage = :withdrawn
+  expect broken_by(reader, offers, (ann, _) => ann.forget_closed([])) == ""
+}
+
+test "an offer counts just its readers' showings" {
+  rule = "an offer counts just its readers' showings"
+  offers = [sample_offer("a", 5)]
+  expect broken_by(Reader.new(), offers, (_, changed) => changed[0].delivered = 1) == rule
+  expect broken_by(Reader.new(), offers, (ann, changed) => {
+    show_all(edit ann, edit changed)
+    changed[0].delivered = 0
+  }) == rule
 }

@@ -1,3 +1,4 @@
+import tasks
 import server/scenarios { move_clock }
 import ../samples { sample_offer }
 import ../scenes { new_bank, titles, with_server }
@@ -82,5 +83,38 @@ test "an opt-out or a withdrawal takes an offer off a page at once, whatever key
     expect titles(retrying.put(page, "")) == "1 loans"
     expect bank.manager.post("/offers/{ids[1]}/withdrawal", "").status() == 200
     expect titles(retrying.put(page, "")) == "1"
+  })
+}
+
+test "readers who race for an offer's last showing get it once between them" {
+  with_server(() => {
+    bank = new_bank("north")
+    bank.add_regulars("reader", 3, [])
+    _ = bank.add_posts(1)
+    id = bank.promise(sample_offer("loans", 1).terms)
+    pages = simulate(only: [], () => {
+      tasks.map_index(3, i => titles(bank.load(bank.visit("reader-{i}"), 1)))
+    })
+
+    expect pages.sorted() == ["1", "1", "1 loans"] and bank.delivered(id) == 1
+  })
+}
+
+// This runs many times, with a crash, a power loss or a bad disk at each write in turn.
+test "whatever fails, a page that's loaded twice at once and then retried counts once" {
+  with_server(() => {
+    bank = new_bank("north")
+    bank.add_regulars("reader", 3, [])
+    _ = bank.add_posts(1)
+    id = bank.promise(sample_offer("loans", 30).terms)
+    pages = bank.visit("reader-0")
+    replies = simulate(() => tasks.map_index(2, _ => bank.load(pages, 1)))
+    for reply in replies {
+      if reply.end is :status(200) {
+        expect titles(reply) == "1 loans" and bank.delivered(id) == 1
+      }
+    }
+
+    expect titles(bank.load(pages, 1)) == "1 loans" and bank.delivered(id) == 1
   })
 }
