@@ -1,11 +1,15 @@
 // Values for the tests that need no server.
 import time { Date }
+import ./forecast { Forecast }
 import ./offer { Audience, Offer, Terms }
+import ./reader { Reader }
 
 // Day 0 is Monday 2027-03-01, as in a scene.
 pub fn day(number: Int) -> Date {
   Date.of(2027, 3, 1)?.plus_days(number) else panic("tests stay near that date")
 }
+
+pub fn at(day_number: Int, hour: Int) -> Moment { day(day_number).start_of_day() + 1h * hour }
 
 // An offer to everyone, for days 0 to 9. Its id is also its partner and its category.
 pub fn sample_offer(id: Str, showings: Int) -> Offer {
@@ -21,4 +25,15 @@ pub fn sample_offer(id: Str, showings: Int) -> Offer {
   }
 
   Offer { id, terms }
+}
+
+// A reader who opened so many pages on each of these days, at 09:00.
+pub fn reader_with(visits: [(Int, Size)]) -> Reader {
+  var reader = Reader.new()
+  for (number, pages) in visits { reader.usage.record(at(number, 9), pages) }
+  reader
+}
+
+pub fn forecast_of(readers: [Reader], offers: [Offer], now: Moment) -> Forecast {
+  forecast.forecast(visit => for reader in readers { visit(reader) }, offers, now)
 }

@@ -1,0 +1,124 @@
+// Forecasts each reader's pages from their past use, and which offers those could carry.
+//
+// The last few whole weeks are taken to repeat. Unlike an average, that keeps each reader's
+// weekdays, and the difference between a few keen readers and many occasional ones, which is what
+// limits per reader depend on.
+import time { Date }
+import ./offer { Offer }
+import ./reader { Reader }
+import ./usage { Usage, day_of, kept_weeks }
+
+// The most times that one reader may be shown an offer, which is named by its position.
+pub data Allowance { offer: Size, limit: Size }
+
+// One reader's pages on a day, and the allowance that day for each offer that they may be shown.
+pub data ReaderDay { days_ahead: Size, pages: Size, allowances: List<Allowance> }
+
+// A number of readers who are alike. `allowances` are for all of the days together.
+pub data Cohort { readers: Size, allowances: List<Allowance>, days: List<ReaderDay> }
+
+pub type Percent = Int where 1 <= it <= 100
+
+// `turnout` is the share of the cohorts' readers who are expected to come.
+pub data Forecast { turnout: Percent = 100, cohorts: List<Cohort> = [] }
+
+// Calls its argument with each of a brand's readers.
+pub type EachReader = fn(fn(Reader))
+
+// A brand's use over the weeks before today. `pages_by_week` begins with the latest.
+type Traffic { today: Int, first_day: Int, pages_by_week: [Size; kept_weeks] = [0; kept_weeks] }
+
+fn Traffic.add(edit self, usage: Usage) {
+  @first_day = min(@first_day, usage.first_day else @today)
+  for week in 0..kept_weeks {
+    last = @today - 7 * week - 1
+    @pages_by_week[week] += usage.pages_between(last - 6, last)
+  }
+}
+
+// How many weeks repeat. In a brand's first week, the weekdays that it hasn't seen have no pages.
+fn Traffic.weeks(self) -> Size { ((@today - @first_day) / 7).clamp(1, kept_weeks) }
+
+// A fall in visits would take weeks to come round in the repetition, so the whole forecast shrinks
+// at once if the last week was below the average. A rise isn't counted on. It's none below 1%.
+fn Traffic.turnout(self) -> Percent? {
+  total = @pages_by_week[..@weeks()].sum()
+  if total == 0 { return none }
+  Percent.of(min(100 * @pages_by_week[0] * @weeks() / total, 100))
+}
+
+// The reader's pages on each day of the weeks that repeat, from today's counterpart on.
+fn Traffic.cycle_of(self, usage: Usage) -> List<Size> {
+  length = 7 * @weeks()
+  var pages = List.filled(length, Size(0))
+  for use in usage.hours {
+    if @today - length <= use.day < @today { pages[use.day - (@today - length)] += use.pages }
+  }
+
+  pages
+}
+
+// Leaves out the hours that have gone by, and pages that the reader has opened earlier than usual.
+fn Traffic.pages_left_today(self, usage: Usage, hour: time.Hour) -> Size {
+  counterpart = @today - 7 * @weeks()
+  later =
+    usage.hours.sum(use => if use.day == counterpart and use.hour >= hour { use.pages } else { 0 })
+  unopened = usage.pages_between(counterpart, counterpart) - usage.pages_between(@today, @today)
+  max(min(later, unopened), 0)
+}
+
+// Whether the reader could still add to the offer's showings, on some day.
+fn can_reach(offer: Offer, reader: Reader) -> Bool {
+  offer.owed() > 0 and reader.accepts(offer.terms) and reader.showings_left(offer) > 0
+}
+
+// `dates` begins with today.
+fn cohort_of(
+  reader: Reader,
+  traffic: Traffic,
+  offers: [Offer],
+  dates: [Date],
+  now: Moment,
+) -> Cohort {
+  var allowances = List<Allowance>(), days = List<ReaderDay>()
+  for position, offer in offers {
+    if can_reach(offer, reader) {
+      allowances.push(Allowance { offer: position, limit: reader.showings_left(offer) })
+    }
+  }
+
+  cycle = traffic.cycle_of(reader.usage)
+  pages_today = traffic.pages_left_today(reader.usage, time.time_of_day(now).hour)
+  for days_ahead, date in dates {
+    pages = if days_ahead == 0 { pages_today } else { cycle[days_ahead % cycle.size] }
+    if pages == 0 { continue }
+
+    running = allowances.filter(allowance => offers[allowance.offer].terms.runs_on(date))
+    that_day = running.map(allowance => {
+      Allowance { ..allowance, limit: reader.showings_left_on(offers[allowance.offer], date) }
+    })
+
+    if not that_day.is_empty() {
+      days.push(ReaderDay { days_ahead, pages, allowances: that_day })
+    }
+  }
+
+  Cohort { readers: 1, allowances, days }
+}
+
+// Covers the time from `now` to the end of the last of these offers.
+pub fn forecast(each_reader: EachReader, offers: [Offer], now: Moment) -> Forecast {
+  var traffic = Traffic { today: day_of(now), first_day: day_of(now) }
+  each_reader(reader => traffic.add(reader.usage))
+  turnout = traffic.turnout() else return Forecast {}
+  last_day = offers.map(offer => offer.terms.ends).max() else return Forecast {}
+  dates = time.date(now).through(last_day)
+
+  var cohorts = List<Cohort>()
+  each_reader(reader => {
+    cohort = cohort_of(reader, traffic, offers, dates, now)
+    if not cohort.days.is_empty() { cohorts.push(cohort) }
+  })
+
+  Forecast { turnout, cohorts }
+}

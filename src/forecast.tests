@@ -1,0 +1,64 @@
+import ./samples { at, day, forecast_of, reader_with, sample_offer }
+
+// Lists one reader's forecast as DAY:PAGES, for an offer that runs from day 0 to `last_day`.
+fn pages_of(reader: Reader, last_day: Int, now: Moment) -> Text {
+  var offer = sample_offer("a", 100)
+  offer.terms.ends = day(last_day)
+  days = forecast_of([reader], [offer], now).cohorts.flat_map(cohort => copy cohort.days)
+  days.map(each => "{each.days_ahead}:{each.pages}").join(" ")
+}
+
+test "the last four weeks repeat, weekday for weekday" {
+  reader = reader_with([(-40, 9), (-27, 1), (-14, 2), (-1, 3)])
+  expect pages_of(reader, 42, at(0, 0)) == "1:1 14:2 27:3 29:1 42:2"
+}
+
+test "a young brand repeats the whole weeks that it has" {
+  expect pages_of(reader_with([(-2, 1)]), 14, at(0, 0)) == "5:1 12:1"
+  expect pages_of(reader_with([(-15, 9), (-13, 1), (-2, 2)]), 15, at(0, 0)) == "1:1 12:2 15:1"
+}
+
+test "nothing is forecast from no use, from today's, or from use in the future" {
+  reader = reader_with(each(List<(Int, Size)>(), [(0, 5)], [(3, 5)], [(-29, 5)]))
+  expect pages_of(reader, 30, at(0, 0)) == ""
+}
+
+test "today has only the pages that are still to come" {
+  var reader = reader_with([(-7, 2)])
+  reader.usage.record(at(-7, 20), 3)
+  expect [9, 10, 21].map(hour => pages_of(reader, 0, at(0, hour))) == ["0:5", "0:3", ""]
+
+  reader.usage.record(at(0, 7), 4)
+  expect pages_of(reader, 0, at(0, 8)) == "0:1"
+  reader.usage.record(at(0, 7), 4)
+  expect pages_of(reader, 0, at(0, 8)) == ""
+}
+
+fn turnout_after(last_week: Size) -> Int {
+  reader = reader_with([(-28, 10), (-21, 10), (-14, 10), (-7, last_week)])
+  found = forecast_of([reader], [sample_offer("a", 1)], at(0, 0))
+  if found.cohorts.is_empty() { 0 } else { found.turnout }
+}
+
+test "a quiet week shrinks the forecast, and a busy one doesn't grow it" {
+  expect [10, 2, 0, 50].map(pages => turnout_after(pages)) == [100, 25, 0, 100]
+}
+
+test "allowances leave out past showings, and offers that can't reach the reader" {
+  var offers = ["seen", "declined", "used-up", "later", "done"].map(id => sample_offer(id, 100))
+  offers[0].terms.max_per_reader = 5
+  offers[0].terms.max_per_reader_per_day = 2
+  offers[2].terms.max_per_reader = 1
+  offers[3].terms.starts = day(1)
+  offers[4].delivered = 100
+
+  var reader = reader_with([(-7, 3), (-6, 3)])
+  reader.opt_outs.partners = ["declined"]
+  for position in [0, 2] { reader.count_showing(offers[position], day(0)) }
+
+  cohort = forecast_of([reader], offers, at(0, 0)).cohorts[0]
+  later = Allowance { offer: 3, limit: 1_000 }
+  expect cohort.allowances == [Allowance { offer: 0, limit: 4 }, later]
+  expect cohort.days[0].allowances == [Allowance { offer: 0, limit: 1 }]
+  expect cohort.days[1].allowances == [Allowance { offer: 0, limit: 2 }, later]
+}
