@@ -1,0 +1,107 @@
+// Shares out a forecast's pages among offers, as a maximum flow. A showing flows along this path,
+// and each arrow has one of the limits as its capacity:
+//
+//   source        → an offer                              what the offer wants
+//   the offer     → the offer, in a cohort                its limit per reader
+//   that          → its category, on one of their days    its limit per reader per day
+//   that          → the day                               one of a category on each page
+//   the day       → sink                                  the places on each page
+//
+// Counts that meet the last two can always be laid out on pages, by dealing out one category after
+// another like cards. So the flow neither promises too much nor too little.
+import graph
+import ./forecast { Cohort }
+import ./offer { Offer }
+import ./placement { places_per_page }
+import ./plan { Booking, Plan }
+
+const source = 0
+const sink = 1
+
+// The edge whose flow is one of a cohort's bookings.
+data BookingEdge { edge: Size, cohort: Size, day: Size, offer: Size }
+
+type Network {
+  node_count: Size = 2,
+  edges: List<(Int, Int)> = [],
+  capacities: List<u32> = [],
+  offer_nodes: List<Size> = [],
+  booking_edges: List<BookingEdge> = [],
+}
+
+fn Network.new_node(edit self) -> Size {
+  @node_count += 1
+  @node_count - 1
+}
+
+// A capacity is cut to the most that the solver takes, which is more than any offer may be
+// promised.
+fn Network.add_edge(edit self, from: Size, to: Size, capacity: Size) {
+  @edges.push((from, to))
+  @capacities.push(u32(min(capacity, Int(u32.max_value()))))
+}
+
+fn Network.new_node_after(edit self, from: Size, capacity: Size) -> Size {
+  node = @new_node()
+  @add_edge(from, node, capacity)
+  node
+}
+
+fn Network.new_node_before(edit self, to: Size, capacity: Size) -> Size {
+  node = @new_node()
+  @add_edge(node, to, capacity)
+  node
+}
+
+fn Network.add_cohort(edit self, position: Size, cohort: Cohort, offers: [Offer]) {
+  var nodes_by_offer = Map<Size, Size>(), nodes_by_category = Map<Text, Size>()
+  for total in cohort.allowances {
+    nodes_by_offer[total.offer] =
+      @new_node_after(@offer_nodes[total.offer], cohort.readers * total.limit)
+  }
+
+  for day_position, day in cohort.days {
+    pages = cohort.readers * day.pages
+    day_node = @new_node_before(sink, pages * places_per_page)
+    nodes_by_category.clear()
+    for daily in day.allowances {
+      offer = daily.offer
+      category = offers[offer].terms.category
+      to = nodes_by_category.get_or_insert_by(category, () => @new_node_before(day_node, pages))
+      from = nodes_by_offer.get(offer) else panic("a day's offers are among its cohort's")
+      @booking_edges.push(BookingEdge {
+        edge: @edges.size,
+        cohort: position,
+        day: day_position,
+        offer,
+      })
+
+      @add_edge(from, to, cohort.readers * daily.limit)
+    }
+  }
+}
+
+// Books as many showings as it can, up to `wanted` for each offer.
+pub fn allocate(cohorts: [Cohort], offers: [Offer], wanted: [Size]) -> Plan {
+  require wanted.size == offers.size
+
+  var network = Network {}
+  for showings in wanted {
+    node = network.new_node_after(source, showings)
+    network.offer_nodes.push(node)
+  }
+
+  for position, cohort in cohorts { network.add_cohort(position, cohort, offers) }
+
+  solver = graph.Network.from_edges(network.node_count, network.edges)
+    else panic("each edge joins two of the nodes")
+  flow = solver.max_flow(source, sink, network.capacities)
+
+  var bookings = List.filled(cohorts.size, List<Booking>())
+  for BookingEdge { edge, cohort, day, offer } in network.booking_edges {
+    count = Int(flow.edge_flows[edge])
+    if count > 0 { bookings[cohort].push(Booking { day, offer, count }) }
+  }
+
+  Plan { bookings }
+}
