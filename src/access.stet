@@ -59,3 +59,7 @@ pub fn Viewer.open_offers(self, state: State) -> List<Offer> {
   rows = state.offers.all_with_key(it => it.open_in_brand, @brand()).values()
   rows.map(row => copy @open(row))
 }
+
+pub fn Viewer.each_reader(self, state: State, visit: fn(Reader)) {
+  for row in state.readers.all().under(@brand()) { row.read(stored => visit(@open(stored))) }
+}

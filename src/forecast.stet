@@ -22,6 +22,11 @@ pub type Percent = Int where 1 <= it <= 100
 // `turnout` is the share of the cohorts' readers who are expected to come.
 pub data Forecast { turnout: Percent = 100, cohorts: List<Cohort> = [] }
 
+// How many showings a plan needs, for this many to be expected at the forecast's turnout.
+pub fn Forecast.to_book(self, showings: Size) -> Size { (showings * 100).ceil_div(@turnout) }
+
+pub fn Forecast.expected_from(self, booked: Size) -> Size { booked * @turnout / 100 }
+
 // Calls its argument with each of a brand's readers.
 pub type EachReader = fn(fn(Reader))
 

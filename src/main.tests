@@ -14,7 +14,7 @@ fn set_up_brand(name: Str) -> Customer {
   (spare, spare_id) = new_key(name, "manager")
   post = json.object().put("title", "{name} news").finish()
   expect spare.post("/posts", post).status() == 201
-  bank.add_regulars(name, 2, ["students"])
+  bank.add_regulars(name, 8, ["students"])
   expect spare.post("/offers", offer_body(sample_offer(name, 2).terms)).status() == 201
   expect bank.load(bank.visit("{name}-0"), 1).status() == 200
 

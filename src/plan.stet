@@ -11,6 +11,8 @@ pub data Plan { bookings: List<List<Booking>> }
 
 // How many showings each offer has.
 pub fn Plan.totals(self, offer_count: Size) -> List<Size> {
+  claim result.size == offer_count
+
   var totals = List.filled(offer_count, Size(0))
   for bookings in @bookings {
     for booking in bookings { totals[booking.offer] += booking.count }

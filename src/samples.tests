@@ -1,6 +1,7 @@
 // Values for the tests that need no server.
 import time { Date }
 import ./forecast { Forecast }
+import ./names { Names }
 import ./offer { Audience, Offer, Terms }
 import ./reader { Reader }
 
@@ -36,4 +37,9 @@ pub fn reader_with(visits: [(Int, Size)]) -> Reader {
 
 pub fn forecast_of(readers: [Reader], offers: [Offer], now: Moment) -> Forecast {
   forecast.forecast(visit => for reader in readers { visit(reader) }, offers, now)
+}
+
+// Loans compete with each other.
+pub fn loan_for(take segments: Names, showings: Int) -> Terms {
+  Terms { ..sample_offer("loans", showings).terms, audience: Audience { any_of: segments } }
 }

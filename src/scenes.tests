@@ -84,3 +84,10 @@ pub fn Bank.promise(self, terms: Terms) -> Text {
 pub fn Bank.delivered(self, offer_id: Str) -> Int {
   @manager.get("/offers/{offer_id}").int_at("delivered")
 }
+
+// Returns the most showings that an offer on these terms could be promised.
+pub fn Bank.room_for(self, terms: Terms) -> Int {
+  reply = @manager.post("/offers", offer_body(Terms { ..terms, showings: 1_000_000_000 }))
+  expect reply.status() == 409 and reply.text_at("error") == "no_room"
+  reply.int_at("room")
+}

@@ -5,13 +5,18 @@ import time { Date }
 import server/http { Created, Reply, Request, Response, SignedIn }
 import server/verbs { Verbs }
 import ../access { Viewer }
+import ../admission
+import ../forecast { forecast }
 import ../names { Body, Title }
 import ../offer { Offer, Status, Terms }
 import ../paging { Paging }
 import ../state { Post, State, database }
 
 pub fn add_routes(edit router: http.Router<Text>) {
-  router.write("POST /offers", add_offer)
+  router.with(http.Options { cpu: 30s, memory: 1 << 30, time_limit: 2m }, group => {
+    group.write("POST /offers", add_offer)
+  })
+
   router.read("GET /offers", list_offers)
   router.read("GET /offers/:id", show_offer)
   router.write("POST /offers/:id/withdrawal", withdraw_offer)
@@ -60,11 +65,69 @@ fn check_limits(terms: Terms, open_offers: [Offer], today: Date) {
   }
 }
 
+// Whether an offer fitted on this day, beside these others. `only_room_for` is none if it did.
+data Assessment { day: Date, beside: List<Text>, only_room_for: Size? }
+
+fn ids_of(offers: [Offer]) -> List<Text> { offers.map(offer => copy offer.id) }
+
+// Returns none for an offer that `check_limits` refuses.
+fn assess(state: State, viewer: Viewer, terms: Terms, now: Moment) -> Assessment? {
+  open = viewer.open_offers(state)
+  check_limits(terms, open, time.date(now)) catch _ { return none }
+
+  offers = open + [Offer { id: "", terms }]
+  expected = forecast(visit => viewer.each_reader(state, visit), offers, now)
+  only_room_for: Size? = match admission.decide(expected, offers) {
+    :fits(_) => none
+    :only_room_for(showings) => showings
+  }
+
+  Assessment { day: time.date(now), beside: ids_of(open), only_room_for }
+}
+
+const max_attempts = 5
+
+// The flow is solved outside the change, since readers' pages would have to wait for it. If the
+// brand's offers change meanwhile, it's solved again.
 fn add_offer(caller: SignedIn<Text>, request: Request, new: NewOffer) -> Response {
+  var attempts = 0
+  loop {
+    attempts += 1
+    now = Clock.now()
+    assessment = database.read(request, state => {
+      assess(state, access.viewer_for(state, caller, [:manager]), new.terms, now)
+    })
+
+    return save_offer(caller, request, new, assessment) catch e {
+      if e.client_code() == "try_again" and attempts < max_attempts { continue }
+      fail e
+    }
+  }
+}
+
+data NoRoom is Json { error: Text, message: Text, room: Size }
+
+// Refusals are made here too, so that a repeat of a request that was accepted gets its first reply.
+fn save_offer(
+  caller: SignedIn<Text>,
+  request: Request,
+  new: NewOffer,
+  assessment: Assessment?,
+) -> Response {
   database.write(request, caller, (state, tx) => {
     viewer = access.viewer_for(state, caller, [:manager])
-    today = time.date(tx.now)
-    check_limits(new.terms, viewer.open_offers(state), today)
+    (open, today) = (viewer.open_offers(state), time.date(tx.now))
+    check_limits(new.terms, open, today)
+
+    if not (assessment is some(made) and made.day == today and made.beside == ids_of(open)) {
+      tx.rollback()
+      fail error.conflict("the brand's offers changed meanwhile", code: "try_again")
+    }
+
+    if assessment?.only_room_for is some(room) {
+      message = "the forecast has room for only {room} of these showings"
+      return http.json(409, json.encode(NoRoom { error: "no_room", message, room }))
+    }
 
     offer = Offer { id: tx.new_id(), terms: new.terms }
     post = Post { title: new.title, body: new.body, posted_at: tx.now }

@@ -1,6 +1,7 @@
 import json
+import tasks
 import server/scenarios { move_clock }
-import ../samples { day, sample_offer }
+import ../samples { day, loan_for, sample_offer }
 import ../scenes { new_bank, offer_body, with_server }
 
 with scenarios
@@ -46,5 +47,67 @@ test "dates that are past, far off or backward are refused" {
 
     expect status_with == [400, 400, 400, 201]
     expect bank.manager.post("/offers", body.replace("{day(9)}", "9999-12-31")).status() == 400
+  })
+}
+
+test "overlapping audiences share their room" {
+  with_server(() => {
+    bank = new_bank("north")
+    expect bank.room_for(loan_for([], 1)) == 0
+
+    // Over the ten days, students open 20 pages and savers 30.
+    bank.add_regulars("student", 2, ["students"])
+    bank.add_regulars("saver", 3, ["savers"])
+    broad = bank.promise(loan_for([], 35))
+    expect bank.room_for(loan_for(["students"], 1)) == 15
+    expect bank.manager.post("/offers", offer_body(loan_for(["students"], 16))).status() == 409
+    _ = bank.promise(loan_for(["students"], 15))
+    expect bank.room_for(loan_for(["savers"], 1)) == 0
+
+    // Another category has the page's second place, and then the pages are full.
+    _ = bank.promise(sample_offer("cards", 50).terms)
+    expect bank.room_for(sample_offer("travel", 1).terms) == 0
+
+    expect bank.manager.post("/offers/{broad}/withdrawal", "").status() == 200
+    expect bank.room_for(loan_for(["savers"], 1)) == 30
+    opt_outs = `{"everything":false,"partners":[],"categories":["loans"]}`
+    expect bank.app.put("/readers/saver-0/opt-outs", opt_outs).status() == 200
+    expect bank.room_for(loan_for(["savers"], 1)) == 20
+  })
+}
+
+test "a promise that's short blocks only the offers that would take from it" {
+  with_server(() => {
+    bank = new_bank("north")
+    bank.add_regulars("student", 2, ["students"])
+    _ = bank.promise(loan_for(["students"], 20))
+    bank.add_reader("student-0", ["savers"])
+    expect bank.room_for(loan_for(["students"], 1)) == 0
+    _ = bank.promise(loan_for([], 10))
+  })
+}
+
+test "managers who post at the same time don't get the same room" {
+  with_server(() => {
+    bank = new_bank("north")
+    bank.add_regulars("reader", 1, [])
+    statuses = simulate(only: [], () => {
+      tasks.map_index(3, _ => bank.manager.post("/offers", offer_body(loan_for([], 4))).status())
+    })
+
+    expect statuses.sorted() == [201, 201, 409] and bank.room_for(loan_for([], 1)) == 2
+  })
+}
+
+test "whatever fails, a retry with the same key makes one promise, and isn't refused for it" {
+  with_server(() => {
+    bank = new_bank("north")
+    bank.add_regulars("reader", 1, [])
+    manager = bank.manager.with_header("idempotency-key", "k")
+    body = offer_body(loan_for([], 10))
+    first = simulate(() => manager.post("/offers", body))
+    retry = manager.post("/offers", body)
+    expect retry.status() == 201 and manager.get("/offers").int_at("offers.size") == 1
+    if first.end is :status(201) { expect first.text_at("id") == retry.text_at("id") }
   })
 }

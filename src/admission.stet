@@ -1,0 +1,47 @@
+// Decides whether a new promise fits beside the existing ones.
+import ./allocation { allocate }
+import ./forecast { Forecast }
+import ./offer { Offer }
+import ./plan { Plan }
+
+// An offer that fits comes with the plan that shows it. One that doesn't comes with the most
+// showings that would.
+pub type Verdict = fits(Plan) | only_room_for(Size)
+
+// The new offer is the last of `offers`, which the forecast was made for.
+//
+// Earlier promises keep whatever the forecast had for them, though they may be moved to other
+// readers and days. So one that's already short blocks only the offers that would take from it.
+pub fn decide(forecast: Forecast, offers: [Offer]) -> Verdict {
+  require not offers.is_empty()
+  spec last = offers.size - 1
+
+  claim if result is :fits(plan) {
+    plan.is_possible(forecast.cohorts, offers)
+      and plan.totals(offers.size)[last] * forecast.turnout >= offers[last].owed() * 100
+      and plan.totals(offers.size)[..last] == booked_before(forecast, offers)[..last]
+  }
+
+  before = booked_before(forecast, offers)
+  var wanted = copy before
+  wanted[offers.size - 1] = forecast.to_book(offers[offers.size - 1].owed())
+
+  plan = allocate(forecast.cohorts, offers, wanted)
+  booked = plan.totals(offers.size)
+  if booked != wanted {
+    return :only_room_for(forecast.expected_from(booked.sum() - before.sum()))
+  }
+
+  if not plan.is_possible(forecast.cohorts, offers) { panic("a flow keeps to its capacities") }
+  :fits(plan)
+}
+
+// What the forecast has for each offer if the last one is left out.
+fn booked_before(forecast: Forecast, offers: [Offer]) -> List<Size> {
+  require not offers.is_empty()
+  claim result.size == offers.size
+
+  var wanted = offers.map(offer => forecast.to_book(offer.owed()))
+  wanted[offers.size - 1] = 0
+  allocate(forecast.cohorts, offers, wanted).totals(offers.size)
+}

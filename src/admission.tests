@@ -1,0 +1,28 @@
+import ./samples { at, forecast_of, reader_with, sample_offer }
+import ./small_worlds { World }
+
+test "an offer fits just when some way of filling the pages has all of it and costs the rest nothing" (
+  world: World,
+) {
+  (first, second, new) = (world.offers[0], world.offers[1], world.offers[2])
+  outcomes =
+    world.outcomes().filter(counts => counts[0] <= first.showings and counts[1] <= second.showings)
+  best = outcomes.map(counts => counts[0] + counts[1]).max()
+  room = outcomes.filter(counts => counts[0] + counts[1] == best).map(counts => counts[2]).max()
+
+  offers = world.real_offers()
+  match decide(forecast_of(world.real_readers(), offers, at(0, 0)), offers) {
+    :fits(_) => expect (room else 0) >= new.showings
+    :only_room_for(found) => expect found < new.showings and room == Int(found)
+  }
+}
+
+test "a lower turnout leaves less room" {
+  // The last week had half of the average, and the next ten days repeat 30 pages.
+  readers = [reader_with([(-28, 20), (-21, 10), (-14, 5), (-7, 5)])]
+  for showings in [15, 16] {
+    offers = [sample_offer("a", showings)]
+    verdict = decide(forecast_of(readers, offers, at(0, 0)), offers)
+    expect if showings == 15 { verdict is :fits(_) } else { verdict is :only_room_for(15) }
+  }
+}
