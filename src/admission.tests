@@ -1,3 +1,4 @@
+import random
 import ./samples { at, forecast_of, reader_with, sample_offer }
 import ./small_worlds { World }
 
@@ -25,4 +26,32 @@ test "a lower turnout leaves less room" {
     verdict = decide(forecast_of(readers, offers, at(0, 0)), offers)
     expect if showings == 15 { verdict is :fits(_) } else { verdict is :only_room_for(15) }
   }
+}
+
+test "a tenth of the readers give nearly the room that all of them do" {
+  set_time_limit(120s)
+  var rng = random.new(each(1, 2, 3))
+  readers = List.filled_by(3_000, number => {
+    keenness = 1 + rng.below(7)
+    var reader = reader_with([])
+    for day in -7..0 {
+      if rng.below(8) < keenness { reader.usage.record(at(day, 9), 1 + rng.below(keenness)) }
+    }
+
+    if rng.below(3) == 0 { reader.segments.push("savers") }
+    if number < 20 { reader.segments.push("private") }
+    reader
+  })
+
+  var offers = [sample_offer("loans", 30_000), sample_offer("rival", 1_000_000)]
+  offers[1].terms.category = "loans"
+  offers[1].terms.audience.all_of = [each("savers", "private")]
+  offers[1].terms.max_per_reader = 10
+
+  :only_room_for(exact) =
+    decide(forecast_of(readers, offers, at(0, 0)), offers) else panic("it fit")
+  sampled = forecast_of(readers, offers, at(0, 0), max_work: 3_000)
+  :only_room_for(rough) = decide(sampled, offers) else panic("it fit")
+  expect sampled.cohorts.size <= 350 and exact > 0
+  expect (rough - exact).abs() * 100 <= exact * 3
 }

@@ -6,6 +6,7 @@
 import time { Date }
 import ./offer { Offer }
 import ./reader { Reader }
+import ./sampling { Prospect }
 import ./usage { Usage, day_of, kept_weeks }
 
 // The most times that one reader may be shown an offer, which is named by its position.
@@ -27,7 +28,7 @@ pub fn Forecast.to_book(self, showings: Size) -> Size { (showings * 100).ceil_di
 
 pub fn Forecast.expected_from(self, booked: Size) -> Size { booked * @turnout / 100 }
 
-// Calls its argument with each of a brand's readers.
+// Calls its argument with each of a brand's readers, in the same order every time.
 pub type EachReader = fn(fn(Reader))
 
 // A brand's use over the weeks before today. `pages_by_week` begins with the latest.
@@ -111,18 +112,78 @@ fn cohort_of(
   Cohort { readers: 1, allowances, days }
 }
 
-// Covers the time from `now` to the end of the last of these offers.
-pub fn forecast(each_reader: EachReader, offers: [Offer], now: Moment) -> Forecast {
+// The days that an offer has left, as a bit for each day of the cycle that they fall on, and the
+// number of times that they go round it.
+data Span { cycle_days: u32, cycles: Size }
+
+fn Traffic.span_of(self, offer: Offer, dates: [Date]) -> Span {
+  length = 7 * @weeks()
+  var cycle_days: u32 = 0, days = 0
+  for days_ahead, date in dates {
+    if offer.terms.runs_on(date) {
+      cycle_days |= 1 << (days_ahead % length)
+      days += 1
+    }
+  }
+
+  Span { cycle_days, cycles: days.ceil_div(length) }
+}
+
+fn find_prospects(
+  each_reader: EachReader,
+  traffic: Traffic,
+  offers: [Offer],
+  dates: [Date],
+) -> List<Prospect> {
+  spans = offers.map(offer => traffic.span_of(offer, dates))
+  var prospects = List<Prospect>(), position = 0
+  each_reader(reader => {
+    cycle = traffic.cycle_of(reader.usage)
+    var active_days: u32 = 0
+    for day, pages in cycle {
+      if pages > 0 { active_days |= 1 << day }
+    }
+
+    var prospect = Prospect { position, offers: 0, pages: cycle.sum(), work: 0 }
+    for index, offer in offers {
+      shared_days = (active_days & spans[index].cycle_days).count_ones()
+      if shared_days > 0 and can_reach(offer, reader) {
+        prospect.offers |= 1 << index
+        prospect.work += 1 + shared_days * spans[index].cycles
+      }
+    }
+
+    if prospect.offers != 0 { prospects.push(prospect) }
+    position += 1
+  })
+
+  prospects
+}
+
+// Covers the time from `now` to the end of the last of these offers. Readers are sampled if the
+// forecast would have more than about `max_work` allowances.
+pub fn forecast(
+  each_reader: EachReader,
+  offers: [Offer],
+  now: Moment,
+  max_work: Size = 500_000,
+) -> Forecast {
+  require offers.size <= sampling.max_offers
+
   var traffic = Traffic { today: day_of(now), first_day: day_of(now) }
   each_reader(reader => traffic.add(reader.usage))
   turnout = traffic.turnout() else return Forecast {}
   last_day = offers.map(offer => offer.terms.ends).max() else return Forecast {}
   dates = time.date(now).through(last_day)
+  chosen = sampling.choose(find_prospects(each_reader, traffic, offers, dates), max_work)
 
-  var cohorts = List<Cohort>()
+  var cohorts = List<Cohort>(), position = 0
   each_reader(reader => {
-    cohort = cohort_of(reader, traffic, offers, dates, now)
-    if not cohort.days.is_empty() { cohorts.push(cohort) }
+    if chosen.get(position) is some(readers) {
+      cohorts.push(Cohort { ..cohort_of(reader, traffic, offers, dates, now), readers })
+    }
+
+    position += 1
   })
 
   Forecast { turnout, cohorts }

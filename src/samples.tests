@@ -35,8 +35,13 @@ pub fn reader_with(visits: [(Int, Size)]) -> Reader {
   reader
 }
 
-pub fn forecast_of(readers: [Reader], offers: [Offer], now: Moment) -> Forecast {
-  forecast.forecast(visit => for reader in readers { visit(reader) }, offers, now)
+pub fn forecast_of(
+  readers: [Reader],
+  offers: [Offer],
+  now: Moment,
+  max_work: Size = 1_000_000,
+) -> Forecast {
+  forecast.forecast(visit => for reader in readers { visit(reader) }, offers, now, max_work)
 }
 
 // Loans compete with each other.
