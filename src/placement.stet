@@ -1,6 +1,7 @@
 // Decides which offers go on a page, and counts their showings.
 import time { Date }
 import ./offer { Offer }
+import ./pacing
 import ./reader { Reader, times_on }
 
 pub const places_per_page = 2
@@ -62,8 +63,9 @@ pub fn load_page(
     return shown
   }
 
-  chosen = pick(open.filter(offer => offer.owed() > 0 and reader.may_be_shown(offer, day)))
+  chosen = pick(pacing.ranked(open, day).filter(offer => reader.may_be_shown(offer, day)))
   reader.add_page(chosen.map(offer => copy offer.id), last_post, now)
+  prove index < reader.pages.size
   match chosen {
     [first, second] => [show(edit reader, first, day), show(edit reader, second, day)]
     [only] => [show(edit reader, only, day)]

@@ -89,6 +89,7 @@ pub fn Reader.may_be_shown(self, offer: Offer, today: Date) -> Bool {
 }
 
 pub fn Reader.count_showing(edit self, offer: Offer, today: Date) {
+  claim identical(self, Reader { ..old self, showings: @showings })
   claim @days_shown(offer.id) == (old self).days_shown(offer.id) + [today]
   claim times_on(@days_shown(offer.id), today)
     == times_on((old self).days_shown(offer.id), today) + 1

@@ -51,6 +51,11 @@ pub fn Bank.visit(self, reader: Str) -> Text {
 
 pub fn Bank.load(self, pages: Str, number: Int) -> Reply { @app.put("{pages}/{number}", "") }
 
+// Has the readers NAME-0, NAME-1 and so on each open one page.
+pub fn Bank.visit_all(self, name: Str, count: Int) {
+  for i in 0..count { expect @load(@visit("{name}-{i}"), 1).status() == 200 }
+}
+
 pub fn titles(page: Reply) -> Text {
   var found = List<Text>()
   for i in 0..page.int_at("items.size") { found.push(page.text_at("items.{i}.title")) }

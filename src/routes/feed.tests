@@ -118,3 +118,21 @@ test "whatever fails, a page that's loaded twice at once and then retried counts
     expect titles(bank.load(pages, 1)) == "1 loans" and bank.delivered(id) == 1
   })
 }
+
+test "an offer is spread over its days, and catches up after a quiet one" {
+  with_server(() => {
+    bank = new_bank("north")
+    bank.add_regulars("reader", 5, [])
+    _ = bank.add_posts(1)
+    id = bank.promise(sample_offer("loans", 20).terms)
+
+    var totals = List<Int>()
+    for readers in [5, 5, 0, 5] {
+      bank.visit_all("reader", readers)
+      totals.push(bank.delivered(id))
+      move_clock(24h)
+    }
+
+    expect totals == [2, 4, 4, 8]
+  })
+}
