@@ -81,6 +81,24 @@ fn Network.add_cohort(edit self, position: Size, cohort: Cohort, offers: [Offer]
   }
 }
 
+// The nodes that the source could still send more to are on one side of a minimum cut. Offers that
+// are connected on that side are held back by the same pages.
+fn Network.bottlenecks(self, is_source_side: [Bool]) -> List<List<Size>> {
+  var connected = graph.UnionFind.new()
+  for (from, to) in @edges {
+    if from != source and is_source_side[from] and is_source_side[to] {
+      _ = connected.union(from, to)
+    }
+  }
+
+  var groups = Map<Size, List<Size>>()
+  for offer, node in @offer_nodes {
+    if is_source_side[node] { groups.get_or_insert(connected.find(node), []).push(offer) }
+  }
+
+  groups.values()
+}
+
 // Books as many showings as it can, up to `wanted` for each offer.
 pub fn allocate(cohorts: [Cohort], offers: [Offer], wanted: [Size]) -> Plan {
   require wanted.size == offers.size
@@ -103,5 +121,5 @@ pub fn allocate(cohorts: [Cohort], offers: [Offer], wanted: [Size]) -> Plan {
     if count > 0 { bookings[cohort].push(Booking { day, offer, count }) }
   }
 
-  Plan { bookings }
+  Plan { bookings, bottlenecks: network.bottlenecks(flow.is_source_side) }
 }

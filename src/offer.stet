@@ -44,8 +44,19 @@ pub fn Terms.runs_on(self, day: Date) -> Bool { @starts <= day <= @ends }
 // An offer that has left `open` never goes back, even if the clock does.
 pub type Stage = open | withdrawn
 
-pub data Offer { id: Text, terms: Terms, delivered: Size = 0, stage: Stage = :open }
-  where delivered <= terms.showings
+// `rivals` are the ids of the offers that are short of the same pages.
+pub data Shortfall { since: Moment, showings: Size, rivals: List<Text> }
+
+// What the latest review of the brand found for an offer.
+pub data Outlook { made_at: Moment, shortfall: Shortfall? }
+
+pub data Offer {
+  id: Text,
+  terms: Terms,
+  delivered: Size = 0,
+  stage: Stage = :open,
+  outlook: Outlook? = none,
+} where delivered <= terms.showings
 
 pub fn Offer.owed(self) -> Size { @terms.showings - @delivered }
 

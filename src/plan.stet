@@ -6,8 +6,9 @@ import ./placement { places_per_page }
 // So many showings of an offer to a cohort. `day` and `offer` are positions in their lists.
 pub data Booking { day: Size, offer: Size, count: Size }
 
-// `bookings` has a list for each of the forecast's cohorts.
-pub data Plan { bookings: List<List<Booking>> }
+// `bookings` has a list for each of the forecast's cohorts. A bottleneck is a group of offers that
+// didn't get all they wanted, and where one could have more only if another had less.
+pub data Plan { bookings: List<List<Booking>>, bottlenecks: List<List<Size>> = [] }
 
 // How many showings each offer has.
 pub fn Plan.totals(self, offer_count: Size) -> List<Size> {
