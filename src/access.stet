@@ -22,6 +22,9 @@ pub fn viewer_for(state: State, caller: http.SignedIn<Text>, roles: [Role]) -> V
   Viewer { rows: private_rows.read_as(key.brand) }
 }
 
+// A review has no caller. package.stet lets only reviews.stet call this.
+pub fn viewer_for_review(brand: Str) -> Viewer { Viewer { rows: private_rows.read_as(brand) } }
+
 pub fn Viewer.brand(self) -> Str { @rows.owner }
 
 // The key of one of the brand's rows.

@@ -10,6 +10,7 @@ import server/http
 import server/private_rows
 import server/saved_state
 import ./access
+import ./reviews
 import ./routes/brands
 import ./routes/feed
 import ./routes/offers
@@ -17,8 +18,13 @@ import ./routes/posts
 import ./routes/readers
 import ./state { database, operator_role }
 
-// A brand's rows can only be read for a caller who holds one of its keys, or by the rules.
-claim never uses private_rows.read_as except [access.viewer_for, state.State.rules]
+// A brand's rows can only be read for a caller who holds one of its keys, for its review, or by the
+// rules.
+claim never uses private_rows.read_as except [
+  access.viewer_for,
+  access.viewer_for_review,
+  state.State.rules,
+]
 
 fn add_routes(edit router: http.Router<Text>) {
   brands.add_routes(edit router)
@@ -26,6 +32,7 @@ fn add_routes(edit router: http.Router<Text>) {
   readers.add_routes(edit router)
   feed.add_routes(edit router)
   offers.add_routes(edit router)
+  reviews.run_in_background(edit router)
   router.health("/healthz", () => true)
 }
 

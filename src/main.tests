@@ -34,7 +34,10 @@ fn set_up_brand(name: Str) -> Customer {
 
 test "each route keeps brands apart" {
   set_time_limit(5m)
-  access_test.run(with_server, set_up_brand)
+
+  // An offer that raises a warning has no room to be posted again, which this test needs. So
+  // reviews.tests checks who sees warnings.
+  access_test.run(with_server, set_up_brand, [:untested("GET /warnings")])
 }
 
 test "no sequence of requests breaks a rule" (seed: request_search.Seed) {

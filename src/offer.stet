@@ -42,7 +42,7 @@ pub data Terms is Json {
 pub fn Terms.runs_on(self, day: Date) -> Bool { @starts <= day <= @ends }
 
 // An offer that has left `open` never goes back, even if the clock does.
-pub type Stage = open | withdrawn
+pub type Stage = open | withdrawn | ended
 
 // `rivals` are the ids of the offers that are short of the same pages.
 pub data Shortfall { since: Moment, showings: Size, rivals: List<Text> }
@@ -65,6 +65,6 @@ pub type Status = scheduled | running | delivered | fell_short | withdrawn
 pub fn Offer.status(self, today: Date) -> Status {
   if @owed() == 0 { return :delivered }
   if @stage is :withdrawn { return :withdrawn }
-  if today > @terms.ends { return :fell_short }
+  if @stage is :ended or today > @terms.ends { return :fell_short }
   if today < @terms.starts { :scheduled } else { :running }
 }

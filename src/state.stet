@@ -55,6 +55,8 @@ pub State is store.Tables
 pub const database = saved_state.Database<State>.new()
 
 pub State is saved_state.Stored {
+  keeps_jobs = true
+
   fn check_caller(self, user: saved_state.AppUser, _now: Moment) {
     if user.key_hash is not none and not @keys.has(user.id) {
       fail error.new(401, code: "key_revoked")
@@ -92,8 +94,17 @@ pub State is saved_state.Stored {
         offer = new_row?.read(rows) else return false
         is_manager = before.has_role(tx.user_id, brand, :manager)
         was = old_row?.read(rows) else return is_manager and offer.id == id
-        keeps_stage = offer.stage == was.stage or (was.stage is :open and is_manager)
-        offer.id == id and offer.terms == was.terms and keeps_stage
+        is_review = tx.user_id == ""
+        may_take_stage = match offer.stage {
+          :open => false
+          :withdrawn => is_manager
+          :ended => is_review and offer.terms.ends < time.date(tx.now)
+        }
+
+        offer.id == id
+          and offer.terms == was.terms
+          and (offer.stage == was.stage or (was.stage is :open and may_take_stage))
+          and (offer.outlook == was.outlook or is_review)
       }),
     )
 

@@ -1,5 +1,6 @@
 // These tests break each rule in `State.rules` on purpose. The routes never do, so nothing else
 // would notice if a rule were weakened or removed.
+import ./offer { Outlook }
 import ./samples { day, sample_offer }
 
 fn noon() -> Moment { day(0).start_of_day() + 12h }
@@ -78,6 +79,14 @@ test "only a brand's managers make and withdraw its promises, whose terms never 
     expect broken_by_offer("north manager", offer) == ""
     for other in ["north app", "south manager", ""] { expect broken_by_offer(other, offer) == rule }
   }
+
+  reviewed = Offer {
+    ..sample_offer("loans", 5),
+    outlook: Outlook { made_at: noon(), shortfall: none },
+  }
+
+  expect broken_by_offer("", reviewed) == "" and broken_by_offer("south manager", reviewed) == rule
+  expect broken_by_offer("", Offer { ..sample_offer("loans", 5), stage: :ended }) == rule
 
   expect broken_by_offer("north manager", sample_offer("loans", 6)) == rule
   expect broken_by_offer("north manager", sample_offer("cards", 5)) == rule

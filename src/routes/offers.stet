@@ -10,6 +10,7 @@ import ../forecast { forecast }
 import ../names { Body, Title }
 import ../offer { Offer, Status, Terms }
 import ../paging { Paging }
+import ../reviews
 import ../state { Post, State, database }
 
 pub fn add_routes(edit router: http.Router<Text>) {
@@ -20,6 +21,7 @@ pub fn add_routes(edit router: http.Router<Text>) {
   router.read("GET /offers", list_offers)
   router.read("GET /offers/:id", show_offer)
   router.write("POST /offers/:id/withdrawal", withdraw_offer)
+  router.read("GET /warnings", list_warnings)
 }
 
 // These bound the work of a forecast.
@@ -133,6 +135,7 @@ fn save_offer(
     post = Post { title: new.title, body: new.body, posted_at: tx.now }
     state.offers.insert(viewer.key(offer.id), viewer.own(offer))
     state.promoted_posts.insert(viewer.key(offer.id), viewer.own(post))
+    reviews.request(edit tx, viewer.brand())
     Created(offer_json(state, viewer, offer, today)).respond()
   })
 }
@@ -168,6 +171,44 @@ fn withdraw_offer(caller: SignedIn<Text>, request: Request, id: Str) -> Response
     if offer.status(today) is :fell_short { fail error.conflict("it has ended", code: "ended") }
     if offer.stage is :open { offer.stage = :withdrawn }
     state.offers.put(viewer.key(id), viewer.own(offer))
+    reviews.request(edit tx, viewer.brand())
     http.json_of(200, offer_json(state, viewer, offer, today))
+  })
+}
+
+data Warning {
+  offer: Text,
+  title: Text,
+  promised: Size,
+  delivered: Size,
+  likely_short_by: Size,
+  rivals: List<Text>,
+  since: Moment,
+  reviewed_at: Moment,
+}
+
+data WarningList is Json { warnings: List<Warning> }
+
+fn list_warnings(caller: SignedIn<Text>, request: Request) -> WarningList {
+  database.read(request, state => {
+    viewer = access.viewer_for(state, caller, [:manager])
+    warnings = viewer.open_offers(state).filter_map(offer => {
+      outlook = try offer.outlook
+      shortfall = try outlook.shortfall
+      if offer.owed() == 0 { return none }
+
+      Warning {
+        offer: offer.id,
+        title: viewer.promoted_post(state, offer.id).title,
+        promised: offer.terms.showings,
+        delivered: offer.delivered,
+        likely_short_by: min(shortfall.showings, offer.owed()),  // It may have gained since.
+        rivals: shortfall.rivals,
+        since: shortfall.since,
+        reviewed_at: outlook.made_at,
+      }
+    })
+
+    WarningList { warnings }
   })
 }

@@ -1,0 +1,83 @@
+// Reviews each brand's open offers against a fresh forecast, every hour and whenever they change.
+import cores
+import error
+import tasks
+import time
+import server/http
+import server/jobs
+import server/saved_state { Tx }
+import ./access
+import ./forecast { forecast }
+import ./offer { Offer, Outlook }
+import ./outlook { outlooks }
+import ./state { State, database }
+
+// A job's owner and its value are both a brand's id.
+data Reviews {}
+Reviews is jobs.Queue { name = "reviews" }
+
+pub fn run_in_background(edit router: http.Router<Text>) {
+  router.background(() => jobs.every(database, "hourly review", 1h, start_hour))
+  router.background(() => {
+    options = jobs.Options {
+      max_concurrent: 2,
+      max_concurrent_per_owner: 1,
+      try_timeout: 5m,
+      limits: tasks.Limits { cpu: :total(60s) },
+    }
+
+    Reviews {}.run(database, :exact, review, save_review, options)
+  })
+}
+
+// This replaces a review that's waiting, or one that has begun on the offers as they were.
+pub fn request(edit tx: Tx, brand: Str) {
+  Reviews {}.remove_for(edit tx, brand)
+  Reviews {}.add(edit tx, brand, brand)
+}
+
+// Closes the offers whose last day is over, and asks for a review of the rest.
+fn start_hour(edit state: State, edit tx: Tx) {
+  for brand in state.brands.all().keys() {
+    viewer = access.viewer_for_review(brand)
+    open = viewer.open_offers(state)
+    for offer in open {
+      if offer.terms.ends < time.date(tx.now) {
+        state.offers.put(viewer.key(offer.id), viewer.own(Offer { ..offer, stage: :ended }))
+      }
+    }
+
+    if not open.is_empty() { request(edit tx, brand) }
+  }
+}
+
+// Returns an outlook for each open offer, by its id.
+fn review(job: jobs.Job<Text>) -> Map<Text, Outlook> {
+  (state, now) = (database.state(), Clock.now())
+  found = cores.compute(() => {
+    viewer = access.viewer_for_review(job.value)
+    offers = viewer.open_offers(state)
+    expected = forecast(visit => viewer.each_reader(state, visit), offers, now)
+
+    var by_id = Map<Text, Outlook>()
+    for position, outlook in outlooks(expected, offers, now) {
+      by_id[offers[position].id] = outlook
+    }
+
+    by_id
+  })
+
+  found else fail error.stopped("the review was interrupted")
+}
+
+fn save_review(edit state: State, edit tx: Tx, brand: Text, found: Map<Text, Outlook>) {
+  viewer = access.viewer_for_review(brand)
+  for offer in viewer.open_offers(state) {
+    outlook = found.get(offer.id) else continue  // It was accepted after the review began.
+    if offer.outlook?.shortfall is none and outlook.shortfall is some(shortfall) {
+      tx.log_after_commit("offer {offer.id} is likely to be {shortfall.showings} showings short")
+    }
+
+    state.offers.put(viewer.key(offer.id), viewer.own(Offer { ..offer, outlook }))
+  }
+}

@@ -1,0 +1,100 @@
+import server/scenarios { becomes_true, checkpoint, kill, move_clock, start, wait }
+import ./samples { loan_for }
+import ./scenes { Bank, new_bank, with_server }
+
+with scenarios
+
+fn warning_count(bank: Bank) -> Int { bank.manager.get("/warnings").int_at("warnings.size") }
+
+// Moves on to just after 09:00, by when that hour's review has run.
+fn next_morning() {
+  move_clock(24h)
+  wait(5s)
+}
+
+test "a promise that readers keep up with is delivered in full, with no warning" {
+  with_server(() => {
+    bank = new_bank("north")
+    bank.add_regulars("reader", 3, [])
+    _ = bank.add_posts(1)
+    id = bank.promise(loan_for([], 30))
+    for _ in 0..10 {
+      bank.visit_all("reader", 3)
+      next_morning()
+      expect warning_count(bank) == 0
+    }
+
+    offer = bank.manager.get("/offers/{id}")
+    expect offer.int_at("delivered") == 30 and offer.text_at("status") == "delivered"
+  })
+}
+
+test "managers are warned while there's still time, when visits fall off" {
+  with_server(() => {
+    bank = new_bank("north")
+    bank.add_regulars("reader", 5, [])
+    _ = bank.add_posts(1)
+    id = bank.promise(loan_for([], 40))
+    since = checkpoint()
+
+    // One reader in five now comes. The first day of that leaves just enough room.
+    bank.visit_all("reader", 1)
+    next_morning()
+    expect warning_count(bank) == 0
+
+    bank.visit_all("reader", 1)
+    next_morning()
+    warnings = bank.manager.get("/warnings")
+    expect warnings.text_at("warnings.0.offer") == id
+    expect warnings.int_at("warnings.0.likely_short_by") == 6  // 38 are owed, and 40 pages at 81%.
+    expect since.was_logged("6 showings short")
+
+    kill()
+    start([])
+    next_morning()
+    later = bank.manager.get("/warnings")
+    expect later.text_at("warnings.0.since") == warnings.text_at("warnings.0.since")
+    expect later.int_at("warnings.0.likely_short_by") > 6
+  })
+}
+
+test "opt-outs raise a warning for rivals, which lasts until there is room again" {
+  with_server(() => {
+    bank = new_bank("north")
+    bank.add_regulars("reader", 2, [])
+    ids = [10, 10].map(showings => bank.promise(loan_for([], showings)))
+    opt_outs = `{"everything":true,"partners":[],"categories":[]}`
+    expect bank.app.put("/readers/reader-0/opt-outs", opt_outs).status() == 200
+    move_clock(1h)
+    expect becomes_true(5s, () => warning_count(bank) == 2)
+    expect bank.manager.get("/warnings").text_at("warnings.0.rivals.0") == ids[1]
+    expect warning_count(new_bank("south")) == 0 and bank.app.get("/warnings").status() == 403
+
+    // Today's visit at 09:00 didn't come, so the other offer is still one short.
+    expect bank.manager.post("/offers/{ids[1]}/withdrawal", "").status() == 200
+    wait(5s)
+    warnings = bank.manager.get("/warnings")
+    expect warnings.int_at("warnings.size") == 1
+    expect warnings.int_at("warnings.0.likely_short_by") == 1
+
+    bank.add_regulars("newcomer", 1, [])
+    move_clock(1h)
+    expect becomes_true(5s, () => warning_count(bank) == 0)
+  })
+}
+
+test "an offer that has ended stays ended if the clock goes back" {
+  with_server(() => {
+    bank = new_bank("north")
+    bank.add_regulars("reader", 1, [])
+    _ = bank.add_posts(1)
+    id = bank.promise(loan_for([], 5))
+    move_clock(24h * 10)
+    wait(5s)
+    move_clock(-48h)
+    bank.visit_all("reader", 1)
+    offer = bank.manager.get("/offers/{id}")
+    expect offer.int_at("delivered") == 0 and offer.text_at("status") == "fell_short"
+    expect warning_count(bank) == 0
+  })
+}
