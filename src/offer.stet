@@ -48,7 +48,16 @@ pub type Stage = open | withdrawn | ended
 pub data Shortfall { since: Moment, showings: Size, rivals: List<Text> }
 
 // What the latest review of the brand found for an offer.
-pub data Outlook { made_at: Moment, shortfall: Shortfall? }
+pub data Outlook {
+  made_at: Moment,
+  shortfall: Shortfall?,
+
+  // What it has to have delivered by the end of that day, if the days after are to be enough.
+  needed_by_tonight: Size = 0,
+
+  // What it owes, for each thousand chances that it has left to be shown.
+  pressure: Size = 0,
+}
 
 pub data Offer {
   id: Text,
@@ -56,7 +65,7 @@ pub data Offer {
   delivered: Size = 0,
   stage: Stage = :open,
   outlook: Outlook? = none,
-} where delivered <= terms.showings
+} where delivered <= terms.showings and (outlook?.needed_by_tonight else 0) <= terms.showings
 
 pub fn Offer.owed(self) -> Size { @terms.showings - @delivered }
 

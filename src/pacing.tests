@@ -1,3 +1,4 @@
+import ./offer { Outlook }
 import ./samples { day, sample_offer }
 
 fn ranked_ids(open: [Offer], day_number: Int) -> Text {
@@ -20,4 +21,21 @@ test "an offer rests at its target, and the one that lags by the largest share g
 
   expect ranked_ids(open, 5) == "small large on-time"
   expect ranked_ids(open, 6) == "small large on-time resting"
+}
+
+fn reviewed(id: Str, delivered: Size, needed_by_tonight: Size, pressure: Size) -> Offer {
+  outlook = Outlook { made_at: Moment.epoch(), shortfall: none, needed_by_tonight, pressure }
+  Offer { ..sample_offer(id, 100), delivered, outlook }
+}
+
+test "lag counts before an even pace, and that before pressure" {
+  open = [
+    reviewed("resting", 70, 70, 900),
+    reviewed("hurrying", 60, 70, 900),
+    reviewed("relaxed", 50, 0, 200),
+    reviewed("pressed", 55, 0, 300),
+    reviewed("lagging", 49, 0, 100),
+  ]
+
+  expect ranked_ids(open, 5) == "lagging pressed relaxed hurrying"
 }
