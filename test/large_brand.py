@@ -1,0 +1,135 @@
+#!/usr/bin/env python3
+"""Runs the built server with a large brand, as many offers as it may have, and a crash.
+
+READERS sets the size of the brand. It prints how long each part took.
+"""
+import http.client
+import json
+import os
+import random
+import subprocess
+import time
+from concurrent.futures import ThreadPoolExecutor
+from datetime import datetime, timedelta, timezone
+
+READERS = int(os.environ.get("READERS", 5_000))
+OFFERS = 60
+OPERATOR = "a-token-for-the-operator-in-tests"
+SEGMENTS = [f"segment-{number}" for number in range(40)]
+NOW = datetime.now(timezone.utc)
+rng = random.Random(1)
+
+
+def call(token, method, path, body=None, status=200):
+    connection = http.client.HTTPConnection("127.0.0.1", int(os.environ["PORT"]), timeout=150)
+    headers = {"authorization": f"Bearer {token}", "content-type": "application/json"}
+    connection.request(method, path, None if body is None else json.dumps(body), headers)
+    response = connection.getresponse()
+    text = response.read()
+    connection.close()
+    assert response.status == status, (method, path, response.status, text[:300])
+    return json.loads(text) if text else None
+
+
+def start():
+    settings = {**os.environ, "OPERATOR_TOKENS": f"olga:{OPERATOR}"}
+    server = subprocess.Popen([os.environ["PROGRAM"]], env=settings, stdout=subprocess.PIPE)
+    assert server.stdout.readline(), "the server didn't start"
+    return server
+
+
+def timed(name, work):
+    began = time.monotonic()
+    result = work()
+    print(f"{name}: {time.monotonic() - began:.2f} s", flush=True)
+    return result
+
+
+def import_readers(app):
+    days = [(NOW - timedelta(days=ago)).isoformat(timespec="seconds") for ago in range(1, 29)]
+    for first in range(0, READERS, 1_000):
+        readers = [
+            {
+                "id": f"reader-{number}",
+                "segments": rng.sample(SEGMENTS, 8),
+                "visits": [
+                    {"at": at, "pages": rng.randint(1, 3)}
+                    for at in rng.sample(days, rng.choice([1, 2, 4, 8, 28]))
+                ],
+            }
+            for number in range(first, min(first + 1_000, READERS))
+        ]
+        call(app, "POST", "/reader-imports", {"readers": readers}, 204)
+
+
+def offer(number, showings):
+    terms = {
+        "partner": f"partner-{number}",
+        "category": f"category-{number % 10}",
+        "audience": {"any_of": SEGMENTS[number % 30:][: number % 6]},
+        "starts": str((NOW + timedelta(minutes=30, days=number // 20)).date()),
+        "ends": str((NOW + timedelta(days=180 - number)).date()),
+        "showings": showings,
+        "max_per_reader": 1 + number % 20,
+        "max_per_reader_per_day": 1 + number % 2,
+    }
+    return {"title": "t" * 200, "body": "b" * 5_000, "terms": terms}
+
+
+def visit(app, number):
+    """Loads a first page twice, and returns the ids of its offers."""
+    feed = f"/readers/reader-{number}/visits"
+    page = f"{feed}/{call(app, 'POST', feed)['id']}/pages/1"
+    items = call(app, "PUT", page)["items"]
+    assert call(app, "PUT", page)["items"] == items
+    offers = [item for item in items if item["type"] == "offer"]
+    assert len({item["category"] for item in offers}) == len(offers) <= 2
+    return [item["id"] for item in offers]
+
+
+def fill_brand(manager, app):
+    """Returns the id of the offer in each showing."""
+    timed(f"importing {READERS} readers", lambda: import_readers(app))
+    for _ in range(10):
+        call(manager, "POST", "/posts", {"title": "t" * 200, "body": "b" * 5_000}, 201)
+
+    def promise(number, showings, status):
+        return call(manager, "POST", "/offers", offer(number, showings), status)
+
+    timed("the other offers", lambda: [promise(n, READERS // 10, 201) for n in range(OFFERS - 1)])
+    room = timed("refusing the last", lambda: promise(OFFERS - 1, 10**9, 409))["room"]
+    print(f"room for {room} showings")
+    timed("accepting the last", lambda: promise(OFFERS - 1, room * 9 // 10, 201))
+    assert promise(OFFERS, 1, 409)["error"] == "over_quota"
+
+    with ThreadPoolExecutor(16) as pool:
+        pages = timed("1,000 visits", lambda: list(pool.map(lambda n: visit(app, n), range(1_000))))
+    return [id for page in pages for id in page]
+
+
+def main():
+    server = start()
+    try:
+        call(OPERATOR, "POST", "/brands", {"id": "north", "name": "North"}, 201)
+        manager, app = (
+            call(OPERATOR, "POST", "/brands/north/keys", {"role": role, "label": role}, 201)["token"]
+            for role in ["manager", "app"]
+        )
+        shown = fill_brand(manager, app)
+        print(f"{len(shown)} showings")
+        os.system(f"grep -E 'VmHWM|VmRSS' /proc/{server.pid}/status")
+
+        server.kill()
+        server.wait()
+        server = timed("restarting", start)
+        offers = call(manager, "GET", "/offers?limit=200")["offers"]
+        assert len(offers) == OFFERS
+        assert all(each["delivered"] == shown.count(each["id"]) for each in offers)
+
+        server.terminate()
+        assert server.wait(60) == 0
+    finally:
+        server.kill()
+
+
+main()
