@@ -4,6 +4,7 @@
 // weekdays, and the difference between a few keen readers and many occasional ones, which is what
 // limits per reader depend on.
 import time { Date }
+import ./matcher { Matcher }
 import ./offer { Offer }
 import ./reader { Reader }
 import ./sampling { Prospect }
@@ -73,45 +74,6 @@ fn Traffic.pages_left_today(self, usage: Usage, hour: time.Hour) -> Size {
   max(min(later, unopened), 0)
 }
 
-// Whether the reader could still add to the offer's showings, on some day.
-fn can_reach(offer: Offer, reader: Reader) -> Bool {
-  offer.owed() > 0 and reader.accepts(offer.terms) and reader.showings_left(offer) > 0
-}
-
-// `dates` begins with today.
-fn cohort_of(
-  reader: Reader,
-  traffic: Traffic,
-  offers: [Offer],
-  dates: [Date],
-  now: Moment,
-) -> Cohort {
-  var allowances = List<Allowance>(), days = List<ReaderDay>()
-  for position, offer in offers {
-    if can_reach(offer, reader) {
-      allowances.push(Allowance { offer: position, limit: reader.showings_left(offer) })
-    }
-  }
-
-  cycle = traffic.cycle_of(reader.usage)
-  pages_today = traffic.pages_left_today(reader.usage, time.time_of_day(now).hour)
-  for days_ahead, date in dates {
-    pages = if days_ahead == 0 { pages_today } else { cycle[days_ahead % cycle.size] }
-    if pages == 0 { continue }
-
-    running = allowances.filter(allowance => offers[allowance.offer].terms.runs_on(date))
-    that_day = running.map(allowance => {
-      Allowance { ..allowance, limit: reader.showings_left_on(offers[allowance.offer], date) }
-    })
-
-    if not that_day.is_empty() {
-      days.push(ReaderDay { days_ahead, pages, allowances: that_day })
-    }
-  }
-
-  Cohort { readers: 1, allowances, days }
-}
-
 // The days that an offer has left, as a bit for each day of the cycle that they fall on, and the
 // number of times that they go round it.
 data Span { cycle_days: u32, cycles: Size }
@@ -129,35 +91,73 @@ fn Traffic.span_of(self, offer: Offer, dates: [Date]) -> Span {
   Span { cycle_days, cycles: days.ceil_div(length) }
 }
 
-fn find_prospects(
-  each_reader: EachReader,
+// What's the same for every reader. `dates` begins with today, and `spans` goes with `offers`.
+type Forecaster {
   traffic: Traffic,
+  hour: time.Hour,
+  dates: List<Date>,
   offers: [Offer],
-  dates: [Date],
-) -> List<Prospect> {
-  spans = offers.map(offer => traffic.span_of(offer, dates))
-  var prospects = List<Prospect>(), position = 0
-  each_reader(reader => {
-    cycle = traffic.cycle_of(reader.usage)
-    var active_days: u32 = 0
-    for day, pages in cycle {
-      if pages > 0 { active_days |= 1 << day }
+  spans: List<Span>,
+  matcher: Matcher,
+}
+
+// The positions of the offers that the reader could still add a showing to, on some day.
+fn Forecaster.offers_for(self, reader: Reader) -> List<Size> {
+  accepted = @matcher.accepted_by(reader)
+  var positions = List<Size>()
+  for position, offer in @offers {
+    is_accepted = ((accepted >> position) & 1) == 1
+    if is_accepted and offer.owed() > 0 and reader.showings_left(offer) > 0 {
+      positions.push(position)
     }
+  }
 
-    var prospect = Prospect { position, offers: 0, pages: cycle.sum(), work: 0 }
-    for index, offer in offers {
-      shared_days = (active_days & spans[index].cycle_days).count_ones()
-      if shared_days > 0 and can_reach(offer, reader) {
-        prospect.offers |= 1 << index
-        prospect.work += 1 + shared_days * spans[index].cycles
-      }
+  positions
+}
+
+fn Forecaster.prospect_for(self, reader: Reader, position: Size) -> Prospect? {
+  cycle = @traffic.cycle_of(reader.usage)
+  var active_days: u32 = 0
+  for day, pages in cycle {
+    if pages > 0 { active_days |= 1 << day }
+  }
+
+  var prospect = Prospect { position, offers: 0, pages: cycle.sum(), work: 0 }
+  for offer in @offers_for(reader) {
+    shared_days = (active_days & @spans[offer].cycle_days).count_ones()
+    if shared_days > 0 {
+      prospect.offers |= 1 << offer
+      prospect.work += 1 + shared_days * @spans[offer].cycles
     }
+  }
 
-    if prospect.offers != 0 { prospects.push(prospect) }
-    position += 1
-  })
+  if prospect.offers == 0 { none } else { prospect }
+}
 
-  prospects
+// A cohort of so many readers like this one.
+fn Forecaster.cohort_for(self, reader: Reader, readers: Size) -> Cohort {
+  offers = @offers_for(reader)
+  cycle = @traffic.cycle_of(reader.usage)
+  pages_today = @traffic.pages_left_today(reader.usage, @hour)
+
+  var days = List<ReaderDay>()
+  for days_ahead, date in @dates {
+    pages = if days_ahead == 0 { pages_today } else { cycle[days_ahead % cycle.size] }
+    if pages == 0 { continue }
+
+    running = offers.filter(offer => @offers[offer].terms.runs_on(date))
+    daily = running.map(offer => Allowance {
+      offer,
+      limit: reader.showings_left_on(@offers[offer], date),
+    })
+
+    if not daily.is_empty() {
+      days.push(ReaderDay { days_ahead, pages, allowances: daily })
+    }
+  }
+
+  in_all = offers.map(offer => Allowance { offer, limit: reader.showings_left(@offers[offer]) })
+  Cohort { readers, allowances: in_all, days }
 }
 
 // Covers the time from `now` to the end of the last of these offers. Readers are sampled if the
@@ -175,16 +175,33 @@ pub fn forecast(
   turnout = traffic.turnout() else return Forecast {}
   last_day = offers.map(offer => offer.terms.ends).max() else return Forecast {}
   dates = time.date(now).through(last_day)
-  chosen = sampling.choose(find_prospects(each_reader, traffic, offers, dates), max_work)
+  forecaster = Forecaster {
+    traffic,
+    hour: time.time_of_day(now).hour,
+    dates,
+    offers,
+    spans: offers.map(offer => traffic.span_of(offer, dates)),
+    matcher: Matcher.new(offers),
+  }
 
-  var cohorts = List<Cohort>(), position = 0
-  each_reader(reader => {
-    if chosen.get(position) is some(readers) {
-      cohorts.push(Cohort { ..cohort_of(reader, traffic, offers, dates, now), readers })
-    }
+  var prospects = List<Prospect>()
+  each_numbered(each_reader, (position, reader) => {
+    if forecaster.prospect_for(reader, position) is some(prospect) { prospects.push(prospect) }
+  })
 
-    position += 1
+  chosen = sampling.choose(prospects, max_work)
+  var cohorts = List<Cohort>()
+  each_numbered(each_reader, (position, reader) => {
+    if chosen.get(position) is some(count) { cohorts.push(forecaster.cohort_for(reader, count)) }
   })
 
   Forecast { turnout, cohorts }
+}
+
+fn each_numbered(each_reader: EachReader, visit: fn(Size, Reader)) {
+  var position = 0
+  each_reader(reader => {
+    visit(position, reader)
+    position += 1
+  })
 }
