@@ -7,17 +7,10 @@ import ./names { Name, Names }
 pub data Audience is Json { all_of: Names = [], any_of: Names = [], none_of: Names = [] }
 
 pub fn Audience.includes(self, segments: [Name]) -> Bool {
-  claim if result {
-    every segment in @all_of { segments.has(segment) }
-  }
-
-  claim if result {
-    every segment in @none_of { not segments.has(segment) }
-  }
-
-  claim if result {
-    @any_of.is_empty() or any segment in @any_of { segments.has(segment) }
-  }
+  spec has_all = every segment in @all_of { segments.has(segment) }
+  spec has_any = any segment in @any_of { segments.has(segment) }
+  spec has_none = every segment in @none_of { not segments.has(segment) }
+  claim result == (has_all and has_none and (has_any or @any_of.is_empty()))
 
   @all_of.all(segment => segments.has(segment))
     and not @none_of.any(segment => segments.has(segment))

@@ -35,6 +35,7 @@ fn lag(offer: Offer, today: Date) -> Size {
 // with the fewest chances to spare.
 pub fn ranked(open: [Offer], today: Date) -> List<Offer> {
   claim every offer in result { open.has(offer) and offer.delivered < offer.terms.showings }
+  claim every offer in open { offer.delivered >= target(offer, today) or result.has(offer) }
 
   wanting = open.filter(offer => offer.delivered < target(offer, today))
   wanting.sorted_by(offer => {

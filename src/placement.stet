@@ -53,8 +53,23 @@ pub fn load_page(
     }
   }
 
+  // An offer that isn't on the page gains no showing, and loses none.
+  claim every id: Text {
+    result.any(offer => offer.id == id) or reader.days_shown(id) == (old reader).days_shown(id)
+  }
+
+  // A new page isn't left without an offer while one is due that the reader may be shown.
+  claim if not is_reload and result.is_empty() {
+    every offer in open {
+      offer.delivered >= pacing.target(offer, today) or not (old reader).may_be_shown(offer, today)
+    }
+  }
+
   // The page is then part of the visit, so loading it again is a reload.
   claim index < reader.pages.size
+  claim if not is_reload {
+    reader.pages[index].offers == result.map(offer => copy offer.id)
+  }
 
   day = time.date(now)
   if index < reader.pages.size {

@@ -70,7 +70,11 @@ pub fn Reader.accepts(self, terms: Terms) -> Bool {
 
 pub fn Reader.days_shown(self, offer_id: Str) -> [Date] { @showings.get(offer_id) else return [] }
 
-pub fn times_on(days: [Date], day: Date) -> Size { days.count(each => each == day) }
+pub fn times_on(days: [Date], day: Date) -> Size {
+  claim result <= days.size and (result > 0) == days.has(day)
+
+  days.count(each => each == day)
+}
 
 // How many more times the offer's limits let the reader see it, in all and on one day.
 pub fn Reader.showings_left(self, offer: Offer) -> Int {
