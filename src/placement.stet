@@ -1,10 +1,18 @@
 // Decides which offers go on a page, and counts their showings.
 import time { Date }
-import ./offer { Offer }
+import ./offer { Offer, Terms }
 import ./pacing
 import ./reader { Reader, times_on }
 
 pub const places_per_page = 2
+
+spec fn is_meant_for(reader: Reader, terms: Terms, today: Date) -> Bool {
+  not reader.opt_outs.everything
+    and not reader.opt_outs.partners.has(terms.partner)
+    and not reader.opt_outs.categories.has(terms.category)
+    and terms.audience.includes(reader.segments)
+    and terms.starts <= today <= terms.ends
+}
 
 // Loads the page at `index` of the reader's visit, and returns its offers with their new counts.
 // `open` is all of the brand's open offers.
@@ -20,13 +28,7 @@ pub fn load_page(
   spec is_reload = index < (old reader).pages.size
 
   // Opt-outs, audiences and dates hold on every page, new or reloaded.
-  claim every offer in result {
-    not (old reader).opt_outs.everything
-      and not (old reader).opt_outs.partners.has(offer.terms.partner)
-      and not (old reader).opt_outs.categories.has(offer.terms.category)
-      and offer.terms.audience.includes((old reader).segments)
-      and offer.terms.starts <= today <= offer.terms.ends
-  }
+  claim every offer in result { is_meant_for(old reader, offer.terms, today) }
 
   // Competing offers never share a page.
   claim result.size <= 2
@@ -47,6 +49,7 @@ pub fn load_page(
       reader.days_shown(offer.id) == (old reader).days_shown(offer.id) + [today]
         and reader.days_shown(offer.id).size <= offer.terms.max_per_reader
         and times_on(reader.days_shown(offer.id), today) <= offer.terms.max_per_reader_per_day
+        and offer.delivered <= offer.terms.showings
         and any was in open {
           was.id == offer.id and was.terms == offer.terms and offer.delivered == was.delivered + 1
         }
@@ -61,14 +64,21 @@ pub fn load_page(
   // A new page isn't left without an offer while one is due that the reader may be shown.
   claim if not is_reload and result.is_empty() {
     every offer in open {
-      offer.delivered >= pacing.target(offer, today) or not (old reader).may_be_shown(offer, today)
+      offer.delivered >= pacing.target(offer, today)
+        or not is_meant_for(old reader, offer.terms, today)
+        or (old reader).days_shown(offer.id).size >= offer.terms.max_per_reader
+        or times_on((old reader).days_shown(offer.id), today) >= offer.terms.max_per_reader_per_day
     }
   }
 
-  // The page is then part of the visit, so loading it again is a reload.
+  // The visit then has the page and its offers for good, so loading it again is a reload.
   claim index < reader.pages.size
   claim if not is_reload {
     reader.pages[index].offers == result.map(offer => copy offer.id)
+  }
+
+  claim every earlier in 0..(old reader).pages.size {
+    reader.pages[earlier].offers == (old reader).pages[earlier].offers
   }
 
   day = time.date(now)
