@@ -21,3 +21,27 @@
 5. Reloading never counts as another showing, and each showing is counted exactly once.
 6. An offer is shown only to its audience, on its dates, and no more often than was promised.
 7. One brand never sees or changes another's posts, readers or offers.
+
+## Other rules
+- A brand with no use before today has no room for any offer. Importing past use gives it some.
+- In a brand's first week, the weekdays that it hasn't seen are forecast to have no pages. Today
+  counts only for the hours that are left.
+- An offer can't start in the past, and runs on both its first and its last day.
+- An offer's terms never change. Withdraw it and post another, whose limits per reader start afresh.
+- An offer that has ended short can't be withdrawn. One that has closed stays closed, even if the
+  clock goes back.
+- An offer that has been delivered in full still counts toward a brand's 60 open ones, until its
+  last day is over or it's withdrawn.
+- If the brand's offers keep changing while a new one is assessed, the fifth try gets 409 `try_again`.
+- Posts come newest first. Offers come after the second and the seventh, or at the end of a shorter
+  page. A page with no posts has no offers, and counts nothing.
+- A visit's pages are first loaded in order, and it has at most 500. Only a reader's latest visit
+  can be loaded.
+- A reload has fresh posts and the same offers. An offer drops off if it has stopped, or the reader
+  has opted out or left its audience, and nothing takes its place.
+- An import replaces a reader's segments and past use, and keeps their opt-outs and showings. A
+  visit in the future is refused.
+- Brands, segments, partners and categories are named by 1 to 64 lower-case letters, digits, `-` or
+  `_`. A list has at most 200 names.
+- A title has at most 200 characters, and a body 5,000. A brand has at most 100,000 posts. An offer
+  promises at most a billion showings, and its limits per reader are from 1 to 1,000.

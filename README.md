@@ -1,4 +1,105 @@
 # Promised Places in the Feed
 
 An HTTP feed service that accepts a promoted post only when overlapping audiences leave enough
-room, then paces it among ordinary posts.
+room, then paces it among ordinary posts. It serves several brands, and keeps its data in a folder.
+
+## Run it
+```sh
+stet build
+export OPERATOR=$(openssl rand -hex 24)
+OPERATOR_TOKENS=olga:$OPERATOR tmp/main &
+```
+`HOST`, `PORT` and `DATA` default to `127.0.0.1`, `8080` and `data`. Then, with curl, jq and GNU date:
+```sh
+api() { curl -s -H "Authorization: Bearer $1" -X "$2" "127.0.0.1:8080$3" ${4:+--json "$4"}; }
+api $OPERATOR POST /brands '{"id": "north", "name": "North Bank"}'
+MANAGER=$(api $OPERATOR POST /brands/north/keys '{"role": "manager", "label": "Mia"}' | jq -r .token)
+APP=$(api $OPERATOR POST /brands/north/keys '{"role": "app", "label": "Backend"}' | jq -r .token)
+
+# Ann opened two pages on each of the last seven days.
+visits=$(for n in 1 2 3 4 5 6 7; do date -u -d "$n days ago" +'{"at": "%FT%TZ", "pages": 2}'; done | paste -sd,)
+api $APP POST /reader-imports '{"readers": [{"id": "ann", "segments": ["savers"], "visits": ['"$visits"']}]}'
+api $MANAGER POST /posts '{"title": "New opening hours"}'
+
+offer() {
+  api $MANAGER POST /offers '{"title": "10% off flights", "terms": {
+    "partner": "skyways", "category": "travel", "audience": {"all_of": ["savers"]},
+    "starts": "'$(date -u +%F)'", "ends": "'$(date -u -d "6 days" +%F)'",
+    "showings": '$1', "max_per_reader": 5, "max_per_reader_per_day": 1}}'
+}
+offer 100    # 409 {"error": "no_room", ..., "room": 5}
+offer 5      # 201
+
+VISIT=$(api $APP POST /readers/ann/visits | jq -r .id)
+api $APP PUT /readers/ann/visits/$VISIT/pages/1    # the post and the offer
+api $APP PUT /readers/ann/visits/$VISIT/pages/1    # the same again
+api $MANAGER GET /offers                           # "delivered": 1
+```
+
+## Routes
+A key belongs to one brand. An app is the brand's own backend, which acts for its readers.
+
+| Caller | Route | What it takes or gives |
+|---|---|---|
+| operator | `POST /brands` | `{id, name}` |
+| | `POST`, `GET /brands/:brand/keys` | `{role, label}`. The reply has the `token`, this once. |
+| | `DELETE /keys/:id` | |
+| any key | `GET /brand` | The key's brand |
+| manager | `POST`, `GET /posts`, `DELETE /posts/:id` | `{title, body}` |
+| | `POST /offers` | `{title, body, terms}`, as above. An audience has `all_of`, `any_of` and `none_of`. |
+| | `GET /offers`, `GET /offers/:id` | With `status` and `delivered` |
+| | `POST /offers/:id/withdrawal` | Stops it, and frees its room |
+| | `GET /warnings` | Each offer's `likely_short_by`, and the `rivals` that need the same pages |
+| app | `PUT`, `GET /readers/:id` | `{segments}` |
+| | `PUT /readers/:id/opt-outs` | `{everything, partners, categories}`, all three required |
+| | `POST /reader-imports` | Up to 1,000 readers with their past use, as above |
+| | `POST /readers/:id/visits` | The `id` of a new visit, or of the one under way |
+| | `PUT /readers/:id/visits/:visit/pages/:n` | `{items, has_more}`: ten posts and up to two offers |
+| anyone | `GET /healthz` | |
+
+`GET /posts` and `GET /offers` take `limit`, and `from` with the last reply's `next`. Send an
+`Idempotency-Key` header to make a `POST` safe to retry.
+
+## How it decides
+- **Forecast.** Each reader's last one to four whole weeks repeat. The whole forecast shrinks if
+  the last week was below their average. A large brand's readers are sampled, audience by audience.
+- **Admission.** Showings flow from offers, through each reader's limits and each day's categories,
+  to the places on pages. An offer fits if the maximum flow has all of it, and as much as before
+  for each earlier promise, which may move to other readers and days.
+- **Pacing.** An offer follows an even line over its days, and the one furthest behind goes first.
+  It runs ahead if the later days' forecast, less a fifth, wouldn't be enough.
+- **Warnings.** The flow is solved again every hour, and when an offer is accepted or withdrawn.
+
+A brand may have 1,000,000 readers and 60 open offers, which end within 180 days. At those limits,
+with eight segments to a reader, deciding an offer took about a second, and the server used 1.4 GB.
+
+## How far it's checked
+The numbers are those of the rules in NOTES.md.
+
+**Proved,** of the function that fills a page, for any reader and any offers that it's given:
+- No page, new or reloaded, has an offer that the reader opted out of (2), or one outside its
+  audience or dates (6).
+- A page never has two offers of one category (4).
+- A new page counts each of its offers once, and no other (5). It leaves the reader within their
+  limits, for the day and in all (3), and no offer above what was promised (6).
+- A reload counts nothing, and has no offer that the page didn't have at first (5).
+- A new page gets an offer if pacing calls for one that these rules allow. On an offer's last day,
+  pacing calls for all that it owes.
+
+It's also proved that a caller's view is of their key's brand, and needs the right role (7). The
+compiler checks that only such a view, the hourly review and the store's rules can open a brand's rows.
+
+**Checked on every call:**
+- An offer is accepted only with a plan that has all of it and takes nothing from earlier
+  promises. Code apart from the flow solver checks that plan against the forecast (1).
+- Before any change is saved, the store's rules check who made it (7), and check each showing that
+  it counts against rules 2 to 5 again, and against the offer's audience and dates.
+
+**Only tested:**
+- The forecast, and its sampling.
+- That the flow finds all the room there is, that real pages could hold it, and that there's a
+  warning just when promises can't all be kept. These are compared with brute force on small cases.
+- That pacing delivers what was promised, in whole simulated campaigns. It's a rule of thumb, and
+  may fall short of the best plan when there's no slack.
+- That the routes give those functions the right rows, and return their answers. That includes
+  callers who race, retries after crashes, and each route's refusal of other brands.
