@@ -1,16 +1,7 @@
 # Notes
 
 ## Open questions about the spec
-- **Which offers compete?** Any two of the same category, even from one partner.
-- **What is a reload?** Asking again for a page of the same visit. Opening the feed within 30
-  minutes of the last look at it continues that visit. Later than that it's a new visit, whose
-  pages count.
-- **May an offer be accepted while another is already falling short?** Yes, if it fits in full
-  and the forecast leaves every earlier promise as much as it had without it.
-- **Who gives way when there are too few visits?** No promise outranks another. The one that is
-  furthest behind goes first, so offers that need the same readers share a shortfall.
-- **How are managers warned?** By a list that they read, and a line in the log. Nothing is sent.
-- **Whose day is it?** UTC's, for every brand.
+None.
 
 ## Rules that must always hold
 1. An offer is accepted only if the forecast has room for all of it, without taking anything from
@@ -23,6 +14,19 @@
 7. One brand never sees or changes another's posts, readers or offers.
 
 ## Other rules
+The owner has settled these six:
+- **Which offers compete?** Any two of the same category, even from one partner.
+- **What is a reload?** Asking again for a page of the same visit. Opening the feed within 30
+  minutes of the last look at it continues that visit. Later than that it's a new visit, whose
+  pages count.
+- **May an offer be accepted while another is already falling short?** Yes, if it fits in full
+  and the forecast leaves every earlier promise as much as it had without it.
+- **Who gives way when there are too few visits?** No promise outranks another. The one that is
+  furthest behind goes first, so offers that need the same readers share a shortfall.
+- **How are managers warned?** By a list that they read, and a line in the log. Nothing is sent.
+- **Whose day is it?** UTC's, for every brand.
+
+The rest:
 - A brand with no use before today has no room for any offer. Importing past use gives it some.
 - In a brand's first week, the weekdays that it hasn't seen are forecast to have no pages. Today
   counts only for the hours that are left.
