@@ -1,5 +1,5 @@
 import server/scenarios { becomes_true, checkpoint, kill, move_clock, start, wait }
-import ./samples { loan_for }
+import ./samples { loan_for, next_week }
 import ./scenes { Bank, new_bank, with_server }
 
 with scenarios
@@ -95,6 +95,18 @@ test "an offer that has ended stays ended if the clock goes back" {
     bank.visit_all("reader", 1)
     offer = bank.manager.get("/offers/{id}")
     expect offer.int_at("delivered") == 0 and offer.text_at("status") == "fell_short"
+    expect warning_count(bank) == 0
+  })
+}
+
+test "importing a tester's page from before the launch raises no warning" {
+  with_server(() => {
+    bank = new_bank("north")
+    bank.add_daily("reader", 1_000, [], -7)
+    _ = bank.promise(next_week([], 5_000))
+    bank.add_daily("tester", 1, [], -30, -30)
+    move_clock(1h)
+    wait(5s)
     expect warning_count(bank) == 0
   })
 }

@@ -48,3 +48,8 @@ pub fn forecast_of(
 pub fn loan_for(take segments: Names, showings: Int) -> Terms {
   Terms { ..sample_offer("loans", showings).terms, audience: Audience { any_of: segments } }
 }
+
+// A loan for the seven days from tomorrow.
+pub fn next_week(take segments: Names, showings: Int = 1) -> Terms {
+  Terms { ..loan_for(segments, showings), starts: day(1), ends: day(7) }
+}

@@ -65,13 +65,26 @@ pub fn titles(page: Reply) -> Text {
 data PastVisit { at: Moment, pages: Int }
 data PastReader is Json { id: Text, segments: List<Text>, visits: List<PastVisit> }
 
-// Adds readers called NAME-0, NAME-1 and so on, who each opened one page at 09:00 on every day of
-// the last four weeks.
-pub fn Bank.add_regulars(self, name: Str, count: Size, take segments: List<Text>) {
-  visits = List.filled_by(28, i => PastVisit { at: day(i - 28).start_of_day() + 9h, pages: 1 })
+// Adds readers called NAME-0, NAME-1 and so on, who each opened one page at 09:00 on every day from
+// `first` to `last`.
+pub fn Bank.add_daily(
+  self,
+  name: Str,
+  count: Size,
+  take segments: List<Text>,
+  first: Int,
+  last: Int = -1,
+) {
+  visits =
+    day(first).through(day(last)).map(date => PastVisit { at: date.start_of_day() + 9h, pages: 1 })
   readers = List.filled_by(count, i => PastReader { id: "{name}-{i}", segments, visits })
   expect @app.post("/reader-imports", json.object().put("readers", readers).finish()).status()
     == 204
+}
+
+// These have been daily for the last four weeks.
+pub fn Bank.add_regulars(self, name: Str, count: Size, take segments: List<Text>) {
+  @add_daily(name, count, segments, -28)
 }
 
 // The offer's title is its partner.

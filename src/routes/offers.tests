@@ -1,7 +1,8 @@
 import json
 import tasks
 import server/scenarios { move_clock }
-import ../samples { day, loan_for, sample_offer }
+import ../offer { Terms }
+import ../samples { day, loan_for, next_week, sample_offer }
 import ../scenes { new_bank, offer_body, with_server }
 
 with scenarios
@@ -109,5 +110,40 @@ test "whatever fails, a retry with the same key makes one promise, and isn't ref
     retry = manager.post("/offers", body)
     expect retry.status() == 201 and manager.get("/offers").int_at("offers.size") == 1
     if first.end is :status(201) { expect first.text_at("id") == retry.text_at("id") }
+  })
+}
+
+test "one tester's page before the launch takes no room away" {
+  with_server(() => {
+    bank = new_bank("north")
+    bank.add_daily("reader", 1_000, [], -7)
+    expect bank.room_for(next_week([])) == 7_000
+    bank.add_daily("tester", 1, [], -30, -30)
+    expect bank.room_for(next_week([])) == 7_000
+  })
+}
+
+test "staff who used the feed before the launch add to the room" {
+  with_server(() => {
+    bank = new_bank("north")
+    bank.add_daily("reader", 1_000, [], -14)
+    bank.add_regulars("staff", 5, [])
+    expect bank.room_for(next_week([])) == 7_035
+  })
+}
+
+test "steady readers leave room for all their pages" {
+  with_server(() => {
+    bank = new_bank("north")
+    bank.add_regulars("reader", 1_000, [])
+    expect bank.room_for(next_week([])) == 7_000
+  })
+}
+
+test "readers who come once a month are all counted on" {
+  with_server(() => {
+    bank = new_bank("north")
+    for number in -28..0 { bank.add_daily("day{number}", 10, [], number, number) }
+    expect bank.room_for(Terms { ..next_week([]), ends: day(28), max_per_reader: 1 }) == 280
   })
 }
