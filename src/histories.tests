@@ -1,0 +1,83 @@
+// Draws brands with different pasts, to see that a manager's answers agree with the recent visits.
+import ./admission
+import ./offer { Offer, Terms }
+import ./reader { Reader }
+import ./samples { at, day, forecast_of, next_week, reader_with }
+
+type Habit = daily | weekdays | every_other_day | weekly | fortnightly | monthly
+
+// A habit's readers take turns, so that as many come on each of its days.
+fn Habit.comes(self, reader: Int, day_number: Int) -> Bool {
+  period = match self {
+    :daily => 1
+    :weekdays => return day_number.floor_mod(7) < 5
+    :every_other_day => 2
+    :weekly => 7
+    :fortnightly => 14
+    :monthly => 28
+  }
+
+  (day_number - reader).floor_mod(period) == 0
+}
+
+// Readers who kept to the habit from day `first` to day `last`, with so many pages to a visit.
+fn Habit.readers(self, count: Size, first: Int, last: Int = -1, pages: Size = 1) -> List<Reader> {
+  List.filled_by(count, number => {
+    var reader = Reader.new()
+    for day_number in first..=last {
+      if @comes(number, day_number) { reader.usage.record(at(day_number, 9), pages) }
+    }
+
+    reader
+  })
+}
+
+fn room(readers: [Reader], terms: Terms) -> Int {
+  offers = [Offer { id: "", terms: Terms { ..terms, showings: 1_000_000_000 } }]
+  :only_room_for(showings) = admission.decide(forecast_of(readers, offers, at(0, 0)), offers)
+    else panic("a billion don't fit")
+  showings
+}
+
+type Recently = Int where -28 <= it <= -1
+type Earlier = Int where 1 <= it <= 60
+
+// A tester began so many days before the launch, and either came just once or has kept coming.
+data Tester { before: Earlier, habit: Habit? }
+type Testers = List<Tester> where 1 <= it.size <= 3
+
+test "a little use before a launch takes no room from the readers who come now" (
+  habit: Habit,
+  launch: Recently,
+  testers: Testers,
+) {
+  launched = habit.readers(56, launch, pages: 30)
+  var tried_out = copy launched
+  for tester in testers {
+    first = launch - tester.before
+    tried_out += match tester.habit {
+      some(kept) => kept.readers(1, first)
+      none => [reader_with([(first, 1)])]
+    }
+  }
+
+  // The testers' own use may be falling, and the turnout is rounded down to a whole percent.
+  for terms in [next_week([]), Terms { ..next_week([]), ends: day(28), max_per_reader: 1 }] {
+    expect room(tried_out, terms) >= room(launched, terms) * 99 / 100
+  }
+}
+
+test "a steady brand has room for just the pages that its readers will open" (
+  habits: [Habit; 2],
+  older: Earlier,
+) {
+  var readers = List<Reader>(), to_come = List<Reader>()
+  for habit in habits {
+    readers += habit.readers(280, -27 - older)
+    to_come += habit.readers(280, 1, 28)
+  }
+
+  expect room(readers, next_week([]))
+    == to_come.sum(reader => reader.usage.hours.count(use => use.day <= day(7).day_number()))
+  expect room(readers, Terms { ..next_week([]), ends: day(28), max_per_reader: 1 }) == readers.size
+}
