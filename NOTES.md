@@ -12,6 +12,7 @@ None.
 5. Reloading never counts as another showing, and each showing is counted exactly once.
 6. An offer is shown only to its audience, on its dates, and no more often than was promised.
 7. One brand never sees or changes another's posts, readers or offers.
+8. A little use before a launch doesn't take away the room of the readers who come now.
 
 ## Other rules
 The owner has settled these six:
@@ -28,8 +29,8 @@ The owner has settled these six:
 
 The rest:
 - A brand with no use before today has no room for any offer. Importing past use gives it some.
-- In a brand's first week, the weekdays that it hasn't seen are forecast to have no pages. Today
-  counts only for the hours that are left.
+- In the week after a launch, the weekdays still to come have only the pages that they had before
+  it, if any. Today counts only for the hours that are left.
 - An offer can't start in the past, and runs on both its first and its last day.
 - An offer's terms never change. Withdraw it and post another, whose limits per reader start afresh.
 - An offer that has ended short can't be withdrawn. One that has closed stays closed, even if the

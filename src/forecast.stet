@@ -8,7 +8,8 @@ import ./matcher { Matcher }
 import ./offer { Offer }
 import ./reader { Reader }
 import ./sampling { Prospect }
-import ./usage { Usage, day_of, kept_weeks }
+import ./traffic { Percent, Traffic }
+import ./usage { Usage, day_of }
 
 // The most times that one reader may be shown an offer, which is named by its position.
 pub data Allowance { offer: Size, limit: Size }
@@ -18,8 +19,6 @@ pub data ReaderDay { days_ahead: Size, pages: Size, allowances: List<Allowance> 
 
 // A number of readers who are alike. `allowances` are for all of the days together.
 pub data Cohort { readers: Size, allowances: List<Allowance>, days: List<ReaderDay> }
-
-pub type Percent = Int where 1 <= it <= 100
 
 // `turnout` is the share of the cohorts' readers who are expected to come.
 pub data Forecast { turnout: Percent = 100, cohorts: List<Cohort> = [] }
@@ -32,31 +31,12 @@ pub fn Forecast.expected_from(self, booked: Size) -> Size { booked * @turnout / 
 // Calls its argument with each of a brand's readers, in the same order every time.
 pub type EachReader = fn(fn(Reader))
 
-// A brand's use over the weeks before today. `pages_by_week` begins with the latest.
-type Traffic { today: Int, first_day: Int, pages_by_week: [Size; kept_weeks] = [0; kept_weeks] }
-
-fn Traffic.add(edit self, usage: Usage) {
-  @first_day = min(@first_day, usage.first_day else @today)
-  for week in 0..kept_weeks {
-    last = @today - 7 * week - 1
-    @pages_by_week[week] += usage.pages_between(last - 6, last)
-  }
-}
-
-// How many weeks repeat. In a brand's first week, the weekdays that it hasn't seen have no pages.
-fn Traffic.weeks(self) -> Size { ((@today - @first_day) / 7).clamp(1, kept_weeks) }
-
-// A fall in visits would take weeks to come round in the repetition, so the whole forecast shrinks
-// at once if the last week was below the average. A rise isn't counted on. It's none below 1%.
-fn Traffic.turnout(self) -> Percent? {
-  total = @pages_by_week[..@weeks()].sum()
-  if total == 0 { return none }
-  Percent.of(min(100 * @pages_by_week[0] * @weeks() / total, 100))
-}
+// The whole weeks before today that repeat.
+data Cycle { today: Int, weeks: Size }
 
 // The reader's pages on each day of the weeks that repeat, from today's counterpart on.
-fn Traffic.cycle_of(self, usage: Usage) -> List<Size> {
-  length = 7 * @weeks()
+fn Cycle.pages_of(self, usage: Usage) -> List<Size> {
+  length = 7 * @weeks
   var pages = List.filled(length, Size(0))
   for use in usage.hours {
     if @today - length <= use.day < @today { pages[use.day - (@today - length)] += use.pages }
@@ -66,8 +46,8 @@ fn Traffic.cycle_of(self, usage: Usage) -> List<Size> {
 }
 
 // Leaves out the hours that have gone by, and pages that the reader has opened earlier than usual.
-fn Traffic.pages_left_today(self, usage: Usage, hour: time.Hour) -> Size {
-  counterpart = @today - 7 * @weeks()
+fn Cycle.pages_left_today(self, usage: Usage, hour: time.Hour) -> Size {
+  counterpart = @today - 7 * @weeks
   later =
     usage.hours.sum(use => if use.day == counterpart and use.hour >= hour { use.pages } else { 0 })
   unopened = usage.pages_between(counterpart, counterpart) - usage.pages_between(@today, @today)
@@ -78,8 +58,8 @@ fn Traffic.pages_left_today(self, usage: Usage, hour: time.Hour) -> Size {
 // number of times that they go round it.
 data Span { cycle_days: u32, cycles: Size }
 
-fn Traffic.span_of(self, offer: Offer, dates: [Date]) -> Span {
-  length = 7 * @weeks()
+fn Cycle.span_of(self, offer: Offer, dates: [Date]) -> Span {
+  length = 7 * @weeks
   var cycle_days: u32 = 0, days = 0
   for days_ahead, date in dates {
     if offer.terms.runs_on(date) {
@@ -93,7 +73,7 @@ fn Traffic.span_of(self, offer: Offer, dates: [Date]) -> Span {
 
 // What's the same for every reader. `dates` begins with today, and `spans` goes with `offers`.
 type Forecaster {
-  traffic: Traffic,
+  cycle: Cycle,
   hour: time.Hour,
   dates: List<Date>,
   offers: [Offer],
@@ -116,7 +96,7 @@ fn Forecaster.offers_for(self, reader: Reader) -> List<Size> {
 }
 
 fn Forecaster.prospect_for(self, reader: Reader, position: Size) -> Prospect? {
-  cycle = @traffic.cycle_of(reader.usage)
+  cycle = @cycle.pages_of(reader.usage)
   var active_days: u32 = 0
   for day, pages in cycle {
     if pages > 0 { active_days |= 1 << day }
@@ -137,8 +117,8 @@ fn Forecaster.prospect_for(self, reader: Reader, position: Size) -> Prospect? {
 // A cohort of so many readers like this one.
 fn Forecaster.cohort_for(self, reader: Reader, readers: Size) -> Cohort {
   offers = @offers_for(reader)
-  cycle = @traffic.cycle_of(reader.usage)
-  pages_today = @traffic.pages_left_today(reader.usage, @hour)
+  cycle = @cycle.pages_of(reader.usage)
+  pages_today = @cycle.pages_left_today(reader.usage, @hour)
 
   var days = List<ReaderDay>()
   for days_ahead, date in @dates {
@@ -170,17 +150,18 @@ pub fn forecast(
 ) -> Forecast {
   require offers.size <= sampling.max_offers
 
-  var traffic = Traffic { today: day_of(now), first_day: day_of(now) }
+  var traffic = Traffic.new(day_of(now))
   each_reader(reader => traffic.add(reader.usage))
   turnout = traffic.turnout() else return Forecast {}
   last_day = offers.map(offer => offer.terms.ends).max() else return Forecast {}
   dates = time.date(now).through(last_day)
+  cycle = Cycle { today: day_of(now), weeks: traffic.weeks() }
   forecaster = Forecaster {
-    traffic,
+    cycle,
     hour: time.time_of_day(now).hour,
     dates,
     offers,
-    spans: offers.map(offer => traffic.span_of(offer, dates)),
+    spans: offers.map(offer => cycle.span_of(offer, dates)),
     matcher: Matcher.new(offers),
   }
 
