@@ -1,5 +1,6 @@
 import server/scenarios { becomes_true, checkpoint, kill, move_clock, start, wait }
-import ./samples { loan_for, next_week }
+import ./offer { Terms }
+import ./samples { day, loan_for, next_week }
 import ./scenes { Bank, new_bank, with_server }
 
 with scenarios
@@ -108,5 +109,30 @@ test "importing a tester's page from before the launch raises no warning" {
     move_clock(1h)
     wait(5s)
     expect warning_count(bank) == 0
+  })
+}
+
+test "an offer whose students stop coming is warned about as soon with savers as without" {
+  savers = each(0, 100)
+  with_server(() => {
+    bank = new_bank("north")
+    _ = bank.add_posts(10)
+    bank.add_regulars("saver", savers, ["savers"])
+    bank.add_regulars("student", 10, ["students"])
+    _ = bank.promise(Terms {
+      ..loan_for(["students"], 40),
+      ends: day(13),
+      max_per_reader_per_day: 1,
+    })
+
+    var counts = List<Int>()
+    for _ in 0..7 {
+      bank.visit_all("saver", savers)
+      next_morning()
+      counts.push(warning_count(bank))
+    }
+
+    expect bank.manager.get("/warnings").int_at("warnings.0.likely_short_by") == 40
+    expect counts == [0, 0, 0, 0, 1, 1, 1]
   })
 }

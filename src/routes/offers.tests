@@ -147,3 +147,24 @@ test "readers who come once a month are all counted on" {
     expect bank.room_for(Terms { ..next_week([]), ends: day(28), max_per_reader: 1 }) == 280
   })
 }
+
+test "students who stopped coming have no room, though the savers still come" {
+  with_server(() => {
+    bank = new_bank("north")
+    bank.add_regulars("saver", 1_000, ["savers"])
+    bank.add_daily("student", 50, ["students"], -28, -15)
+    expect bank.room_for(next_week(["students"])) == 0
+    expect 6_790 <= bank.room_for(next_week(["savers"])) <= 7_000
+  })
+}
+
+test "the savers' pages aren't promised twice when the students have stopped" {
+  with_server(() => {
+    bank = new_bank("north")
+    bank.add_regulars("saver", 100, ["savers"])
+    bank.add_daily("student", 100, ["students"], -28, -8)
+    for_savers = bank.room_for(next_week(["savers"]))
+    _ = bank.promise(next_week(["savers"], for_savers))
+    expect for_savers + bank.room_for(next_week([])) <= 798
+  })
+}
