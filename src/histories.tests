@@ -1,6 +1,7 @@
 // Draws brands with different pasts, to see that a manager's answers agree with the recent visits.
 import ./admission
-import ./offer { Offer, Terms }
+import ./offer { Audience, Offer, Terms }
+import ./outlook { outlooks }
 import ./reader { Reader }
 import ./samples { at, day, forecast_of, next_week, reader_with }
 
@@ -32,8 +33,8 @@ fn Habit.readers(self, count: Size, first: Int, last: Int = -1, pages: Size = 1)
   })
 }
 
-fn room(readers: [Reader], terms: Terms) -> Int {
-  offers = [Offer { id: "", terms: Terms { ..terms, showings: 1_000_000_000 } }]
+fn room(readers: [Reader], terms: Terms, earlier: [Offer] = []) -> Int {
+  offers = earlier + [Offer { id: "", terms: Terms { ..terms, showings: 1_000_000_000 } }]
   :only_room_for(showings) = admission.decide(forecast_of(readers, offers, at(0, 0)), offers)
     else panic("a billion don't fit")
   showings
@@ -80,4 +81,61 @@ test "a steady brand has room for just the pages that its readers will open" (
   expect room(readers, next_week([]))
     == to_come.sum(reader => reader.usage.hours.count(use => use.day <= day(7).day_number()))
   expect room(readers, Terms { ..next_week([]), ends: day(28), max_per_reader: 1 }) == readers.size
+}
+
+fn in_segment(segment: Str, take readers: List<Reader>) -> List<Reader> {
+  for edit reader in readers { reader.segments.push(segment) }
+  readers
+}
+
+type Pages = Int where 1 <= it <= 500
+
+// The rest of a brand. Besides these savers, who may be new, it has one who has always been daily.
+data Savers { habit: Habit, first: Recently, pages: Pages }
+
+fn Savers.readers(self) -> List<Reader> {
+  in_segment("savers", @habit.readers(56, @first, pages: @pages) + Habit.daily.readers(1, -60))
+}
+
+// Three ways to ask for the students alone.
+fn for_students(showings: Int) -> List<Terms> {
+  [
+    Audience { all_of: ["students"] },
+    Audience { any_of: ["students", "nobody"] },
+    Audience { none_of: ["savers"] },
+  ].map(audience => Terms { ..next_week([], showings), ends: day(28), audience })
+}
+
+type OverAWeekAgo = Int where -40 <= it <= -8
+
+test "an audience that has stopped is promised nothing and warned about, whoever else comes" (
+  habit: Habit,
+  last: OverAWeekAgo,
+  savers: Savers,
+) {
+  readers = in_segment("students", habit.readers(28, -60, last)) + savers.readers()
+  for terms in for_students(40) {
+    offers = [Offer { id: "", terms }]
+    expected = forecast_of(readers, offers, at(0, 0))
+    expect admission.decide(expected, offers) is :only_room_for(0)
+    expect outlooks(expected, offers, at(0, 0))[0].shortfall?.showings == 40
+  }
+}
+
+type AFew = Int where 1 <= it <= 3
+type InTheMiddleWeeks = Int where -21 <= it <= -8
+
+test "if a few of an audience still come, its offers share no more room than they'd have alone" (
+  stayed: AFew,
+  last: InTheMiddleWeeks,
+  habit: Habit,
+  pages: Pages,
+) {
+  students =
+    in_segment("students", Habit.daily.readers(50, -60, last) + Habit.daily.readers(stayed, -60))
+  readers = students + Savers { habit, first: -28, pages }.readers()
+  for terms in for_students(5) {
+    beside = room(readers, terms, earlier: [Offer { id: "earlier", terms }])
+    expect 0 < beside and terms.showings + beside <= room(students, terms)
+  }
 }
