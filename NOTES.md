@@ -1,7 +1,9 @@
 # Notes
 
 ## Open questions about the spec
-None.
+- **Has an audience stopped, if it comes only once a month and missed the last week?** Four weeks of
+  use can't tell it from a weekly one that left three weeks ago. It's taken to have stopped, as rule
+  9 is the safer one, except in a steady brand all of whose readers are monthly.
 
 ## Rules that must always hold
 1. An offer is accepted only if the forecast has room for all of it, without taking anything from
@@ -13,6 +15,8 @@ None.
 6. An offer is shown only to its audience, on its dates, and no more often than was promised.
 7. One brand never sees or changes another's posts, readers or offers.
 8. A little use before a launch doesn't take away the room of the readers who come now.
+9. An audience that has stopped coming is promised nothing more, and its offers are warned about,
+   however busy the rest of the brand is.
 
 ## Other rules
 The owner has settled these six:
@@ -31,6 +35,7 @@ The rest:
 - A brand with no use before today has no room for any offer. Importing past use gives it some.
 - In the week after a launch, the weekdays still to come have only the pages that they had before
   it, if any. Today counts only for the hours that are left.
+- An offer whose audience has stopped still holds the pages that it would need if they came back.
 - An offer can't start in the past, and runs on both its first and its last day.
 - An offer's terms never change. Withdraw it and post another, whose limits per reader start afresh.
 - An offer that has ended short can't be withdrawn. One that has closed stays closed, even if the

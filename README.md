@@ -69,6 +69,15 @@ A key belongs to one brand. An app is the brand's own backend, which acts for it
   - It misses a launch that's smaller than that, or whose readers had all come before, and then the
     room is too low for up to four weeks. The same goes for one audience's launch in a busy brand.
   - It takes a passing rush of new readers for a launch, and may then promise too much.
+- **An audience that stops.** If the last week of an offer's audience was below half of its average,
+  that offer's forecast shrinks by as much, however the rest of the brand did. So after seven days
+  away, an audience has no room, and its offers are short by all that they owe. The one exception is
+  a brand whose last week was just average, and where nobody came on two days in four weeks.
+  - It takes a holiday for a stop, and also the quiet weeks of an audience that is small or comes
+    all at once every month. It misses a stop for the first days, and a fall of less than half.
+  - It doesn't tell which of an audience's readers have stopped. A wider offer, such as one to
+    everyone, still counts on their pages, shrunk only by its own audience's fall or the brand's.
+    So it and a narrower offer may together be promised more than the readers who are left can give.
 - **Admission.** Showings flow from offers, through each reader's limits and each day's categories,
   to the places on pages. An offer fits if the maximum flow has all of it, and as much as before
   for each earlier promise, which may move to other readers and days.
@@ -102,7 +111,9 @@ compiler checks that only such a view, the hourly review and the store's rules c
   it counts against rules 2 to 5 again, and against the offer's audience and dates.
 
 **Only tested:**
-- The forecast, and its sampling.
+- The forecast, and its sampling. Drawn histories check that use before a launch takes at most a
+  percent of the room (8), that an audience which has stopped gets no room and a warning (9), and
+  that a steady brand has room for just its pages.
 - That the flow finds all the room there is, that real pages could hold it, and that there's a
   warning just when promises can't all be kept. These are compared with brute force on small cases.
 - That pacing delivers what was promised, in whole simulated campaigns. It's a rule of thumb, and

@@ -18,18 +18,21 @@ pub fn decide(forecast: Forecast, offers: [Offer]) -> Verdict {
 
   claim if result is :fits(plan) {
     plan.is_possible(forecast.cohorts, offers)
-      and plan.totals(offers.size)[last] * forecast.turnout >= offers[last].owed() * 100
+      and plan.totals(offers.size)[last] * forecast.turnout_for(last) >= offers[last].owed() * 100
       and plan.totals(offers.size)[..last] == booked_before(forecast, offers)[..last]
   }
 
+  new = offers.size - 1
+  if forecast.turnout_for(new) == 0 { return :only_room_for(0) }
+
   before = booked_before(forecast, offers)
   var wanted = copy before
-  wanted[offers.size - 1] = forecast.to_book(offers[offers.size - 1].owed())
+  wanted[new] = forecast.to_book(new, offers[new].owed())
 
   plan = allocate(forecast.cohorts, offers, wanted)
   booked = plan.totals(offers.size)
   if booked != wanted {
-    return :only_room_for(forecast.expected_from(booked.sum() - before.sum()))
+    return :only_room_for(forecast.expected_from(new, booked.sum() - before.sum()))
   }
 
   if not plan.is_possible(forecast.cohorts, offers) { panic("a flow keeps to its capacities") }
@@ -41,7 +44,7 @@ fn booked_before(forecast: Forecast, offers: [Offer]) -> List<Size> {
   require not offers.is_empty()
   claim result.size == offers.size
 
-  var wanted = offers.map(offer => forecast.to_book(offer.owed()))
+  var wanted = forecast.wanted_by(offers)
   wanted[offers.size - 1] = 0
   allocate(forecast.cohorts, offers, wanted).totals(offers.size)
 }

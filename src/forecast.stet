@@ -8,7 +8,7 @@ import ./matcher { Matcher }
 import ./offer { Offer }
 import ./reader { Reader }
 import ./sampling { Prospect }
-import ./traffic { Percent, Traffic }
+import ./traffic { Percent, Traffic, Trend }
 import ./usage { Usage, day_of }
 
 // The most times that one reader may be shown an offer, which is named by its position.
@@ -20,13 +20,31 @@ pub data ReaderDay { days_ahead: Size, pages: Size, allowances: List<Allowance> 
 // A number of readers who are alike. `allowances` are for all of the days together.
 pub data Cohort { readers: Size, allowances: List<Allowance>, days: List<ReaderDay> }
 
-// `turnout` is the share of the cohorts' readers who are expected to come.
-pub data Forecast { turnout: Percent = 100, cohorts: List<Cohort> = [] }
+// `turnout` is the share of the cohorts' readers who are expected to come. An offer whose audience
+// has fallen away has a lower one in `own_turnouts`, by its position, and that may be 0.
+pub data Forecast {
+  turnout: Percent = 100,
+  own_turnouts: Map<Size, Size> = Map(),
+  cohorts: List<Cohort> = [],
+}
 
-// How many showings a plan needs, for this many to be expected at the forecast's turnout.
-pub fn Forecast.to_book(self, showings: Size) -> Size { (showings * 100).ceil_div(@turnout) }
+pub fn Forecast.turnout_for(self, offer: Size) -> Size { @own_turnouts.get(offer) else @turnout }
 
-pub fn Forecast.expected_from(self, booked: Size) -> Size { booked * @turnout / 100 }
+// How many showings a plan needs, for this many to be expected at the offer's turnout. At 0 none
+// would be enough, and a promise keeps what it would need if its readers came back.
+pub fn Forecast.to_book(self, offer: Size, showings: Size) -> Size {
+  turnout = @turnout_for(offer)
+  (showings * 100).ceil_div(if turnout > 0 { turnout } else { @turnout })
+}
+
+pub fn Forecast.expected_from(self, offer: Size, booked: Size) -> Size {
+  booked * @turnout_for(offer) / 100
+}
+
+// What a plan needs for each of the offers that the forecast was made for.
+pub fn Forecast.wanted_by(self, offers: [Offer]) -> List<Size> {
+  List.filled_by(offers.size, offer => @to_book(offer, offers[offer].owed()))
+}
 
 // Calls its argument with each of a brand's readers, in the same order every time.
 pub type EachReader = fn(fn(Reader))
@@ -82,8 +100,7 @@ type Forecaster {
 }
 
 // The positions of the offers that the reader could still add a showing to, on some day.
-fn Forecaster.offers_for(self, reader: Reader) -> List<Size> {
-  accepted = @matcher.accepted_by(reader)
+fn Forecaster.offers_for(self, reader: Reader, accepted: u64) -> List<Size> {
   var positions = List<Size>()
   for position, offer in @offers {
     is_accepted = ((accepted >> position) & 1) == 1
@@ -95,15 +112,21 @@ fn Forecaster.offers_for(self, reader: Reader) -> List<Size> {
   positions
 }
 
-fn Forecaster.prospect_for(self, reader: Reader, position: Size) -> Prospect? {
-  cycle = @cycle.pages_of(reader.usage)
+// `accepted` has a bit for each offer that the reader accepts, and `cycle` is their pages.
+fn Forecaster.prospect_for(
+  self,
+  reader: Reader,
+  position: Size,
+  accepted: u64,
+  cycle: [Size],
+) -> Prospect? {
   var active_days: u32 = 0
   for day, pages in cycle {
     if pages > 0 { active_days |= 1 << day }
   }
 
   var prospect = Prospect { position, offers: 0, pages: cycle.sum(), work: 0 }
-  for offer in @offers_for(reader) {
+  for offer in @offers_for(reader, accepted) {
     shared_days = (active_days & @spans[offer].cycle_days).count_ones()
     if shared_days > 0 {
       prospect.offers |= 1 << offer
@@ -114,9 +137,19 @@ fn Forecaster.prospect_for(self, reader: Reader, position: Size) -> Prospect? {
   if prospect.offers == 0 { none } else { prospect }
 }
 
+// Adds a reader's pages to the trend of each offer that they accept, even if they've seen enough of
+// it. Leaving those readers out would make the rest look like an audience that has stopped coming.
+fn add_to_trends(edit trends: [Trend], accepted: u64, cycle: [Size]) {
+  (last_week, total) = (cycle.last_items(7).sum(), cycle.sum())
+  sampling.each_bit(accepted, offer => {
+    trends[offer].last_week += last_week
+    trends[offer].total += total
+  })
+}
+
 // A cohort of so many readers like this one.
 fn Forecaster.cohort_for(self, reader: Reader, readers: Size) -> Cohort {
-  offers = @offers_for(reader)
+  offers = @offers_for(reader, @matcher.accepted_by(reader))
   cycle = @cycle.pages_of(reader.usage)
   pages_today = @cycle.pages_left_today(reader.usage, @hour)
 
@@ -165,10 +198,19 @@ pub fn forecast(
     matcher: Matcher.new(offers),
   }
 
-  var prospects = List<Prospect>()
+  var prospects = List<Prospect>(), trends = List.filled(offers.size, Trend {})
   each_numbered(each_reader, (position, reader) => {
-    if forecaster.prospect_for(reader, position) is some(prospect) { prospects.push(prospect) }
+    (accepted, pages) = (forecaster.matcher.accepted_by(reader), cycle.pages_of(reader.usage))
+    add_to_trends(edit trends, accepted, pages)
+    if forecaster.prospect_for(reader, position, accepted, pages) is some(prospect) {
+      prospects.push(prospect)
+    }
   })
+
+  var own_turnouts = Map<Size, Size>()
+  for offer, trend in trends {
+    if traffic.own_turnout(trend) is some(percent) { own_turnouts[offer] = percent }
+  }
 
   chosen = sampling.choose(prospects, max_work)
   var cohorts = List<Cohort>()
@@ -176,7 +218,7 @@ pub fn forecast(
     if chosen.get(position) is some(count) { cohorts.push(forecaster.cohort_for(reader, count)) }
   })
 
-  Forecast { turnout, cohorts }
+  Forecast { turnout, own_turnouts, cohorts }
 }
 
 fn each_numbered(each_reader: EachReader, visit: fn(Size, Reader)) {

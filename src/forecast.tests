@@ -1,4 +1,4 @@
-import ./samples { at, day, forecast_of, reader_with, sample_offer }
+import ./samples { at, day, forecast_of, loan_for, reader_with, sample_offer }
 
 // Lists one reader's forecast as DAY:PAGES, for an offer that runs from day 0 to `last_day`.
 fn pages_of(reader: Reader, last_day: Int, now: Moment) -> Text {
@@ -61,4 +61,33 @@ test "allowances leave out past showings, and offers that can't reach the reader
   expect cohort.allowances == [Allowance { offer: 0, limit: 4 }, later]
   expect cohort.days[0].allowances == [Allowance { offer: 0, limit: 1 }]
   expect cohort.days[1].allowances == [Allowance { offer: 0, limit: 2 }, later]
+}
+
+// A student and a saver opened 30 pages each in every week, but for the student's last.
+fn turnouts_after(students_last_week: Size) -> List<Int> {
+  var readers = [students_last_week, 30].map(pages => reader_with([
+    (-28, 30),
+    (-21, 30),
+    (-14, 30),
+    (-7, pages),
+  ]))
+  readers[0].segments = ["students"]
+  readers[1].segments = ["savers"]
+  offers = ["students", "savers"].map(id => Offer { id, terms: loan_for([id], 1) })
+  found = forecast_of(readers, offers, at(0, 0))
+  [0, 1].map(offer => Int(found.turnout_for(offer)))
+}
+
+test "an audience has its own turnout once it's below half" {
+  expect turnouts_after(13) == [77, 77]
+  expect turnouts_after(12) == [47, 75]
+  expect turnouts_after(0) == [0, 57]
+}
+
+test "readers who have seen enough of an offer still count toward its audience's turnout" {
+  var offer = sample_offer("a", 100)
+  offer.terms.max_per_reader = 1
+  var readers = [reader_with([(-28, 1), (-21, 1), (-14, 1)]), reader_with([(-7, 1)])]
+  readers[1].count_showing(offer, day(-7))
+  expect forecast_of(readers, [offer], at(0, 0)).turnout_for(0) == 100
 }

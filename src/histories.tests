@@ -139,3 +139,16 @@ test "if a few of an audience still come, its offers share no more room than the
     expect 0 < beside and terms.showings + beside <= room(students, terms)
   }
 }
+
+test "in a steady brand of monthly readers, an audience isn't refused because it's not its week" {
+  var readers = Habit.monthly.readers(28, -60)
+  for edit reader in readers[..10] { reader.segments = ["students"] }
+  expect room(readers, Terms { ..next_week(["students"]), ends: day(28) }) == 10
+}
+
+test "a promise to an audience that has stopped keeps its pages, and takes no more" {
+  students = in_segment("students", Habit.daily.readers(100, -28, -8))
+  readers = students + Habit.daily.readers(100, -28)
+  earlier = [Offer { id: "earlier", terms: next_week(["students"], 57) }]
+  expect room(readers, next_week([])) == 798 and room(readers, next_week([]), earlier) == 798 - 57
+}

@@ -60,14 +60,15 @@ const trusted_percent = 80
 
 // Returns an outlook for each of the offers that the forecast was made for.
 pub fn outlooks(forecast: Forecast, offers: [Offer], now: Moment) -> List<Outlook> {
-  wanted = offers.map(offer => forecast.to_book(offer.owed()))
+  wanted = forecast.wanted_by(offers)
   overall = gaps(forecast.cohorts, offers, wanted)
   with_slack: List<Size> = wanted.map(booked => (booked * 100).ceil_div(trusted_percent))
   later = gaps(after_today(forecast.cohorts), offers, with_slack)
 
   List.filled_by(offers.size, position => {
     (offer, gap) = (offers[position], overall[position])
-    short_by = offer.owed() - forecast.expected_from(wanted[position] - gap.own - gap.share)
+    short_by =
+      offer.owed() - forecast.expected_from(position, wanted[position] - gap.own - gap.share)
     shortfall = Shortfall {
       since: offer.outlook?.shortfall?.since else now,
       showings: short_by,
@@ -76,7 +77,7 @@ pub fn outlooks(forecast: Forecast, offers: [Offer], now: Moment) -> List<Outloo
 
     // Any member of a group may be the only one that can make up the group's gap today.
     left_for_later = max(with_slack[position] - later[position].own - later[position].shared, 0)
-    can_wait = forecast.expected_from(left_for_later * trusted_percent / 100)
+    can_wait = forecast.expected_from(position, left_for_later * trusted_percent / 100)
     Outlook {
       made_at: now,
       shortfall: if short_by > 0 { shortfall } else { none },

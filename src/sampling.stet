@@ -54,7 +54,7 @@ fn strata_of(prospects: [Prospect]) -> List<Stratum> {
   strata.values()
 }
 
-fn each_bit(bits: u64, visit: fn(Size)) {
+pub fn each_bit(bits: u64, visit: fn(Size)) {
   for position in 0..max_offers {
     if ((bits >> position) & 1) == 1 { visit(position) }
   }

@@ -9,6 +9,9 @@ pub type Traffic {
   today: Int,
   first_day: Int,
   pages: [[Size; kept_days]; kept_weeks + 1] = [[0; kept_days]; kept_weeks + 1],
+
+  // Whether anyone came on more than one of those days.
+  has_regulars: Bool = false,
 }
 
 pub fn Traffic.new(today: Int) -> Traffic { Traffic { today, first_day: today } }
@@ -18,9 +21,15 @@ pub fn Traffic.add(edit self, usage: Usage) {
   @first_day = min(@first_day, first_day)
   edit by_day = @pages[((@today - first_day) / 7).clamp(0, kept_weeks)]
   oldest = @today - kept_days
+  var days: u32 = 0
   for use in usage.hours {
-    if oldest <= use.day < @today { by_day[use.day - oldest] += use.pages }
+    if oldest <= use.day < @today {
+      by_day[use.day - oldest] += use.pages
+      days |= 1 << (use.day - oldest)
+    }
   }
+
+  if days.count_ones() > 1 { @has_regulars = true }
 }
 
 // The pages of days `from..to` of the week that began `week` weeks ago. With `newer_than`, only
@@ -67,13 +76,33 @@ pub fn Traffic.weeks(self) -> Size {
   weeks
 }
 
+// Some readers' pages in the last week, and in all of the weeks that repeat.
+pub data Trend { last_week: Size = 0, total: Size = 0 }
+
+// The last week as a percentage of the average one.
+fn Trend.percent(self, weeks: Size) -> Size {
+  if @total == 0 { 0 } else { 100 * @last_week * weeks / @total }
+}
+
+fn Traffic.percent(self) -> Size {
+  by_week = List.filled_by(@weeks(), index => @pages_in(index + 1, 0, 7))
+  Trend { last_week: by_week[0], total: by_week.sum() }.percent(by_week.size)
+}
+
 pub type Percent = Int where 1 <= it <= 100
 
 // A fall in visits would take weeks to come round in the repetition, so the whole forecast shrinks
 // at once if the last week was below the average. A rise isn't counted on. It's none below 1%.
-pub fn Traffic.turnout(self) -> Percent? {
-  by_week = List.filled_by(@weeks(), index => @pages_in(index + 1, 0, 7))
-  total = by_week.sum()
-  if total == 0 { return none }
-  Percent.of(min(100 * by_week[0] * by_week.size / total, 100))
+pub fn Traffic.turnout(self) -> Percent? { Percent.of(min(@percent(), 100)) }
+
+// A small audience has its ups and downs, so a fall is its own only if it's to below this.
+const fallen_below = 50
+
+// The turnout of an audience that has fallen away, further than the brand has.
+pub fn Traffic.own_turnout(self, audience: Trend) -> Size? {
+  // Where all readers come once a month, and as many as ever, it's just not this audience's week.
+  if not @has_regulars and @percent() == 100 { return none }
+
+  percent = audience.percent(@weeks())
+  if percent < min(fallen_below, @percent()) { percent } else { none }
 }
