@@ -63,9 +63,9 @@ A key belongs to one brand. An app is the brand's own backend, which acts for it
 ## How it decides
 - **Forecast.** Each reader's last one to four whole weeks repeat. The whole forecast shrinks if
   the last week was below their average. A large brand's readers are sampled, audience by audience.
-- **A launch.** The oldest week is left out, and then the next, while it began before a launch. That's
-  when readers who have joined since opened ten times the pages of its first or last days, and at
-  least ten, on the same weekdays of a later week.
+- **A launch.** The oldest week is left out, and then the next, if it began before a launch. That
+  shows in its first or last days: on the same weekdays of a later week, readers who have joined
+  since opened at least ten pages, and ten times as many as those days had.
   - It misses a launch that's smaller than that, or whose readers had all come before, and then the
     room is too low for up to four weeks. The same goes for one audience's launch in a busy brand.
   - It takes a passing rush of new readers for a launch, and may then promise too much.
