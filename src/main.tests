@@ -3,7 +3,7 @@
 import json
 import server/access_test { Customer }
 import server/request_search
-import server/scenarios
+import server/scenarios { becomes_true, move_clock }
 import ./samples { sample_offer }
 import ./scenes { new_bank, new_key, offer_body, operator, with_server }
 
@@ -36,8 +36,32 @@ test "each route keeps brands apart" {
   set_time_limit(5m)
 
   // An offer that raises a warning has no room to be posted again, which this test needs. So
-  // reviews.tests checks who sees warnings.
+  // warnings have the next test to themselves.
   access_test.run(with_server, set_up_brand, [:untested("GET /warnings")])
+}
+
+// The brand promises an offer to its only reader, who then opts out.
+fn set_up_warning(name: Str) -> Customer {
+  bank = new_bank(name)
+  (spare, spare_id) = new_key(name, "manager")
+  bank.add_regulars(name, 1, [])
+  _ = bank.promise(sample_offer(name, 5).terms)
+  opt_outs = `{"everything":true,"partners":[],"categories":[]}`
+  expect bank.app.put("/readers/{name}-0/opt-outs", opt_outs).status() == 200
+  move_clock(1h)
+  expect becomes_true(5s, () => spare.get("/warnings").contains(name))
+
+  Customer {
+    people: [bank.manager, bank.app],
+    refused: [(bank.app, "/warnings")],
+    leavers: [(spare, operator().new_request("DELETE", "/keys/{spare_id}", ""))],
+  }
+}
+
+test "a brand's warnings are for its own managers" {
+  set_time_limit(5m)
+  others = ["/brands/*", "/keys/*", "/posts/*", "POST /offers", "/readers/*", "/reader-imports"]
+  access_test.run(with_server, set_up_warning, others.map(routes => :untested(routes)))
 }
 
 test "no sequence of requests breaks a rule" (seed: request_search.Seed) {
