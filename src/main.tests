@@ -3,9 +3,10 @@
 import json
 import server/access_test { Customer }
 import server/request_search
-import server/scenarios { becomes_true, move_clock }
-import ./samples { sample_offer }
-import ./scenes { new_bank, new_key, offer_body, operator, with_server }
+import server/scenarios { anonymous, becomes_true, move_clock }
+import server/two_worlds
+import ./samples { loan_for, sample_offer }
+import ./scenes { Bank, new_bank, new_key, offer_body, operator, titles, with_server }
 
 with scenarios
 
@@ -40,14 +41,15 @@ test "each route keeps brands apart" {
   access_test.run(with_server, set_up_brand, [:untested("GET /warnings")])
 }
 
+const declines_everything = `{"everything":true,"partners":[],"categories":[]}`
+
 // The brand promises an offer to its only reader, who then opts out.
 fn set_up_warning(name: Str) -> Customer {
   bank = new_bank(name)
   (spare, spare_id) = new_key(name, "manager")
   bank.add_regulars(name, 1, [])
   _ = bank.promise(sample_offer(name, 5).terms)
-  opt_outs = `{"everything":true,"partners":[],"categories":[]}`
-  expect bank.app.put("/readers/{name}-0/opt-outs", opt_outs).status() == 200
+  expect bank.app.put("/readers/{name}-0/opt-outs", declines_everything).status() == 200
   move_clock(1h)
   expect becomes_true(5s, () => spare.get("/warnings").contains(name))
 
@@ -62,6 +64,42 @@ test "a brand's warnings are for its own managers" {
   set_time_limit(5m)
   others = ["/brands/*", "/keys/*", "/posts/*", "POST /offers", "/readers/*", "/reader-imports"]
   access_test.run(with_server, set_up_warning, others.map(routes => :untested(routes)))
+}
+
+// Brands may well use the same names for their readers, segments and categories.
+fn lookalike_bank(id: Str) -> Bank {
+  bank = new_bank(id)
+  bank.add_regulars("reader", 2, ["savers"])
+  _ = bank.add_posts(1)
+  _ = bank.promise(loan_for(["savers"], 5))
+  bank
+}
+
+// The test can't hold all its guesses at this path's three parts, so the scene loads pages itself.
+const page_route = "PUT /readers/:reader_id/visits/:visit_id/pages/:number"
+
+test "no reply to one brand depends on what another has done" {
+  set_time_limit(5m)
+  two_worlds.run(with_server, except: [page_route], worlds => {
+    (north, south) = (lookalike_bank("north"), lookalike_bank("south"))
+    (manager, app) = (north.manager, north.app)
+    outsiders = [south.manager, south.app, anonymous()]
+    pages = north.visit("reader-0")
+    loan = loan_for(["savers"], 15)
+
+    _ = worlds.secretly(manager, outsiders, () => manager.post("/posts", `{"title":"News"}`))
+    _ = worlds.secretly(manager, outsiders, () => manager.post("/offers", offer_body(loan)))
+    _ = worlds.secretly(manager, outsiders, () => north.load(pages, 1))
+    _ = worlds.secretly(app, outsiders, () => app.put("/readers/ann", `{"segments":["savers"]}`))
+    _ = worlds.secretly(
+      app,
+      outsiders,
+      () => app.put("/readers/reader-0/opt-outs", declines_everything),
+    )
+
+    expect south.room_for(loan) == 15 and south.load(pages, 1).status() == 404
+    expect titles(south.load(south.visit("reader-0"), 1)) == "1 loans"
+  })
 }
 
 test "no sequence of requests breaks a rule" (seed: request_search.Seed) {
