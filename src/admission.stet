@@ -22,6 +22,15 @@ pub fn decide(forecast: Forecast, offers: [Offer]) -> Verdict {
       and plan.totals(offers.size)[..last] == booked_before(forecast, offers)[..last]
   }
 
+  // No promise counts on more than the plan's pages, or than the brand's turnout would give.
+  claim if result is :fits(plan) {
+    plan.totals(offers.size)[last] >= offers[last].owed()
+      and plan.totals(offers.size)[last] * forecast.turnout >= offers[last].owed() * 100
+  }
+
+  // An audience that isn't expected to come is promised nothing.
+  claim if forecast.turnout_for(last) == 0 { result is :only_room_for(0) }
+
   new = offers.size - 1
   if forecast.turnout_for(new) == 0 { return :only_room_for(0) }
 

@@ -22,22 +22,37 @@ pub data Cohort { readers: Size, allowances: List<Allowance>, days: List<ReaderD
 
 // `turnout` is the share of the cohorts' readers who are expected to come. An offer whose audience
 // has fallen away has a lower one in `own_turnouts`, by its position, and that may be 0.
-pub data Forecast {
-  turnout: Percent = 100,
+pub type Forecast {
+  pub readonly turnout: Percent = 100,
   own_turnouts: Map<Size, Size> = Map(),
-  cohorts: List<Cohort> = [],
+  pub readonly cohorts: List<Cohort> = [],
 }
+  claim every _, own in @own_turnouts { own <= @turnout }
 
-pub fn Forecast.turnout_for(self, offer: Size) -> Size { @own_turnouts.get(offer) else @turnout }
+pub fn Forecast.turnout_for(self, offer: Size) -> Size {
+  claim result <= @turnout <= 100
+
+  @own_turnouts.get(offer) else @turnout
+}
 
 // How many showings a plan needs, for this many to be expected at the offer's turnout. At 0 none
 // would be enough, and a promise keeps what it would need if its readers came back.
 pub fn Forecast.to_book(self, offer: Size, showings: Size) -> Size {
+  // No offer holds fewer pages than the brand's turnout calls for, or than it has showings.
+  claim result * @turnout >= showings * 100 and result >= showings
+
+  // It's just enough.
+  claim if @turnout_for(offer) > 0 {
+    (result - 1) * @turnout_for(offer) < showings * 100 <= result * @turnout_for(offer)
+  }
+
   turnout = @turnout_for(offer)
   (showings * 100).ceil_div(if turnout > 0 { turnout } else { @turnout })
 }
 
 pub fn Forecast.expected_from(self, offer: Size, booked: Size) -> Size {
+  claim result <= booked and result * 100 <= booked * @turnout
+
   booked * @turnout_for(offer) / 100
 }
 

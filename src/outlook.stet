@@ -60,6 +60,15 @@ const trusted_percent = 80
 
 // Returns an outlook for each of the offers that the forecast was made for.
 pub fn outlooks(forecast: Forecast, offers: [Offer], now: Moment) -> List<Outlook> {
+  claim result.size == offers.size
+
+  // An offer whose audience isn't expected to come is warned about, for all that it owes.
+  claim every position, offer in offers {
+    if forecast.turnout_for(position) == 0 and offer.owed() > 0 {
+      result[position].shortfall?.showings == offer.owed()
+    }
+  }
+
   wanted = forecast.wanted_by(offers)
   overall = gaps(forecast.cohorts, offers, wanted)
   with_slack: List<Size> = wanted.map(booked => (booked * 100).ceil_div(trusted_percent))

@@ -100,6 +100,11 @@ const fallen_below = 50
 
 // The turnout of an audience that has fallen away, further than the brand has.
 pub fn Traffic.own_turnout(self, audience: Trend) -> Size? {
+  claim if result is some(own) and @turnout() is some(brands) { own < brands }
+
+  // After a week away it's 0, in any brand that has a turnout and a reader who came on two days.
+  claim if audience.last_week == 0 and @has_regulars and @turnout() is not none { result == 0 }
+
   // Where all readers come once a month, and as many as ever, it's just not this audience's week.
   if not @has_regulars and @percent() == 100 { return none }
 
