@@ -17,7 +17,7 @@ pub fn decide(forecast: Forecast, offers: [Offer]) -> Verdict {
   spec last = offers.size - 1
 
   claim if result is :fits(plan) {
-    plan.is_possible(forecast.cohorts, offers)
+    plan.keeps_limits(forecast.cohorts, offers)
       and plan.totals(offers.size)[last] * forecast.turnout_for(last) >= offers[last].owed() * 100
       and plan.totals(offers.size)[..last] == booked_before(forecast, offers)[..last]
   }

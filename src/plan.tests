@@ -25,3 +25,8 @@ test "a plan may reach each limit, and not pass it" {
 test "a plan can't book a day or an offer that isn't there" {
   expect not is_possible([(2, 0, 1)]) and not is_possible([(0, 5, 1)])
 }
+
+test "a plan can't book a cohort that isn't there" {
+  plan = Plan { bookings: [[Booking { day: 0, offer: 0, count: 1 }]] }
+  expect not plan.is_possible([], [sample_offer("a", 1)])
+}
