@@ -10,16 +10,17 @@
 // Counts that meet the last two can always be laid out on pages, by dealing out one category after
 // another like cards. So the flow neither promises too much nor too little.
 import graph
+import ./cut { Cut }
 import ./forecast { Cohort }
 import ./offer { Offer }
 import ./placement { places_per_page }
-import ./plan { Booking, Plan }
+import ./plan { Booking, Limit, Plan }
 
 const source = 0
 const sink = 1
 
-// The edge whose flow is one of a cohort's bookings.
-data BookingEdge { edge: Size, cohort: Size, day: Size, offer: Size }
+// The edge whose flow is one of a cohort's bookings, and the node of the day that it leads to.
+data BookingEdge { edge: Size, day_node: Size, cohort: Size, day: Size, offer: Size }
 
 type Network {
   node_count: Size = 2,
@@ -71,6 +72,7 @@ fn Network.add_cohort(edit self, position: Size, cohort: Cohort, offers: [Offer]
       from = nodes_by_offer.get(offer) else panic("a day's offers are among its cohort's")
       @booking_edges.push(BookingEdge {
         edge: @edges.size,
+        day_node,
         cohort: position,
         day: day_position,
         offer,
@@ -99,8 +101,41 @@ fn Network.bottlenecks(self, is_source_side: [Bool]) -> List<List<Size>> {
   groups.values()
 }
 
-// Books as many showings as it can, up to `wanted` for each offer.
-pub fn allocate(cohorts: [Cohort], offers: [Offer], wanted: [Size]) -> Plan {
+// Takes the limit at which each booking's path leaves the source's side.
+fn Network.cut(self, is_source_side: [Bool], cohort_count: Size, offers: [Offer]) -> Cut {
+  held_back = @offer_nodes.map(node => is_source_side[node])
+  var limits = List.filled(cohort_count, Set<Limit>())
+  for BookingEdge { edge, day_node, cohort, day, offer } in @booking_edges {
+    if not held_back[offer] { continue }
+
+    (from, to) = @edges[edge]
+    limit: Limit = if not is_source_side[from] {
+      :in_all(offer)
+    } else if not is_source_side[to] {
+      :in_day(day, offer)
+    } else if not is_source_side[day_node] {
+      :category(day, offers[offer].terms.category)
+    } else {
+      :places(day)
+    }
+
+    limits[cohort].add(limit)
+  }
+
+  Cut { held_back, limits }
+}
+
+fn Network.plan(self, flow: graph.Flow, cohort_count: Size) -> Plan {
+  var bookings = List.filled(cohort_count, List<Booking>())
+  for BookingEdge { edge, cohort, day, offer, .. } in @booking_edges {
+    count = Int(flow.edge_flows[edge])
+    if count > 0 { bookings[cohort].push(Booking { day, offer, count }) }
+  }
+
+  Plan { bookings, bottlenecks: @bottlenecks(flow.is_source_side) }
+}
+
+fn solve(cohorts: [Cohort], offers: [Offer], wanted: [Size]) -> (Network, graph.Flow) {
   require wanted.size == offers.size
 
   var network = Network {}
@@ -114,12 +149,17 @@ pub fn allocate(cohorts: [Cohort], offers: [Offer], wanted: [Size]) -> Plan {
   solver = graph.Network.from_edges(network.node_count, network.edges)
     else panic("each edge joins two of the nodes")
   flow = solver.max_flow(source, sink, network.capacities)
+  (network, flow)
+}
 
-  var bookings = List.filled(cohorts.size, List<Booking>())
-  for BookingEdge { edge, cohort, day, offer } in network.booking_edges {
-    count = Int(flow.edge_flows[edge])
-    if count > 0 { bookings[cohort].push(Booking { day, offer, count }) }
-  }
+// Books as many showings as it can, up to `wanted` for each offer.
+pub fn allocate(cohorts: [Cohort], offers: [Offer], wanted: [Size]) -> Plan {
+  (network, flow) = solve(cohorts, offers, wanted)
+  network.plan(flow, cohorts.size)
+}
 
-  Plan { bookings, bottlenecks: network.bottlenecks(flow.is_source_side) }
+// The same, with a cut that shows that no plan has more.
+pub fn allocate_with_cut(cohorts: [Cohort], offers: [Offer], wanted: [Size]) -> (Plan, Cut) {
+  (network, flow) = solve(cohorts, offers, wanted)
+  (network.plan(flow, cohorts.size), network.cut(flow.is_source_side, cohorts.size, offers))
 }

@@ -27,3 +27,11 @@ test "the flow books what real pages could hold, and no way of filling them does
   expect useful.any(counts => counts[..] == totals[..])
   expect useful.all(counts => counts.sum() <= totals.sum())
 }
+
+test "the flow's cut comes to just what its plan has" (world: World) {
+  offers = world.real_offers()
+  cohorts = forecast_of(world.real_readers(), offers, at(0, 0)).cohorts
+  wanted = offers.map(offer => offer.owed())
+  (plan, cut) = allocate_with_cut(cohorts, offers, wanted)
+  expect cut.ceiling(cohorts, offers, wanted) == plan.totals(3).sum()
+}
