@@ -42,9 +42,8 @@ pub fn Forecast.to_book(self, offer: Size, showings: Size) -> Size {
   claim result * @turnout >= showings * 100 and result >= showings
 
   // It's just enough.
-  claim if @turnout_for(offer) > 0 {
-    (result - 1) * @turnout_for(offer) < showings * 100 <= result * @turnout_for(offer)
-  }
+  spec percent = if @turnout_for(offer) == 0 { @turnout } else { @turnout_for(offer) }
+  claim (result - 1) * percent < showings * 100 <= result * percent
 
   turnout = @turnout_for(offer)
   (showings * 100).ceil_div(if turnout > 0 { turnout } else { @turnout })
@@ -58,6 +57,11 @@ pub fn Forecast.expected_from(self, offer: Size, booked: Size) -> Size {
 
 // What a plan needs for each of the offers that the forecast was made for.
 pub fn Forecast.wanted_by(self, offers: [Offer]) -> List<Size> {
+  claim result.size == offers.size
+  claim every position, offer in offers {
+    result[position] == @to_book(position, offer.terms.showings - offer.delivered)
+  }
+
   List.filled_by(offers.size, offer => @to_book(offer, offers[offer].owed()))
 }
 
