@@ -4,6 +4,7 @@ import time
 import server/private_rows { Private }
 import server/saved_state { Tx }
 import server/store
+import ./assessment { Assessment }
 import ./audit
 import ./names { Body, Title }
 import ./offer { Offer }
@@ -48,6 +49,9 @@ pub type State {
 
   // Each offer's text, which is apart from it since an offer is written at every showing.
   pub promoted_posts: store.Table<(Text, Text), Private<Post>> = store.Table(),
+
+  // The assessment of each brand's latest offer, which is only here for the rules to see.
+  pub assessments: store.Table<Text, Private<Assessment>, store.Unsaved> = store.Table(),
 }
 
 pub State is store.Tables
@@ -65,7 +69,7 @@ pub State is saved_state.Stored {
 
   fn rules(before: State, after: State, edit tx: Tx) {
     // A new table won't compile until it's listed here.
-    State { brands, keys, posts, readers, offers, promoted_posts } = after
+    State { brands, keys, posts, readers, offers, promoted_posts, assessments } = after
 
     is_operator = tx.role >= operator_role
     tx.guard_rule(
@@ -107,6 +111,22 @@ pub State is saved_state.Stored {
           and (offer.outlook == was.outlook or is_review)
       }),
     )
+
+    are_assessed = offers.all_changes(before.offers, ((brand, id), old_row, new_row) => {
+      if old_row is not none { return true }
+
+      rows = private_rows.read_as(brand)
+      offer = new_row?.read(rows) else return false
+      made = assessments.get(brand)?.read(rows) else return false
+      others = offers.all_with_key(it => it.open_in_brand, brand).keys().filter(key => key.1 != id)
+      made.only_room_for is none
+        and made.brand == brand
+        and made.terms == offer.terms
+        and made.day == time.date(tx.now)
+        and others.all(key => made.beside.has(key.1))
+    })
+
+    tx.guard_rule("a new offer was found to fit that day, beside all that are open", are_assessed)
 
     // The showings that readers' rows have gained and offers' rows haven't yet been seen to match.
     var unmatched = Map<(Text, Text), Int>()

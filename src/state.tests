@@ -1,7 +1,9 @@
 // These tests break each rule in `State.rules` on purpose. The routes never do, so nothing else
 // would notice if a rule were weakened or removed.
+import ./access
+import ./assessment { assess }
 import ./offer { Outlook }
-import ./samples { day, sample_offer }
+import ./samples { day, reader_with, sample_offer }
 
 fn noon() -> Moment { day(0).start_of_day() + 12h }
 
@@ -14,6 +16,9 @@ fn sample_state() -> State {
       id = "{brand} {role.name}"
       state.keys.insert(id, Key { brand, role, label: "A key", hash: id })
     }
+
+    // Each brand has room for 20 showings of a category.
+    state.readers.insert((brand, "regular"), Private(brand, reader_with([(-6, 10)])))
   }
 
   state.offers.insert(("north", "loans"), Private("north", sample_offer("loans", 5)))
@@ -69,8 +74,21 @@ test "only a brand's app changes its readers" {
   expect broken_rule(other, state => add_reader(edit state, "north", "north")) == rule
 }
 
+fn put_offer(edit state: State, offer: Offer) {
+  state.offers.put(("north", offer.id), Private("north", offer))
+}
+
+// Assesses the offer for a brand, and files that as north's latest assessment.
+fn put_assessment(edit state: State, brand: Str, offer: Offer, now: Moment) {
+  made = assess(state, access.viewer_for_review(brand), offer.terms, now)
+  state.assessments.put("north", Private("north", made))
+}
+
 fn broken_by_offer(user_id: Str, offer: Offer) -> Text {
-  broken_rule(user_id, state => state.offers.put(("north", offer.id), Private("north", offer)))
+  broken_rule(user_id, state => {
+    put_assessment(edit state, "north", offer, noon())
+    put_offer(edit state, offer)
+  })
 }
 
 test "only a brand's managers make and withdraw its promises, whose terms never change" {
@@ -93,13 +111,42 @@ test "only a brand's managers make and withdraw its promises, whose terms never 
   expect broken_rule("north manager", state => state.offers.remove(("north", "loans"))) == rule
 }
 
+const assessment_rule = "a new offer was found to fit that day, beside all that are open"
+
+test "a new offer has to fit" {
+  expect broken_by_offer("north manager", sample_offer("new", 20)) == ""
+  expect broken_by_offer("north manager", sample_offer("new", 21)) == assessment_rule
+}
+
+type Shortcut = none_made | other_terms | yesterdays | other_brands | used_twice
+
+test "a new offer needs an assessment of its own" {
+  (offer, shortcut) = (sample_offer("new", 5), each(Shortcut.all))
+  expect assessment_rule == broken_rule("north manager", state => {
+    match shortcut {
+      :none_made => {}
+      :other_terms => put_assessment(edit state, "north", sample_offer("new", 4), noon())
+      :yesterdays => put_assessment(edit state, "north", offer, noon() - 24h)
+      :other_brands => {
+        state.offers.put(("south", "loans"), Private("south", sample_offer("loans", 5)))
+        put_assessment(edit state, "south", offer, noon())
+        state.offers.remove(("south", "loans"))
+      }
+      :used_twice => {
+        put_assessment(edit state, "north", offer, noon())
+        put_offer(edit state, Offer { ..offer, id: "twin" })
+      }
+    }
+
+    put_offer(edit state, offer)
+  })
+}
+
 const showing_rule = "a showing is on a new page, is allowed, and is never forgotten"
 
 fn put_rows(edit state: State, reader: Reader, offers: [Offer]) {
   state.readers.put(("north", "ann"), Private("north", reader))
-  for offer in offers {
-    state.offers.put(("north", offer.id), Private("north", offer))
-  }
+  for offer in offers { put_offer(edit state, offer) }
 }
 
 // Makes an edit to a reader and to these offers, and returns the rule that it breaks.

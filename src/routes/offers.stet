@@ -5,8 +5,7 @@ import time { Date }
 import server/http { Created, Reply, Request, Response, SignedIn }
 import server/verbs { Verbs }
 import ../access { Viewer }
-import ../admission
-import ../forecast { forecast }
+import ../assessment { Assessment, assess }
 import ../names { Body, Title }
 import ../offer { Offer, Status, Terms }
 import ../paging { Paging }
@@ -67,24 +66,12 @@ fn check_limits(terms: Terms, open_offers: [Offer], today: Date) {
   }
 }
 
-// Whether an offer fitted on this day, beside these others. `only_room_for` is none if it did.
-data Assessment { day: Date, beside: List<Text>, only_room_for: Size? }
-
 fn ids_of(offers: [Offer]) -> List<Text> { offers.map(offer => copy offer.id) }
 
 // Returns none for an offer that `check_limits` refuses.
-fn assess(state: State, viewer: Viewer, terms: Terms, now: Moment) -> Assessment? {
-  open = viewer.open_offers(state)
-  check_limits(terms, open, time.date(now)) catch _ { return none }
-
-  offers = open + [Offer { id: "", terms }]
-  expected = forecast(visit => viewer.each_reader(state, visit), offers, now)
-  only_room_for: Size? = match admission.decide(expected, offers) {
-    :fits(_) => none
-    :only_room_for(showings) => showings
-  }
-
-  Assessment { day: time.date(now), beside: ids_of(open), only_room_for }
+fn assess_if_valid(state: State, viewer: Viewer, terms: Terms, now: Moment) -> Assessment? {
+  check_limits(terms, viewer.open_offers(state), time.date(now)) catch _ { return none }
+  assess(state, viewer, terms, now)
 }
 
 const max_attempts = 5
@@ -97,7 +84,7 @@ fn add_offer(caller: SignedIn<Text>, request: Request, new: NewOffer) -> Respons
     attempts += 1
     now = Clock.now()
     assessment = database.read(request, state => {
-      assess(state, access.viewer_for(state, caller, [:manager]), new.terms, now)
+      assess_if_valid(state, access.viewer_for(state, caller, [:manager]), new.terms, now)
     })
 
     return save_offer(caller, request, new, assessment) catch e {
@@ -121,18 +108,20 @@ fn save_offer(
     (open, today) = (viewer.open_offers(state), time.date(tx.now))
     check_limits(new.terms, open, today)
 
-    if not (assessment is some(made) and made.day == today and made.beside == ids_of(open)) {
+    is_current = assessment?.day == today and assessment?.beside == ids_of(open)
+    made = (if is_current { assessment } else { none }) else {
       tx.rollback()
       fail error.conflict("the brand's offers changed meanwhile", code: "try_again")
     }
 
-    if assessment?.only_room_for is some(room) {
+    if made.only_room_for is some(room) {
       message = "the forecast has room for only {room} of these showings"
       return http.json(409, json.encode(NoRoom { error: "no_room", message, room }))
     }
 
     offer = Offer { id: tx.new_id(), terms: new.terms }
     post = Post { title: new.title, body: new.body, posted_at: tx.now }
+    state.assessments.put(viewer.brand(), viewer.own(made))
     state.offers.insert(viewer.key(offer.id), viewer.own(offer))
     state.promoted_posts.insert(viewer.key(offer.id), viewer.own(post))
     reviews.request(edit tx, viewer.brand())
