@@ -52,6 +52,9 @@ pub fn Reader.add_page(edit self, take offers: List<Text>, last_post: Str, now: 
   @usage.forget_old(now)
 }
 
+// A page with no posts counts nothing, but the reader has still looked at the feed.
+pub fn Reader.see_empty_page(edit self, now: Moment) { @last_seen = now }
+
 // A page's ordinary posts are fresh at each load, but its offers stay as they were.
 pub fn Reader.reload_page(edit self, index: Size, last_post: Str, now: Moment) {
   require index < @pages.size

@@ -97,7 +97,11 @@ fn load_page(
 
     previous = reader.pages.get(index - 1)?.last_post
     (posts, has_more) = posts_after(state, viewer, previous)
-    last = posts.last() else return http.json_of(200, PageJson { items: [], has_more: false })
+    last = posts.last() else {
+      reader.see_empty_page(tx.now)
+      state.readers.put(viewer.key(reader_id), viewer.own(reader))
+      return http.json_of(200, PageJson { items: [], has_more: false })
+    }
 
     offers = placement.load_page(edit reader, viewer.open_offers(state), index, last.id, tx.now)
     for offer in offers { state.offers.put(viewer.key(offer.id), viewer.own(offer)) }

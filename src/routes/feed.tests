@@ -48,6 +48,22 @@ test "a visit goes on until the reader has been away for half an hour" {
   })
 }
 
+test "a look at a page with no posts keeps the visit going, so its reloads don't count" {
+  with_server(() => {
+    bank = new_bank("north")
+    bank.add_regulars("reader", 3, [])
+    _ = bank.add_posts(1)
+    id = bank.promise(sample_offer("loans", 30).terms)
+    pages = bank.visit("reader-0")
+    expect titles(bank.load(pages, 1)) == "1 loans"
+    move_clock(29m)
+    expect titles(bank.load(pages, 2)) == ""
+
+    move_clock(2m)
+    expect titles(bank.load(bank.visit("reader-0"), 1)) == "1 loans" and bank.delivered(id) == 1
+  })
+}
+
 test "offers sit among the posts, and no kind of reload counts them again" {
   with_server(() => {
     bank = new_bank("north")
