@@ -81,6 +81,10 @@ pub fn load_page(
     reader.pages[earlier].offers == (old reader).pages[earlier].offers
   }
 
+  // Every load is a look at the feed, which keeps the visit going.
+  claim reader.last_seen == now and reader.visit_id == (old reader).visit_id
+  claim reader.opt_outs == (old reader).opt_outs and reader.segments == (old reader).segments
+
   day = time.date(now)
   if index < reader.pages.size {
     shown = pick(still_showable(reader, open, reader.pages[index].offers, day))

@@ -27,7 +27,7 @@ pub type Reader {
   // Only the latest visit is kept, so the pages of an earlier one can't be loaded again.
   pub readonly visit_id: Text? = none,
   pub readonly pages: List<Page> = [],
-  last_seen: Moment = Moment.epoch(),
+  pub readonly last_seen: Moment = Moment.epoch(),
 }
 
 pub Reader is store.Row, Equal
@@ -36,7 +36,15 @@ pub fn Reader.new() -> Reader { Reader {} }
 
 // Returns the id of the visit that's under way, or else begins one with `new_id`.
 pub fn Reader.start_visit(edit self, new_id: Str, now: Moment) -> Text {
-  is_recent = now - @last_seen < visit_gap
+  // A visit goes on with all of its pages, unless the last look was over half an hour ago.
+  claim if old @visit_id is some(id) and now <= old @last_seen + 30m {
+    result == id and identical(self, Reader { ..old self, last_seen: now })
+  } else {
+    result == new_id
+      and identical(self, Reader { ..old self, visit_id: result, pages: [], last_seen: now })
+  }
+
+  is_recent = now - @last_seen <= visit_gap
   @last_seen = now
   if @visit_id is some(id) and is_recent { return id }
 
