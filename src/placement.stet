@@ -14,6 +14,11 @@ spec fn is_meant_for(reader: Reader, terms: Terms, today: Date) -> Bool {
     and terms.starts <= today <= terms.ends
 }
 
+// Whether `shown` is that offer, or competes with it.
+spec fn takes_place_of(shown: Offer, offer: Offer) -> Bool {
+  shown.id == offer.id or shown.terms.category == offer.terms.category
+}
+
 // Loads the page at `index` of the reader's visit, and returns its offers with their new counts.
 // `open` is all of the brand's open offers.
 pub fn load_page(
@@ -61,13 +66,25 @@ pub fn load_page(
     result.any(offer => offer.id == id) or reader.days_shown(id) == (old reader).days_shown(id)
   }
 
-  // A new page isn't left without an offer while one is due that the reader may be shown.
-  claim if not is_reload and result.is_empty() {
+  // Neither place on a new page is left empty while an offer is due that the reader may be shown,
+  // and that competes with none on the page.
+  claim if not is_reload and result.size < 2 {
     every offer in open {
       offer.delivered >= pacing.target(offer, today)
         or not is_meant_for(old reader, offer.terms, today)
         or (old reader).days_shown(offer.id).size >= offer.terms.max_per_reader
         or times_on((old reader).days_shown(offer.id), today) >= offer.terms.max_per_reader_per_day
+        or any shown in result { takes_place_of(shown, offer) }
+    }
+  }
+
+  // Nor does a reload leave out one of the page's offers that's still meant for the reader.
+  claim if is_reload and result.size < 2 {
+    every id in (old reader).pages[index].offers {
+      if open.first_where(each => each.id == id) is some(offer)
+          and is_meant_for(old reader, offer.terms, today) {
+        any shown in result { takes_place_of(shown, offer) }
+      }
     }
   }
 
@@ -118,6 +135,14 @@ fn still_showable(reader: Reader, open: [Offer], ids: [Text], today: Date) -> Li
       and reader.accepts(offer.terms)
   }
 
+  claim every id in ids {
+    if open.first_where(each => each.id == id) is some(offer)
+        and offer.terms.runs_on(today)
+        and reader.accepts(offer.terms) {
+      result.has(offer)
+    }
+  }
+
   var kept = List<Offer>()
   for id in ids {
     offer = open.first_where(each => each.id == id) else continue
@@ -131,6 +156,10 @@ fn still_showable(reader: Reader, open: [Offer], ids: [Text], today: Date) -> Li
 fn pick(candidates: [Offer]) -> List<Offer> {
   claim result.size <= 2 and result.is_empty() == candidates.is_empty()
   claim every offer in result { candidates.has(offer) }
+  claim if result.size == 1 {
+    every offer in candidates { takes_place_of(result[0], offer) }
+  }
+
   claim if result.size == 2 {
     result[0].id != result[1].id and result[0].terms.category != result[1].terms.category
   }
