@@ -40,8 +40,19 @@ pub fn Viewer.open<T>(self, row: Private<T>) -> read T {
   row.read(@rows) else panic("a row is owned by the brand in its key")
 }
 
+// The brand's rows, as claims name them. A reader who isn't there has no visit and no showings.
+pub spec fn Viewer.stored_reader(self, state: State, id: Str) -> Reader {
+  state.readers.row((@rows.owner, id))?.read(@rows) else Reader.new()
+}
+
+pub spec fn Viewer.stored_offer(self, state: State, id: Str) -> Offer? {
+  state.offers.row((@rows.owner, id))?.read(@rows)
+}
+
 // Fails with 404 unless the brand has such a reader.
 pub fn Viewer.reader(self, state: State, id: Str) -> Reader {
+  claim if succeeds { identical(result, @stored_reader(state, id)) }
+
   row = error.found(state.readers.get(@key(id)))
   @open(row)
 }
@@ -59,8 +70,36 @@ pub fn Viewer.promoted_post(self, state: State, offer_id: Str) -> Post {
 
 // Oldest first.
 pub fn Viewer.open_offers(self, state: State) -> List<Offer> {
-  rows = state.offers.all_with_key(it => it.open_in_brand, @brand()).values()
-  rows.map(row => copy @open(row))
+  claim every offer in result {
+    offer.stage is :open and @stored_offer(state, offer.id) == offer
+  }
+
+  claim every id: Text {
+    if @stored_offer(state, id) is some(offer) and offer.stage is :open {
+      offer.id == id and result.has(offer)
+    }
+  }
+
+  rows = state.offers.all_with_key(it => it.open_in_brand, @brand()).to_list()
+  var offers = List<Offer>()
+  for done, (key, row) in rows {
+    invariant offers.size == done
+    invariant every i in 0..done {
+      rows[i].1.read(@rows) == offers[i] and rows[i].0.1 == offers[i].id
+    }
+
+    offer = @open(row)
+    if offer.id != key.1 { panic("an offer is saved under its id") }
+    offers.push(offer)
+  }
+
+  prove every id: Text {
+    if @stored_offer(state, id) is some(offer) and offer.stage is :open {
+      any each in rows { each.0 == (@rows.owner, id) }
+    }
+  }
+
+  offers
 }
 
 pub fn Viewer.each_reader(self, state: State, visit: fn(Reader)) {

@@ -6,12 +6,20 @@ import ./reader { Reader, times_on }
 
 pub const places_per_page = 2
 
-spec fn is_meant_for(reader: Reader, terms: Terms, today: Date) -> Bool {
+pub spec fn is_meant_for(reader: Reader, terms: Terms, today: Date) -> Bool {
   not reader.opt_outs.everything
     and not reader.opt_outs.partners.has(terms.partner)
     and not reader.opt_outs.categories.has(terms.category)
     and terms.audience.includes(reader.segments)
     and terms.starts <= today <= terms.ends
+}
+
+// Whether pacing calls for the offer, and the reader may be shown it once more.
+pub spec fn is_due_for(reader: Reader, offer: Offer, today: Date) -> Bool {
+  offer.delivered < pacing.target(offer, today)
+    and is_meant_for(reader, offer.terms, today)
+    and reader.days_shown(offer.id).size < offer.terms.max_per_reader
+    and times_on(reader.days_shown(offer.id), today) < offer.terms.max_per_reader_per_day
 }
 
 // Whether `shown` is that offer, or competes with it.
@@ -37,7 +45,9 @@ pub fn load_page(
 
   // Competing offers never share a page.
   claim result.size <= 2
-  claim if result.size == 2 { result[0].terms.category != result[1].terms.category }
+  claim if result.size == 2 {
+    result[0].id != result[1].id and result[0].terms.category != result[1].terms.category
+  }
 
   // A reload counts nothing, and shows nothing that the page didn't already have.
   claim if is_reload {
@@ -70,11 +80,9 @@ pub fn load_page(
   // and that competes with none on the page.
   claim if not is_reload and result.size < 2 {
     every offer in open {
-      offer.delivered >= pacing.target(offer, today)
-        or not is_meant_for(old reader, offer.terms, today)
-        or (old reader).days_shown(offer.id).size >= offer.terms.max_per_reader
-        or times_on((old reader).days_shown(offer.id), today) >= offer.terms.max_per_reader_per_day
-        or any shown in result { takes_place_of(shown, offer) }
+      if is_due_for(old reader, offer, today) {
+        any shown in result { takes_place_of(shown, offer) }
+      }
     }
   }
 
@@ -94,6 +102,7 @@ pub fn load_page(
     reader.pages[index].offers == result.map(offer => copy offer.id)
   }
 
+  claim reader.pages.size == max((old reader).pages.size, index + 1)
   claim every earlier in 0..(old reader).pages.size {
     reader.pages[earlier].offers == (old reader).pages[earlier].offers
   }

@@ -1,13 +1,15 @@
 // The routes by which a brand's app fetches a reader's feed.
 import error
 import json { Json }
+import time { Date }
 import server/http { Request, Response, SignedIn }
 import server/rules
 import server/verbs { Verbs }
 import ../access { Viewer }
 import ../names { ReaderId }
 import ../offer { Offer }
-import ../placement
+import ../placement { is_due_for, is_meant_for }
+import ../reader { Reader, times_on }
 import ../state { Post, State, database }
 
 pub fn add_routes(edit router: http.Router<Text>) {
@@ -68,13 +70,31 @@ fn offer_item(state: State, viewer: Viewer, offer: Offer) -> OfferItem {
   }
 }
 
+spec fn offers_among(items: [Item]) -> [OfferItem] {
+  items.filter_map(item => if item is :offer(offer) { some(offer) } else { none })
+}
+
 fn interleave(posts: [PostItem], offers: [OfferItem]) -> List<Item> {
-  var items = posts.map(post => Item.post(post))
+  claim offers_among(result) == offers
+
+  var items = List<Item>(), posts_done = 0
   for place, offer in offers {
-    items.insert(min(posts_before_place[place], posts.size) + place, :offer(offer))
+    invariant offers_among(items) == offers[..place]
+
+    until = min(posts_before_place[place], posts.size)
+    add_posts(edit items, posts[posts_done..until])
+    items.push(:offer(offer))
+    posts_done = until
   }
 
+  add_posts(edit items, posts[posts_done..])
   items
+}
+
+fn add_posts(edit items: List<Item>, posts: [PostItem]) {
+  claim offers_among(items) == offers_among(old items)
+
+  for post in posts { items.push(:post(post)) }
 }
 
 fn load_page(
@@ -87,27 +107,149 @@ fn load_page(
   // The path already makes this safe to repeat, and a stored response could undo an opt-out.
   database.write(request, rules.caller(caller).ignore_idempotency_key(), (state, tx) => {
     viewer = access.viewer_for(state, caller, [:app])
-    var reader = viewer.reader(state, reader_id)
-    if reader.visit_id != visit_id { fail error.not_found("that isn't the reader's latest visit") }
-
-    index = number - 1
-    if index > reader.pages.size {
-      fail error.conflict("load the page before this one first", code: "page_skipped")
-    }
-
-    previous = reader.pages.get(index - 1)?.last_post
-    (posts, has_more) = posts_after(state, viewer, previous)
-    last = posts.last() else {
-      reader.see_empty_page(tx.now)
-      state.readers.put(viewer.key(reader_id), viewer.own(reader))
-      return http.json_of(200, PageJson { items: [], has_more: false })
-    }
-
-    offers = placement.load_page(edit reader, viewer.open_offers(state), index, last.id, tx.now)
-    for offer in offers { state.offers.put(viewer.key(offer.id), viewer.own(offer)) }
-    state.readers.put(viewer.key(reader_id), viewer.own(reader))
-
-    items = interleave(posts, offers.map(offer => offer_item(state, viewer, offer)))
-    http.json_of(200, PageJson { items, has_more: has_more and number < max_pages })
+    http.json_of(200, serve_page(edit state, viewer, reader_id, visit_id, number, tx.now))
   })
+}
+
+spec fn belongs_on(reader: Reader, index: Int, offer: Offer, today: Date) -> Bool {
+  page = reader.pages.get(index) else return is_due_for(reader, offer, today)
+  page.offers.has(offer.id) and is_meant_for(reader, offer.terms, today)
+}
+
+// Returns the page that's sent, and saves what it counted.
+fn serve_page(
+  edit state: State,
+  viewer: Viewer,
+  reader_id: Str,
+  visit_id: Str,
+  number: PageNumber,
+  now: Moment,
+) -> PageJson {
+  spec today = time.date(now)
+  spec was = viewer.stored_reader(old state, reader_id)
+  spec is_reload = number <= was.pages.size
+
+  // Each offer that's sent is one of the brand's open ones, and is meant for the reader.
+  claim if succeeds {
+    every item in offers_among(result.items) {
+      viewer.stored_offer(old state, item.id) is some(offer)
+        and offer.stage is :open
+        and is_meant_for(was, offer.terms, today)
+        and item.partner == offer.terms.partner
+        and item.category == offer.terms.category
+    }
+  }
+
+  // Competing offers are never sent together.
+  claim if succeeds {
+    sent = offers_among(result.items)
+    sent.size <= 2 and (sent.size < 2 or sent[0].category != sent[1].category)
+  }
+
+  // A reload sends only offers that the page had when it was counted.
+  claim if succeeds and is_reload {
+    every item in offers_among(result.items) { was.pages[number - 1].offers.has(item.id) }
+  }
+
+  // A new page's offers are each saved with one more showing, within the reader's limits.
+  claim if succeeds and not is_reload {
+    saved = viewer.stored_reader(state, reader_id)
+    every item in offers_among(result.items) {
+      viewer.stored_offer(state, item.id) is some(offer)
+        and viewer.stored_offer(old state, item.id) is some(earlier)
+        and offer.delivered == earlier.delivered + 1
+        and saved.days_shown(item.id) == was.days_shown(item.id) + [today]
+        and saved.days_shown(item.id).size <= earlier.terms.max_per_reader
+        and times_on(saved.days_shown(item.id), today) <= earlier.terms.max_per_reader_per_day
+    }
+  }
+
+  // Nothing else is counted, so a reload counts nothing.
+  claim if succeeds {
+    saved = viewer.stored_reader(state, reader_id)
+    every id: Text {
+      if is_reload or not offers_among(result.items).any(item => item.id == id) {
+        viewer.stored_offer(state, id) == viewer.stored_offer(old state, id)
+          and saved.days_shown(id) == was.days_shown(id)
+      }
+    }
+  }
+
+  // No place is left empty while an offer belongs on the page, and competes with none that's there.
+  claim if succeeds and not result.items.is_empty() {
+    sent = offers_among(result.items)
+    every id: Text {
+      if viewer.stored_offer(old state, id) is some(offer)
+          and offer.stage is :open
+          and belongs_on(was, number - 1, offer, today) {
+        sent.size == 2 or sent.any(item => item.id == id or item.category == offer.terms.category)
+      }
+    }
+  }
+
+  // The visit goes on, and keeps its pages' offers. A new page is saved with those that were sent.
+  claim if succeeds {
+    saved = viewer.stored_reader(state, reader_id)
+    was.visit_id == visit_id
+      and saved.visit_id == visit_id
+      and saved.last_seen == now
+      and saved.pages.size >= was.pages.size
+      and every i, page in was.pages { saved.pages[i].offers == page.offers }
+  }
+
+  claim if succeeds and not is_reload and not result.items.is_empty() {
+    viewer.stored_reader(state, reader_id).pages.get(number - 1) is some(page)
+      and page.offers == offers_among(result.items).map(item => copy item.id)
+  }
+
+  var reader = viewer.reader(state, reader_id)
+  if reader.visit_id != visit_id { fail error.not_found("that isn't the reader's latest visit") }
+
+  index = number - 1
+  if index > reader.pages.size {
+    fail error.conflict("load the page before this one first", code: "page_skipped")
+  }
+
+  previous = reader.pages.get(index - 1)?.last_post
+  (posts, has_more) = posts_after(state, viewer, previous)
+  last = posts.last() else {
+    reader.see_empty_page(now)
+    state.readers.put(viewer.key(reader_id), viewer.own(reader))
+    return PageJson { items: [], has_more: false }
+  }
+
+  offers = placement.load_page(edit reader, viewer.open_offers(state), index, last.id, now)
+  spec loaded = reader
+  save_offers(edit state, viewer, offers)
+  state.readers.put(viewer.key(reader_id), viewer.own(reader))
+  prove identical(viewer.stored_reader(state, reader_id), loaded)
+  prove every id: Text {
+    viewer.stored_reader(state, reader_id).days_shown(id) == loaded.days_shown(id)
+  }
+
+  items = interleave(posts, offers.map(offer => offer_item(state, viewer, offer)))
+  PageJson { items, has_more: has_more and number < max_pages }
+}
+
+fn save_offers(edit state: State, viewer: Viewer, offers: [Offer]) {
+  proved require every i, first in offers {
+    every j in 0..i { offers[j].id != first.id }
+  }
+
+  claim identical(state.readers, (old state).readers)
+  claim every offer in offers { viewer.stored_offer(state, offer.id) == offer }
+  claim every id: Text {
+    offers.any(offer => offer.id == id)
+      or viewer.stored_offer(state, id) == viewer.stored_offer(old state, id)
+  }
+
+  for done, offer in offers {
+    invariant every i in 0..done { viewer.stored_offer(state, offers[i].id) == offers[i] }
+    invariant every id: Text {
+      offers[..done].any(each => each.id == id)
+        or viewer.stored_offer(state, id) == viewer.stored_offer(old state, id)
+    }
+
+    state.offers.put(viewer.key(offer.id), viewer.own(offer))
+  }
 }
