@@ -1,5 +1,5 @@
-// A second look at the showings in each change, for `State.rules`. It's written apart from
-// placement.stet on purpose, so that it holds for any route, and one slip can't get past both.
+// A second look at the showings and visits in each change, for `State.rules`. It's written apart
+// from placement.stet on purpose, so that it holds for any route, and one slip can't get past both.
 import time { Date }
 import ./offer { Offer }
 import ./reader { Reader }
@@ -48,4 +48,23 @@ fn is_allowed(reader: Reader, offer: Offer, days: [Date], today: Date) -> Bool {
     and terms.starts <= today <= terms.ends
     and days.size <= terms.max_per_reader
     and days.count(day => day == today) <= terms.max_per_reader_per_day
+}
+
+// A reload is known by the visit's pages. So they keep their offers, are added one at a time, and
+// are dropped only for a new visit, when the reader has been away for over half an hour.
+pub fn keeps_visit(was: Reader, reader: Reader, now: Moment) -> Bool {
+  is_new = reader.visit_id != was.visit_id
+  is_look = is_new or reader.last_seen != was.last_seen or reader.pages != was.pages
+  if not is_look { return true }
+  if reader.last_seen != now { return false }
+  if is_new {
+    return reader.pages.is_empty() and (was.visit_id is none or now > was.last_seen + 30m)
+  }
+
+  if not (was.pages.size <= reader.pages.size <= was.pages.size + 1) { return false }
+  for index, page in was.pages {
+    if reader.pages[index].offers != page.offers { return false }
+  }
+
+  true
 }

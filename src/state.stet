@@ -128,6 +128,15 @@ pub State is saved_state.Stored {
 
     tx.guard_rule("a new offer was found to fit that day, beside all that are open", are_assessed)
 
+    tx.guard_rule(
+      "a visit keeps its pages, until the reader has been away for half an hour",
+      readers.all_changes(before.readers, ((brand, _), old_row, new_row) => {
+        rows = private_rows.read_as(brand)
+        was = old_row?.read(rows) else Reader.new()
+        new_row?.read(rows) is some(reader) and audit.keeps_visit(was, reader, tx.now)
+      }),
+    )
+
     // The showings that readers' rows have gained and offers' rows haven't yet been seen to match.
     var unmatched = Map<(Text, Text), Int>()
     are_allowed = readers.all_changes(before.readers, ((brand, _), old_row, new_row) => {

@@ -212,6 +212,41 @@ test "a showing is on a new page, and is never forgotten" {
   expect broken_by(reader, offers, (ann, _) => ann.forget_closed([])) == ""
 }
 
+const visit_rule = "a visit keeps its pages, until the reader has been away for half an hour"
+
+// A reader whose visit has one page with these offers, which they last looked at so long ago.
+fn visitor(take offers: List<Text>, ago: Duration, visit_id: Str = "first") -> Reader {
+  var reader = Reader.new()
+  _ = reader.start_visit(visit_id, noon() - ago)
+  reader.add_page(offers, "", noon() - ago)
+  reader
+}
+
+test "a visit ends only after half an hour away" {
+  var returned = Reader.new()
+  _ = returned.start_visit("second", noon())
+  expect broken_by(visitor([], 31m), [], (ann, _) => ann = copy returned) == ""
+  expect broken_by(visitor([], 30m), [], (ann, _) => ann = copy returned) == visit_rule
+  expect broken_by(visitor([], 31m), [], (ann, _) => ann = visitor([], 0s, "second")) == visit_rule
+  expect broken_by(visitor([], 1m), [], (ann, _) => ann.see_empty_page(noon() - 1h)) == visit_rule
+}
+
+test "a visit's pages keep their offers, and are added one at a time" {
+  was = visitor(["a"], 1m)
+  expect broken_by(was, [], (ann, _) => ann.reload_page(0, "newer", noon())) == ""
+  expect broken_by(was, [], (ann, _) => ann = visitor(["b"], 0s)) == visit_rule
+  expect broken_by(was, [], (ann, _) => {
+    ann = Reader.new()
+    _ = ann.start_visit("first", noon())
+  }) == visit_rule
+
+  // The second of these would have an offer that was never counted.
+  expect broken_by(was, [], (ann, _) => {
+    ann.add_page([], "", noon())
+    ann.add_page(["a"], "", noon())
+  }) == visit_rule
+}
+
 test "an offer counts just its readers' showings" {
   rule = "an offer counts just its readers' showings"
   offers = [sample_offer("a", 5)]
