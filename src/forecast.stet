@@ -6,7 +6,7 @@
 import time { Date }
 import ./matcher { Matcher }
 import ./offer { Offer }
-import ./reader { Reader }
+import ./reader { Reader, times_on }
 import ./sampling { Prospect }
 import ./traffic { Percent, Traffic, Trend }
 import ./usage { Usage, day_of }
@@ -120,6 +120,10 @@ type Forecaster {
 
 // The positions of the offers that the reader could still add a showing to, on some day.
 fn Forecaster.offers_for(self, reader: Reader, accepted: u64) -> List<Size> {
+  claim every position in result {
+    position < @offers.size and ((accepted >> position) & 1) == 1
+  }
+
   var positions = List<Size>()
   for position, offer in @offers {
     is_accepted = ((accepted >> position) & 1) == 1
@@ -168,6 +172,30 @@ fn add_to_trends(edit trends: [Trend], accepted: u64, cycle: [Size]) {
 
 // A cohort of so many readers like this one.
 fn Forecaster.cohort_for(self, reader: Reader, readers: Size) -> Cohort {
+  claim result.readers == readers
+
+  // An allowance is what the offer's limit leaves after the reader's showings so far.
+  claim every total in result.allowances {
+    @offers.get(total.offer) is some(offer)
+      and total.limit + reader.days_shown(offer.id).size == offer.terms.max_per_reader
+  }
+
+  // It's only for an offer that the matcher found for the reader.
+  claim every total in result.allowances {
+    ((@matcher.accepted_by(reader) >> total.offer) & 1) == 1
+  }
+
+  // A day has allowances only for the offers that run on it.
+  claim every day in result.days {
+    every daily in day.allowances {
+      @dates.get(day.days_ahead) is some(date)
+        and @offers.get(daily.offer) is some(offer)
+        and offer.terms.starts <= date <= offer.terms.ends
+        and daily.limit + times_on(reader.days_shown(offer.id), date)
+          == offer.terms.max_per_reader_per_day
+    }
+  }
+
   offers = @offers_for(reader, @matcher.accepted_by(reader))
   cycle = @cycle.pages_of(reader.usage)
   pages_today = @cycle.pages_left_today(reader.usage, @hour)
