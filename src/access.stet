@@ -2,6 +2,7 @@
 import error
 import server/http
 import server/private_rows { Private }
+import server/saved_state { Tx }
 import ./offer { Offer }
 import ./reader { Reader }
 import ./state { Post, Role, State }
@@ -19,6 +20,17 @@ pub fn viewer_for(state: State, caller: http.SignedIn<Text>, roles: [Role]) -> V
 
   key = state.keys.get(caller.id) else fail error.forbidden(code: "not_allowed")
   if not roles.has(key.role) { fail error.forbidden(code: "not_allowed") }
+  Viewer { rows: private_rows.read_as(key.brand) }
+}
+
+// The same inside a change, where the store's rules know the caller only as `tx.user_id`.
+pub fn writer_for(state: State, tx: Tx, role: Role) -> Viewer {
+  claim if succeeds {
+    state.keys.row(tx.user_id) is some(key) and key.brand == result.rows.owner and key.role == role
+  }
+
+  key = state.keys.get(tx.user_id) else fail error.forbidden(code: "not_allowed")
+  if key.role != role { fail error.forbidden(code: "not_allowed") }
   Viewer { rows: private_rows.read_as(key.brand) }
 }
 

@@ -22,6 +22,7 @@ import ./state { database, operator_role }
 // rules.
 claim never uses private_rows.read_as except [
   access.viewer_for,
+  access.writer_for,
   access.viewer_for_review,
   state.State.rules,
 ]

@@ -72,24 +72,22 @@ pub State is saved_state.Stored {
     State { brands, keys, posts, readers, offers, promoted_posts, assessments } = after
 
     is_operator = tx.role >= operator_role
-    tx.guard_rule(
-      "only the operator sets up brands and keys",
-      brands.all_changes(before.brands, (_, _, _) => is_operator)
-        and keys.all_changes(before.keys, (_, _, _) => is_operator),
-    )
+    by_operator = brands.all_changes(before.brands, (_, _, _) => is_operator)
+      and keys.all_changes(before.keys, (_, _, _) => is_operator)
+    kept_by_operator = tx.keeps_rule("only the operator sets up brands and keys", by_operator)
+    proved require kept_by_operator
 
-    tx.guard_rule(
-      "only a brand's managers change its posts",
-      before.is_manager_edit(tx.user_id, before.posts, posts)
-        and before.is_manager_edit(tx.user_id, before.promoted_posts, promoted_posts),
-    )
+    by_managers = before.is_manager_edit(tx.user_id, before.posts, posts)
+      and before.is_manager_edit(tx.user_id, before.promoted_posts, promoted_posts)
+    kept_by_managers = tx.keeps_rule("only a brand's managers change its posts", by_managers)
+    proved require kept_by_managers
 
-    tx.guard_rule(
-      "only a brand's app changes its readers",
-      readers.all_changes(before.readers, ((brand, _), _, row) => {
-        before.has_role(tx.user_id, brand, :app) and is_owned_by(row, brand)
-      }),
-    )
+    by_app = readers.all_changes(before.readers, ((brand, _), _, row) => {
+      before.has_role(tx.user_id, brand, :app) and is_owned_by(row, brand)
+    })
+
+    kept_by_app = tx.keeps_rule("only a brand's app changes its readers", by_app)
+    proved require kept_by_app
 
     tx.guard_rule(
       "only a brand's managers make and withdraw its promises, whose terms never change",

@@ -30,7 +30,7 @@ data VisitJson is Json { id: Text }
 
 fn start_visit(caller: SignedIn<Text>, request: Request, reader_id: ReaderId) -> Response {
   database.write(request, caller, (state, tx) => {
-    viewer = access.viewer_for(state, caller, [:app])
+    viewer = access.writer_for(state, tx, :app)
     var reader = viewer.reader(state, reader_id)
     id = reader.start_visit(tx.new_id(), tx.now)
     reader.forget_closed(viewer.open_offers(state))
@@ -106,7 +106,7 @@ fn load_page(
 ) -> Response {
   // The path already makes this safe to repeat, and a stored response could undo an opt-out.
   database.write(request, rules.caller(caller).ignore_idempotency_key(), (state, tx) => {
-    viewer = access.viewer_for(state, caller, [:app])
+    viewer = access.writer_for(state, tx, :app)
     http.json_of(200, serve_page(edit state, viewer, reader_id, visit_id, number, tx.now))
   })
 }

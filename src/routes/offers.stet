@@ -104,7 +104,7 @@ fn save_offer(
   assessment: Assessment?,
 ) -> Response {
   database.write(request, caller, (state, tx) => {
-    viewer = access.viewer_for(state, caller, [:manager])
+    viewer = access.writer_for(state, tx, :manager)
     (open, today) = (viewer.open_offers(state), time.date(tx.now))
     check_limits(new.terms, open, today)
 
@@ -154,7 +154,7 @@ fn show_offer(caller: SignedIn<Text>, request: Request, id: Str) -> OfferJson {
 fn withdraw_offer(caller: SignedIn<Text>, request: Request, id: Str) -> Response {
   database.write(request, caller, (state, tx) => {
     tx.allow_when_full()
-    viewer = access.viewer_for(state, caller, [:manager])
+    viewer = access.writer_for(state, tx, :manager)
     today = time.date(tx.now)
     var offer = viewer.offer(state, id)
     if offer.status(today) is :fell_short { fail error.conflict("it has ended", code: "ended") }

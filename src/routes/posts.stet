@@ -26,7 +26,7 @@ fn post_json(id: Str, post: Post) -> PostJson {
 
 fn add_post(caller: SignedIn<Text>, request: Request, new: NewPost) -> Response {
   database.write(request, caller, (state, tx) => {
-    viewer = access.viewer_for(state, caller, [:manager])
+    viewer = access.writer_for(state, tx, :manager)
     if state.posts.count_under(viewer.brand()) >= max_posts {
       fail error.conflict("the brand has too many posts", code: "over_quota")
     }
@@ -48,8 +48,8 @@ fn list_posts(caller: SignedIn<Text>, request: Request, paging: Paging) -> PostL
 }
 
 fn remove_post(caller: SignedIn<Text>, request: Request, id: Str) -> Response {
-  database.write(request, caller, (state, _) => {
-    viewer = access.viewer_for(state, caller, [:manager])
+  database.write(request, caller, (state, tx) => {
+    viewer = access.writer_for(state, tx, :manager)
     if not state.posts.has(viewer.key(id)) { fail error.not_found() }
     state.posts.remove(viewer.key(id))
     http.empty(204)

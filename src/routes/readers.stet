@@ -44,7 +44,7 @@ fn put_reader(
   profile: Profile,
 ) -> Response {
   database.write(request, caller, (state, tx) => {
-    viewer = access.viewer_for(state, caller, [:app])
+    viewer = access.writer_for(state, tx, :app)
     var reader = existing_or_new(state, viewer, reader_id)
     reader.segments = profile.segments
     state.readers.put(viewer.key(reader_id), viewer.own(reader))
@@ -68,7 +68,7 @@ fn put_opt_outs(
 ) -> Response {
   database.write(request, caller, (state, tx) => {
     tx.allow_when_full()
-    viewer = access.viewer_for(state, caller, [:app])
+    viewer = access.writer_for(state, tx, :app)
     var reader = viewer.reader(state, reader_id)
     reader.opt_outs = opt_outs
     state.readers.put(viewer.key(reader_id), viewer.own(reader))
@@ -101,8 +101,8 @@ fn usage_from(visits: [PastVisit], now: Moment) -> Usage {
 fn import_readers(caller: SignedIn<Text>, request: Request, sent: Import) -> Response {
   now = Clock.now()
   usages = request.compute(() => sent.readers.map(past => usage_from(past.visits, now)))
-  database.write(request, caller, (state, _) => {
-    viewer = access.viewer_for(state, caller, [:app])
+  database.write(request, caller, (state, tx) => {
+    viewer = access.writer_for(state, tx, :app)
     for index, past in sent.readers {
       var reader = existing_or_new(state, viewer, past.id)
       reader.segments = past.segments
