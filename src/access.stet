@@ -71,8 +71,12 @@ pub fn Viewer.reader(self, state: State, id: Str) -> Reader {
 
 // Fails with 404 unless the brand has such an offer.
 pub fn Viewer.offer(self, state: State, id: Str) -> Offer {
+  claim if succeeds { @stored_offer(state, id) == result and result.id == id }
+
   row = error.found(state.offers.get(@key(id)))
-  @open(row)
+  offer = @open(row)
+  if offer.id != id { panic("an offer is saved under its id") }
+  offer
 }
 
 pub fn Viewer.promoted_post(self, state: State, offer_id: Str) -> Post {
@@ -84,6 +88,10 @@ pub fn Viewer.promoted_post(self, state: State, offer_id: Str) -> Post {
 pub fn Viewer.open_offers(self, state: State) -> List<Offer> {
   claim every offer in result {
     offer.stage is :open and @stored_offer(state, offer.id) == offer
+  }
+
+  claim every key in state.offers.rows_with(it => it.open_in_brand, @rows.owner).keys() {
+    any offer in result { offer.id == key.1 }
   }
 
   claim every id: Text {

@@ -62,6 +62,13 @@ pub data Offer {
 
 pub fn Offer.owed(self) -> Size { @terms.showings - @delivered }
 
+pub spec fn is_same_but_for_count(was: Offer, offer: Offer) -> Bool {
+  offer.id == was.id
+    and offer.terms == was.terms
+    and offer.stage == was.stage
+    and offer.outlook == was.outlook
+}
+
 pub type Status = scheduled | running | delivered | fell_short | withdrawn
 
 pub fn Offer.status(self, today: Date) -> Status {

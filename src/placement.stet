@@ -1,6 +1,6 @@
 // Decides which offers go on a page, and counts their showings.
 import time { Date }
-import ./offer { Offer, Terms }
+import ./offer { Offer, Terms, is_same_but_for_count }
 import ./pacing
 import ./reader { Reader, times_on }
 
@@ -69,6 +69,11 @@ pub fn load_page(
           was.id == offer.id and was.terms == offer.terms and offer.delivered == was.delivered + 1
         }
     }
+  }
+
+  // Nothing else about an offer changes.
+  claim every offer in result {
+    any was in open { is_same_but_for_count(was, offer) }
   }
 
   // An offer that isn't on the page gains no showing, and loses none.

@@ -36,12 +36,38 @@ pub fn request(edit tx: Tx, brand: Str) {
   Reviews {}.add(edit tx, brand, brand)
 }
 
+// A review changes nothing of an offer but its outlook, and ends it only after its last day.
+spec fn is_reviewed(was: Offer, offer: Offer, now: Moment) -> Bool {
+  offer.terms == was.terms
+    and offer.delivered == was.delivered
+    and (offer.stage == was.stage
+      or (was.stage is :open and offer.stage is :ended and was.terms.ends < time.date(now)))
+}
+
+spec fn only_reviews_differ(before: State, after: State, now: Moment) -> Bool {
+  every brand: Text {
+    every id: Text {
+      identical(after.offers.row((brand, id)), before.offers.row((brand, id)))
+        or (access.viewer_for_review(brand).stored_offer(before, id) is some(was)
+          and access.viewer_for_review(brand).stored_offer(after, id) is some(offer)
+          and offer.id == id
+          and is_reviewed(was, offer, now))
+    }
+  }
+}
+
 // Closes the offers whose last day is over, and asks for a review of the rest.
 fn start_hour(edit state: State, edit tx: Tx) {
+  require tx.user_id == ""  // A review has no caller.
+
   for brand in state.brands.all().keys() {
+    invariant only_reviews_differ(old state, state, tx.now)
+
     viewer = access.viewer_for_review(brand)
     open = viewer.open_offers(state)
     for offer in open {
+      invariant only_reviews_differ(old state, state, tx.now)
+
       if offer.terms.ends < time.date(tx.now) {
         state.offers.put(viewer.key(offer.id), viewer.own(Offer { ..offer, stage: :ended }))
       }
@@ -71,8 +97,12 @@ fn review(job: jobs.Job<Text>) -> Map<Text, Outlook> {
 }
 
 fn save_review(edit state: State, edit tx: Tx, brand: Text, found: Map<Text, Outlook>) {
+  require tx.user_id == ""
+
   viewer = access.viewer_for_review(brand)
   for offer in viewer.open_offers(state) {
+    invariant only_reviews_differ(old state, state, tx.now)
+
     outlook = found.get(offer.id) else continue  // It was accepted after the review began.
     if offer.outlook?.shortfall is none and outlook.shortfall is some(shortfall) {
       tx.log_after_commit("offer {offer.id} is likely to be {shortfall.showings} showings short")

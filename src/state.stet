@@ -89,26 +89,29 @@ pub State is saved_state.Stored {
     kept_by_app = tx.keeps_rule("only a brand's app changes its readers", by_app)
     proved require kept_by_app
 
-    tx.guard_rule(
-      "only a brand's managers make and withdraw its promises, whose terms never change",
-      offers.all_changes(before.offers, ((brand, id), old_row, new_row) => {
-        rows = private_rows.read_as(brand)
-        offer = new_row?.read(rows) else return false
-        is_manager = before.has_role(tx.user_id, brand, :manager)
-        was = old_row?.read(rows) else return is_manager and offer.id == id
-        is_review = tx.user_id == ""
-        may_take_stage = match offer.stage {
-          :open => false
-          :withdrawn => is_manager
-          :ended => is_review and offer.terms.ends < time.date(tx.now)
-        }
+    promises_stand = offers.all_changes(before.offers, ((brand, id), old_row, new_row) => {
+      rows = private_rows.read_as(brand)
+      offer = new_row?.read(rows) else return false
+      is_manager = before.has_role(tx.user_id, brand, :manager)
+      was = old_row?.read(rows) else return is_manager and offer.id == id
+      is_review = tx.user_id == ""
+      may_take_stage = match offer.stage {
+        :open => false
+        :withdrawn => is_manager
+        :ended => is_review and offer.terms.ends < time.date(tx.now)
+      }
 
-        offer.id == id
-          and offer.terms == was.terms
-          and (offer.stage == was.stage or (was.stage is :open and may_take_stage))
-          and (offer.outlook == was.outlook or is_review)
-      }),
+      offer.id == id
+        and offer.terms == was.terms
+        and (offer.stage == was.stage or (was.stage is :open and may_take_stage))
+        and (offer.outlook == was.outlook or is_review)
+    })
+
+    kept_promises_stand = tx.keeps_rule(
+      "only a brand's managers make and withdraw its promises, whose terms never change",
+      promises_stand,
     )
+    proved require kept_promises_stand
 
     are_assessed = offers.all_changes(before.offers, ((brand, id), old_row, new_row) => {
       if old_row is not none { return true }
@@ -116,15 +119,17 @@ pub State is saved_state.Stored {
       rows = private_rows.read_as(brand)
       offer = new_row?.read(rows) else return false
       made = assessments.get(brand)?.read(rows) else return false
-      others = offers.all_with_key(it => it.open_in_brand, brand).keys().filter(key => key.1 != id)
+      open = offers.all_with_key(it => it.open_in_brand, brand).keys()
       made.only_room_for is none
         and made.brand == brand
         and made.terms == offer.terms
         and made.day == time.date(tx.now)
-        and others.all(key => made.beside.has(key.1))
+        and open.all(key => key.1 == id or made.beside.has(key.1))
     })
 
-    tx.guard_rule("a new offer was found to fit that day, beside all that are open", are_assessed)
+    kept_are_assessed =
+      tx.keeps_rule("a new offer was found to fit that day, beside all that are open", are_assessed)
+    proved require kept_are_assessed
 
     tx.guard_rule(
       "a visit keeps its pages, until the reader has been away for half an hour",

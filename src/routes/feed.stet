@@ -7,7 +7,7 @@ import server/rules
 import server/verbs { Verbs }
 import ../access { Viewer }
 import ../names { ReaderId }
-import ../offer { Offer }
+import ../offer { Offer, is_same_but_for_count }
 import ../placement { is_due_for, is_meant_for }
 import ../reader { Reader, times_on }
 import ../state { Post, State, database }
@@ -116,6 +116,19 @@ spec fn belongs_on(reader: Reader, index: Int, offer: Offer, today: Date) -> Boo
   page.offers.has(offer.id) and is_meant_for(reader, offer.terms, today)
 }
 
+spec fn only_counts_differ(viewer: Viewer, before: State, after: State) -> Bool {
+  every brand: Text {
+    every id: Text {
+      identical(after.offers.row((brand, id)), before.offers.row((brand, id)))
+        or (brand == viewer.brand()
+          and viewer.stored_offer(before, id) is some(was)
+          and viewer.stored_offer(after, id) is some(offer)
+          and offer.id == id
+          and is_same_but_for_count(was, offer))
+    }
+  }
+}
+
 // Returns the page that's sent, and saves what it counted.
 fn serve_page(
   edit state: State,
@@ -202,6 +215,9 @@ fn serve_page(
       and page.offers == offers_among(result.items).map(item => copy item.id)
   }
 
+  // Only the brand's own offers change, and only in their counts.
+  claim only_counts_differ(viewer, old state, state)
+
   var reader = viewer.reader(state, reader_id)
   if reader.visit_id != visit_id { fail error.not_found("that isn't the reader's latest visit") }
 
@@ -236,6 +252,11 @@ fn save_offers(edit state: State, viewer: Viewer, offers: [Offer]) {
     every j in 0..i { offers[j].id != first.id }
   }
 
+  proved require every offer in offers {
+    viewer.stored_offer(state, offer.id) is some(was) and is_same_but_for_count(was, offer)
+  }
+
+  claim only_counts_differ(viewer, old state, state)
   claim identical(state.readers, (old state).readers)
   claim every offer in offers { viewer.stored_offer(state, offer.id) == offer }
   claim every id: Text {
@@ -244,6 +265,7 @@ fn save_offers(edit state: State, viewer: Viewer, offers: [Offer]) {
   }
 
   for done, offer in offers {
+    invariant only_counts_differ(viewer, old state, state)
     invariant every i in 0..done { viewer.stored_offer(state, offers[i].id) == offers[i] }
     invariant every id: Text {
       offers[..done].any(each => each.id == id)

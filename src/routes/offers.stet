@@ -96,6 +96,19 @@ fn add_offer(caller: SignedIn<Text>, request: Request, new: NewOffer) -> Respons
 
 data NoRoom is Json { error: Text, message: Text, room: Size }
 
+// Returns the assessment if it's of these terms, and the day and the open offers are as they were.
+fn if_current(
+  assessment: Assessment?,
+  viewer: Viewer,
+  terms: Terms,
+  today: Date,
+  open: [Offer],
+) -> Assessment? {
+  made = try assessment
+  is_of_these = made.brand == viewer.brand() and made.terms == terms
+  if is_of_these and made.day == today and made.beside == ids_of(open) { made } else { none }
+}
+
 // Refusals are made here too, so that a repeat of a request that was accepted gets its first reply.
 fn save_offer(
   caller: SignedIn<Text>,
@@ -108,8 +121,7 @@ fn save_offer(
     (open, today) = (viewer.open_offers(state), time.date(tx.now))
     check_limits(new.terms, open, today)
 
-    is_current = assessment?.day == today and assessment?.beside == ids_of(open)
-    made = (if is_current { assessment } else { none }) else {
+    made = if_current(assessment, viewer, new.terms, today, open) else {
       tx.rollback()
       fail error.conflict("the brand's offers changed meanwhile", code: "try_again")
     }
@@ -121,9 +133,16 @@ fn save_offer(
 
     offer = Offer { id: tx.new_id(), terms: new.terms }
     post = Post { title: new.title, body: new.body, posted_at: tx.now }
+    spec others = state.offers.rows_with(it => it.open_in_brand, viewer.brand())
+    prove every key in others.keys() { made.beside.has(key.1) }
+    spec beside = made.beside
     state.assessments.put(viewer.brand(), viewer.own(made))
     state.offers.insert(viewer.key(offer.id), viewer.own(offer))
     state.promoted_posts.insert(viewer.key(offer.id), viewer.own(post))
+    prove every key in state.offers.rows_with(it => it.open_in_brand, viewer.brand()).keys() {
+      key.1 == offer.id or beside.has(key.1)
+    }
+
     reviews.request(edit tx, viewer.brand())
     Created(offer_json(state, viewer, offer, today)).respond()
   })
