@@ -1,4 +1,6 @@
 // Who may do what. A request's brand comes from its key alone, and never from its path or body.
+part proofs/access
+
 import error
 import server/http
 import server/private_rows { Private }
