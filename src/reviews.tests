@@ -84,6 +84,24 @@ test "opt-outs raise a warning for rivals, which lasts until there is room again
   })
 }
 
+test "a warning shrinks with each showing, and goes with the last, before the next review" {
+  with_server(() => {
+    bank = new_bank("north")
+    bank.add_regulars("student", 2, ["students"])
+    _ = bank.add_posts(1)
+    _ = bank.promise(Terms { ..loan_for(["students"], 2), ends: day(0) })
+    move_clock(1h)
+    expect becomes_true(5s, () => warning_count(bank) == 1)
+    expect bank.manager.get("/warnings").int_at("warnings.0.likely_short_by") == 2
+
+    // The students come an hour later than usual.
+    bank.visit_all("student", 1)
+    expect bank.manager.get("/warnings").int_at("warnings.0.likely_short_by") == 1
+    bank.visit_all("student", 2)
+    expect warning_count(bank) == 0
+  })
+}
+
 test "an offer that has ended stays ended if the clock goes back" {
   with_server(() => {
     bank = new_bank("north")

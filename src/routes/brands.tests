@@ -1,3 +1,4 @@
+import tasks
 import server/scenarios { anonymous, kill, start }
 import ../scenes { new_bank, new_key, operator, with_server }
 
@@ -27,6 +28,20 @@ test "a key acts for its brand until it's revoked" {
     expect operator().delete("/keys/{spare_id}").status() == 204
     expect spare.get("/brand").status() == 401
     expect north.app.get("/brand").status() == 200
+  })
+}
+
+test "a post that races its key's revocation is saved just if it was accepted" {
+  with_server(() => {
+    north = new_bank("north")
+    (spare, spare_id) = new_key("north", "manager")
+    statuses = simulate(only: [], () => tasks.map_index(2, caller => {
+      if caller == 0 { return operator().delete("/keys/{spare_id}").status() }
+      spare.post("/posts", `{"title":"Late"}`).status()
+    }))
+
+    saved = north.manager.get("/posts").int_at("posts.size")
+    expect (statuses[0], statuses[1], saved) is (204, 201, 1) | (204, 401, 0)
   })
 }
 
