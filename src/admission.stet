@@ -112,7 +112,6 @@ fn booked_before(forecast: Forecast, offers: [Offer]) -> List<Size> {
 
   var wanted = forecast.wanted_by(offers)
   wanted[offers.size - 1] = 0
-  prove wanted[..earlier.size] == earlier
   prove every other: Plan { served(other, earlier) == served(other, wanted) } by {
     last_is_apart(other, wanted)
   }

@@ -66,8 +66,6 @@ fn start_hour(edit state: State, edit tx: Tx) {
     viewer = access.viewer_for_review(brand)
     open = viewer.open_offers(state)
     for offer in open {
-      invariant only_reviews_differ(old state, state, tx.now)
-
       if offer.terms.ends < time.date(tx.now) {
         state.offers.put(viewer.key(offer.id), viewer.own(Offer { ..offer, stage: :ended }))
       }

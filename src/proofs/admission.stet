@@ -12,10 +12,7 @@ proof fn all_is_the_most(plan: Plan, wanted: [Size]) {
   claim served(plan, wanted) <= wanted.sum()
   claim has_all(plan, wanted) == (served(plan, wanted) == wanted.sum())
 
-  if wanted.size > 0 {
-    last_is_apart(plan, wanted)
-    all_is_the_most(plan, wanted[..wanted.size - 1])
-  }
+  if wanted.size > 0 { all_is_the_most(plan, wanted[..wanted.size - 1]) }
 }
 
 proof fn served_as_booked(plan: Plan, wanted: [Size], booked: [Size]) {

@@ -23,7 +23,6 @@ proof fn cohort_is_bounded(
     booking_is_charged(bookings, each, limits, held_back, cohort, offers)
   }
 
-  prove held_showings(bookings, held_back) <= bookings.sum(each => charged(each, keys, offers))
   sum_by_rows_or_columns(
     bookings,
     keys,
@@ -31,7 +30,6 @@ proof fn cohort_is_bounded(
     each => charged(each, keys, offers),
     limit => limit.used_by(bookings, offers),
   )
-  prove keys.sum(limit => limit.used_by(bookings, offers)) <= room_in(keys, cohort)
 }
 
 // What a booking uses of these limits, added up.

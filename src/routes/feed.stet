@@ -79,8 +79,6 @@ fn interleave(posts: [PostItem], offers: [OfferItem]) -> List<Item> {
 
   var items = List<Item>(), posts_done = 0
   for place, offer in offers {
-    invariant offers_among(items) == offers[..place]
-
     until = min(posts_before_place[place], posts.size)
     add_posts(edit items, posts[posts_done..until])
     items.push(:offer(offer))
@@ -264,13 +262,8 @@ fn save_offers(edit state: State, viewer: Viewer, offers: [Offer]) {
       or viewer.stored_offer(state, id) == viewer.stored_offer(old state, id)
   }
 
-  for done, offer in offers {
+  for offer in offers {
     invariant only_counts_differ(viewer, old state, state)
-    invariant every i in 0..done { viewer.stored_offer(state, offers[i].id) == offers[i] }
-    invariant every id: Text {
-      offers[..done].any(each => each.id == id)
-        or viewer.stored_offer(state, id) == viewer.stored_offer(old state, id)
-    }
 
     state.offers.put(viewer.key(offer.id), viewer.own(offer))
   }
