@@ -133,19 +133,24 @@ fn save_offer(
 
     offer = Offer { id: tx.new_id(), terms: new.terms }
     post = Post { title: new.title, body: new.body, posted_at: tx.now }
-    spec others = state.offers.rows_with(it => it.open_in_brand, viewer.brand())
-    prove every key in others.keys() { made.beside.has(key.1) }
-    spec beside = made.beside
-    state.assessments.put(viewer.brand(), viewer.own(made))
-    state.offers.insert(viewer.key(offer.id), viewer.own(offer))
+    insert_offer(edit state, viewer, offer, made)
     state.promoted_posts.insert(viewer.key(offer.id), viewer.own(post))
-    prove every key in state.offers.rows_with(it => it.open_in_brand, viewer.brand()).keys() {
-      key.1 == offer.id or beside.has(key.1)
-    }
-
     reviews.request(edit tx, viewer.brand())
     Created(offer_json(state, viewer, offer, today)).respond()
   })
+}
+
+spec fn open_keys(state: State, viewer: Viewer) -> [(Text, Text)] {
+  state.offers.rows_with(it => it.open_in_brand, viewer.brand()).keys()
+}
+
+// Saves the offer, and shows the rules its assessment.
+fn insert_offer(edit state: State, viewer: Viewer, offer: Offer, made: Assessment) {
+  proved require every key in open_keys(state, viewer) { made.beside.has(key.1) }
+  claim every key in open_keys(state, viewer) { key.1 == offer.id or made.beside.has(key.1) }
+
+  state.offers.insert(viewer.key(offer.id), viewer.own(offer))
+  state.assessments.put(viewer.brand(), viewer.own(made))
 }
 
 fn list_offers(caller: SignedIn<Text>, request: Request, paging: Paging) -> OfferList {
