@@ -140,6 +140,9 @@ fn serve_page(
   spec was = viewer.stored_reader(old state, reader_id)
   spec is_reload = number <= was.pages.size
 
+  // It refuses only a visit that isn't the reader's latest, and a page that's out of turn.
+  claim fails == (was.visit_id != visit_id or number > was.pages.size + 1)
+
   // Each offer that's sent is one of the brand's open ones, and is meant for the reader.
   claim if succeeds {
     every item in offers_among(result.items) {
