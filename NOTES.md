@@ -44,7 +44,8 @@ The rest:
   last day is over or it's withdrawn.
 - If the brand's offers keep changing while a new one is assessed, the fifth try gets 409 `try_again`.
 - Posts come newest first. Offers come after the second and the seventh, or at the end of a shorter
-  page. A page with no posts has no offers, and counts nothing.
+  page. A page with no posts has no offers, and counts nothing. It's still a look at the feed,
+  which keeps the visit going. A request that's refused isn't one.
 - A visit's pages are first loaded in order, and it has at most 500. Only a reader's latest visit
   can be loaded.
 - A reload has fresh posts and the same offers. An offer drops off if it has stopped, or the reader

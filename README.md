@@ -89,34 +89,71 @@ A brand may have 1,000,000 readers and 60 open offers, which end within 180 days
 with eight segments to a reader, deciding an offer took about a second, and the server used 1.4 GB.
 
 ## How far it's checked
-The numbers are those of the rules in NOTES.md.
+The numbers are those of the rules in NOTES.md. Proofs cover the calls that return, and take the
+store's library at its word.
 
-**Proved,** of the function that fills a page, for any reader and any offers that it's given:
-- No page, new or reloaded, has an offer that the reader opted out of (2), or one outside its
-  audience or dates (6).
+**Proved of each page,** from the stored reader and offers to the reply and the rows that are saved:
+- No page, new or reloaded, has an offer that the reader opted out of (2), one outside its audience
+  or dates (6), or one that isn't among the brand's open ones (7).
 - A page never has two offers of one category (4).
 - A new page counts each of its offers once, and no other (5). It leaves the reader within their
   limits, for the day and in all (3), and no offer above what was promised (6).
 - A reload counts nothing, and has no offer that the page didn't have at first (5).
-- A new page gets an offer if pacing calls for one that these rules allow. On an offer's last day,
-  pacing calls for all that it owes.
+- A page with posts leaves neither place empty while an offer could go there. On a new page, that's
+  one that pacing calls for and these rules allow, and on a reload, one of its own that's still
+  meant for the reader. On an offer's last day, pacing calls for all that it owes.
+- A page is refused only if it's out of turn, or its visit isn't the reader's latest.
+- Every page that's sent keeps the visit going. A reader who comes back within 30 minutes keeps
+  that visit and its pages, and one who comes later begins another (5).
 
-It's also proved that a caller's view is of their key's brand, and needs the right role (7). The
-compiler checks that only such a view, the hourly review and the store's rules can open a brand's rows.
+These stop at `serve_page` and `Reader.start_visit`. That the handlers pass them the request's reader
+and time, and send their answers, is only tested. So are a page's posts and its offers' text, and
+which offers go first.
+
+**Proved of every route and job,** and checked again before each change is saved:
+- Only the operator changes brands and keys. Only a brand's managers change its posts, or make and
+  withdraw its offers, and only its app changes its readers (7).
+- An offer's terms never change. It's never removed or reopened, and isn't ended before its last
+  day is over.
+- A new offer has an assessment that passed: for its brand and its terms, that day, and beside every
+  other open offer (1). An assessment passes only if admission did. Readers may come or opt out
+  between it and the save, and then it's the review that finds any shortfall.
+
+**Proved of who sees what (7):** a caller's view is of their key's brand, and needs one of the roles
+that its route names. Adding or changing another brand's reader or offer makes no difference to
+looking one up by id, or to how that's refused. The compiler checks that only such a view, the hourly
+review and the store's rules can open a brand's rows.
+
+**Proved of the forecast:**
+- An offer's turnout is never above the brand's, or above 100%.
+- At a turnout of 0, a new offer has no room, and a review finds an open one short by all that it
+  owes (9). An audience with no pages in the last week has that turnout, in a brand that has one and
+  where anyone came on two days. Adding up an audience's pages is only tested.
+- A forecast reader's limits are the offer's own, less their showings so far, and only on its dates.
 
 **Checked on every call:**
-- An offer is accepted only with a plan that has all of it and takes nothing from earlier
-  promises. Code apart from the flow solver checks that plan against the forecast (1).
-- Before any change is saved, the store's rules check who made it (7), and check each showing that
-  it counts against rules 2 to 5 again, and against the offer's audience and dates.
+- The flow solver isn't proved, so admission checks its answers, and saves nothing if one is wrong
+  (1). It's proved that what passes those checks is right for the forecast that admission was given:
+  - An accepted offer has a plan with all of it, which keeps each reader's limits, two offers to a
+    page and one of a category. Those are counted by the day, for each group of readers who are alike.
+  - No plan at all, even one without the new offer, gives the earlier promises more between them.
+    If they could all be kept, they still are.
+  - If the earlier promises can all be kept, an offer is refused only when no plan that keeps them
+    has all of it, and no such plan has more for it than the `room` in the reply.
+- Before any change is saved, the store's rules check each showing that it counts against rules 2
+  to 5 again, and against the offer's audience and dates. They check that a visit's pages keep their
+  offers, and that it doesn't end early (5). These aren't proved of every route.
 
 **Only tested:**
-- The forecast, and its sampling. Drawn histories check that use before a launch takes at most a
-  percent of the room (8), that an audience which has stopped gets no room and a warning (9), and
-  that a steady brand has room for just its pages.
-- That the flow finds all the room there is, that real pages could hold it, and that there's a
-  warning just when promises can't all be kept. These are compared with brute force on small cases.
+- The forecast's pages, its sampling, and which offers it finds for each reader. Drawn histories
+  check that use before a launch takes at most a percent of the room (8), that an audience which has
+  stopped gets no room and a warning (9), and that a steady brand has room for just its pages.
+- That real pages could hold a plan, that all of the `room` can be had, and that it's right when an
+  earlier promise is already short. That there's a warning just when promises can't all be kept.
+  These are compared with brute force on small cases.
 - That pacing delivers what was promised, in whole simulated campaigns. It's a rule of thumb, and
   may fall short of the best plan when there's no slack.
-- That the routes give those functions the right rows, and return their answers. That includes
-  callers who race, retries after crashes, and each route's refusal of other brands.
+- The routes as a whole. Drawn visits, reloads, opt-outs and crashes are compared with a plain model
+  of one reader. Other tests have callers who race, and retries after crashes.
+- That every route refuses other brands and the wrong role, and that lists, warnings and `room`
+  don't depend on what another brand has done (7).
