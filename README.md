@@ -128,7 +128,8 @@ review and the store's rules can open a brand's rows.
 - An offer's turnout is never above the brand's, or above 100%.
 - At a turnout of 0, a new offer has no room, and a review finds an open one short by all that it
   owes (9). An audience with no pages in the last week has that turnout, in a brand that has one and
-  where anyone came on two days. Adding up an audience's pages is only tested.
+  where anyone came on two days. Adding up an audience's pages, passing that turnout to its offers,
+  and saving and listing the warning are only tested.
 - A forecast reader's limits are the offer's own, less their showings so far, and only on its dates.
 
 **Checked on every call:**
@@ -139,7 +140,7 @@ review and the store's rules can open a brand's rows.
   - No plan at all, even one without the new offer, gives the earlier promises more between them.
     If they could all be kept, they still are.
   - If the earlier promises can all be kept, an offer is refused only when no plan that keeps them
-    has all of it, and no such plan has more for it than the `room` in the reply.
+    has all of it, and no such plan has more for it than the room that admission found.
 - Before any change is saved, the store's rules check each showing that it counts against rules 2
   to 5 again, and against the offer's audience and dates. They check that a visit's pages keep their
   offers, and that it doesn't end early (5). These aren't proved of every route.
