@@ -1,5 +1,7 @@
 import random
-import ./samples { at, forecast_of, reader_with, sample_offer }
+import ./names { Names }
+import ./reader { Reader }
+import ./samples { at, day, forecast_of, reader_with, sample_offer }
 import ./small_worlds { World }
 
 test "an offer fits just when some way of filling the pages has all of it and costs the rest nothing" (
@@ -54,4 +56,34 @@ test "a tenth of the readers give nearly the room that all of them do" {
   :only_room_for(rough) = decide(sampled, offers) else panic("it fit")
   expect sampled.cohorts.size <= 350 and exact > 0
   expect (rough - exact).abs() * 100 <= exact * 3
+}
+
+// In each town, 65 readers open a page every day, and 35 once a month.
+fn towns(count: Size) -> List<Reader> {
+  daily = reader_with(List.filled_by(28, i => (i - 28, Size(1))))
+  List.filled_by(100 * count, number => {
+    var reader = if number % 100 < 65 { daily } else { reader_with([(-1, 1)]) }
+    reader.segments = ["town-{number / 100}"]
+    reader
+  })
+}
+
+// An offer for the 168 days from today, in which each town opens 65 × 168 + 35 × 6 pages.
+fn long_offer(id: Str, take segments: Names, showings: Int) -> Offer {
+  var offer = sample_offer(id, showings)
+  offer.terms.audience.all_of = segments
+  offer.terms.ends = day(167)
+  offer
+}
+
+test "many long offers don't change how much room a town has" {
+  pages = 65 * 168 + 35 * 6
+  others = List.filled_by(59, number => {
+    long_offer("offer-{number}", if number < 29 { ["town-{number}"] } else { [] }, 1)
+  })
+
+  offers = others + [long_offer("new", ["town-{each(0, 1)}"], 1_000_000)]
+  :only_room_for(room) = decide(forecast_of(towns(29), offers, at(0, 0), 500_000), offers)
+    else panic("a million don't fit")
+  expect pages * 9 / 10 <= room <= pages
 }
