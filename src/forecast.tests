@@ -1,3 +1,6 @@
+import random
+import ./allocation { allocate }
+import ./offer { Terms }
 import ./samples { at, day, forecast_of, loan_for, reader_with, sample_offer }
 
 // Lists one reader's forecast as DAY:PAGES, for an offer that runs from day 0 to `last_day`.
@@ -90,4 +93,82 @@ test "readers who have seen enough of an offer still count toward its audience's
   var readers = [reader_with([(-28, 1), (-21, 1), (-14, 1)]), reader_with([(-7, 1)])]
   readers[1].count_showing(offer, day(-7))
   expect forecast_of(readers, [offer], at(0, 0)).turnout_for(0) == 100
+}
+
+type AFew = Int where 1 <= it <= 4
+type Many = Int where 1 <= it <= 30
+type Recently = Int where -14 <= it <= -1
+type Soon = Int where 0 <= it <= 20
+type SmallBudget = Int where 0 <= it <= 300
+
+// So many readers who are alike. Each visit is a day and its pages.
+data Kind { count: Many, is_student: Bool, visits: [(Recently, Many); 3], has_seen_first: Bool }
+data Wish { for_students: Bool?, starts: Soon, more_days: Soon, in_all: Many, per_day: AFew }
+
+fn Kind.readers(self, first: Offer) -> List<Reader> {
+  var reader = reader_with(@visits.map(((number, pages)) => (Int(number), Size(pages))))
+  if @is_student { reader.segments = ["students"] }
+  if @has_seen_first { reader.count_showing(first, day(0)) }
+  List.filled(@count, reader)
+}
+
+fn Wish.offer(self, id: Str) -> Offer {
+  var offer = sample_offer(id, 1_000_000)
+  offer.terms = Terms {
+    ..offer.terms,
+    starts: day(@starts),
+    ends: day(@starts + @more_days),
+    max_per_reader: @in_all,
+    max_per_reader_per_day: @per_day,
+  }
+
+  if @for_students == true { offer.terms.audience.all_of = ["students"] }
+  if @for_students == false { offer.terms.audience.none_of = ["students"] }
+  offer
+}
+
+// What the flow has for one of the offers, if the others want nothing.
+fn room_alone(found: Forecast, offers: [Offer], position: Size) -> Int {
+  var wanted = List.filled(offers.size, Size(0))
+  wanted[position] = 1_000_000
+  allocate(found.cohorts, offers, wanted).totals(offers.size)[position]
+}
+
+test "no sample has more room for an offer than all of the readers do" (
+  kinds: [Kind; 5],
+  wishes: [Wish; 3],
+  max_work: SmallBudget,
+  is_evening: Bool,
+) {
+  offers = List.filled_by(wishes.size, position => wishes[position].offer("offer-{position}"))
+  readers = kinds.flat_map(kind => kind.readers(offers[0]))
+  now = at(0, if is_evening { 20 } else { 0 })
+  (sampled, whole) =
+    (forecast_of(readers, offers, now, max_work), forecast_of(readers, offers, now))
+  for position in 0..offers.size {
+    expect room_alone(sampled, offers, position) <= room_alone(whole, offers, position)
+  }
+}
+
+test "a few readers to an audience find most of its room, though the keenest open most pages" {
+  var rng = random.new(each(1, 2, 3))
+  readers = List.filled_by(600, number => {
+    (percent, pages) = ([5, 10, 20, 50, 100][rng.below(5)], [1, 1, 1, 2, 3, 20][rng.below(6)])
+    days = List.filled_by(7, i => i - 7).filter(_ => rng.below(100) < percent)
+    var reader = reader_with(days.map(ago => (ago, Size(pages))))
+    reader.segments = ["town-{number % 6}"]
+    reader
+  })
+
+  offers = List.filled_by(8, number => {
+    terms = loan_for(if number < 6 { ["town-{number}"] } else { [] }, 1_000_000)
+    Offer { id: "{number}", terms: Terms { ..terms, max_per_reader: [1_000, 5][number % 2] } }
+  })
+
+  sampled = forecast_of(readers, offers, at(0, 0), max_work: 500)
+  whole = forecast_of(readers, offers, at(0, 0))
+  expect sampled.cohorts.size <= 40
+  for position in 0..offers.size {
+    expect room_alone(sampled, offers, position) >= room_alone(whole, offers, position) * 9 / 10
+  }
 }
