@@ -62,7 +62,12 @@ A key belongs to one brand. An app is the brand's own backend, which acts for it
 
 ## How it decides
 - **Forecast.** Each reader's last one to four whole weeks repeat. The whole forecast shrinks if
-  the last week was below their average. A large brand's readers are sampled, audience by audience.
+  the last week was below their average.
+- **Sampling.** With many readers, or many long offers, some readers stand for others, audience by
+  audience. They're weighted so that no offer has more room alone than all of the readers give it.
+  - Room is then usually a few percent too low. With 60 long offers, an audience may keep only one
+    or two readers, and lose a third of its room or more, which can raise a false warning.
+  - What rivals have between them isn't corrected, and was up to 7% too high in trials.
 - **A launch.** The oldest week is left out, and then the next, if it began before a launch. That
   shows in its first or last days: on the same weekdays of a later week, readers who have joined
   since opened at least ten pages, and ten times as many as those days had.
@@ -86,7 +91,7 @@ A key belongs to one brand. An app is the brand's own backend, which acts for it
 - **Warnings.** The flow is solved again every hour, and when an offer is accepted or withdrawn.
 
 A brand may have 1,000,000 readers and 60 open offers, which end within 180 days. At those limits,
-with eight segments to a reader, deciding an offer took about a second, and the server used 1.4 GB.
+with eight segments to a reader, deciding an offer took under two seconds, and the server used 1.4 GB.
 
 ## How far it's checked
 The numbers are those of the rules in NOTES.md. Proofs cover the calls that return, and take the
@@ -148,7 +153,8 @@ review and the store's rules can open a brand's rows.
 **Only tested:**
 - The forecast's pages, its sampling, and which offers it finds for each reader. Drawn histories
   check that use before a launch takes at most a percent of the room (8), that an audience which has
-  stopped gets no room and a warning (9), and that a steady brand has room for just its pages.
+  stopped gets no room and a warning (9), that a steady brand has room for just its pages, and that
+  sampling adds none to an offer's own room.
 - That real pages could hold a plan, that all of the `room` can be had, and that it's right when an
   earlier promise is already short. That there's a warning just when promises can't all be kept.
   These are compared with brute force on small cases.

@@ -10,6 +10,7 @@ import ./reader { Reader, times_on }
 import ./sampling { Prospect }
 import ./traffic { Percent, Traffic, Trend }
 import ./usage { Usage, day_of }
+import ./weighting { Part, Sum }
 
 // The most times that one reader may be shown an offer, which is named by its position.
 pub data Allowance { offer: Size, limit: Size }
@@ -19,6 +20,17 @@ pub data ReaderDay { days_ahead: Size, pages: Size, allowances: List<Allowance> 
 
 // A number of readers who are alike. `allowances` are for all of the days together.
 pub data Cohort { readers: Size, allowances: List<Allowance>, days: List<ReaderDay> }
+
+// The most that one of these readers could be shown of each offer, if it had the feed to itself.
+pub fn Cohort.reaches(self, offer_count: Size) -> List<Size> {
+  var most = List.filled(offer_count, Size(0))
+  for day in @days {
+    for daily in day.allowances { most[daily.offer] += min(daily.limit, day.pages) }
+  }
+
+  for total in @allowances { most[total.offer] = min(most[total.offer], total.limit) }
+  most
+}
 
 // `turnout` is the share of the cohorts' readers who are expected to come. An offer whose audience
 // has fallen away has a lower one in `own_turnouts`, by its position, and that may be 0.
@@ -91,21 +103,14 @@ fn Cycle.pages_left_today(self, usage: Usage, hour: time.Hour) -> Size {
   max(min(later, unopened), 0)
 }
 
-// The days that an offer has left, as a bit for each day of the cycle that they fall on, and the
-// number of times that they go round it.
-data Span { cycle_days: u32, cycles: Size }
-
-fn Cycle.span_of(self, offer: Offer, dates: [Date]) -> Span {
-  length = 7 * @weeks
-  var cycle_days: u32 = 0, days = 0
+// How many of an offer's days after today fall on each day of the cycle.
+fn Cycle.span_of(self, offer: Offer, dates: [Date]) -> List<Size> {
+  var span = List.filled(7 * @weeks, Size(0))
   for days_ahead, date in dates {
-    if offer.terms.runs_on(date) {
-      cycle_days |= 1 << (days_ahead % length)
-      days += 1
-    }
+    if days_ahead > 0 and offer.terms.runs_on(date) { span[days_ahead % span.size] += 1 }
   }
 
-  Span { cycle_days, cycles: days.ceil_div(length) }
+  span
 }
 
 // What's the same for every reader. `dates` begins with today, and `spans` goes with `offers`.
@@ -114,7 +119,7 @@ type Forecaster {
   hour: time.Hour,
   dates: List<Date>,
   offers: [Offer],
-  spans: List<Span>,
+  spans: List<List<Size>>,
   matcher: Matcher,
 }
 
@@ -135,25 +140,41 @@ fn Forecaster.offers_for(self, reader: Reader, accepted: u64) -> List<Size> {
   positions
 }
 
-// `accepted` has a bit for each offer that the reader accepts, and `cycle` is their pages.
+// Also adds to each offer's reach the most that this reader could be shown of it. `accepted` has a
+// bit for each offer that the reader accepts, and `cycle` is their pages.
 fn Forecaster.prospect_for(
   self,
   reader: Reader,
   position: Size,
   accepted: u64,
   cycle: [Size],
+  edit reaches: [Size],
 ) -> Prospect? {
-  var active_days: u32 = 0
+  today = @dates.first() else return none
+  pages_today = @cycle.pages_left_today(reader.usage, @hour)
+  var active_days = List<Size>()
   for day, pages in cycle {
-    if pages > 0 { active_days |= 1 << day }
+    if pages > 0 { active_days.push(day) }
   }
 
   var prospect = Prospect { position, offers: 0, pages: cycle.sum(), work: 0 }
-  for offer in @offers_for(reader, accepted) {
-    shared_days = (active_days & @spans[offer].cycle_days).count_ones()
-    if shared_days > 0 {
-      prospect.offers |= 1 << offer
-      prospect.work += 1 + shared_days * @spans[offer].cycles
+  for index in @offers_for(reader, accepted) {
+    (offer, span) = (@offers[index], @spans[index])
+    var days = 0, reach = 0
+    if pages_today > 0 and offer.terms.runs_on(today) {
+      days += 1
+      reach += min(pages_today, reader.showings_left_on(offer, today))
+    }
+
+    for day in active_days {
+      days += span[day]
+      reach += span[day] * min(cycle[day], offer.terms.max_per_reader_per_day)
+    }
+
+    if reach > 0 {
+      prospect.offers |= 1 << index
+      prospect.work += 1 + days
+      reaches[index] += min(reach, reader.showings_left(offer))
     }
   }
 
@@ -246,10 +267,11 @@ pub fn forecast(
   }
 
   var prospects = List<Prospect>(), trends = List.filled(offers.size, Trend {})
+  var reaches = List.filled(offers.size, Size(0))
   each_numbered(each_reader, (position, reader) => {
     (accepted, pages) = (forecaster.matcher.accepted_by(reader), cycle.pages_of(reader.usage))
     add_to_trends(edit trends, accepted, pages)
-    if forecaster.prospect_for(reader, position, accepted, pages) is some(prospect) {
+    if forecaster.prospect_for(reader, position, accepted, pages, edit reaches) is some(prospect) {
       prospects.push(prospect)
     }
   })
@@ -265,7 +287,22 @@ pub fn forecast(
     if chosen.get(position) is some(count) { cohorts.push(forecaster.cohort_for(reader, count)) }
   })
 
+  fit_to_reaches(edit cohorts, reaches)
   Forecast { turnout, own_turnouts, cohorts }
+}
+
+// Corrects how many readers each cohort has, by each offer's reach among all of the brand's.
+fn fit_to_reaches(edit cohorts: [Cohort], reaches: [Size]) {
+  var sums = reaches.map(reach => Sum { of_all: reach })
+  for reader, cohort in cohorts {
+    for offer, size in cohort.reaches(reaches.size) {
+      if size > 0 { sums[offer].parts.push(Part { reader, size }) }
+    }
+  }
+
+  for position, readers in weighting.reweigh(cohorts.map(cohort => cohort.readers), sums) {
+    cohorts[position].readers = readers
+  }
 }
 
 fn each_numbered(each_reader: EachReader, visit: fn(Size, Reader)) {

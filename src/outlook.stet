@@ -7,14 +7,7 @@ import ./offer { Offer, Outlook, Shortfall }
 fn reaches(cohorts: [Cohort], offer_count: Size) -> List<Size> {
   var totals = List.filled(offer_count, Size(0))
   for cohort in cohorts {
-    var by_day = List.filled(offer_count, Size(0))
-    for day in cohort.days {
-      for daily in day.allowances { by_day[daily.offer] += min(daily.limit, day.pages) }
-    }
-
-    for total in cohort.allowances {
-      totals[total.offer] += cohort.readers * min(total.limit, by_day[total.offer])
-    }
+    for offer, reach in cohort.reaches(offer_count) { totals[offer] += cohort.readers * reach }
   }
 
   totals

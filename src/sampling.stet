@@ -10,7 +10,7 @@ pub const max_offers = 64
 // and `work` is roughly how many allowances they'd add to the forecast.
 pub data Prospect { position: Size, offers: u64, pages: Size, work: Size }
 
-// The prospects whose smallest audience has this size.
+// The prospects who have the same smallest audience.
 type Stratum { audience_size: Size, prospects: List<Prospect> = [], work: Size = 0 }
 
 // How many of them one reader stands for, if each audience is to keep `quota` readers.
@@ -42,11 +42,13 @@ fn strata_of(prospects: [Prospect]) -> List<Stratum> {
     each_bit(prospect.offers, offer => audience_sizes[offer] += 1)
   }
 
+  // These go by the offer and not by the size, or two audiences of one size would share a sample.
   var strata = Map<Size, Stratum>()
   for prospect in prospects {
-    var smallest = prospects.size
-    each_bit(prospect.offers, offer => smallest = min(smallest, audience_sizes[offer]))
-    edit stratum = strata.get_or_insert(smallest, Stratum { audience_size: smallest })
+    var smallest = (Size(prospects.size), Size(max_offers))
+    each_bit(prospect.offers, offer => smallest = min(smallest, (audience_sizes[offer], offer)))
+    (audience_size, offer) = smallest
+    edit stratum = strata.get_or_insert(offer, Stratum { audience_size })
     stratum.prospects.push(prospect)
     stratum.work += prospect.work
   }

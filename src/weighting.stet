@@ -1,0 +1,65 @@
+// Corrects a sample by sums that are known for all of the readers.
+//
+// With many long offers, an audience may keep only a handful of readers, and they can be far keener
+// or quieter than the rest. Changing how many each one stands for makes up for most of that.
+
+// What one reader adds to a sum. `reader` is their position in the sample.
+pub data Part { reader: Size, size: Size }
+
+// `parts` leaves out those of the sample who add nothing.
+pub data Sum { of_all: Size, parts: List<Part> = [] }
+
+// Fitting one sum upsets the others, by less each time.
+const rounds = 100
+
+// Returns how many readers each of the sample stands for, so that it comes close to each sum and
+// passes none. Everyone still stands for themselves, so an audience that was kept whole stays so.
+pub fn reweigh(counts: [Size], sums: [Sum]) -> List<Size> {
+  if counts.all(count => count == 1) { return copy counts }
+
+  var others = counts.map(count => F64(count - 1))
+  for _ in 0..rounds {
+    for sum in sums { sum.fit(edit others) }
+  }
+
+  // A few readers can't meet every sum at once, and too little room is the safer mistake.
+  for sum in sums {
+    ratio = min(sum.ratio_to(others), 1.0)
+    for part in sum.parts { others[part.reader] *= ratio }
+  }
+
+  var whole: List<Size> =
+    others.map(count => 1 + (count.round().to_int() else panic("a count is at most a sum")))
+  for sum in sums { sum.undo_rounding_up(edit whole) }
+  whole
+}
+
+// What the readers outside the sample add, over what they're taken to. `others` is how many of them
+// each of the sample stands for. It's 1 if there are none to speak of.
+fn Sum.ratio_to(self, others: [F64]) -> F64 {
+  outside = Size(@of_all - @parts.sum(part => part.size))
+  taken = @parts.sum(part => others[part.reader] * F64(part.size))
+  if taken < 0.01 { 1.0 } else { F64(outside) / taken }
+}
+
+// Those who add the most are moved the furthest, so that the same readers can meet several sums.
+fn Sum.fit(self, edit others: [F64]) {
+  ratio = @ratio_to(others)
+  if (ratio - 1.0).abs() < 0.000_1 { return }
+
+  largest = @parts.max_by(part => part.size) else return
+  for part in @parts {
+    others[part.reader] *= ratio.pow(F64(part.size) / F64(largest.size))
+  }
+}
+
+// Rounding added less than one to each count, so taking one off is enough.
+fn Sum.undo_rounding_up(self, edit counts: [Size]) {
+  var excess = @parts.sum(part => counts[part.reader] * part.size) - @of_all
+  for part in @parts {
+    if excess > 0 and counts[part.reader] > 1 {
+      counts[part.reader] -= 1
+      excess -= part.size
+    }
+  }
+}
