@@ -1,4 +1,5 @@
-import server/scenarios
+import json
+import server/scenarios { TestClient }
 import ../scenes { new_bank, with_server }
 
 with scenarios
@@ -51,5 +52,20 @@ test "an import replaces past use and keeps opt-outs" {
     expect app.post("/reader-imports", import_of("2026-02-20T10:00:00Z")).status() == 204
     ann = app.get("/readers/ann")
     expect ann.int_at("recent_pages") == 0 and ann.json_at("opt_outs") == opt_outs
+  })
+}
+
+fn import_reader(app: TestClient, id: Str) -> Int {
+  reader = json.object().put("id", id).put("segments", ["savers"]).put("visits", List<Int>())
+  app.post("/reader-imports", `{"readers":[READER]}`.replace("READER", reader.finish())).status()
+}
+
+test "a reader whose id has a slash can opt out and open the feed" {
+  with_server(() => {
+    bank = new_bank("north")
+    expect import_reader(bank.app, "q83v/Zw==") == 204
+    opt_outs = `{"everything":true,"partners":[],"categories":[]}`
+    expect bank.app.put("/readers/q83v%2FZw==/opt-outs", opt_outs).status() == 200
+    expect bank.load(bank.visit("q83v%2FZw=="), 1).status() == 200
   })
 }
