@@ -69,3 +69,20 @@ test "a reader whose id has a slash can opt out and open the feed" {
     expect bank.load(bank.visit("q83v%2FZw=="), 1).status() == 200
   })
 }
+
+test "an import takes just the ids that a path can name" {
+  with_server(() => {
+    app = new_bank("north").app
+    ascii = List.filled_by(128, code => "{Char(u8(code))}")
+    for odd in ascii + ["..", "%2F", "é", "\u{85}", "x".repeat(128), "é".repeat(65)] {
+      for id in [odd, "a{odd}b", "a/{odd}/b", "{odd}/a", "a/{odd}"] {
+        path = "/readers/{id.percent_encode()}"
+        if import_reader(app, id) == 204 {
+          expect app.get(path).text_at("id") == id
+        } else {
+          expect 400 <= app.put(path, `{"segments":[]}`).status() <= 404
+        }
+      }
+    }
+  })
+}
