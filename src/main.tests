@@ -76,7 +76,7 @@ fn lookalike_bank(id: Str) -> Bank {
 }
 
 // The test can't hold all its guesses at this path's three parts, so the scene loads pages itself.
-const page_route = "PUT /readers/:reader_id/visits/:visit_id/pages/:number"
+const page_route = "PUT /readers/:reader_id*/visits/:visit_id/pages/:number"
 
 test "no reply to one brand depends on what another has done" {
   set_time_limit(5m)

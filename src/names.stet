@@ -10,8 +10,15 @@ fn is_name(text: Str) -> Bool {
 
 pub type Names = List<Name> where it.size <= 200, "must have at most 200 names"
 
-// The brand's own id for a reader.
-pub type ReaderId = Text where 1 <= it.size <= 128, "must be 1 to 128 bytes"
+// The brand's own id for a reader, which a route's path has to be able to hold.
+pub type ReaderId = Text
+  where is_reader_id(it), "must be 1 to 128 bytes with no control character, or . or .. segment"
+
+fn is_reader_id(text: Str) -> Bool {
+  1 <= text.size <= 128
+    and text.bytes.all(byte => byte >= ' ' and byte != 0x7f)
+    and not text.split('/').any(segment => segment == "." or segment == "..")
+}
 
 pub type Title = Text
   where not it.is_blank() and it.char_count() <= 200, "must be 1 to 200 characters"

@@ -2,19 +2,18 @@
 import error
 import json { Json }
 import time { Date }
-import server/http { Request, Response, SignedIn }
+import server/http { Request, Response, SignedIn, WithSlashes }
 import server/rules
 import server/verbs { Verbs }
 import ../access { Viewer }
-import ../names { ReaderId }
 import ../offer { Offer, is_same_but_for_count }
 import ../placement { is_due_for, is_meant_for }
 import ../reader { Reader, times_on }
 import ../state { Post, State, database }
 
 pub fn add_routes(edit router: http.Router<Text>) {
-  router.write("POST /readers/:reader_id/visits", start_visit)
-  router.write("PUT /readers/:reader_id/visits/:visit_id/pages/:number", load_page)
+  router.write("POST /readers/:reader_id*/visits", start_visit)
+  router.write("PUT /readers/:reader_id*/visits/:visit_id/pages/:number", load_page)
 }
 
 const posts_per_page = 10
@@ -28,13 +27,13 @@ type PageNumber = Int where 1 <= it <= max_pages
 
 data VisitJson is Json { id: Text }
 
-fn start_visit(caller: SignedIn<Text>, request: Request, reader_id: ReaderId) -> Response {
+fn start_visit(caller: SignedIn<Text>, request: Request, reader_id: WithSlashes) -> Response {
   database.write(request, caller, (state, tx) => {
     viewer = access.writer_for(state, tx, :app)
-    var reader = viewer.reader(state, reader_id)
+    var reader = viewer.reader(state, reader_id.text)
     id = reader.start_visit(tx.new_id(), tx.now)
     reader.forget_closed(viewer.open_offers(state))
-    state.readers.put(viewer.key(reader_id), viewer.own(reader))
+    state.readers.put(viewer.key(reader_id.text), viewer.own(reader))
     http.json_of(200, VisitJson { id })
   })
 }
@@ -98,14 +97,14 @@ fn add_posts(edit items: List<Item>, posts: [PostItem]) {
 fn load_page(
   caller: SignedIn<Text>,
   request: Request,
-  reader_id: ReaderId,
+  reader_id: WithSlashes,
   visit_id: Str,
   number: PageNumber,
 ) -> Response {
   // The path already makes this safe to repeat, and a stored response could undo an opt-out.
   database.write(request, rules.caller(caller).ignore_idempotency_key(), (state, tx) => {
     viewer = access.writer_for(state, tx, :app)
-    http.json_of(200, serve_page(edit state, viewer, reader_id, visit_id, number, tx.now))
+    http.json_of(200, serve_page(edit state, viewer, reader_id.text, visit_id, number, tx.now))
   })
 }
 

@@ -1,7 +1,7 @@
 // The routes by which a brand's app registers its readers, their opt-outs and their past use.
 import error
 import json { Json }
-import server/http { Request, Response, SignedIn }
+import server/http { Request, Response, SignedIn, WithSlashes }
 import server/verbs { Verbs }
 import ../access { Viewer }
 import ../names { Names, ReaderId }
@@ -10,9 +10,9 @@ import ../state { State, database }
 import ../usage { Usage, day_of, kept_weeks }
 
 pub fn add_routes(edit router: http.Router<Text>) {
-  router.write("PUT /readers/:reader_id", put_reader)
-  router.read("GET /readers/:reader_id", show_reader)
-  router.write("PUT /readers/:reader_id/opt-outs", put_opt_outs)
+  router.write("PUT /readers/:reader_id*", put_reader)
+  router.read("GET /readers/:reader_id*", show_reader)
+  router.write("PUT /readers/:reader_id*/opt-outs", put_opt_outs)
   router.with(http.Options { max_body: 2_000_000, cpu: 2s }, group => {
     group.write("POST /reader-imports", import_readers)
   })
@@ -28,7 +28,7 @@ fn reader_json(id: Str, reader: Reader, now: Moment) -> ReaderJson {
   ReaderJson { id, segments: reader.segments, opt_outs: reader.opt_outs, recent_pages }
 }
 
-fn existing_or_new(state: State, viewer: Viewer, id: Str) -> Reader {
+fn existing_or_new(state: State, viewer: Viewer, id: ReaderId) -> Reader {
   if state.readers.get(viewer.key(id)) is some(row) { return viewer.open(row) }
   if state.readers.count_under(viewer.brand()) >= max_readers {
     fail error.conflict("the brand has too many readers", code: "over_quota")
@@ -40,39 +40,40 @@ fn existing_or_new(state: State, viewer: Viewer, id: Str) -> Reader {
 fn put_reader(
   caller: SignedIn<Text>,
   request: Request,
-  reader_id: ReaderId,
+  reader_id: WithSlashes,
   profile: Profile,
 ) -> Response {
+  id = error.found(ReaderId.of(reader_id.text))
   database.write(request, caller, (state, tx) => {
     viewer = access.writer_for(state, tx, :app)
-    var reader = existing_or_new(state, viewer, reader_id)
+    var reader = existing_or_new(state, viewer, id)
     reader.segments = profile.segments
-    state.readers.put(viewer.key(reader_id), viewer.own(reader))
-    http.json_of(200, reader_json(reader_id, reader, tx.now))
+    state.readers.put(viewer.key(id), viewer.own(reader))
+    http.json_of(200, reader_json(id, reader, tx.now))
   })
 }
 
-fn show_reader(caller: SignedIn<Text>, request: Request, reader_id: ReaderId) -> ReaderJson {
+fn show_reader(caller: SignedIn<Text>, request: Request, reader_id: WithSlashes) -> ReaderJson {
   now = Clock.now()
   database.read(request, state => {
     viewer = access.viewer_for(state, caller, [:app])
-    reader_json(reader_id, viewer.reader(state, reader_id), now)
+    reader_json(reader_id.text, viewer.reader(state, reader_id.text), now)
   })
 }
 
 fn put_opt_outs(
   caller: SignedIn<Text>,
   request: Request,
-  reader_id: ReaderId,
+  reader_id: WithSlashes,
   opt_outs: OptOuts,
 ) -> Response {
   database.write(request, caller, (state, tx) => {
     tx.allow_when_full()
     viewer = access.writer_for(state, tx, :app)
-    var reader = viewer.reader(state, reader_id)
+    var reader = viewer.reader(state, reader_id.text)
     reader.opt_outs = opt_outs
-    state.readers.put(viewer.key(reader_id), viewer.own(reader))
-    http.json_of(200, reader_json(reader_id, reader, tx.now))
+    state.readers.put(viewer.key(reader_id.text), viewer.own(reader))
+    http.json_of(200, reader_json(reader_id.text, reader, tx.now))
   })
 }
 
