@@ -58,7 +58,8 @@ A key belongs to one brand. An app is the brand's own backend, which acts for it
 | anyone | `GET /healthz` | |
 
 `GET /posts` and `GET /offers` take `limit`, and `from` with the last reply's `next`. Send an
-`Idempotency-Key` header to make a `POST` safe to retry.
+`Idempotency-Key` header to make a `POST` safe to retry. A caller may use 100,000 of those in 24
+hours. Visits and pages are safe to retry without one, and ignore it.
 
 ## How it decides
 - **Forecast.** Each reader's last one to four whole weeks repeat. The whole forecast shrinks if

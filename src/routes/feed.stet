@@ -28,7 +28,8 @@ type PageNumber = Int where 1 <= it <= max_pages
 data VisitJson is Json { id: Text }
 
 fn start_visit(caller: SignedIn<Text>, request: Request, reader_id: WithSlashes) -> Response {
-  database.write(request, caller, (state, tx) => {
+  // A repeat gets the visit that's under way, and a key for each would use up the app's quota.
+  database.write(request, rules.caller(caller).ignore_idempotency_key(), (state, tx) => {
     viewer = access.writer_for(state, tx, :app)
     var reader = viewer.reader(state, reader_id.text)
     id = reader.start_visit(tx.new_id(), tx.now)
