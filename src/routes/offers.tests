@@ -1,7 +1,9 @@
 import json
 import tasks
 import server/scenarios { move_clock }
-import ../offer { Terms }
+import ../names { Names }
+import ../offer { Audience, Terms }
+import ../reader { OptOuts }
 import ../samples { day, loan_for, next_week, sample_offer }
 import ../scenes { new_bank, offer_body, with_server }
 
@@ -166,5 +168,28 @@ test "the savers' pages aren't promised twice when the students have stopped" {
     for_savers = bank.room_for(next_week(["savers"]))
     _ = bank.promise(next_week(["savers"], for_savers))
     expect for_savers + bank.room_for(next_week([])) <= 798
+  })
+}
+
+test "a post, an offer and opt-outs are taken at all of their limits at once" {
+  with_server(() => {
+    bank = new_bank("north")
+    longest: Names = List.filled_by(200, number => number.zero_pad(64))
+    others: Names = List.filled_by(200, number => (200 + number).zero_pad(64))
+    bank.add_regulars("reader", 1, longest)
+
+    // Many clients escape all but ASCII, which makes 12 bytes of an emoji.
+    emoji = `\ud83d\ude00`
+    text = `"title":"TITLE","body":"BODY"`
+      .replace("TITLE", emoji.repeat(200))
+      .replace("BODY", emoji.repeat(5_000))
+    expect bank.manager.post("/posts", "\{{text}}").status() == 201
+
+    audience = Audience { all_of: longest, any_of: longest, none_of: others }
+    terms = json.encode(Terms { ..loan_for([], 1), audience })
+    expect bank.manager.post("/offers", "\{{text},\"terms\":{terms}}").status() == 201
+
+    opt_outs = OptOuts { everything: false, partners: longest, categories: others }
+    expect bank.app.put("/readers/reader-0/opt-outs", json.encode(opt_outs)).status() == 200
   })
 }
