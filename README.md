@@ -52,7 +52,7 @@ A key belongs to one brand. An app is the brand's own backend, which acts for it
 | | `GET /warnings` | Each offer's `likely_short_by`, and the `rivals` that need the same pages |
 | app | `PUT`, `GET /readers/:id` | `{segments}` |
 | | `PUT /readers/:id/opt-outs` | `{everything, partners, categories}`, all three required |
-| | `POST /reader-imports` | Up to 1,000 readers with their past use, as above |
+| | `POST /reader-imports` | Readers with their past use, as above: up to 1,000, in up to 2 MB |
 | | `POST /readers/:id/visits` | The `id` of a new visit, or of the one under way |
 | | `PUT /readers/:id/visits/:visit/pages/:n` | `{items, has_more}`: ten posts and up to two offers |
 | anyone | `GET /healthz` | |

@@ -13,9 +13,9 @@ import ../reviews
 import ../state { Post, State, database }
 
 pub fn add_routes(edit router: http.Router<Text>) {
-  router.with(http.Options { cpu: 30s, memory: 1 << 30, time_limit: 2m }, group => {
-    group.write("POST /offers", add_offer)
-  })
+  // The longest text and the largest audience come to just over 100 KB.
+  options = http.Options { max_body: 131_072, cpu: 30s, memory: 1 << 30, time_limit: 2m }
+  router.with(options, group => group.write("POST /offers", add_offer))
 
   router.read("GET /offers", list_offers)
   router.read("GET /offers/:id", show_offer)
