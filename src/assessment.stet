@@ -19,13 +19,16 @@ pub type Assessment {
 pub fn assess(state: State, viewer: Viewer, terms: Terms, now: Moment) -> Assessment {
   claim result.brand == viewer.brand() and result.terms == terms and result.day == time.date(now)
 
-  // It passes an offer only if admission did, for all of its showings, beside just those others.
+  // It passes an offer only if admission did, for all of its showings, beside just those others as
+  // they're stored.
   claim if result.only_room_for is none {
     any admission.decide(_, offers) returned :fits(_) {
       offers.size == result.beside.size + 1
         and offers.last()?.terms == terms
         and offers.last()?.delivered == 0
-        and every position, id in result.beside { offers[position].id == id }
+        and every position, id in result.beside {
+          offers[position].id == id and viewer.stored_offer(state, id) == offers[position]
+        }
     }
   }
 
