@@ -4,6 +4,22 @@
 - **Has an audience stopped, if it comes only once a month and missed the last week?** Four weeks of
   use can't tell it from a weekly one that left three weeks ago. It's taken to have stopped, as rule
   9 is the safer one, except in a steady brand all of whose readers are monthly.
+- **Should an offer that can wait give way to one that can't?** The furthest behind goes first, even
+  when there are enough visits for both, so a promise can be broken with no warning. With 50 weekday
+  readers, 500 showings over four weeks from a Saturday leave a rival only 14 of the 30 that it was
+  promised for the first Monday, and 470 pages go unsold. Putting first those whose later days won't
+  be enough would halve such cases, but would be an exception to a rule that the owner has settled.
+- **Should the forecast judge regular readers by their last week alone?** It repeats up to four
+  weeks, oldest first, and scales all of an offer's readers alike. So it falls short of rules 8 and
+  9 in these cases, whose readers open a page a day. Judging by the last week would help with the
+  first three, but would take every holiday for a stop, and needs a rule for who is a regular.
+
+  | What happened | Room | Pages to come |
+  |---|---|---|
+  | 1,000 students left three weeks ago, and 100 savers stayed. An offer to all, for next week | 1,876 | 700 |
+  | The same, with an offer to the savers alone | 196 | 700 |
+  | 500 students began two weeks ago, in a busy brand or after one early visit each. An offer to them, for next week | 0 | 3,500 |
+  | 2,000 newcomers came once, a week ago, beside 100 regulars. An offer to all, for four weeks | 10,800 | 2,800 |
 
 ## Rules that must always hold
 1. An offer is accepted only if the forecast has room for all of it, without taking anything from
@@ -17,6 +33,7 @@
 8. A little use before a launch doesn't take away the room of the readers who come now.
 9. An audience that has stopped coming is promised nothing more, and its offers are warned about,
    however busy the rest of the brand is.
+10. Sampling never gives an offer more room of its own than all of the readers would.
 
 ## Other rules
 The owner has settled these six:

@@ -83,12 +83,15 @@ hours. Visits and pages are safe to retry without one, and ignore it.
     all at once every month. It misses a stop for the first days, and a fall of less than half.
   - It doesn't tell which of an audience's readers have stopped. A wider offer, such as one to
     everyone, still counts on their pages, shrunk only by its own audience's fall or the brand's.
-    So it and a narrower offer may together be promised more than the readers who are left can give.
+    So even alone, it may be promised several times what the readers who are left can give, while
+    an offer to just those readers has too little room. NOTES.md has examples.
 - **Admission.** Showings flow from offers, through each reader's limits and each day's categories,
   to the places on pages. An offer fits if the maximum flow has all of it, and as much as before
   for each earlier promise, which may move to other readers and days.
 - **Pacing.** An offer follows an even line over its days, and the one furthest behind goes first.
   It runs ahead if the later days' forecast, less a fifth, wouldn't be enough.
+  - Pages don't follow admission's plan. A long or wide offer can take the pages that a short or
+    narrow one needed, even with much of the room unsold, and then that one falls short unwarned.
 - **Warnings.** The flow is solved again every hour, and when an offer is accepted or withdrawn.
 
 A brand may have 1,000,000 readers and 60 open offers, which end within 180 days. At those limits,
@@ -122,8 +125,9 @@ which offers go first.
 - An offer's terms never change. It's never removed or reopened, and isn't ended before its last
   day is over.
 - A new offer has an assessment that passed: for its brand and its terms, that day, and beside every
-  other open offer (1). An assessment passes only if admission did. Readers may come or opt out
-  between it and the save, and then it's the review that finds any shortfall.
+  other open offer (1). An assessment passes only if admission did, given those offers as they were
+  stored. Readers may come or opt out between it and the save, and then it's the review that finds
+  any shortfall.
 
 **Proved of who sees what (7):** a caller's view is of their key's brand, and needs one of the roles
 that its route names. Adding or changing another brand's reader or offer makes no difference to
@@ -155,12 +159,12 @@ review and the store's rules can open a brand's rows.
 - The forecast's pages, its sampling, and which offers it finds for each reader. Drawn histories
   check that use before a launch takes at most a percent of the room (8), that an audience which has
   stopped gets no room and a warning (9), that a steady brand has room for just its pages, and that
-  sampling adds none to an offer's own room.
+  sampling adds none to an offer's own room (10).
 - That real pages could hold a plan, that all of the `room` can be had, and that it's right when an
   earlier promise is already short. That there's a warning just when promises can't all be kept.
   These are compared with brute force on small cases.
-- That pacing delivers what was promised, in whole simulated campaigns. It's a rule of thumb, and
-  may fall short of the best plan when there's no slack.
+- That pacing delivers what was promised, in a few simulated campaigns. It's a rule of thumb, so an
+  accepted offer can fall short even if readers come just as forecast.
 - The routes as a whole. Drawn visits, reloads, opt-outs and crashes are compared with a plain model
   of one reader. Other tests have callers who race, and retries after crashes.
 - That every route refuses other brands and the wrong role, and that lists, warnings and `room`
