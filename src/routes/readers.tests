@@ -75,7 +75,7 @@ test "an import takes just the ids that a path can name" {
     app = new_bank("north").app
     ascii = List.filled_by(128, code => "{Char(u8(code))}")
     for odd in ascii + ["..", "%2F", "é", "\u{85}", "x".repeat(128), "é".repeat(65)] {
-      for id in [odd, "a{odd}b", "a/{odd}/b", "{odd}/a", "a/{odd}"] {
+      for id in [odd, "a{odd}b", "a/{odd}/b", "{odd}/a", "a/{odd}", "..{odd}a", "a{odd}."] {
         path = "/readers/{id.percent_encode()}"
         if import_reader(app, id) == 204 {
           expect app.get(path).text_at("id") == id
