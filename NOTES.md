@@ -72,6 +72,6 @@ The rest:
 - Brands, segments, partners and categories are named by 1 to 64 lower-case letters, digits, `-` or
   `_`. A list has at most 200 names.
 - A reader's id has 1 to 128 bytes, and is percent-encoded in a path. It may have slashes, but no
-  control character, and neither it nor a part between its slashes may be `.` or `..`.
+  control character, and no part that's `.` or `..` when it's split at `/`, `\` and `;`.
 - A title has at most 200 characters, and a body 5,000. A brand has at most 100,000 posts. An offer
   promises at most a billion showings, and its limits per reader are from 1 to 1,000.

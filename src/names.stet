@@ -14,10 +14,13 @@ pub type Names = List<Name> where it.size <= 200, "must have at most 200 names"
 pub type ReaderId = Text
   where is_reader_id(it), "must be 1 to 128 bytes with no control character, or . or .. segment"
 
+// The server refuses a path that has . or .. between any of these.
+const separators = ascii_set(`/\;`)
+
 fn is_reader_id(text: Str) -> Bool {
   1 <= text.size <= 128
     and text.bytes.all(byte => byte >= ' ' and byte != 0x7f)
-    and not text.split('/').any(segment => segment == "." or segment == "..")
+    and not text.split_in(separators).any(segment => segment == "." or segment == "..")
 }
 
 pub type Title = Text
