@@ -1,14 +1,9 @@
 // Plays whole campaigns through the forecast, admission, reviews, pacing and placement, to see that
 // promises which were accepted are really kept.
 import random
-import ./admission
-import ./offer { Offer, Terms }
-import ./outlook { outlooks }
-import ./placement
-import ./reader { Reader }
-import ./samples { at, day, forecast_of, loan_for, reader_with }
-
-type Brand { readers: List<Reader> = [], offers: List<Offer> = [] }
+import ./campaigns { Brand }
+import ./offer { Terms }
+import ./samples { at, day, loan_for, reader_with }
 
 // Adds readers who opened a page on each of these days.
 fn Brand.add_readers(edit self, count: Size, segment: Str, days: [Int]) {
@@ -17,28 +12,13 @@ fn Brand.add_readers(edit self, count: Size, segment: Str, days: [Int]) {
   @readers.grow_by(count, reader)
 }
 
-fn Brand.promise(edit self, terms: Terms) {
-  @offers.push(Offer { id: "offer-{@offers.size}", terms })
-  expect admission.decide(forecast_of(@readers, @offers, at(0, 0)), @offers) is :fits(_)
-}
-
 // Reviews the offers at midnight. At 09:00, in order, the readers who come open a page.
 fn Brand.play_day(edit self, number: Int, comes: fn(Size) -> Bool) {
-  midnight = at(number, 0)
-  found = outlooks(forecast_of(@readers, @offers, midnight), @offers, midnight)
-  for position, outlook in found { @offers[position].outlook = outlook }
-
+  @review(at(number, 0))
   for position in 0..@readers.size {
-    if not comes(position) { continue }
-    _ = @readers[position].start_visit("{number}", at(number, 9))
-    for shown in placement.load_page(edit @readers[position], @offers, 0, "", at(number, 9)) {
-      index = @offers.find_where(offer => offer.id == shown.id) else panic("it's one of them")
-      @offers[index] = shown
-    }
+    if comes(position) { @visit(position, 1, at(number, 9)) }
   }
 }
-
-fn Brand.delivered(self) -> List<Int> { @offers.map(offer => Int(offer.delivered)) }
 
 const every_day = [-7, -6, -5, -4, -3, -2, -1]
 
@@ -90,10 +70,7 @@ test "promises that fill nine tenths of the room are kept when readers come at r
     Terms { ..loan_for([], 1), category: "cards", max_per_reader: 1 },
     Terms { ..loan_for(["savers", "owners"], 1), max_per_reader: 4 },
   ] {
-    offers = brand.offers + [Offer { id: "", terms: Terms { ..terms, showings: 1_000_000 } }]
-    :only_room_for(room) = admission.decide(forecast_of(brand.readers, offers, at(0, 0)), offers)
-      else panic("a million don't fit")
-    brand.promise(Terms { ..terms, showings: room * 9 / 10 })
+    brand.promise(Terms { ..terms, showings: brand.room_for(terms) * 9 / 10 })
   }
 
   for number in 0..10 {

@@ -1,4 +1,5 @@
 import server/scenarios { becomes_true, checkpoint, kill, move_clock, start, wait }
+import ./campaigns { loan }
 import ./offer { Terms }
 import ./samples { day, loan_for, next_week }
 import ./scenes { Bank, new_bank, with_server }
@@ -152,5 +153,24 @@ test "an offer whose students stop coming is warned about as soon with savers as
 
     expect bank.manager.get("/warnings").int_at("warnings.0.likely_short_by") == 40
     expect counts == [0, 0, 0, 0, 1, 1, 1]
+  })
+}
+
+test "a long offer leaves a one-day offer its pages, even after a crash that morning" {
+  with_server(() => {
+    bank = new_bank("north")
+    bank.add_daily("reader", 50, [], -28, days_a_week: 5)
+    _ = bank.add_posts(10)
+    ids = [loan(500, 5, 32), loan(30, 7, 7)].map(terms => bank.promise(terms))
+    for number in 0..7 {
+      if number < 5 { bank.visit_all("reader", 50) }
+      next_morning()
+      expect warning_count(bank) == 0
+    }
+
+    kill()
+    start([])
+    bank.visit_all("reader", 50)
+    expect ids.map(id => bank.delivered(id)) == [20, 30]
   })
 }

@@ -3,7 +3,7 @@ import json { Json }
 import server/scenarios { Reply, TestClient, as_user }
 import ./main
 import ./offer { Terms }
-import ./samples { day }
+import ./samples { at }
 
 const operator_token = "a-token-for-the-operator-in-tests"
 
@@ -66,7 +66,7 @@ data PastVisit { at: Moment, pages: Int }
 data PastReader is Json { id: Text, segments: List<Text>, visits: List<PastVisit> }
 
 // Adds readers called NAME-0, NAME-1 and so on, who each opened one page at 09:00 on every day from
-// `first` to `last`.
+// `first` to `last`, or just on the first few days of each week.
 pub fn Bank.add_daily(
   self,
   name: Str,
@@ -74,9 +74,13 @@ pub fn Bank.add_daily(
   take segments: List<Text>,
   first: Int,
   last: Int = -1,
+  days_a_week: Int = 7,
 ) {
-  visits =
-    day(first).through(day(last)).map(date => PastVisit { at: date.start_of_day() + 9h, pages: 1 })
+  var visits = List<PastVisit>()
+  for number in first..=last {
+    if number.floor_mod(7) < days_a_week { visits.push(PastVisit { at: at(number, 9), pages: 1 }) }
+  }
+
   readers = List.filled_by(count, i => PastReader { id: "{name}-{i}", segments, visits })
   expect @app.post("/reader-imports", json.object().put("readers", readers).finish()).status()
     == 204
