@@ -43,8 +43,55 @@ fn gaps(cohorts: [Cohort], offers: [Offer], wanted: [Size]) -> List<Gap> {
   found
 }
 
-fn after_today(cohorts: [Cohort]) -> List<Cohort> {
-  cohorts.map(cohort => Cohort { ..cohort, days: cohort.days.filter(day => day.days_ahead > 0) })
+fn on_days(cohorts: [Cohort], is_kept: fn(Size) -> Bool) -> List<Cohort> {
+  cohorts.map(cohort => Cohort {
+    ..cohort,
+    days: cohort.days.filter(day => is_kept(day.days_ahead)),
+  })
+}
+
+const billion = 1_000_000_000
+
+// What each offer can expect of what it wants. Rivals divide what they can have between them so as
+// to end with the same share of their promises, which counts what they've had so far.
+fn fair_shares(forecast: Forecast, offers: [Offer], wanted: [Size], overall: [Gap]) -> List<Size> {
+  reachable: List<Size> = List.filled_by(offers.size, offer => wanted[offer] - overall[offer].own)
+  List.filled_by(offers.size, position => {
+    group = overall[position].rivals + [position]
+    available = group.sum(offer => reachable[offer]) - overall[position].shared
+    billionths = billion.partition_point(tried => {
+      group.sum(offer => min(to_reach(forecast, offers, offer, tried + 1), reachable[offer]))
+        <= available
+    })
+
+    min(to_reach(forecast, offers, position, billionths), reachable[position])
+  })
+}
+
+// What a plan needs, for the offer to end with so many billionths of its promise.
+fn to_reach(forecast: Forecast, offers: [Offer], position: Size, billionths: Size) -> Size {
+  offer = offers[position]
+  in_all = (offer.terms.showings * billionths).ceil_div(billion)
+  forecast.to_book(position, max(in_all - offer.delivered, 0))
+}
+
+// How much of each offer's fair share has to be shown today. `later` is what the days after leave
+// of those shares, and `chances` is each offer's reach today.
+fn urgent_parts(fair: [Size], chances: [Size], overall: [Gap], later: [Gap]) -> List<Size> {
+  // A group's gap is divided by what each would have today, if it used all of its chances alike.
+  weights: List<Size> = List.filled_by(fair.size, offer => {
+    if chances[offer] == 0 { return 0 }
+    fair[offer].mul_div(chances[offer], overall[offer].reach, :up) else panic("today is part of it")
+  })
+
+  List.filled_by(fair.size, offer => {
+    if weights[offer] == 0 { return 0 }
+    gap = later[offer]
+    total = weights[offer] + gap.rivals.sum(rival => weights[rival])
+    share =
+      gap.shared.mul_div(weights[offer], total, :up) else panic("a share is at most the whole")
+    min(gap.own + share, min(fair[offer], chances[offer]))
+  })
 }
 
 // Pacing counts on this much of what's forecast for later days. An offer that left itself no slack
@@ -65,7 +112,12 @@ pub fn outlooks(forecast: Forecast, offers: [Offer], now: Moment) -> List<Outloo
   wanted = forecast.wanted_by(offers)
   overall = gaps(forecast.cohorts, offers, wanted)
   with_slack: List<Size> = wanted.map(booked => (booked * 100).ceil_div(trusted_percent))
-  later = gaps(after_today(forecast.cohorts), offers, with_slack)
+  after_today = on_days(forecast.cohorts, days_ahead => days_ahead > 0)
+  later = gaps(after_today, offers, with_slack)
+
+  fair = fair_shares(forecast, offers, wanted, overall)
+  chances = reaches(on_days(forecast.cohorts, days_ahead => days_ahead == 0), offers.size)
+  urgent = urgent_parts(fair, chances, overall, gaps(after_today, offers, fair))
 
   List.filled_by(offers.size, position => {
     (offer, gap) = (offers[position], overall[position])
@@ -80,11 +132,16 @@ pub fn outlooks(forecast: Forecast, offers: [Offer], now: Moment) -> List<Outloo
     // Any member of a group may be the only one that can make up the group's gap today.
     left_for_later = max(with_slack[position] - later[position].own - later[position].shared, 0)
     can_wait = forecast.expected_from(position, left_for_later * trusted_percent / 100)
+    urgent_until = offer.delivered
+      + forecast.expected_from(position, fair[position])
+      - forecast.expected_from(position, fair[position] - urgent[position])
     Outlook {
       made_at: now,
       shortfall: if short_by > 0 { shortfall } else { none },
       needed_by_tonight: offer.terms.showings - can_wait,
       pressure: if gap.reach > 0 { wanted[position] * 1_000 / gap.reach } else { 0 },
+      urgent_until,
+      chances_today: forecast.expected_from(position, chances[position]),
     }
   })
 }

@@ -1,3 +1,4 @@
+import ./campaigns
 import ./samples { at, forecast_of, loan_for, reader_with }
 import ./small_worlds { World }
 
@@ -40,4 +41,36 @@ test "there's a warning just when no way of filling the pages keeps every promis
   can_keep_all =
     world.outcomes().any(counts => [0, 1, 2].all(i => counts[i] >= world.offers[i].showings))
   expect found.all(outlook => outlook.shortfall is none) == can_keep_all
+}
+
+// What can't wait of each offer, out of its chances, on day 0 of a brand with 100 daily readers.
+fn urgent(offers: [Offer]) -> Text {
+  var brand = campaigns.Brand { offers }
+  brand.add_regulars(20, "students", campaigns.daily)
+  brand.add_regulars(80, "savers", campaigns.daily)
+  found = outlooks(forecast_of(brand.readers, offers, at(0, 0)), offers, at(0, 0))
+  List
+    .filled_by(offers.size, i => {
+      "{found[i].urgent_until - offers[i].delivered}/{found[i].chances_today}"
+    })
+    .join(" ")
+}
+
+fn between(first: Int, last: Int, showings: Int, delivered: Size = 0) -> Offer {
+  Offer { id: "{showings}", terms: campaigns.loan(showings, first, last), delivered }
+}
+
+test "what's urgent is what the later days can't give, to an offer or to rivals between them" {
+  expect urgent([between(0, 9, 900)]) == "0/100"
+  expect urgent([between(0, 9, 930)]) == "30/100"
+  expect urgent([between(0, 9, 500), between(0, 0, 30)]) == "0/100 30/100"
+  expect urgent([between(0, 9, 750), between(0, 9, 250)]) == "75/100 25/100"
+  expect urgent([between(0, 9, 540), between(5, 9, 400)]) == "40/100 0/0"
+  expect urgent([between(0, 9, 500), loan("narrow", "students", 190)]) == "0/100 10/20"
+}
+
+test "rivals that are short may each press for just the same share of their promises" {
+  expect urgent([between(0, 9, 1_950), between(0, 0, 50)]) == "75/100 25/100"
+  expect urgent([between(-1, 0, 300, delivered: 100), between(0, 0, 100)]) == "50/100 50/100"
+  expect urgent([between(-1, 0, 300, delivered: 290), between(0, 0, 200)]) == "0/100 100/100"
 }
