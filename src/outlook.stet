@@ -138,7 +138,7 @@ pub fn outlooks(forecast: Forecast, offers: [Offer], now: Moment) -> List<Outloo
     Outlook {
       made_at: now,
       shortfall: if short_by > 0 { shortfall } else { none },
-      needed_by_tonight: offer.terms.showings - can_wait,
+      needed_by_tonight: max(offer.terms.showings - can_wait, urgent_until),
       pressure: if gap.reach > 0 { wanted[position] * 1_000 / gap.reach } else { 0 },
       urgent_until,
       chances_today: forecast.expected_from(position, chances[position]),

@@ -30,16 +30,60 @@ fn lag(offer: Offer, today: Date) -> Size {
   max(due - offer.delivered, 0) * 1_000_000_000 / offer.terms.showings
 }
 
-// The offers that want a place today, with the furthest behind first. Of those that aren't behind,
-// the ones that an even pace calls for come before those that are running ahead, and then the one
-// with the fewest chances to spare.
-pub fn ranked(open: [Offer], today: Date) -> List<Offer> {
+// The offers that want a place today.
+pub fn wanting(open: [Offer], today: Date) -> List<Offer> {
   claim every offer in result { open.has(offer) and offer.delivered < offer.terms.showings }
   claim every offer in open { offer.delivered >= target(offer, today) or result.has(offer) }
 
-  wanting = open.filter(offer => offer.delivered < target(offer, today))
-  wanting.sorted_by(offer => {
+  open.filter(offer => offer.delivered < target(offer, today))
+}
+
+// An urgent offer can't wait for later days. One that's at risk could, but only if they brought
+// nearly all that's forecast, or it's short and has had its share.
+type Need = urgent | at_risk | can_wait
+
+fn need_of(offer: Offer) -> Need {
+  outlook = offer.outlook else return :can_wait
+  if offer.delivered < outlook.urgent_until { return :urgent }
+  if offer.delivered < outlook.needed_by_tonight { :at_risk } else { :can_wait }
+}
+
+// How many of today's chances an urgent offer can pass up, and still be served by other readers.
+// This rises as it's shown, so offers that are as hard pressed take turns.
+//
+// `narrowest` is the fewest chances of any urgent offer that wants this page. An offer that's short
+// has none to spare while it needs some of those, or small rivals would bear all of a shortfall.
+fn chances_to_spare(offer: Offer, narrowest: Size) -> Int {
+  outlook = offer.outlook else return 0
+  if need_of(offer) is not :urgent { return 0 }
+
+  spare = outlook.chances_today - (outlook.urgent_until - offer.delivered)
+  if outlook.shortfall is not none and spare < narrowest { 0 } else { spare }
+}
+
+// Orders the offers that want one page. Those that can wait give way to those that can't, and
+// otherwise the furthest behind goes first. Of those that aren't behind, the ones that an even pace
+// calls for come before those that are running ahead, and then the one under the most pressure.
+pub fn ranked(candidates: [Offer], today: Date) -> List<Offer> {
+  claim every offer in result { candidates.has(offer) }
+  claim every offer in candidates { result.has(offer) }
+
+  narrowest = candidates
+      .filter_map(offer => if need_of(offer) is :urgent {
+        offer.outlook?.chances_today
+      } else {
+        none
+      })
+      .min()
+    else 0
+  candidates.sorted_by(offer => {
     is_ahead = offer.delivered >= due_by_tonight(offer.terms, today)
-    (-lag(offer, today), is_ahead, -(offer.outlook?.pressure else 0))
+    (
+      Int(need_of(offer)),
+      chances_to_spare(offer, narrowest),
+      -lag(offer, today),
+      is_ahead,
+      -(offer.outlook?.pressure else 0),
+    )
   })
 }

@@ -1,8 +1,8 @@
-import ./offer { Outlook }
+import ./offer { Outlook, Shortfall }
 import ./samples { day, sample_offer }
 
 fn ranked_ids(open: [Offer], day_number: Int) -> Text {
-  ranked(open, day(day_number)).map(offer => copy offer.id).join(" ")
+  ranked(wanting(open, day(day_number)), day(day_number)).map(offer => copy offer.id).join(" ")
 }
 
 test "the target rises evenly, and rounds up" {
@@ -28,7 +28,7 @@ fn reviewed(id: Str, delivered: Size, needed_by_tonight: Size, pressure: Size) -
   Offer { ..sample_offer(id, 100), delivered, outlook }
 }
 
-test "lag counts before an even pace, and that before pressure" {
+test "risk counts before lag, lag before an even pace, and that before pressure" {
   open = [
     reviewed("resting", 70, 70, 900),
     reviewed("hurrying", 60, 70, 900),
@@ -37,5 +37,51 @@ test "lag counts before an even pace, and that before pressure" {
     reviewed("lagging", 49, 0, 100),
   ]
 
-  expect ranked_ids(open, 5) == "lagging pressed relaxed hurrying"
+  expect ranked_ids(open, 5) == "hurrying lagging pressed relaxed"
+
+  // The same goes for offers that are all at risk.
+  at_risk =
+    open.map(offer => reviewed(offer.id, offer.delivered, 70, offer.outlook?.pressure else 0))
+  expect ranked_ids(at_risk, 5) == "lagging pressed relaxed hurrying"
+}
+
+// An offer that needs so many of today's chances.
+fn urgent(
+  id: Str,
+  delivered: Size,
+  needs: Size,
+  chances_today: Size,
+  is_short: Bool = false,
+) -> Offer {
+  shortfall = Shortfall { since: Moment.epoch(), showings: 1, rivals: [] }
+  outlook = Outlook {
+    made_at: Moment.epoch(),
+    shortfall: if is_short { shortfall } else { none },
+    needed_by_tonight: 100,
+    urgent_until: delivered + needs,
+    chances_today,
+  }
+
+  Offer { ..sample_offer(id, 100), delivered, outlook }
+}
+
+test "urgent offers go first, beginning with the one that has the fewest chances to spare" {
+  open = [
+    reviewed("lagging", 0, 0, 900),
+    urgent("served", 10, 0, 5),
+    urgent("wide", 20, 58, 70),
+    urgent("narrow", 60, 2, 12),
+    urgent("narrow-and-behind", 40, 2, 12),
+  ]
+
+  expect ranked_ids(open, 5) == "narrow-and-behind narrow wide served lagging"
+}
+
+test "of rivals that are short, the furthest behind goes first unless other readers would do" {
+  small = urgent("small", 20, 5, 61, is_short: true)
+  large = urgent("large", 30, 55, 60, is_short: true)
+  expect ranked_ids([large, small], 5) == "small large"
+
+  narrow = urgent("narrow", 40, 5, 10, is_short: true)
+  expect ranked_ids([large, small, narrow], 5) == "large narrow small"
 }

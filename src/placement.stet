@@ -123,7 +123,8 @@ pub fn load_page(
     return shown
   }
 
-  chosen = pick(pacing.ranked(open, day).filter(offer => reader.may_be_shown(offer, day)))
+  candidates = pacing.wanting(open, day).filter(offer => reader.may_be_shown(offer, day))
+  chosen = pick(pacing.ranked(candidates, day))
   reader.add_page(chosen.map(offer => copy offer.id), last_post, now)
   prove index < reader.pages.size
   match chosen {
