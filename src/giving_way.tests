@@ -80,3 +80,19 @@ test "an offer is done before the days that a later one needs" {
   brand.play(5, 9)
   expect brand.delivered() == [50, 50]
 }
+
+test "an offer that readers see once doesn't lose those who won't be back to one that can wait" {
+  var brand = brand_of(50, daily)
+  brand.add_regulars(50, "savers", Habit { pages: [1, 0, 0, 0, 0, 0, 0] })
+  brand.promise(loan(700, 5, 32))
+  brand.promise(Terms { ..loan(80, 7, 8), max_per_reader: 1 })
+  brand.play(0, 32)
+  expect brand.delivered() == [700, 80] and brand.warned.is_empty()
+}
+
+test "a limit per reader doesn't hurry an offer whose readers will be back" {
+  var brand = brand_of(100, daily)
+  brand.promise(Terms { ..loan(100, 0, 9), max_per_reader: 1 })
+  brand.play(0, 0)
+  expect brand.delivered() == [20]  // That's the fifth that pacing doesn't count on having later.
+}
