@@ -75,9 +75,13 @@ fn to_reach(forecast: Forecast, offers: [Offer], position: Size, billionths: Siz
   forecast.to_book(position, max(in_all - offer.delivered, 0))
 }
 
-// How much of each offer's fair share has to be shown today. `later` is what the days after leave
-// of those shares, and `chances` is each offer's reach today.
-fn urgent_parts(fair: [Size], chances: [Size], overall: [Gap], later: [Gap]) -> List<Size> {
+// How much of an offer's fair share has to be shown today, and how much it takes to be sure of
+// that.
+data Urgency { least: Size = 0, to_be_sure: Size = 0 }
+
+// `later` is what the days after leave of the fair shares, and `chances` is each offer's reach
+// today.
+fn urgencies(fair: [Size], chances: [Size], overall: [Gap], later: [Gap]) -> List<Urgency> {
   // A group's gap is divided by what each would have today, if it used all of its chances alike.
   weights: List<Size> = List.filled_by(fair.size, offer => {
     if chances[offer] == 0 { return 0 }
@@ -85,13 +89,31 @@ fn urgent_parts(fair: [Size], chances: [Size], overall: [Gap], later: [Gap]) -> 
   })
 
   List.filled_by(fair.size, offer => {
-    if weights[offer] == 0 { return 0 }
-    gap = later[offer]
+    if weights[offer] == 0 { return Urgency {} }
+
+    (gap, most) = (later[offer], min(fair[offer], chances[offer]))
     total = weights[offer] + gap.rivals.sum(rival => weights[rival])
     share =
       gap.shared.mul_div(weights[offer], total, :up) else panic("a share is at most the whole")
-    min(gap.own + share, min(fair[offer], chances[offer]))
+    least = min(gap.own + share, most)
+
+    // Under a limit per reader, a showing today may only use up a later one, and gain nothing.
+    wasted = if gap.own > 0 { chances[offer] + gap.reach - overall[offer].reach } else { 0 }
+    Urgency { least, to_be_sure: min(least + wasted, most) }
   })
+}
+
+// The offer's count once it has had this part of its fair share.
+fn count_after(
+  forecast: Forecast,
+  offers: [Offer],
+  position: Size,
+  fair: Size,
+  part: Size,
+) -> Size {
+  offers[position].delivered
+    + forecast.expected_from(position, fair)
+    - forecast.expected_from(position, fair - part)
 }
 
 // Pacing counts on this much of what's forecast for later days. An offer that left itself no slack
@@ -117,7 +139,7 @@ pub fn outlooks(forecast: Forecast, offers: [Offer], now: Moment) -> List<Outloo
 
   fair = fair_shares(forecast, offers, wanted, overall)
   chances = reaches(on_days(forecast.cohorts, days_ahead => days_ahead == 0), offers.size)
-  urgent = urgent_parts(fair, chances, overall, gaps(after_today, offers, fair))
+  urgency = urgencies(fair, chances, overall, gaps(after_today, offers, fair))
 
   List.filled_by(offers.size, position => {
     (offer, gap) = (offers[position], overall[position])
@@ -132,15 +154,14 @@ pub fn outlooks(forecast: Forecast, offers: [Offer], now: Moment) -> List<Outloo
     // Any member of a group may be the only one that can make up the group's gap today.
     left_for_later = max(with_slack[position] - later[position].own - later[position].shared, 0)
     can_wait = forecast.expected_from(position, left_for_later * trusted_percent / 100)
-    urgent_until = offer.delivered
-      + forecast.expected_from(position, fair[position])
-      - forecast.expected_from(position, fair[position] - urgent[position])
+    Urgency { least, to_be_sure } = urgency[position]
+    sure_at = count_after(forecast, offers, position, fair[position], to_be_sure)
     Outlook {
       made_at: now,
       shortfall: if short_by > 0 { shortfall } else { none },
-      needed_by_tonight: max(offer.terms.showings - can_wait, urgent_until),
+      needed_by_tonight: max(offer.terms.showings - can_wait, sure_at),
       pressure: if gap.reach > 0 { wanted[position] * 1_000 / gap.reach } else { 0 },
-      urgent_until,
+      urgent_until: count_after(forecast, offers, position, fair[position], least),
       chances_today: forecast.expected_from(position, chances[position]),
     }
   })
