@@ -70,6 +70,16 @@ test "rivals share the shortfall when four readers in ten stop coming" {
   expect (brand.delivered()[0] - 450).abs() <= 10 and (brand.delivered()[1] - 150).abs() <= 10
 }
 
+test "a one-day offer has its part of a shortfall, though fewer come than the forecast says" {
+  var brand = brand_of(100, daily)
+  brand.promise(each(loan(950, 0, 9), loan(50, 3, 3)))
+  brand.promise(loan(50, 3, 3))
+  brand.play_if(0, 9, reader => reader < 60)
+  for offer in brand.offers {
+    expect (offer.delivered - offer.terms.showings * 6 / 10).abs() <= 3
+  }
+}
+
 test "an offer is done before the days that a later one needs" {
   var brand = brand_of(10, daily)
   brand.promise(loan(50, 0, 9))

@@ -30,6 +30,13 @@ fn lag(offer: Offer, today: Date) -> Size {
   max(due - offer.delivered, 0) * 1_000_000_000 / offer.terms.showings
 }
 
+// What's undelivered of all that's due by tonight, in billionths of that. Urgent offers count today
+// too, since one that has only today is never behind until it's too late.
+fn lag_tonight(offer: Offer, today: Date) -> Size {
+  due = due_by_tonight(offer.terms, today)
+  if offer.delivered >= due { 0 } else { (due - offer.delivered) * 1_000_000_000 / due }
+}
+
 // The offers that want a place today.
 pub fn wanting(open: [Offer], today: Date) -> List<Offer> {
   claim every offer in result { open.has(offer) and offer.delivered < offer.terms.showings }
@@ -46,6 +53,10 @@ fn need_of(offer: Offer) -> Need {
   outlook = offer.outlook else return :can_wait
   if offer.delivered < outlook.urgent_until { return :urgent }
   if offer.delivered < outlook.needed_by_tonight { :at_risk } else { :can_wait }
+}
+
+fn chances_if_urgent(offer: Offer) -> Size? {
+  if need_of(offer) is :urgent { offer.outlook?.chances_today } else { none }
 }
 
 // How many of today's chances an urgent offer can pass up, and still be served by other readers.
@@ -68,20 +79,14 @@ pub fn ranked(candidates: [Offer], today: Date) -> List<Offer> {
   claim every offer in result { candidates.has(offer) }
   claim every offer in candidates { result.has(offer) }
 
-  narrowest = candidates
-      .filter_map(offer => if need_of(offer) is :urgent {
-        offer.outlook?.chances_today
-      } else {
-        none
-      })
-      .min()
-    else 0
+  narrowest = candidates.filter_map(offer => chances_if_urgent(offer)).min() else 0
   candidates.sorted_by(offer => {
+    behind = if need_of(offer) is :urgent { lag_tonight(offer, today) } else { lag(offer, today) }
     is_ahead = offer.delivered >= due_by_tonight(offer.terms, today)
     (
       Int(need_of(offer)),
       chances_to_spare(offer, narrowest),
-      -lag(offer, today),
+      -behind,
       is_ahead,
       -(offer.outlook?.pressure else 0),
     )
