@@ -72,12 +72,26 @@ fn chances_to_spare(offer: Offer, narrowest: Size) -> Int {
   if outlook.shortfall is not none and spare < narrowest { 0 } else { spare }
 }
 
+// Whether the latest review found that the offer's showing of this number can't wait.
+pub spec fn is_urgent(offer: Offer, showing: Int) -> Bool {
+  offer.outlook is some(outlook) and showing <= outlook.urgent_until
+}
+
+pub spec fn urgent_come_first(offers: [Offer]) -> Bool {
+  every later, offer in offers {
+    every i in 0..later {
+      is_urgent(offers[i], offers[i].delivered + 1) or not is_urgent(offer, offer.delivered + 1)
+    }
+  }
+}
+
 // Orders the offers that want one page. Those that can wait give way to those that can't, and
 // otherwise the furthest behind goes first. Of those that aren't behind, the ones that an even pace
 // calls for come before those that are running ahead, and then the one under the most pressure.
 pub fn ranked(candidates: [Offer], today: Date) -> List<Offer> {
   claim every offer in result { candidates.has(offer) }
   claim every offer in candidates { result.has(offer) }
+  claim urgent_come_first(result)
 
   narrowest = candidates.filter_map(offer => chances_if_urgent(offer)).min() else 0
   candidates.sorted_by(offer => {

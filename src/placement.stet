@@ -1,7 +1,7 @@
 // Decides which offers go on a page, and counts their showings.
 import time { Date }
 import ./offer { Offer, Terms, is_same_but_for_count }
-import ./pacing
+import ./pacing { is_urgent, urgent_come_first }
 import ./reader { Reader, times_on }
 
 pub const places_per_page = 2
@@ -25,6 +25,15 @@ pub spec fn is_due_for(reader: Reader, offer: Offer, today: Date) -> Bool {
 // Whether `shown` is that offer, or competes with it.
 spec fn takes_place_of(shown: Offer, offer: Offer) -> Bool {
   shown.id == offer.id or shown.terms.category == offer.terms.category
+}
+
+// Whether each place that the offer could have had is held by an urgent showing. `uncounted` is 1
+// until the page's showings have been counted, and then 0.
+spec fn yields_only_to_urgent(offer: Offer, page: [Offer], uncounted: Int) -> Bool {
+  page.size >= 1
+    and is_urgent(page[0], page[0].delivered + uncounted)
+    and (takes_place_of(page[0], offer)
+      or (page.size == 2 and is_urgent(page[1], page[1].delivered + uncounted)))
 }
 
 // Loads the page at `index` of the reader's visit, and returns its offers with their new counts.
@@ -91,7 +100,16 @@ pub fn load_page(
     }
   }
 
-  // Nor does a reload leave out one of the page's offers that's still meant for the reader.
+  // An offer that can't wait for a later day never loses its place to one that can.
+  claim if not is_reload {
+    every offer in open {
+      if is_due_for(old reader, offer, today) and is_urgent(offer, offer.delivered + 1) {
+        yields_only_to_urgent(offer, result, 0)
+      }
+    }
+  }
+
+  // A reload doesn't leave out one of the page's offers that's still meant for the reader.
   claim if is_reload and result.size < 2 {
     every id in (old reader).pages[index].offers {
       if open.first_where(each => each.id == id) is some(offer)
@@ -125,6 +143,12 @@ pub fn load_page(
 
   candidates = pacing.wanting(open, day).filter(offer => reader.may_be_shown(offer, day))
   chosen = pick(pacing.ranked(candidates, day))
+  prove every offer in open {
+    if is_due_for(old reader, offer, today) and is_urgent(offer, offer.delivered + 1) {
+      candidates.has(offer) and yields_only_to_urgent(offer, chosen, 1)
+    }
+  }
+
   reader.add_page(chosen.map(offer => copy offer.id), last_post, now)
   prove index < reader.pages.size
   match chosen {
@@ -177,6 +201,12 @@ fn pick(candidates: [Offer]) -> List<Offer> {
 
   claim if result.size == 2 {
     result[0].id != result[1].id and result[0].terms.category != result[1].terms.category
+  }
+
+  claim if urgent_come_first(candidates) {
+    every offer in candidates {
+      if is_urgent(offer, offer.delivered + 1) { yields_only_to_urgent(offer, result, 1) }
+    }
   }
 
   first = candidates.first() else return []
