@@ -137,5 +137,5 @@ test "promises are kept when each takes half of the room that's left" {
 test "promises are seldom broken, and by little, when each takes four fifths" {
   set_time_limit(120s)
   (brands, showings) = broken_promises(80)
-  expect brands <= 18 and showings <= 110
+  expect brands <= 14 and showings <= 80
 }

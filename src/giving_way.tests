@@ -91,13 +91,24 @@ test "an offer is done before the days that a later one needs" {
   expect brand.delivered() == [50, 50]
 }
 
-test "an offer that readers see once doesn't lose those who won't be back to one that can wait" {
-  var brand = brand_of(50, daily)
+// The second offer needs 30 of the readers who come only on Mondays, and they come last.
+fn play_with_monday_readers(habit: Habit, long_showings: Int) -> Brand {
+  var brand = brand_of(50, habit)
   brand.add_regulars(50, "savers", Habit { pages: [1, 0, 0, 0, 0, 0, 0] })
-  brand.promise(loan(700, 5, 32))
+  brand.promise(loan(long_showings, 5, 32))
   brand.promise(Terms { ..loan(80, 7, 8), max_per_reader: 1 })
   brand.play(0, 32)
-  expect brand.delivered() == [700, 80] and brand.warned.is_empty()
+  brand
+}
+
+test "an offer that readers see once doesn't lose those who won't be back to one that can wait" {
+  brand = play_with_monday_readers(each(daily, weekdays), each(700, 950))
+  expect brand.delivered() == brand.promised() and brand.warned.is_empty()
+}
+
+// README.md gives this as a limit. Of 1,200 pages, 1,180 are sold.
+test "it can lose some of them to one that can't wait either" {
+  expect play_with_monday_readers(weekdays, 1_100).delivered() == [1_100, 66]
 }
 
 test "a limit per reader doesn't hurry an offer whose readers will be back" {

@@ -51,7 +51,8 @@ pub data Outlook {
   // What it owes, for each thousand chances that it has left to be shown.
   pressure: Size = 0,
 
-  // Its showings up to this count can't wait, even if the days after go just as forecast.
+  // Its showings up to this count can't wait, even if the days after go just as forecast. It's
+  // 0 if all of them can.
   urgent_until: Size = 0,
 
   // How often it could be shown in the rest of that day, if it had the feed to itself.

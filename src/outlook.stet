@@ -155,13 +155,14 @@ pub fn outlooks(forecast: Forecast, offers: [Offer], now: Moment) -> List<Outloo
     left_for_later = max(with_slack[position] - later[position].own - later[position].shared, 0)
     can_wait = forecast.expected_from(position, left_for_later * trusted_percent / 100)
     Urgency { least, to_be_sure } = urgency[position]
+    served_at = count_after(forecast, offers, position, fair[position], least)
     sure_at = count_after(forecast, offers, position, fair[position], to_be_sure)
     Outlook {
       made_at: now,
       shortfall: if short_by > 0 { shortfall } else { none },
       needed_by_tonight: max(offer.terms.showings - can_wait, sure_at),
       pressure: if gap.reach > 0 { wanted[position] * 1_000 / gap.reach } else { 0 },
-      urgent_until: count_after(forecast, offers, position, fair[position], least),
+      urgent_until: if least > 0 { served_at } else { 0 },
       chances_today: forecast.expected_from(position, chances[position]),
     }
   })

@@ -43,17 +43,13 @@ test "there's a warning just when no way of filling the pages keeps every promis
   expect found.all(outlook => outlook.shortfall is none) == can_keep_all
 }
 
-// What can't wait of each offer, out of its chances, on day 0 of a brand with 100 daily readers.
+// The count that each offer is urgent until, and its chances, on day 0 with 100 daily readers.
 fn urgent(offers: [Offer]) -> Text {
   var brand = campaigns.Brand { offers }
   brand.add_regulars(20, "students", campaigns.daily)
   brand.add_regulars(80, "savers", campaigns.daily)
   found = outlooks(forecast_of(brand.readers, offers, at(0, 0)), offers, at(0, 0))
-  List
-    .filled_by(offers.size, i => {
-      "{found[i].urgent_until - offers[i].delivered}/{found[i].chances_today}"
-    })
-    .join(" ")
+  List.filled_by(offers.size, i => { "{found[i].urgent_until}/{found[i].chances_today}" }).join(" ")
 }
 
 fn between(first: Int, last: Int, showings: Int, delivered: Size = 0) -> Offer {
@@ -71,6 +67,6 @@ test "what's urgent is what the later days can't give, to an offer or to rivals 
 
 test "rivals that are short may each press for just the same share of their promises" {
   expect urgent([between(0, 9, 1_950), between(0, 0, 50)]) == "75/100 25/100"
-  expect urgent([between(-1, 0, 300, delivered: 100), between(0, 0, 100)]) == "50/100 50/100"
+  expect urgent([between(-1, 0, 300, delivered: 100), between(0, 0, 100)]) == "150/100 50/100"
   expect urgent([between(-1, 0, 300, delivered: 290), between(0, 0, 200)]) == "0/100 100/100"
 }

@@ -46,13 +46,15 @@ pub fn wanting(open: [Offer], today: Date) -> List<Offer> {
 }
 
 // An urgent offer can't wait for later days. One that's at risk could, but only if they brought
-// nearly all that's forecast, or it's short and has had its share.
-type Need = urgent | at_risk | can_wait
+// nearly all that's forecast. One that has just had its urgent showings is more at risk, since it
+// may be short, or have had the wrong readers for its limits.
+type Need = urgent | still_at_risk | at_risk | can_wait
 
 fn need_of(offer: Offer) -> Need {
   outlook = offer.outlook else return :can_wait
   if offer.delivered < outlook.urgent_until { return :urgent }
-  if offer.delivered < outlook.needed_by_tonight { :at_risk } else { :can_wait }
+  if offer.delivered >= outlook.needed_by_tonight { return :can_wait }
+  if outlook.urgent_until > 0 { :still_at_risk } else { :at_risk }
 }
 
 fn chances_if_urgent(offer: Offer) -> Size? {

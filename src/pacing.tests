@@ -68,13 +68,14 @@ fn urgent(
 test "urgent offers go first, beginning with the one that has the fewest chances to spare" {
   open = [
     reviewed("lagging", 0, 0, 900),
+    reviewed("at-risk", 5, 70, 900),
     urgent("served", 10, 0, 5),
     urgent("wide", 20, 58, 70),
     urgent("narrow", 60, 2, 12),
     urgent("narrow-and-behind", 40, 2, 12),
   ]
 
-  expect ranked_ids(open, 5) == "narrow-and-behind narrow wide served lagging"
+  expect ranked_ids(open, 5) == "narrow-and-behind narrow wide served at-risk lagging"
 }
 
 test "of rivals that are short, the furthest behind goes first unless other readers would do" {
