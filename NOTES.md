@@ -1,25 +1,7 @@
 # Notes
 
 ## Open questions about the spec
-- **Has an audience stopped, if it comes only once a month and missed the last week?** Four weeks of
-  use can't tell it from a weekly one that left three weeks ago. It's taken to have stopped, as rule
-  9 is the safer one, except in a steady brand all of whose readers are monthly.
-- **Should an offer that can wait give way to one that can't?** The furthest behind goes first, even
-  when there are enough visits for both, so a promise can be broken with no warning. With 50 weekday
-  readers, 500 showings over four weeks from a Saturday leave a rival only 14 of the 30 that it was
-  promised for the first Monday, and 470 pages go unsold. Putting first those whose later days won't
-  be enough would halve such cases, but would be an exception to a rule that the owner has settled.
-- **Should the forecast judge regular readers by their last week alone?** It repeats up to four
-  weeks, oldest first, and scales all of an offer's readers alike. So it falls short of rules 8 and
-  9 in these cases, whose readers open a page a day. Judging by the last week would help with the
-  first three, but would take every holiday for a stop, and needs a rule for who is a regular.
-
-  | What happened | Room | Pages to come |
-  |---|---|---|
-  | 1,000 students left three weeks ago, and 100 savers stayed. An offer to all, for next week | 1,876 | 700 |
-  | The same, with an offer to the savers alone | 196 | 700 |
-  | 500 students began two weeks ago, in a busy brand or after one early visit each. An offer to them, for next week | 0 | 3,500 |
-  | 2,000 newcomers came once, a week ago, beside 100 regulars. An offer to all, for four weeks | 10,800 | 2,800 |
+None.
 
 ## Rules that must always hold
 1. An offer is accepted only if the forecast has room for all of it, without taking anything from
@@ -30,29 +12,44 @@
 5. Reloading never counts as another showing, and each showing is counted exactly once.
 6. An offer is shown only to its audience, on its dates, and no more often than was promised.
 7. One brand never sees or changes another's posts, readers or offers.
-8. A little use before a launch doesn't take away the room of the readers who come now.
-9. An audience that has stopped coming is promised nothing more, and its offers are warned about,
-   however busy the rest of the brand is.
+8. A little use before a whole brand's launch doesn't take away the room of the readers who come
+   now.
+9. Once an offer's whole audience has stopped coming, that audience is promised nothing more, and
+   its offers are warned about, however busy the rest of the brand is.
 10. Sampling never gives an offer more room of its own than all of the readers would.
+11. An offer doesn't fall short just because its pages went to one that could plainly have waited,
+    or used other readers. README.md says where pacing can't tell.
+12. When there are too few visits, offers that need the same readers share the shortfall.
+
+Rules 2 to 4 hold however urgent an offer is.
 
 ## Other rules
-The owner has settled these six:
+The owner has settled these nine:
 - **Which offers compete?** Any two of the same category, even from one partner.
 - **What is a reload?** Asking again for a page of the same visit. Opening the feed within 30
   minutes of the last look at it continues that visit. Later than that it's a new visit, whose
   pages count.
 - **May an offer be accepted while another is already falling short?** Yes, if it fits in full
   and the forecast leaves every earlier promise as much as it had without it.
-- **Who gives way when there are too few visits?** No promise outranks another. The one that is
-  furthest behind goes first, so offers that need the same readers share a shortfall.
+- **Who gives way?** An offer that can make up its showings on later days, or with other readers,
+  gives way to one that can't, even if it's further behind. Otherwise the furthest behind goes
+  first. When there are too few visits for all, no promise outranks another. An offer with room to
+  spare keeps its even pace. Pacing needn't be perfect.
 - **How are managers warned?** By a list that they read, and a line in the log. Nothing is sent.
 - **Whose day is it?** UTC's, for every brand.
+- **Has an audience stopped, if it comes all at once each month and missed the last week?** Yes.
+- **Should the forecast judge regular readers by their last week alone?** No. It keeps its rules,
+  and the limits that README.md gives.
+- **Are sampling's errors acceptable?** Yes, as README.md gives them.
 
 The rest:
 - A brand with no use before today has no room for any offer. Importing past use gives it some.
 - In the week after a launch, the weekdays still to come have only the pages that they had before
   it, if any. Today counts only for the hours that are left.
 - An offer whose audience has stopped still holds the pages that it would need if they came back.
+- An offer that has given way catches up on the next pages that it can have.
+- A warning divides rivals' shortfall by what each still owes, and pacing by their whole promises.
+  So one that's already ahead may end shorter than it was warned, and one that's behind less short.
 - An offer can't start in the past, and runs on both its first and its last day.
 - An offer's terms never change. Withdraw it and post another, whose limits per reader start afresh.
 - An offer that has ended short can't be withdrawn. One that has closed stays closed, even if the

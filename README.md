@@ -84,14 +84,48 @@ hours. Visits and pages are safe to retry without one, and ignore it.
   - It doesn't tell which of an audience's readers have stopped. A wider offer, such as one to
     everyone, still counts on their pages, shrunk only by its own audience's fall or the brand's.
     So even alone, it may be promised several times what the readers who are left can give, while
-    an offer to just those readers has too little room. NOTES.md has examples.
+    an offer to just those readers has too little room.
+- **What the forecast gets wrong.** It repeats up to four weeks, oldest first, and scales all of an
+  offer's readers alike. The readers in these four cases open a page a day.
+
+  | What happened | Room | Pages to come |
+  |---|---|---|
+  | 1,000 students left three weeks ago, and 100 savers stayed. An offer to all, for next week | 1,876 | 700 |
+  | The same, with an offer to the savers alone | 196 | 700 |
+  | 500 students began two weeks ago, in a busy brand or after one early visit each. An offer to them, for next week | 0 | 3,500 |
+  | 2,000 newcomers came once, a week ago, beside 100 regulars. An offer to all, for four weeks | 10,800 | 2,800 |
+
 - **Admission.** Showings flow from offers, through each reader's limits and each day's categories,
   to the places on pages. An offer fits if the maximum flow has all of it, and as much as before
   for each earlier promise, which may move to other readers and days.
-- **Pacing.** An offer follows an even line over its days, and the one furthest behind goes first.
-  It runs ahead if the later days' forecast, less a fifth, wouldn't be enough.
-  - Pages don't follow admission's plan. A long or wide offer can take the pages that a short or
-    narrow one needed, even with much of the room unsold, and then that one falls short unwarned.
+- **Pacing.** An offer follows an even line over its days. It runs ahead if the later days'
+  forecast, less a fifth, wouldn't be enough. By the latest review, a page's offers go in this order:
+  1. **Urgent:** those with showings that the later days can't give, to them alone or to them and
+     their rivals. The one with the fewest of today's chances to spare goes first, since the others
+     can use other readers. Then it's the furthest behind, counting today.
+  2. **At risk:** those that can't wait if the later days are a fifth quieter. Any that has just
+     had its urgent showings goes first, and then the furthest behind.
+  3. **The rest,** furthest behind first.
+- **Too few visits.** Rivals are each urgent only as far as the same share of their promises, and
+  at risk beyond it. Among them the furthest behind goes first, unless other readers would do for it.
+  - Until a review has warned of a fall, urgent rivals lose the same number of showings, and not
+    the same share. Later hours or days even that out, if there are any. Offers of 75 and 25 for one
+    day got 55 and 5, when 60 of 100 readers came, all in one hour.
+- **What can still fall short,** though readers come just as forecast. Pacing counts an offer's
+  chances, and doesn't know which readers they are, or who will come next. So a promise can be
+  broken, perhaps with no warning until the pages are gone, if:
+  - Several offers' audiences or dates partly overlap, and nearly all of their pages are sold.
+  - A limit per reader makes an offer need certain readers, and another that can't wait either takes
+    their pages. With 98% of the pages sold, one such offer got 66 of its 80.
+
+  These figures are for 200 drawn brands, whose 90 readers repeat their week exactly. Each has six
+  offers, of one day to three weeks, and half have low limits per reader.
+
+  | Each offer takes, of the room left to it | Brands that broke a promise | Offers short | Showings missing |
+  |---|---|---|---|
+  | Half | 1 of 200 | 3 of 1,200 | 5 of 153,179 |
+  | Four fifths | 9 of 200 | 14 of 1,200 | 50 of 222,506 |
+
 - **Warnings.** The flow is solved again every hour, and when an offer is accepted or withdrawn.
 
 A brand may have 1,000,000 readers and 60 open offers, which end within 180 days. At those limits,
@@ -111,13 +145,16 @@ store's library at its word.
 - A page with posts leaves neither place empty while an offer could go there. On a new page, that's
   one that pacing calls for and these rules allow, and on a reload, one of its own that's still
   meant for the reader. On an offer's last day, pacing calls for all that it owes.
+- An offer that the latest review found urgent never loses its place on a new page to one that it
+  didn't (11).
 - A page is refused only if it's out of turn, or its visit isn't the reader's latest.
 - Every page that's sent keeps the visit going. A reader who comes back within 30 minutes keeps
   that visit and its pages, and one who comes later begins another (5).
 
 These stop at `serve_page` and `Reader.start_visit`. That the handlers pass them the request's reader
-and time, and send their answers, is only tested. So are a page's posts and its offers' text, and
-which offers go first.
+and time, and send their answers, is only tested. So are a page's posts and its offers' text, which
+offers a review finds urgent, and the rest of their order. The line on urgent offers stops sooner,
+at `placement.load_page`.
 
 **Proved of every route and job,** and checked again before each change is saved:
 - Only the operator changes brands and keys. Only a brand's managers change its posts, or make and
@@ -157,14 +194,16 @@ review and the store's rules can open a brand's rows.
 
 **Only tested:**
 - The forecast's pages, its sampling, and which offers it finds for each reader. Drawn histories
-  check that use before a launch takes at most a percent of the room (8), that an audience which has
-  stopped gets no room and a warning (9), that a steady brand has room for just its pages, and that
-  sampling adds none to an offer's own room (10).
+  check that use before a brand's launch takes at most a percent of the room (8), that an offer
+  whose whole audience has stopped gets no room and a warning (9), that a steady brand has room for
+  just its pages, and that sampling adds none to an offer's own room (10).
 - That real pages could hold a plan, that all of the `room` can be had, and that it's right when an
   earlier promise is already short. That there's a warning just when promises can't all be kept.
   These are compared with brute force on small cases.
-- That pacing delivers what was promised, in a few simulated campaigns. It's a rule of thumb, so an
-  accepted offer can fall short even if readers come just as forecast.
+- That pacing delivers what was promised (11), and shares a shortfall (12). Of two drawn offers, both
+  are delivered if one's days and readers are among the other's, and a long and a short one lose the
+  same share to opt-outs. A test fails if over 2 of the 200 brands above break a promise at half of
+  the room, or over 14 at four fifths, or if they miss over 10 or 80 showings.
 - The routes as a whole. Drawn visits, reloads, opt-outs and crashes are compared with a plain model
   of one reader. Other tests have callers who race, and retries after crashes.
 - That every route refuses other brands and the wrong role, and that lists, warnings and `room`
