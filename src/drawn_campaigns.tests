@@ -1,6 +1,5 @@
 // Draws campaigns, to see that promises are kept when the readers come, and that a shortfall is
 // shared when they don't.
-import arrays
 import random
 import ./campaigns { Brand, Habit, daily, loan, weekdays }
 import ./names { Name }
@@ -72,13 +71,14 @@ const segments: List<Text> = ["students", "savers", "owners"]
 // Every day, on weekdays, or on a few days of the week.
 fn draw_week(edit rng: random.Rng) -> [Size; 7] {
   pages = if rng.below(4) == 0 { 2 } else { 1 }
-  days = match rng.below(3) {
-    0 => daily.pages
-    1 => weekdays.pages
-    else => arrays.map(daily.pages, _ => Size(rng.below(3) / 2))
+  kind = rng.below(3)
+  var week: [Size; 7] = [0; 7]
+  for weekday in 0..7 {
+    comes = kind == 0 or if kind == 1 { weekday < 5 } else { rng.below(3) == 2 }
+    if comes { week[weekday] = pages }
   }
 
-  arrays.map(days, visits => Size(visits * pages))
+  week
 }
 
 fn draw_terms(edit rng: random.Rng, categories: Int, has_limits: Bool) -> Terms {
