@@ -1,13 +1,16 @@
 # Notes
 
 ## Open questions about the spec
-None.
+- **What are the remedies of an offer that has had its 100 amendments?** The ticket says that a
+  remedy is accepted, and also that the next amendment is refused. For now the remedies still say
+  what would fit, and sending one gets 409 `over_quota`.
 
 ## Rules that must always hold
 1. An offer is accepted only if the forecast has room for all of it, without taking anything from
    the promises made before it.
 2. A reader is never shown an offer that they have opted out of, however far behind it is.
-3. A reader is never shown an offer more often than its limits allow, in a day or in all.
+3. A reader is never shown an offer more often than its limits allow, in a day or in all. One who's
+   at or over a limit that was lowered sees it on no new page, and adds no room for it.
 4. Competing offers never share a page.
 5. Reloading never counts as another showing, and each showing is counted exactly once.
 6. An offer is shown only to its audience, on its dates, and no more often than was promised.
@@ -20,6 +23,11 @@ None.
 11. An offer doesn't fall short just because its pages went to one that could plainly have waited,
     or used other readers. README.md says where pacing can't tell.
 12. When there are too few visits, offers that need the same readers share the shortfall.
+13. An amendment never takes from another promise what the forecast had for it, even when managers
+    amend and post offers at the same moment.
+14. An amendment forgets no showing, of the offer or of any reader.
+15. An offer's terms change only by an amendment that's on its record. Its partner and its category
+    never do.
 
 Rules 2 to 4 hold however urgent an offer is.
 
@@ -51,12 +59,20 @@ The rest:
 - A warning divides rivals' shortfall by what each still owes, and pacing by their whole promises.
   So one that's already ahead may end shorter than it was warned, and one that's behind less short.
 - An offer can't start in the past, and runs on both its first and its last day.
-- An offer's terms never change. Withdraw it and post another, whose limits per reader start afresh.
+- An amendment's refusals come in this order: `ended`, a new partner or category, `bad_dates`,
+  `already_delivered`, `over_quota`, `no_room`. One that changes nothing gets 200 even after 100.
+- An amendment may repeat the offer's own partner and category. A null gets 400. An end that's in
+  the past, or before the start, gets `bad_dates`. An audience's names in another order are a change.
+- An amendment drops the offer's warning and urgency until the review that follows it. If that still
+  warns, the warning has a new `since`, and is logged again.
+- The even pace begins again at each amendment, so today gets a day's share of what's still owed,
+  whatever it has had already.
 - An offer that has ended short can't be withdrawn. One that has closed stays closed, even if the
   clock goes back.
 - An offer that has been delivered in full still counts toward a brand's 60 open ones, until its
   last day is over or it's withdrawn.
-- If the brand's offers keep changing while a new one is assessed, the fifth try gets 409 `try_again`.
+- If the brand's offers keep changing while a new one or an amendment is assessed, the fifth try
+  gets 409 `try_again`.
 - Posts come newest first. Offers come after the second and the seventh, or at the end of a shorter
   page. A page with no posts has no offers, and counts nothing. It's still a look at the feed,
   which keeps the visit going. A request that's refused isn't one.
