@@ -206,14 +206,17 @@ fn Forecaster.cohort_for(self, reader: Reader, readers: Size) -> Cohort {
     ((@matcher.accepted_by(reader) >> total.offer) & 1) == 1
   }
 
-  // A day has allowances only for the offers that run on it.
+  // A day has allowances only for the offers that run on it. A reader who's over the day's limit
+  // has an allowance of 0.
   claim every day in result.days {
     every daily in day.allowances {
       @dates.get(day.days_ahead) is some(date)
         and @offers.get(daily.offer) is some(offer)
         and offer.terms.starts <= date <= offer.terms.ends
-        and daily.limit + times_on(reader.days_shown(offer.id), date)
-          == offer.terms.max_per_reader_per_day
+        and daily.limit == max(
+          offer.terms.max_per_reader_per_day - times_on(reader.days_shown(offer.id), date),
+          0,
+        )
     }
   }
 

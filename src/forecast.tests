@@ -66,6 +66,18 @@ test "allowances leave out past showings, and offers that can't reach the reader
   expect cohort.days[1].allowances == [Allowance { offer: 0, limit: 2 }, later]
 }
 
+test "a reader who's over a lowered limit adds no room while that lasts, and takes none away" {
+  var offer = sample_offer("a", 100), readers = List.filled(2, reader_with([(-7, 5), (-6, 5)]))
+  offer.terms.ends = day(1)
+  for _ in 0..3 { readers[0].count_showing(offer, day(0)) }
+
+  // The other reader has room for one on each day.
+  offer.terms.max_per_reader_per_day = 1
+  expect room_alone(forecast_of(readers, [offer], at(0, 0)), [offer], 0) == 3
+  offer.terms.max_per_reader = 2
+  expect room_alone(forecast_of(readers, [offer], at(0, 0)), [offer], 0) == 2
+}
+
 // A student and a saver opened 30 pages each in every week, but for the student's last.
 fn turnouts_after(students_last_week: Size) -> List<Int> {
   var readers = [students_last_week, 30].map(pages => reader_with([

@@ -87,13 +87,14 @@ pub fn times_on(days: [Date], day: Date) -> Size {
   days.count(each => each == day)
 }
 
-// How many more times the offer's limits let the reader see it, in all and on one day.
-pub fn Reader.showings_left(self, offer: Offer) -> Int {
-  offer.terms.max_per_reader - @days_shown(offer.id).size
+// How many more times the offer's limits let the reader see it, in all and on one day. A reader may
+// be over a limit that has been lowered, and then has none left.
+pub fn Reader.showings_left(self, offer: Offer) -> Size {
+  max(offer.terms.max_per_reader - @days_shown(offer.id).size, 0)
 }
 
-pub fn Reader.showings_left_on(self, offer: Offer, day: Date) -> Int {
-  offer.terms.max_per_reader_per_day - times_on(@days_shown(offer.id), day)
+pub fn Reader.showings_left_on(self, offer: Offer, day: Date) -> Size {
+  max(offer.terms.max_per_reader_per_day - times_on(@days_shown(offer.id), day), 0)
 }
 
 pub fn Reader.may_be_shown(self, offer: Offer, today: Date) -> Bool {
