@@ -59,13 +59,22 @@ pub data Outlook {
   chances_today: Size = 0,
 }
 
+// The first day of an even pace, and the count that it rises from.
+pub data PaceStart { day: Date, delivered: Size }
+
 pub data Offer {
   id: Text,
   terms: Terms,
   delivered: Size = 0,
   stage: Stage = :open,
   outlook: Outlook? = none,
-} where delivered <= terms.showings and (outlook?.needed_by_tonight else 0) <= terms.showings
+
+  // The latest amendment set this. It's none for an offer that has never had one.
+  paced_from: PaceStart? = none,
+}
+  where delivered <= terms.showings
+    and (outlook?.needed_by_tonight else 0) <= terms.showings
+    and (paced_from?.delivered else 0) <= terms.showings
 
 pub fn Offer.owed(self) -> Size { @terms.showings - @delivered }
 
@@ -74,6 +83,7 @@ pub spec fn is_same_but_for_count(was: Offer, offer: Offer) -> Bool {
     and offer.terms == was.terms
     and offer.stage == was.stage
     and offer.outlook == was.outlook
+    and offer.paced_from == was.paced_from
 }
 
 pub type Status = scheduled | running | delivered | fell_short | withdrawn

@@ -1,18 +1,19 @@
 // Spreads each offer's showings over its days, and says which offers need a place most.
 import time { Date }
-import ./offer { Offer, Terms }
+import ./offer { Offer, PaceStart }
 
-// How many showings an even pace has reached once this many of the offer's days are over.
-fn due_after(terms: Terms, days_over: Int) -> Size {
-  days = time.days_between(terms.starts, terms.ends) + 1
-  if days_over <= 0 { return 0 }
-  if days_over >= days { return terms.showings }
-  (terms.showings * days_over).ceil_div(days)
+// How many showings an even pace has reached, so many days after the start of today. It spreads the
+// whole promise over the offer's days, or what an amendment left owed over the days that it left.
+fn due_after(offer: Offer, today: Date, more_days: Size) -> Size {
+  start = offer.paced_from else PaceStart { day: offer.terms.starts, delivered: 0 }
+  days = time.days_between(start.day, offer.terms.ends) + 1
+  days_over = time.days_between(start.day, today) + more_days
+  if days_over >= days { return offer.terms.showings }
+  if days_over <= 0 { return start.delivered }
+  start.delivered + ((offer.terms.showings - start.delivered) * days_over).ceil_div(days)
 }
 
-fn due_by_tonight(terms: Terms, today: Date) -> Size {
-  due_after(terms, time.days_between(terms.starts, today) + 1)
-}
+fn due_by_tonight(offer: Offer, today: Date) -> Size { due_after(offer, today, 1) }
 
 // An offer rests for the day once it has delivered this many in all. That's an even pace, unless
 // the latest review found that the later days won't be enough.
@@ -21,19 +22,19 @@ pub fn target(offer: Offer, today: Date) -> Size {
   claim result <= offer.terms.showings
   claim if time.days_between(offer.terms.ends, today) >= 0 { result == offer.terms.showings }
 
-  max(due_by_tonight(offer.terms, today), offer.outlook?.needed_by_tonight else 0)
+  max(due_by_tonight(offer, today), offer.outlook?.needed_by_tonight else 0)
 }
 
 // What earlier days left undelivered, in billionths of the promise.
 fn lag(offer: Offer, today: Date) -> Size {
-  due = due_after(offer.terms, time.days_between(offer.terms.starts, today))
+  due = due_after(offer, today, 0)
   max(due - offer.delivered, 0) * 1_000_000_000 / offer.terms.showings
 }
 
 // What's undelivered of all that's due by tonight, in billionths of that. Urgent offers count today
 // too, since one that has only today is never behind until it's too late.
 fn lag_tonight(offer: Offer, today: Date) -> Size {
-  due = due_by_tonight(offer.terms, today)
+  due = due_by_tonight(offer, today)
   if offer.delivered >= due { 0 } else { (due - offer.delivered) * 1_000_000_000 / due }
 }
 
@@ -98,7 +99,7 @@ pub fn ranked(candidates: [Offer], today: Date) -> List<Offer> {
   narrowest = candidates.filter_map(offer => chances_if_urgent(offer)).min() else 0
   candidates.sorted_by(offer => {
     behind = if need_of(offer) is :urgent { lag_tonight(offer, today) } else { lag(offer, today) }
-    is_ahead = offer.delivered >= due_by_tonight(offer.terms, today)
+    is_ahead = offer.delivered >= due_by_tonight(offer, today)
     (
       Int(need_of(offer)),
       chances_to_spare(offer, narrowest),

@@ -1,4 +1,5 @@
-import ./offer { Outlook, Shortfall }
+import ./amendment { amend }
+import ./offer { Outlook, Shortfall, Terms }
 import ./samples { day, sample_offer }
 
 fn ranked_ids(open: [Offer], day_number: Int) -> Text {
@@ -26,6 +27,34 @@ test "an offer rests at its target, and the one that lags by the largest share g
 fn reviewed(id: Str, delivered: Size, needed_by_tonight: Size, pressure: Size) -> Offer {
   outlook = Outlook { made_at: Moment.epoch(), shortfall: none, needed_by_tonight, pressure }
   Offer { ..sample_offer(id, 100), delivered, outlook }
+}
+
+// On day 5, an offer that has had so many of its 100 showings gets a new promise and last day.
+fn amended(delivered: Size, showings: Int, last_day: Int) -> Offer {
+  offer = reviewed("amended", delivered, 100, 900)
+  amend(offer, Terms { ..offer.terms, showings, ends: day(last_day) }, day(5))
+}
+
+fn targets(offer: Offer, day_numbers: [Int]) -> List<Int> {
+  day_numbers.map(number => Int(target(offer, day(number))))
+}
+
+test "after an amendment, what's still owed is spread over the days that are left" {
+  expect targets(amended(50, 300, 9), [4, 5, 6, 8, 9]) == [50, 100, 150, 250, 300]
+  expect targets(amended(50, 100, 29), [5, 6, 28, 29]) == [52, 54, 98, 100]
+  expect targets(amended(50, 60, 5), [5]) == [60] and targets(amended(50, 50, 9), [5]) == [50]
+}
+
+test "an offer that's amended before it starts is paced from its first day" {
+  offer = sample_offer("a", 100)
+  later = amend(offer, Terms { ..offer.terms, starts: day(5) }, day(-3))
+  expect targets(later, [0, 4, 5, 9]) == [0, 0, 20, 100]
+}
+
+test "an offer that's topped up isn't behind for the days before" {
+  lagging = Offer { ..sample_offer("lagging", 100), delivered: 49 }
+  expect ranked_ids([amended(50, 1_000, 9), lagging], 5) == "lagging amended"
+  expect ranked_ids([amended(50, 1_000, 9), lagging], 6) == "amended lagging"
 }
 
 test "risk counts before lag, lag before an even pace, and that before pressure" {
