@@ -1,5 +1,5 @@
-// Assesses an offer against a brand's own rows. Only this module can make an Assessment, and
-// `State.rules` takes no new offer without one.
+// Assesses an offer's terms against a brand's own rows. Only this module can make an Assessment,
+// and `State.rules` gives no offer room without one.
 import time { Date }
 import ./access { Viewer }
 import ./admission
@@ -7,27 +7,54 @@ import ./forecast { forecast }
 import ./offer { Offer, Terms }
 import ./state { State }
 
-// Whether an offer fitted on this day, beside these others. `only_room_for` is none if it did.
+pub data Promise { id: Text, terms: Terms }
+
+// Whether the terms fitted on this day, beside these other promises. `amends` is the id of the
+// offer that they're for, or none for a new one. `only_room_for` is none if they did, and otherwise
+// includes what that offer has delivered.
 pub type Assessment {
   pub readonly brand: Text,
+  pub readonly amends: Text?,
   pub readonly terms: Terms,
   pub readonly day: Date,
-  pub readonly beside: List<Text>,
+  pub readonly beside: List<Promise>,
   pub readonly only_room_for: Size?,
 }
 
-pub fn assess(state: State, viewer: Viewer, terms: Terms, now: Moment) -> Assessment {
-  claim result.brand == viewer.brand() and result.terms == terms and result.day == time.date(now)
+// An offer that's amended is judged like a new one, for what it would still owe. It keeps its id,
+// so that each reader's showings count against the new limits.
+pub fn assess(
+  state: State,
+  viewer: Viewer,
+  terms: Terms,
+  now: Moment,
+  amends: Text? = none,
+) -> Assessment {
+  claim if succeeds {
+    result.brand == viewer.brand()
+      and result.amends == amends
+      and result.terms == terms
+      and result.day == time.date(now)
+  }
 
-  // It passes an offer only if admission did, for all of its showings, beside just those others as
-  // they're stored.
-  claim if result.only_room_for is none {
+  // It passes the terms only if admission did, for all that's undelivered of them, beside just
+  // those others as they're stored.
+  spec delivered = if amends is some(id) {
+    viewer.stored_offer(state, id)?.delivered
+  } else {
+    some(0)
+  }
+
+  claim if succeeds and result.only_room_for is none {
     any admission.decide(_, offers) returned :fits(_) {
       offers.size == result.beside.size + 1
+        and offers.last()?.id == (amends else "")
         and offers.last()?.terms == terms
-        and offers.last()?.delivered == 0
-        and every position, id in result.beside {
-          offers[position].id == id and viewer.stored_offer(state, id) == offers[position]
+        and offers.last()?.delivered == delivered
+        and every position, other in result.beside {
+          offers[position].id == other.id
+            and offers[position].terms == other.terms
+            and viewer.stored_offer(state, other.id) == offers[position]
         }
     }
   }
@@ -40,14 +67,42 @@ pub fn assess(state: State, viewer: Viewer, terms: Terms, now: Moment) -> Assess
       and at == now
   }
 
-  open = viewer.open_offers(state)
-  offers = open + [Offer { id: "", terms }]
+  proposed = if amends is some(id) {
+    Offer { id, terms, delivered: viewer.offer(state, id).delivered }
+  } else {
+    Offer { id: "", terms }
+  }
+
+  others = other_than(amends, viewer.open_offers(state))
+  offers = others + [proposed]
   expected = forecast(visit => viewer.each_reader(state, visit), offers, now)
   only_room_for: Size? = match admission.decide(expected, offers) {
     :fits(_) => none
-    :only_room_for(showings) => showings
+    :only_room_for(showings) => proposed.delivered + showings
   }
 
-  beside = open.map(offer => copy offer.id)
-  Assessment { brand: viewer.brand(), terms, day: time.date(now), beside, only_room_for }
+  beside = promises_of(others)
+  Assessment { brand: viewer.brand(), amends, terms, day: time.date(now), beside, only_room_for }
+}
+
+fn other_than(id: Text?, offers: [Offer]) -> List<Offer> { offers.filter(offer => offer.id != id) }
+
+fn promises_of(offers: [Offer]) -> List<Promise> {
+  offers.map(offer => Promise { id: offer.id, terms: offer.terms })
+}
+
+// Returns the assessment if it's of these terms, and the day and the brand's other promises are as
+// they were. Counts aren't compared, since a busy brand's change all the time.
+pub fn if_current(
+  assessment: Assessment?,
+  state: State,
+  viewer: Viewer,
+  terms: Terms,
+  today: Date,
+  amends: Text? = none,
+) -> Assessment? {
+  made = try assessment
+  is_of_these = made.brand == viewer.brand() and made.amends == amends and made.terms == terms
+  beside = promises_of(other_than(amends, viewer.open_offers(state)))
+  if is_of_these and made.day == today and made.beside == beside { made } else { none }
 }

@@ -4,7 +4,7 @@ import time
 import server/private_rows { Private }
 import server/saved_state { Tx }
 import server/store
-import ./assessment { Assessment }
+import ./assessment { Assessment, Promise }
 import ./audit
 import ./names { Body, Title }
 import ./offer { Offer }
@@ -119,12 +119,16 @@ pub State is saved_state.Stored {
       rows = private_rows.read_as(brand)
       offer = new_row?.read(rows) else return false
       made = assessments.get(brand)?.read(rows) else return false
-      open = offers.all_with_key(it => it.open_in_brand, brand).keys()
+      open = offers.all_with_key(it => it.open_in_brand, brand).to_list()
       made.only_room_for is none
         and made.brand == brand
+        and made.amends is none
         and made.terms == offer.terms
         and made.day == time.date(tx.now)
-        and open.all(key => key.1 == id or made.beside.has(key.1))
+        and open.all((((_, other_id), row)) => {
+          other = row.read(rows) else return false
+          other_id == id or made.beside.has(Promise { id: other_id, terms: other.terms })
+        })
     })
 
     kept_are_assessed =

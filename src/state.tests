@@ -79,8 +79,8 @@ fn put_offer(edit state: State, offer: Offer) {
 }
 
 // Assesses the offer for a brand, and files that as north's latest assessment.
-fn put_assessment(edit state: State, brand: Str, offer: Offer, now: Moment) {
-  made = assess(state, access.viewer_for_review(brand), offer.terms, now)
+fn put_assessment(edit state: State, brand: Str, offer: Offer, now: Moment, amends: Text? = none) {
+  made = assess(state, access.viewer_for_review(brand), offer.terms, now, amends)
   state.assessments.put("north", Private("north", made))
 }
 
@@ -118,7 +118,14 @@ test "a new offer has to fit" {
   expect broken_by_offer("north manager", sample_offer("new", 21)) == assessment_rule
 }
 
-type Shortcut = none_made | other_terms | yesterdays | other_brands | used_twice
+type Shortcut =
+  | none_made
+  | other_terms
+  | yesterdays
+  | other_brands
+  | used_twice
+  | an_amendments
+  | outdated
 
 test "a new offer needs an assessment of its own" {
   (offer, shortcut) = (sample_offer("new", 5), each(Shortcut.all))
@@ -135,6 +142,12 @@ test "a new offer needs an assessment of its own" {
       :used_twice => {
         put_assessment(edit state, "north", offer, noon())
         put_offer(edit state, Offer { ..offer, id: "twin" })
+      }
+      :an_amendments => put_assessment(edit state, "north", offer, noon(), amends: "loans")
+      :outdated => {
+        put_offer(edit state, sample_offer("loans", 4))
+        put_assessment(edit state, "north", offer, noon())
+        put_offer(edit state, sample_offer("loans", 5))
       }
     }
 

@@ -5,7 +5,7 @@ import time { Date }
 import server/http { Created, Reply, Request, Response, SignedIn }
 import server/verbs { Verbs }
 import ../access { Viewer }
-import ../assessment { Assessment, assess }
+import ../assessment { Assessment, assess, if_current }
 import ../names { Body, Title }
 import ../offer { Offer, Status, Terms }
 import ../paging { Paging }
@@ -66,8 +66,6 @@ fn check_limits(terms: Terms, open_offers: [Offer], today: Date) {
   }
 }
 
-fn ids_of(offers: [Offer]) -> List<Text> { offers.map(offer => copy offer.id) }
-
 // Returns none for an offer that `check_limits` refuses.
 fn assess_if_valid(state: State, viewer: Viewer, terms: Terms, now: Moment) -> Assessment? {
   check_limits(terms, viewer.open_offers(state), time.date(now)) catch _ { return none }
@@ -96,19 +94,6 @@ fn add_offer(caller: SignedIn<Text>, request: Request, new: NewOffer) -> Respons
 
 data NoRoom is Json { error: Text, message: Text, room: Size }
 
-// Returns the assessment if it's of these terms, and the day and the open offers are as they were.
-fn if_current(
-  assessment: Assessment?,
-  viewer: Viewer,
-  terms: Terms,
-  today: Date,
-  open: [Offer],
-) -> Assessment? {
-  made = try assessment
-  is_of_these = made.brand == viewer.brand() and made.terms == terms
-  if is_of_these and made.day == today and made.beside == ids_of(open) { made } else { none }
-}
-
 // Refusals are made here too, so that a repeat of a request that was accepted gets its first reply.
 fn save_offer(
   caller: SignedIn<Text>,
@@ -118,10 +103,10 @@ fn save_offer(
 ) -> Response {
   database.write(request, caller, (state, tx) => {
     viewer = access.writer_for(state, tx, :manager)
-    (open, today) = (viewer.open_offers(state), time.date(tx.now))
-    check_limits(new.terms, open, today)
+    today = time.date(tx.now)
+    check_limits(new.terms, viewer.open_offers(state), today)
 
-    made = if_current(assessment, viewer, new.terms, today, open) else {
+    made = if_current(assessment, state, viewer, new.terms, today) else {
       tx.rollback()
       fail error.conflict("the brand's offers changed meanwhile", code: "try_again")
     }
@@ -133,24 +118,12 @@ fn save_offer(
 
     offer = Offer { id: tx.new_id(), terms: new.terms }
     post = Post { title: new.title, body: new.body, posted_at: tx.now }
-    insert_offer(edit state, viewer, offer, made)
+    state.offers.insert(viewer.key(offer.id), viewer.own(offer))
+    state.assessments.put(viewer.brand(), viewer.own(made))
     state.promoted_posts.insert(viewer.key(offer.id), viewer.own(post))
     reviews.request(edit tx, viewer.brand())
     Created(offer_json(state, viewer, offer, today)).respond()
   })
-}
-
-spec fn open_keys(state: State, viewer: Viewer) -> [(Text, Text)] {
-  state.offers.rows_with(it => it.open_in_brand, viewer.brand()).keys()
-}
-
-// Saves the offer, and shows the rules its assessment.
-fn insert_offer(edit state: State, viewer: Viewer, offer: Offer, made: Assessment) {
-  proved require every key in open_keys(state, viewer) { made.beside.has(key.1) }
-  claim every key in open_keys(state, viewer) { key.1 == offer.id or made.beside.has(key.1) }
-
-  state.offers.insert(viewer.key(offer.id), viewer.own(offer))
-  state.assessments.put(viewer.brand(), viewer.own(made))
 }
 
 fn list_offers(caller: SignedIn<Text>, request: Request, paging: Paging) -> OfferList {
