@@ -1,6 +1,11 @@
 // Changes to the terms of an offer that's still open.
+import json { Json }
 import time { Date }
 import ./offer { Offer, PaceStart, Terms }
+
+// An entry in an offer's record. `by` is the label of the manager's key, which may be revoked
+// later.
+pub data Amendment is Json { at: Moment, by: Text, delivered: Size, before: Terms, after: Terms }
 
 // The offer on its new terms. Its outlook was for the old ones, so it has none until a review.
 pub fn amend(offer: Offer, terms: Terms, today: Date) -> Offer {

@@ -4,10 +4,11 @@ import time
 import server/private_rows { Private }
 import server/saved_state { Tx }
 import server/store
+import ./amendment { Amendment }
 import ./assessment { Assessment, Promise }
 import ./audit
 import ./names { Body, Title }
-import ./offer { Offer }
+import ./offer { Offer, Terms }
 import ./reader { Reader }
 
 // The server's role for the operator, who sets up brands.
@@ -50,7 +51,11 @@ pub type State {
   // Each offer's text, which is apart from it since an offer is written at every showing.
   pub promoted_posts: store.Table<(Text, Text), Private<Post>> = store.Table(),
 
-  // The assessment of each brand's latest offer, which is only here for the rules to see.
+  // Each offer's record, by its brand, its id and the number of amendments that came before.
+  pub amendments: store.Table<(Text, Text, Int), Private<Amendment>> = store.Table(),
+
+  // The assessment of each brand's latest offer or amendment, which is only here for the rules to
+  // see.
   pub assessments: store.Table<Text, Private<Assessment>, store.Unsaved> = store.Table(),
 }
 
@@ -69,7 +74,7 @@ pub State is saved_state.Stored {
 
   fn rules(before: State, after: State, edit tx: Tx) {
     // A new table won't compile until it's listed here.
-    State { brands, keys, posts, readers, offers, promoted_posts, assessments } = after
+    State { brands, keys, posts, readers, offers, promoted_posts, amendments, assessments } = after
 
     is_operator = tx.role >= operator_role
     by_operator = brands.all_changes(before.brands, (_, _, _) => is_operator)
@@ -101,28 +106,60 @@ pub State is saved_state.Stored {
         :ended => is_review and offer.terms.ends < time.date(tx.now)
       }
 
+      if offer.terms != was.terms {
+        return is_manager and offer.id == id and may_amend(was, offer, time.date(tx.now))
+      }
+
       offer.id == id
-        and offer.terms == was.terms
+        and offer.paced_from == was.paced_from
         and (offer.stage == was.stage or (was.stage is :open and may_take_stage))
         and (offer.outlook == was.outlook or is_review)
     })
 
-    kept_promises_stand = tx.keeps_rule(
-      "only a brand's managers make and withdraw its promises, whose terms never change",
-      promises_stand,
-    )
+    kept_promises_stand =
+      tx.keeps_rule("only a brand's managers make, amend and withdraw its promises", promises_stand)
     proved require kept_promises_stand
 
-    are_assessed = offers.all_changes(before.offers, ((brand, id), old_row, new_row) => {
-      if old_row is not none { return true }
+    are_recorded = offers.all_changes(before.offers, ((brand, id), old_row, new_row) => {
+      rows = private_rows.read_as(brand)
+      was = old_row?.read(rows) else return true
+      offer = new_row?.read(rows) else return false
+      if offer.terms == was.terms { return true }
 
+      key = before.next_amendment(brand, id)
+      entry = amendments.get(key)?.read(rows) else return false
+      not before.amendments.has(key)
+        and entry.at == tx.now
+        and entry.by == before.keys.get(tx.user_id)?.label
+        and entry.delivered == was.delivered
+        and entry.before == was.terms
+        and entry.after == offer.terms
+    })
+
+    are_real = amendments.all_changes(before.amendments, (key, old_row, _) => {
+      (brand, id, _) = key
+      rows = private_rows.read_as(brand)
+      was = before.offers.get((brand, id))?.read(rows) else return false
+      offer = offers.get((brand, id))?.read(rows) else return false
+      old_row is none and key == before.next_amendment(brand, id) and offer.terms != was.terms
+    })
+
+    kept_record = tx.keeps_rule(
+      "an offer's record has just the changes to its terms",
+      are_recorded and are_real,
+    )
+    proved require kept_record
+
+    are_assessed = offers.all_changes(before.offers, ((brand, id), old_row, new_row) => {
       rows = private_rows.read_as(brand)
       offer = new_row?.read(rows) else return false
+      if old_row?.read(rows) is some(was) and asks_no_more(was, offer.terms) { return true }
+
       made = assessments.get(brand)?.read(rows) else return false
       open = offers.all_with_key(it => it.open_in_brand, brand).to_list()
       made.only_room_for is none
         and made.brand == brand
-        and made.amends is none
+        and made.amends == (if old_row is none { none } else { some(id) })
         and made.terms == offer.terms
         and made.day == time.date(tx.now)
         and open.all((((_, other_id), row)) => {
@@ -132,7 +169,7 @@ pub State is saved_state.Stored {
     })
 
     kept_are_assessed =
-      tx.keeps_rule("a new offer was found to fit that day, beside all that are open", are_assessed)
+      tx.keeps_rule("new terms were found to fit that day, beside all that are open", are_assessed)
     proved require kept_are_assessed
 
     tx.guard_rule(
@@ -171,6 +208,28 @@ pub State is saved_state.Stored {
 
     tx.guard_rule("an offer counts just its readers' showings", unmatched.all((_, n) => n == 0))
   }
+}
+
+// The key of the next entry in an offer's record.
+pub fn State.next_amendment(self, brand: Str, id: Str) -> (Text, Text, Int) {
+  (brand, id, @amendments.count_under((brand, id)))
+}
+
+// An offer is amended only while it's open, and keeps its count, its partner and its category.
+fn may_amend(was: Offer, offer: Offer, today: time.Date) -> Bool {
+  was.stage is :open
+    and offer.stage is :open
+    and today <= was.terms.ends
+    and offer.delivered == was.delivered
+    and offer.terms.partner == was.terms.partner
+    and offer.terms.category == was.terms.category
+}
+
+// Whether the terms leave nothing owed, or are the old ones with no more showings.
+fn asks_no_more(was: Offer, terms: Terms) -> Bool {
+  terms.showings <= was.delivered
+    or (terms.showings <= was.terms.showings
+      and was.terms == Terms { ..terms, showings: was.terms.showings })
 }
 
 fn State.is_manager_edit(

@@ -1,8 +1,9 @@
 // These tests break each rule in `State.rules` on purpose. The routes never do, so nothing else
 // would notice if a rule were weakened or removed.
 import ./access
+import ./amendment { amend }
 import ./assessment { assess }
-import ./offer { Outlook }
+import ./offer { Outlook, PaceStart }
 import ./samples { day, reader_with, sample_offer }
 
 fn noon() -> Moment { day(0).start_of_day() + 12h }
@@ -91,8 +92,10 @@ fn broken_by_offer(user_id: Str, offer: Offer) -> Text {
   })
 }
 
-test "only a brand's managers make and withdraw its promises, whose terms never change" {
-  rule = "only a brand's managers make and withdraw its promises, whose terms never change"
+const promise_rule = "only a brand's managers make, amend and withdraw its promises"
+
+test "only a brand's managers make and withdraw its promises" {
+  rule = promise_rule
   for offer in [sample_offer("new", 5), Offer { ..sample_offer("loans", 5), stage: :withdrawn }] {
     expect broken_by_offer("north manager", offer) == ""
     for other in ["north app", "south manager", ""] { expect broken_by_offer(other, offer) == rule }
@@ -106,12 +109,12 @@ test "only a brand's managers make and withdraw its promises, whose terms never 
   expect broken_by_offer("", reviewed) == "" and broken_by_offer("south manager", reviewed) == rule
   expect broken_by_offer("", Offer { ..sample_offer("loans", 5), stage: :ended }) == rule
 
-  expect broken_by_offer("north manager", sample_offer("loans", 6)) == rule
+  expect broken_by_offer("north manager", sample_offer("loans", 6)) == record_rule
   expect broken_by_offer("north manager", sample_offer("cards", 5)) == rule
   expect broken_rule("north manager", state => state.offers.remove(("north", "loans"))) == rule
 }
 
-const assessment_rule = "a new offer was found to fit that day, beside all that are open"
+const assessment_rule = "new terms were found to fit that day, beside all that are open"
 
 test "a new offer has to fit" {
   expect broken_by_offer("north manager", sample_offer("new", 20)) == ""
@@ -153,6 +156,105 @@ test "a new offer needs an assessment of its own" {
 
     put_offer(edit state, offer)
   })
+}
+
+const record_rule = "an offer's record has just the changes to its terms"
+
+fn put_entry(edit state: State, number: Int, entry: Amendment) {
+  state.amendments.put(("north", "loans", number), Private("north", entry))
+}
+
+// It has had 2 of its 5 showings.
+fn running_loan() -> Offer { Offer { ..sample_offer("loans", 5), delivered: 2 } }
+
+fn entry_for(was: Offer, after: Terms) -> Amendment {
+  Amendment { at: noon(), by: "A key", delivered: was.delivered, before: was.terms, after }
+}
+
+// Amends the offer as a route should, then makes one more edit, and returns the rule that's broken.
+fn broken_by_amending(
+  was: Offer,
+  terms: Terms,
+  then: fn(edit State),
+  user_id: Str = "north manager",
+) -> Text {
+  var before = sample_state()
+  put_offer(edit before, was)
+  broken_from(before, user_id, state => {
+    offer = amend(was, terms, day(0))
+    put_assessment(edit state, "north", offer, noon(), amends: "loans")
+    put_offer(edit state, offer)
+    put_entry(edit state, 0, entry_for(was, terms))
+    then(edit state)
+  })
+}
+
+test "only a brand's managers amend an offer, while it's open" {
+  (was, terms) = (running_loan(), sample_offer("loans", 6).terms)
+  expect broken_by_amending(was, terms, _ => {}) == ""
+  expect broken_by_amending(was, terms, _ => {}, each("north app", "south manager", ""))
+    == promise_rule
+
+  over = Offer { ..was, terms: Terms { ..was.terms, starts: day(-2), ends: day(-1) } }
+  for closed in [Offer { ..was, stage: :withdrawn }, Offer { ..was, stage: :ended }, over] {
+    expect broken_by_amending(closed, terms, _ => {}) == promise_rule
+  }
+}
+
+test "an amendment keeps the offer's count, partner and category, and nothing else moves its pace" {
+  (was, terms) = (running_loan(), sample_offer("loans", 6).terms)
+  for other in [Terms { ..terms, partner: "other" }, Terms { ..terms, category: "other" }] {
+    expect broken_by_amending(was, other, _ => {}) == promise_rule
+  }
+
+  forgetful = sample_offer("loans", 6)
+  expect broken_by_amending(was, terms, state => put_offer(edit state, forgetful)) == promise_rule
+
+  repaced = Offer {
+    ..sample_offer("loans", 5),
+    paced_from: PaceStart { day: day(1), delivered: 0 },
+  }
+
+  expect broken_by_offer("north manager", repaced) == promise_rule
+}
+
+test "an amendment is recorded as it happened" {
+  (was, terms) = (running_loan(), sample_offer("loans", 6).terms)
+  entry = entry_for(was, terms)
+  wrong = each(
+    Amendment { ..entry, at: noon() - 1s },
+    Amendment { ..entry, by: "Another key" },
+    Amendment { ..entry, delivered: 0 },
+    Amendment { ..entry, before: terms },
+    Amendment { ..entry, after: was.terms },
+  )
+
+  expect broken_by_amending(was, terms, state => put_entry(edit state, 0, wrong)) == record_rule
+  expect broken_by_amending(was, terms, state => put_entry(edit state, 1, entry)) == record_rule
+}
+
+test "a record gains no entry without an amendment, and never loses or changes one" {
+  var before = sample_state()
+  entry = entry_for(running_loan(), sample_offer("loans", 6).terms)
+  put_entry(edit before, 0, entry)
+  expect record_rule == broken_from(before, "north manager", state => match each(0, 1, 2) {
+    0 => put_entry(edit state, 0, Amendment { ..entry, delivered: 0 })
+    1 => put_entry(edit state, 1, entry)
+    else => state.amendments.remove(("north", "loans", 0))
+  })
+}
+
+test "an amendment has to fit, unless it only lowers the promise or leaves nothing owed" {
+  was = running_loan()
+  expect broken_by_amending(was, Terms { ..was.terms, showings: 22 }, _ => {}) == ""
+  expect broken_by_amending(was, Terms { ..was.terms, showings: 23 }, _ => {}) == assessment_rule
+
+  without_assessment = [(4, 9), (2, 20), (6, 9), (4, 20)].map(((showings, last_day)) => {
+    terms = Terms { ..was.terms, showings, ends: day(last_day) }
+    broken_by_amending(was, terms, state => state.assessments.remove("north"))
+  })
+
+  expect without_assessment == ["", "", assessment_rule, assessment_rule]
 }
 
 const showing_rule = "a showing is on a new page, is allowed, and is never forgotten"
