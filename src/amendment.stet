@@ -1,7 +1,84 @@
 // Changes to the terms of an offer that's still open.
+import error
 import json { Json }
 import time { Date }
-import ./offer { Offer, PaceStart, Terms }
+import ./names { Name }
+import ./offer { Audience, Offer, PaceStart, ReaderLimit, Showings, Terms, max_days_ahead }
+
+// What a manager asks to change. The partner and the category may only be the offer's own.
+pub data Changes {
+  partner: Name? = none,
+  category: Name? = none,
+  audience: Audience? = none,
+  starts: Date? = none,
+  ends: Date? = none,
+  showings: Showings? = none,
+  max_per_reader: ReaderLimit? = none,
+  max_per_reader_per_day: ReaderLimit? = none,
+}
+
+pub Changes is Json { null_is_none = false }
+
+// An offer's stage is still `open` after its last day, until the next hourly review.
+pub fn check_open(offer: Offer, today: Date) {
+  if offer.stage is not :open or offer.terms.ends < today {
+    fail error.conflict("it has ended", code: "ended")
+  }
+}
+
+// Returns the offer's terms with these changes, or fails if it can't have them, whatever the room.
+pub fn Changes.applied_to(self, offer: Offer, today: Date) -> Terms {
+  check_open(offer, today)
+  was = offer.terms
+  (partner, category) = (@partner else was.partner, @category else was.category)
+  if partner != was.partner or category != was.category {
+    fail error.bad_request("the partner and the category can't change")
+  }
+
+  (starts, ends) = (@starts else was.starts, @ends else was.ends)
+  check_dates(was, starts, ends, today)
+
+  showings = @showings else was.showings
+  if showings < offer.delivered {
+    fail error.conflict("it has had more showings than that", code: "already_delivered")
+  }
+
+  Terms {
+    partner,
+    category,
+    audience: @audience else was.audience,
+    starts,
+    ends,
+    showings,
+    max_per_reader: @max_per_reader else was.max_per_reader,
+    max_per_reader_per_day: @max_per_reader_per_day else was.max_per_reader_per_day,
+  }
+}
+
+fn check_dates(was: Terms, starts: Date, ends: Date, today: Date) {
+  if was.starts <= today and starts != was.starts {
+    fail error.bad_request("starts can't change once that day has come", code: "bad_dates")
+  }
+
+  if was.starts > today and starts < today {
+    fail error.bad_request("starts is in the past", code: "bad_dates")
+  }
+
+  if ends < max(starts, today) {
+    fail error.bad_request("ends is in the past, or before starts", code: "bad_dates")
+  }
+
+  if time.days_between(today, ends) > max_days_ahead {
+    fail error.bad_request("ends is more than 180 days away", code: "bad_dates")
+  }
+}
+
+// An offer that's short may always lower its promise, though what's left still doesn't fit.
+pub fn needs_room(offer: Offer, terms: Terms) -> Bool {
+  only_lowers = terms.showings <= offer.terms.showings
+    and terms == Terms { ..offer.terms, showings: terms.showings }
+  terms.showings > offer.delivered and not only_lowers
+}
 
 // An entry in an offer's record. `by` is the label of the manager's key, which may be revoked
 // later.

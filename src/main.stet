@@ -11,6 +11,7 @@ import server/private_rows
 import server/saved_state
 import ./access
 import ./reviews
+import ./routes/amendments
 import ./routes/brands
 import ./routes/feed
 import ./routes/offers
@@ -33,6 +34,7 @@ fn add_routes(edit router: http.Router<Text>) {
   readers.add_routes(edit router)
   feed.add_routes(edit router)
   offers.add_routes(edit router)
+  amendments.add_routes(edit router)
   reviews.run_in_background(edit router)
   router.health("/healthz", () => true)
 }

@@ -16,7 +16,9 @@ fn set_up_brand(name: Str) -> Customer {
   post = json.object().put("title", "{name} news").finish()
   expect spare.post("/posts", post).status() == 201
   bank.add_regulars(name, 8, ["students"])
-  expect spare.post("/offers", offer_body(sample_offer(name, 2).terms)).status() == 201
+  offer = spare.post("/offers", offer_body(sample_offer(name, 3).terms))
+  expect offer.status() == 201
+  expect bank.amend(offer.text_at("id"), `{"showings":2}`).status() == 200
   expect bank.load(bank.visit("{name}-0"), 1).status() == 200
 
   Customer {
@@ -62,7 +64,10 @@ fn set_up_warning(name: Str) -> Customer {
 
 test "a brand's warnings are for its own managers" {
   set_time_limit(5m)
-  others = ["/brands/*", "/keys/*", "/posts/*", "POST /offers", "/readers/*", "/reader-imports"]
+  others = [
+    "/brands/*", "/keys/*", "/posts/*", "POST /offers", "/offers/:id/amendments", "/readers/*",
+    "/reader-imports",
+  ]
   access_test.run(with_server, set_up_warning, others.map(routes => :untested(routes)))
 }
 

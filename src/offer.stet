@@ -20,6 +20,9 @@ pub fn Audience.includes(self, segments: [Name]) -> Bool {
 pub type Showings = Int where 1 <= it <= 1_000_000_000
 pub type ReaderLimit = Int where 1 <= it <= 1_000
 
+// How far off an offer's last day may be, which bounds the work of a forecast.
+pub const max_days_ahead = 180
+
 // An offer runs on the days from `starts` to `ends`, including both.
 pub data Terms is Json {
   partner: Name,

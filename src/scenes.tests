@@ -113,3 +113,16 @@ pub fn Bank.room_for(self, terms: Terms) -> Int {
   expect reply.status() == 409 and reply.text_at("error") == "no_room"
   reply.int_at("room")
 }
+
+pub fn Bank.amend(self, offer_id: Str, changes: Str) -> Reply {
+  @manager.post("/offers/{offer_id}/amendments", changes)
+}
+
+pub fn Bank.record(self, offer_id: Str) -> Reply { @manager.get("/offers/{offer_id}/amendments") }
+
+// A refusal's status and code, and its room if it has one.
+pub fn refusal(reply: Reply) -> Text {
+  code = reply.text_at("error")
+  room = if code == "no_room" { " {reply.int_at("room")}" } else { "" }
+  "{reply.status()} {code}{room}"
+}

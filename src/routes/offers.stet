@@ -7,15 +7,16 @@ import server/verbs { Verbs }
 import ../access { Viewer }
 import ../assessment { Assessment, assess, if_current }
 import ../names { Body, Title }
-import ../offer { Offer, Status, Terms }
+import ../offer { Offer, Status, Terms, max_days_ahead }
 import ../paging { Paging }
 import ../reviews
 import ../state { Post, State, database }
 
+// The longest text and the largest audience come to just over 100 KB.
+pub const assessing = http.Options { max_body: 131_072, cpu: 30s, memory: 1 << 30, time_limit: 2m }
+
 pub fn add_routes(edit router: http.Router<Text>) {
-  // The longest text and the largest audience come to just over 100 KB.
-  options = http.Options { max_body: 131_072, cpu: 30s, memory: 1 << 30, time_limit: 2m }
-  router.with(options, group => group.write("POST /offers", add_offer))
+  router.with(assessing, group => group.write("POST /offers", add_offer))
 
   router.read("GET /offers", list_offers)
   router.read("GET /offers/:id", show_offer)
@@ -23,13 +24,12 @@ pub fn add_routes(edit router: http.Router<Text>) {
   router.read("GET /warnings", list_warnings)
 }
 
-// These bound the work of a forecast.
+// This bounds the work of a forecast.
 const max_open_offers = 60
-const max_days_ahead = 180
 
 data NewOffer is Json { title: Title, body: Body = "", terms: Terms }
 
-data OfferJson is Json {
+pub data OfferJson is Json {
   id: Text,
   title: Text,
   body: Text,
@@ -40,7 +40,7 @@ data OfferJson is Json {
 
 data OfferList is Json { offers: List<OfferJson>, next: Text? }
 
-fn offer_json(state: State, viewer: Viewer, offer: Offer, today: Date) -> OfferJson {
+pub fn offer_json(state: State, viewer: Viewer, offer: Offer, today: Date) -> OfferJson {
   post = viewer.promoted_post(state, offer.id)
   OfferJson {
     id: offer.id,
@@ -74,25 +74,40 @@ fn assess_if_valid(state: State, viewer: Viewer, terms: Terms, now: Moment) -> A
 
 const max_attempts = 5
 
+pub fn changed_meanwhile() -> error.Error {
+  error.conflict("the brand's offers changed meanwhile", code: "try_again")
+}
+
 // The flow is solved outside the change, since readers' pages would have to wait for it. If the
 // brand's offers change meanwhile, it's solved again.
-fn add_offer(caller: SignedIn<Text>, request: Request, new: NewOffer) -> Response {
+pub fn with_retries(assess_and_save: fn() -> Response fails error.Error) -> Response {
   var attempts = 0
   loop {
     attempts += 1
-    now = Clock.now()
-    assessment = database.read(request, state => {
-      assess_if_valid(state, access.viewer_for(state, caller, [:manager]), new.terms, now)
-    })
-
-    return save_offer(caller, request, new, assessment) catch e {
+    return assess_and_save() catch e {
       if e.client_code() == "try_again" and attempts < max_attempts { continue }
       fail e
     }
   }
 }
 
+fn add_offer(caller: SignedIn<Text>, request: Request, new: NewOffer) -> Response {
+  with_retries(() => {
+    now = Clock.now()
+    assessment = database.read(request, state => {
+      assess_if_valid(state, access.viewer_for(state, caller, [:manager]), new.terms, now)
+    })
+
+    save_offer(caller, request, new, assessment)
+  })
+}
+
 data NoRoom is Json { error: Text, message: Text, room: Size }
+
+pub fn no_room(room: Size) -> Response {
+  message = "the forecast has room for only {room} of these showings"
+  http.json(409, json.encode(NoRoom { error: "no_room", message, room }))
+}
 
 // Refusals are made here too, so that a repeat of a request that was accepted gets its first reply.
 fn save_offer(
@@ -108,13 +123,10 @@ fn save_offer(
 
     made = if_current(assessment, state, viewer, new.terms, today) else {
       tx.rollback()
-      fail error.conflict("the brand's offers changed meanwhile", code: "try_again")
+      fail changed_meanwhile()
     }
 
-    if made.only_room_for is some(room) {
-      message = "the forecast has room for only {room} of these showings"
-      return http.json(409, json.encode(NoRoom { error: "no_room", message, room }))
-    }
+    if made.only_room_for is some(room) { return no_room(room) }
 
     offer = Offer { id: tx.new_id(), terms: new.terms }
     post = Post { title: new.title, body: new.body, posted_at: tx.now }
