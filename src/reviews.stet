@@ -8,7 +8,7 @@ import server/jobs
 import server/saved_state { Tx }
 import ./access
 import ./forecast { forecast }
-import ./offer { Offer, Outlook }
+import ./offer { Offer, Outlook, Terms }
 import ./outlook { outlooks }
 import ./state { State, database }
 
@@ -40,6 +40,7 @@ pub fn request(edit tx: Tx, brand: Str) {
 spec fn is_reviewed(was: Offer, offer: Offer, now: Moment) -> Bool {
   offer.terms == was.terms
     and offer.delivered == was.delivered
+    and offer.paced_from == was.paced_from
     and (offer.stage == was.stage
       or (was.stage is :open and offer.stage is :ended and was.terms.ends < time.date(now)))
 }
@@ -75,17 +76,20 @@ fn start_hour(edit state: State, edit tx: Tx) {
   }
 }
 
-// Returns an outlook for each open offer, by its id.
-fn review(job: jobs.Job<Text>) -> Map<Text, Outlook> {
+// An outlook holds only for the terms that were reviewed.
+data Finding { terms: Terms, outlook: Outlook }
+
+// Returns a finding for each open offer, by its id.
+fn review(job: jobs.Job<Text>) -> Map<Text, Finding> {
   (state, now) = (database.state(), Clock.now())
   found = cores.compute(() => {
     viewer = access.viewer_for_review(job.value)
     offers = viewer.open_offers(state)
     expected = forecast(visit => viewer.each_reader(state, visit), offers, now)
 
-    var by_id = Map<Text, Outlook>()
+    var by_id = Map<Text, Finding>()
     for position, outlook in outlooks(expected, offers, now) {
-      by_id[offers[position].id] = outlook
+      by_id[offers[position].id] = Finding { terms: offers[position].terms, outlook }
     }
 
     by_id
@@ -94,14 +98,17 @@ fn review(job: jobs.Job<Text>) -> Map<Text, Outlook> {
   found else fail error.stopped("the review was interrupted")
 }
 
-fn save_review(edit state: State, edit tx: Tx, brand: Text, found: Map<Text, Outlook>) {
+fn save_review(edit state: State, edit tx: Tx, brand: Text, found: Map<Text, Finding>) {
   require tx.user_id == ""
 
   viewer = access.viewer_for_review(brand)
   for offer in viewer.open_offers(state) {
     invariant only_reviews_differ(old state, state, tx.now)
 
-    outlook = found.get(offer.id) else continue  // It was accepted after the review began.
+    // One that was accepted or amended after the review began has another review coming.
+    Finding { terms, outlook } = found.get(offer.id) else continue
+    if terms != offer.terms { continue }
+
     if offer.outlook?.shortfall is none and outlook.shortfall is some(shortfall) {
       tx.log_after_commit("offer {offer.id} is likely to be {shortfall.showings} showings short")
     }

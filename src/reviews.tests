@@ -1,7 +1,7 @@
+import server/private_rows { Private }
 import server/scenarios { becomes_true, checkpoint, kill, move_clock, start, wait }
 import ./campaigns { loan }
-import ./offer { Terms }
-import ./samples { day, loan_for, next_week }
+import ./samples { at, day, loan_for, next_week }
 import ./scenes { Bank, new_bank, with_server }
 
 with scenarios
@@ -172,5 +172,35 @@ test "a long offer leaves a one-day offer its pages, even after a crash that mor
     start([])
     bank.visit_all("reader", 50)
     expect ids.map(id => bank.delivered(id)) == [20, 30]
+  })
+}
+
+test "a review that began before an amendment isn't applied to the new terms" {
+  (reviewed, lowered) = (loan_for([], 100), loan_for([], 10))
+  outlook = Outlook { made_at: at(0, 9), shortfall: none, needed_by_tonight: 100 }
+  var state = State {}, tx = saved_state.fake_tx("", at(0, 9), 0), found = Map<Text, Finding>()
+  for (id, terms) in [("kept", reviewed), ("amended", lowered)] {
+    state.offers.put(("north", id), Private("north", Offer { id, terms }))
+    found[id] = Finding { terms: reviewed, outlook }
+  }
+
+  save_review(edit state, edit tx, "north", found)
+  viewer = access.viewer_for_review("north")
+  expect viewer.offer(state, "kept").outlook == outlook
+  expect viewer.offer(state, "amended").outlook is none
+}
+
+test "an amendment is followed by a review, which warns or clears the offer's rivals too" {
+  with_server(() => {
+    bank = new_bank("north")
+    bank.add_regulars("reader", 2, [])
+    ids = [10, 10].map(showings => bank.promise(loan_for([], showings)))
+    opt_outs = `{"everything":true,"partners":[],"categories":[]}`
+    expect bank.app.put("/readers/reader-0/opt-outs", opt_outs).status() == 200
+    expect bank.amend(ids[0], `{"showings":5}`).status() == 200
+    expect becomes_true(5s, () => warning_count(bank) == 2)
+
+    expect bank.amend(ids[1], `{"showings":5}`).status() == 200
+    expect becomes_true(5s, () => warning_count(bank) == 0)
   })
 }
