@@ -4,7 +4,7 @@ import json
 import server/scenarios { Reply, kill, move_clock, start }
 import ./offer { Audience, Terms }
 import ./samples { at, day, sample_offer }
-import ./scenes { Bank, new_bank, with_server }
+import ./scenes { Bank, new_bank, refusal, with_server }
 
 with scenarios
 
@@ -33,6 +33,10 @@ type Away = briefly | an_hour | a_day
 type Choice = nothing | everything | partner(Promo) | category(Promo)
 type PageNumber = Int where 1 <= it <= 3
 
+// The terms that an amendment may change here.
+type Limit = Int where 1 <= it <= 3
+data Bounds { is_for_savers: Bool, in_all: Int, daily: Int }
+
 type Step =
   | open_feed
   | load(PageNumber)
@@ -40,6 +44,7 @@ type Step =
   | decline(Choice)
   | set_saver(Bool)
   | withdraw(Promo)
+  | amend(Promo, is_for_savers: Bool, in_all: Limit, daily: Limit)
   | crash
 
 // `ids` goes with `Promo.all`, and `path` is that of the visit's pages.
@@ -51,11 +56,17 @@ type Model {
   is_saver: Bool = true,
   declined: Choice = :nothing,
   withdrawn: List<Promo> = [],
+  amended: Map<Promo, Bounds> = Map(),
   pages: List<List<Promo>> = [],
   showings: List<(Promo, Int)> = [],
 }
 
 fn Model.today(self) -> Int { (@now - at(0, 0)).seconds() / 86_400 }
+
+fn Model.bounds(self, promo: Promo) -> Bounds {
+  @amended.get(promo)
+    else Bounds { is_for_savers: promo.is_for_savers, in_all: promo.in_all, daily: promo.daily }
+}
 
 fn Model.times_shown(self, promo: Promo) -> Int { @showings.count(each => each.0 == promo) }
 
@@ -69,13 +80,13 @@ fn Model.is_welcome(self, promo: Promo) -> Bool {
 
   not is_declined
     and not @withdrawn.has(promo)
-    and (@is_saver or not promo.is_for_savers)
+    and (@is_saver or not @bounds(promo).is_for_savers)
     and promo.first_day <= @today() <= promo.last_day
 }
 
 fn Model.is_below_limits(self, promo: Promo) -> Bool {
-  @times_shown(promo) < promo.in_all
-    and @showings.count(each => each == (promo, @today())) < promo.daily
+  @times_shown(promo) < @bounds(promo).in_all
+    and @showings.count(each => each == (promo, @today())) < @bounds(promo).daily
 }
 
 fn promos_on(page: Reply) -> List<Promo> {
@@ -121,6 +132,23 @@ fn Model.open_feed(edit self, bank: Bank) {
   @load(bank, 1)
 }
 
+fn Model.amend(edit self, bank: Bank, promo: Promo, bounds: Bounds) {
+  body = json.object()
+    .put("audience", Audience { all_of: if bounds.is_for_savers { ["savers"] } else { [] } })
+    .put("max_per_reader", bounds.in_all)
+    .put("max_per_reader_per_day", bounds.daily)
+    .finish()
+  reply = bank.amend(@ids[Int(promo)], body)
+  if @withdrawn.has(promo) or @today() > promo.last_day {
+    expect refusal(reply) == "409 ended"
+  } else if reply.status() == 200 {
+    @amended[promo] = bounds
+  } else {
+    // The other readers never come, so the room shrinks after the first day.
+    expect @today() > 0 and reply.text_at("error") == "no_room"
+  }
+}
+
 fn Choice.body(self) -> Text {
   partners: List<Text> = if self is :partner(promo) { [promo.name] } else { [] }
   categories: List<Text> = if self is :category(promo) { [promo.category] } else { [] }
@@ -159,6 +187,8 @@ fn Model.play(edit self, bank: Bank, step: Step) {
         == if @today() > promo.last_day and not @withdrawn.has(promo) { 409 } else { 200 }
       if reply.status() == 200 { @withdrawn.push(promo) }
     }
+    :amend(promo, is_for_savers, in_all, daily) =>
+      @amend(bank, promo, Bounds { is_for_savers, in_all, daily })
     :crash => {
       kill()
       start([])
@@ -170,7 +200,7 @@ fn Model.play(edit self, bank: Bank, step: Step) {
 fn check_steps(steps: [Step]) {
   with_server(() => {
     bank = new_bank("north")
-    bank.add_daily("reader", 40, ["savers"], -7)
+    bank.add_daily("reader", 60, ["savers"], -7)
     _ = bank.add_posts(11)
     ids = Promo.all.map(promo => bank.promise(promo.terms()))
     var model = Model { ids, path: bank.visit("reader-0") }
@@ -192,4 +222,11 @@ test "a reader who keeps coming back reaches each limit, and no further" {
   visit: List<Step> = [:load(2), :load(3), :stay_away(:an_hour), :open_feed]
   one_day = visit + visit + [Step.stay_away(:a_day), :open_feed]
   check_steps(one_day + one_day + one_day)
+}
+
+test "a reader's showings count against limits that are lowered, and then raised" {
+  visit: List<Step> = [:stay_away(:an_hour), :open_feed, :load(2)]
+  lower: List<Step> = [:amend(:acme, false, 3, 1), :amend(:deal, true, 1, 3), :load(1)]
+  raise: List<Step> = [:amend(:deal, true, 3, 3), :crash, :stay_away(:a_day)]
+  check_steps([Step.load(2)] + lower + visit + raise + visit + visit)
 }

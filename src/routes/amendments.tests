@@ -1,8 +1,9 @@
 import json
+import tasks
 import server/scenarios { kill, move_clock, start }
 import ../campaigns { loan }
 import ../samples { day }
-import ../scenes { Bank, new_bank, new_key, operator, refusal, with_server }
+import ../scenes { Bank, new_bank, new_key, offer_body, operator, refusal, with_server }
 
 with scenarios
 
@@ -102,5 +103,71 @@ test "an offer has at most 100 amendments, which are listed in order" {
     for i in 0..100 {
       expect record.int_at("amendments.{i}.after.max_per_reader") == i + 1
     }
+  })
+}
+
+test "managers who amend and post at the same time don't get the same room" {
+  with_server(() => {
+    bank = small_bank()
+    ids = [bank.promise(loan(10, 0, 9)), bank.promise(loan(10, 0, 9))]
+
+    // Each asks for 40 of the 80 that are left.
+    statuses = simulate(only: [], () => {
+      tasks.map_index(3, i => match ids.get(i) {
+        some(id) => bank.amend(id, `{"showings":50}`).status()
+        none => bank.manager.post("/offers", offer_body(loan(40, 0, 9))).status()
+      })
+    })
+
+    expect statuses.count(status => status == 409) == 1 and bank.room_for(loan(1, 0, 9)) == 0
+    expect bank.manager.get("/warnings").int_at("warnings.size") == 0
+  })
+}
+
+test "amendments of one offer and its showings, all at once, lose nothing" {
+  with_server(() => {
+    bank = small_bank()
+    id = bank.promise(loan(50, 0, 9))
+    changes = [`{"showings":60}`, `{"max_per_reader":9}`]
+    simulate(only: [], () => {
+      _ = tasks.map_index(3, i => match changes.get(i) {
+        some(body) => expect bank.amend(id, body).status() == 200
+        none => bank.visit_all("reader", 3)
+      })
+    })
+
+    (offer, record) = (bank.manager.get("/offers/{id}"), bank.record(id))
+    expect offer.json_at("terms") == json.encode(Terms { ..loan(60, 0, 9), max_per_reader: 9 })
+    expect offer.int_at("delivered") == 3 and record.int_at("amendments.size") == 2
+    expect record.json_at("amendments.0.after") == record.json_at("amendments.1.before")
+    expect record.json_at("amendments.1.after") == offer.json_at("terms")
+  })
+}
+
+test "whatever fails, a retry with the same key amends once, and undoes nothing later" {
+  with_server(() => {
+    bank = small_bank()
+    id = bank.promise(loan(10, 0, 9))
+    retrying = Bank { ..bank, manager: bank.manager.with_header("idempotency-key", "k") }
+    _ = simulate(() => retrying.amend(id, `{"showings":100}`))
+    first = retrying.amend(id, `{"showings":100}`)
+    expect first.status() == 200 and bank.record(id).int_at("amendments.size") == 1
+
+    expect bank.amend(id, `{"showings":5}`).status() == 200
+    expect retrying.amend(id, `{"showings":100}`).body == first.body
+    expect bank.manager.post("/offers/{id}/withdrawal", "").int_at("terms.showings") == 5
+    expect retrying.amend(id, `{"showings":100}`).body == first.body
+  })
+}
+
+test "a retry of an amendment that changed nothing doesn't undo a later one" {
+  with_server(() => {
+    bank = small_bank()
+    id = bank.promise(loan(10, 0, 9))
+    retrying = Bank { ..bank, manager: bank.manager.with_header("idempotency-key", "k") }
+    expect retrying.amend(id, `{"showings":10}`).status() == 200
+    expect bank.amend(id, `{"showings":20}`).status() == 200
+    expect retrying.amend(id, `{"showings":10}`).status() == 200
+    expect bank.manager.get("/offers/{id}").int_at("terms.showings") == 20
   })
 }
