@@ -17,7 +17,8 @@ pub fn Audience.includes(self, segments: [Name]) -> Bool {
     and (@any_of.is_empty() or @any_of.any(segment => segments.has(segment)))
 }
 
-pub type Showings = Int where 1 <= it <= 1_000_000_000
+pub const max_showings = 1_000_000_000
+pub type Showings = Int where 1 <= it <= max_showings
 pub type ReaderLimit = Int where 1 <= it <= 1_000
 
 // How far off an offer's last day may be, which bounds the work of a forecast.

@@ -126,3 +126,5 @@ pub fn refusal(reply: Reply) -> Text {
   room = if code == "no_room" { " {reply.int_at("room")}" } else { "" }
   "{reply.status()} {code}{room}"
 }
+
+pub fn Bank.remedies(self, offer_id: Str) -> Reply { @manager.get("/offers/{offer_id}/remedies") }

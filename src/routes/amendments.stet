@@ -1,13 +1,14 @@
-// The routes by which managers amend an offer, and read its record.
+// The routes by which managers amend an offer, read its record, and ask what would mend it.
 import error
 import json { Json }
 import time { Date }
 import server/http { Request, Response, SignedIn }
 import server/verbs { Verbs }
 import ../access { Viewer }
-import ../amendment { Amendment, Changes, amend, needs_room }
+import ../amendment { Amendment, Changes, amend, check_open, needs_room }
 import ../assessment { Assessment, assess, if_current }
 import ../offer { Offer, Terms }
+import ../remedies { Remedies, remedies }
 import ../reviews
 import ../state { State, database }
 import ./offers { no_room, offer_json }
@@ -19,6 +20,10 @@ pub fn add_routes(edit router: http.Router<Text>) {
     // A full record of the largest audiences is 8 MB.
     group.read("GET /offers/:id/amendments", list_amendments)
   })
+
+  // Remedies take up to 15 assessments.
+  searching = http.Options { ..offers.assessing, cpu: 60s }
+  router.with(searching, group => group.read("GET /offers/:id/remedies", show_remedies))
 }
 
 const max_amendments = 100
@@ -111,5 +116,15 @@ fn list_amendments(caller: SignedIn<Text>, request: Request, id: Str) -> Amendme
     _ = viewer.offer(state, id)  // This fails unless the brand has such an offer.
     rows = state.amendments.all().under(viewer.key(id)).values()
     AmendmentList { amendments: rows.map(row => copy viewer.open(row)) }
+  })
+}
+
+fn show_remedies(caller: SignedIn<Text>, request: Request, id: Str) -> Remedies {
+  now = Clock.now()
+  database.read(request, state => {
+    viewer = access.viewer_for(state, caller, [:manager])
+    offer = viewer.offer(state, id)
+    check_open(offer, time.date(now))
+    remedies(state, viewer, offer, now)
   })
 }

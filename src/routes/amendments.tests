@@ -171,3 +171,23 @@ test "a retry of an amendment that changed nothing doesn't undo a later one" {
     expect bank.manager.get("/offers/{id}").int_at("terms.showings") == 20
   })
 }
+
+test "remedies count what's delivered, and are null where there's none" {
+  with_server(() => {
+    bank = small_bank()
+    (shown, unseen) = (bank.promise(loan(50, 0, 9)), bank.promise(loan(10, 1, 9)))
+    bank.visit_all("reader", 2)
+    expect bank.remedies(shown).body == `{"showings":90,"ends":"2027-03-10"}`
+
+    opt_outs = `{"everything":true,"partners":[],"categories":[]}`
+    for i in 0..10 {
+      expect bank.app.put("/readers/reader-{i}/opt-outs", opt_outs).status() == 200
+    }
+
+    expect bank.remedies(unseen).body == `{"showings":null,"ends":null}`
+    expect bank.remedies(shown).body == `{"showings":2,"ends":null}`
+
+    expect bank.amend(shown, `{"showings":2}`).text_at("status") == "delivered"
+    expect bank.remedies(shown).body == `{"showings":2,"ends":"2027-03-10"}`
+  })
+}

@@ -1,0 +1,61 @@
+import server/private_rows { Private }
+import ./access
+import ./samples { at, day }
+import ./small_worlds { World }
+
+fn days_until(last: Int) -> List<Date> { day(0).through(day(last)) }
+
+test "the search finds the earliest day that fits, or none if there isn't one" {
+  last = each(0, 1, 2, 180)
+  for earliest in 1..=181 {
+    found = first_fit(days_until(last), tried => tried >= day(earliest))
+    expect found == if earliest <= last { some(day(earliest)) } else { none }
+  }
+}
+
+test "the search gives only a day that fits, however sampling scatters those" (
+  fitting: [Bool; 21],
+) {
+  fits = days_until(20).filter(each_day => fitting[time.days_between(day(0), each_day)])
+  match first_fit(days_until(20), tried => fits.has(tried)) {
+    some(found) => expect fits.has(found)
+    none => expect not fits.has(day(20))
+  }
+}
+
+test "the search finds a near day, though the far ones have too little room" {
+  expect first_fit(days_until(180), tried => day(5) <= tried <= day(20)) == day(5)
+}
+
+// The most that any way of filling the pages has for the last offer, at no cost to the other two.
+fn room_in(world: World) -> Int {
+  outcomes =
+    world.outcomes().filter(counts => [0, 1].all(i => counts[i] <= world.offers[i].showings))
+  best = outcomes.map(counts => counts[0] + counts[1]).max()
+  outcomes.filter(counts => counts[0] + counts[1] == best).map(counts => counts[2]).max() else 0
+}
+
+test "the remedies are what trying every way to fill the pages finds, and they fit" (world: World) {
+  var state = State {}
+  for i, reader in world.real_readers() {
+    state.readers.put(("north", "{i}"), Private("north", reader))
+  }
+
+  // The offer to mend is the oldest, though it's judged last.
+  var offers = world.real_offers()
+  offers[2].id = "a"
+  for offer in offers {
+    state.offers.put(("north", offer.id), Private("north", offer))
+  }
+
+  (viewer, offer, now) = (access.viewer_for_review("north"), offers[2], at(0, 0))
+  found = remedies(state, viewer, offer, now)
+  expect found.showings == Showings.of(room_in(world))
+  if found.showings is some(showings) {
+    expect assess(state, viewer, Terms { ..offer.terms, showings }, now, "a").only_room_for is none
+  }
+
+  expect found.ends == offer.terms.ends.through(day(180)).first_where(ends => {
+    assess(state, viewer, Terms { ..offer.terms, ends }, now, "a").only_room_for is none
+  })
+}
