@@ -1,5 +1,5 @@
 #!/usr/bin/env python3
-"""Runs the built server with a large brand, as many offers as it may have, and a crash.
+"""Runs the built server with a large brand, as many offers as it may have, amendments and a crash.
 
 READERS sets the size of the brand. It prints how long each part took.
 """
@@ -17,6 +17,7 @@ OFFERS = 60
 OPERATOR = "a-token-for-the-operator-in-tests"
 SEGMENTS = [f"segment-{number}" for number in range(40)]
 NOW = datetime.now(timezone.utc)
+PAST_DAYS = [(NOW - timedelta(days=ago)).isoformat(timespec="seconds") for ago in range(1, 29)]
 rng = random.Random(1)
 
 
@@ -46,7 +47,6 @@ def timed(name, work):
 
 
 def import_readers(app):
-    days = [(NOW - timedelta(days=ago)).isoformat(timespec="seconds") for ago in range(1, 29)]
     for first in range(0, READERS, 1_000):
         readers = [
             {
@@ -54,7 +54,7 @@ def import_readers(app):
                 "segments": rng.sample(SEGMENTS, 8),
                 "visits": [
                     {"at": at, "pages": rng.randint(1, 3)}
-                    for at in rng.sample(days, rng.choice([1, 2, 4, 8, 28]))
+                    for at in rng.sample(PAST_DAYS, rng.choice([1, 2, 4, 8, 28]))
                 ],
             }
             for number in range(first, min(first + 1_000, READERS))
@@ -88,7 +88,7 @@ def visit(app, number):
 
 
 def fill_brand(manager, app):
-    """Returns the id of the offer in each showing."""
+    """Returns the ids of the offers that each reader was shown, by the reader's number."""
     timed(f"importing {READERS} readers", lambda: import_readers(app))
     for _ in range(10):
         call(manager, "POST", "/posts", {"title": "t" * 200, "body": "b" * 5_000}, 201)
@@ -104,7 +104,64 @@ def fill_brand(manager, app):
 
     with ThreadPoolExecutor(16) as pool:
         pages = timed("1,000 visits", lambda: list(pool.map(lambda n: visit(app, n), range(1_000))))
-    return [id for page in pages for id in page]
+    return dict(enumerate(pages))
+
+
+def beside_pages(app, shown, name, work):
+    """Loads pages for as long as the work takes, and notes each reader's first in `shown`."""
+    waits = []
+    with ThreadPoolExecutor(1) as pool:
+        result = pool.submit(timed, name, work)
+        while not result.done():
+            began = time.monotonic()
+            number = len(waits) % READERS
+            shown.setdefault(number, visit(app, number))
+            waits.append(time.monotonic() - began)
+
+    print(f"  the slowest of {len(waits)} visits meanwhile: {max(waits, default=0):.2f} s")
+    return result.result()
+
+
+def mend_offer(manager, app, shown):
+    """Narrows an offer to a club that most then leave, takes both remedies, and fills its record."""
+    offers = call(manager, "GET", "/offers?limit=200")["offers"]
+    id = next(each["id"] for each in offers if each["terms"]["partner"] == f"partner-{OFFERS - 1}")
+
+    def amend(changes, status=200):
+        return call(manager, "POST", f"/offers/{id}/amendments", changes, status)
+
+    def remedies():
+        return call(manager, "GET", f"/offers/{id}/remedies")
+
+    def import_club(count, segments):
+        visits = [{"at": at, "pages": 1} for at in PAST_DAYS]
+        members = [f"reader-{number}" for number in range(READERS - count, READERS)]
+        readers = [{"id": member, "segments": segments, "visits": visits} for member in members]
+        call(app, "POST", "/reader-imports", {"readers": readers}, 204)
+
+    names = [f"{number:064}" for number in range(400)]
+    import_club(20, names[:200])
+    narrowed = {
+        "audience": {"all_of": names[:200], "any_of": names[:200], "none_of": names[200:]},
+        "ends": str((NOW + timedelta(days=9)).date()),
+        "max_per_reader": 1_000,
+    }
+    promise = amend({**narrowed, "showings": 10**9}, 409)["room"] * 9 // 10
+    beside_pages(app, shown, "amending", lambda: amend({**narrowed, "showings": promise}))
+
+    # The one who's left needs months more, which takes many steps to find.
+    import_club(19, [])
+    found = beside_pages(app, shown, "finding remedies", remedies)
+    assert found["showings"] < promise and found["ends"] > str((NOW + timedelta(days=90)).date())
+    amend({"ends": found["ends"]})
+    largest = remedies()["showings"]
+    assert amend({"showings": largest + 1}, 409)["room"] == largest >= promise
+
+    for showings in range(promise - 1, promise - 99, -1):
+        amend({"showings": showings})
+    assert amend({"showings": promise}, 409)["error"] == "over_quota"
+    record = timed("reading a full record", lambda: call(manager, "GET", f"/offers/{id}/amendments"))
+    assert len(record["amendments"]) == 100
 
 
 def main():
@@ -116,6 +173,8 @@ def main():
             for role in ["manager", "app"]
         )
         shown = fill_brand(manager, app)
+        mend_offer(manager, app, shown)
+        shown = [id for page in shown.values() for id in page]
         print(f"{len(shown)} showings")
         os.system(f"grep -E 'VmHWM|VmRSS' /proc/{server.pid}/status")
 
