@@ -20,7 +20,8 @@ pub fn remedies(state: State, viewer: Viewer, offer: Offer, now: Moment) -> Reme
   if room >= offer.terms.showings { return Remedies { showings, ends: offer.terms.ends } }
 
   last_day = time.date(now).plus_days(max_days_ahead) else panic("the clock is in the calendar")
-  ends = first_fit(offer.terms.ends.through(last_day), day => {
+  later = offer.terms.ends.through(last_day).filter(day => day > offer.terms.ends)
+  ends = first_fit(later, day => {
     extended = Terms { ..offer.terms, ends: day }
     assess(state, viewer, extended, now, amends: offer.id).only_room_for is none
   })
@@ -28,22 +29,23 @@ pub fn remedies(state: State, viewer: Viewer, offer: Offer, now: Moment) -> Reme
   Remedies { showings, ends }
 }
 
-// Returns one of the days that fits, given that the first doesn't. It's the earliest, if each day
-// after one that fits does too.
-//
-// The steps double, and only then halve. Starting from the last day would take fewer, but a longer
-// forecast samples fewer readers, and can have less room than a short one.
-fn first_fit<E>(days: [Date], fits: fn(Date) -> Bool fails E) -> Date? {
-  var refused = 0
-  while refused < days.size - 1 {
-    tried = min(2 * refused + 1, days.size - 1)
-    if fits(days[tried]) {
-      left = days[refused + 1..=tried]
-      return left[(left.size - 1).partition_point(i => not fits(left[i]))]
-    }
+// These are tried before halving all of the days, because a longer forecast samples fewer readers,
+// and can have less room than a short one. Each try takes the largest brand seconds, and with these
+// there are at most nine.
+const near_days: [Size; 2] = [15, 63]
 
-    refused = tried
+// Returns one of the days that fits. It's the earliest, if each day after one that fits does too.
+fn first_fit<E>(days: [Date], fits: fn(Date) -> Bool fails E) -> Date? {
+  var from = 0
+  for near in near_days {
+    day = days.get(near) else break
+    if fits(day) { return by_halving(days[from..near], fits) else day }
+    from = near + 1
   }
 
-  none
+  by_halving(days[from..], fits)
+}
+
+fn by_halving<E>(days: [Date], fits: fn(Date) -> Bool fails E) -> Date? {
+  days.get(days.size.partition_point(i => not fits(days[i])))
 }

@@ -3,23 +3,29 @@ import ./access
 import ./samples { at, day }
 import ./small_worlds { World }
 
-fn days_until(last: Int) -> List<Date> { day(0).through(day(last)) }
+fn days_until(last: Int) -> List<Date> { day(1).through(day(last)) }
 
-test "the search finds the earliest day that fits, or none if there isn't one" {
-  last = each(0, 1, 2, 180)
-  for earliest in 1..=181 {
-    found = first_fit(days_until(last), tried => tried >= day(earliest))
-    expect found == if earliest <= last { some(day(earliest)) } else { none }
+test "the search finds the earliest day that fits, or none, in at most nine tries" {
+  for last in 0..=180 {
+    for earliest in 1..=181 {
+      var tries = 0
+      found = first_fit(days_until(last), tried => {
+        tries += 1
+        tried >= day(earliest)
+      })
+
+      expect tries <= 9 and found == (if earliest <= last { some(day(earliest)) } else { none })
+    }
   }
 }
 
 test "the search gives only a day that fits, however sampling scatters those" (
-  fitting: [Bool; 21],
+  fitting: [Bool; 71],
 ) {
-  fits = days_until(20).filter(each_day => fitting[time.days_between(day(0), each_day)])
-  match first_fit(days_until(20), tried => fits.has(tried)) {
+  fits = days_until(70).filter(each_day => fitting[time.days_between(day(0), each_day)])
+  match first_fit(days_until(70), tried => fits.has(tried)) {
     some(found) => expect fits.has(found)
-    none => expect not fits.has(day(20))
+    none => expect not fits.has(day(70))
   }
 }
 

@@ -21,7 +21,7 @@ pub fn add_routes(edit router: http.Router<Text>) {
     group.read("GET /offers/:id/amendments", list_amendments)
   })
 
-  // Remedies take up to 15 assessments.
+  // Remedies take up to ten assessments.
   searching = http.Options { ..offers.assessing, cpu: 60s }
   router.with(searching, group => group.read("GET /offers/:id/remedies", show_remedies))
 }
