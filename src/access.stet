@@ -2,6 +2,7 @@
 part proofs/access
 
 import error
+import time { Date }
 import server/http
 import server/private_rows { Private }
 import server/saved_state { Tx }
@@ -63,6 +64,10 @@ pub spec fn Viewer.stored_offer(self, state: State, id: Str) -> Offer? {
   state.offers.row((@rows.owner, id))?.read(@rows)
 }
 
+pub spec fn Viewer.open_keys(self, state: State) -> [(Text, Text)] {
+  state.offers.rows_with(it => it.open_in_brand, @rows.owner).keys()
+}
+
 // Fails with 404 unless the brand has such a reader.
 pub fn Viewer.reader(self, state: State, id: Str) -> Reader {
   claim if succeeds { identical(result, @stored_reader(state, id)) }
@@ -73,12 +78,33 @@ pub fn Viewer.reader(self, state: State, id: Str) -> Reader {
 
 // Fails with 404 unless the brand has such an offer.
 pub fn Viewer.offer(self, state: State, id: Str) -> Offer {
-  claim if succeeds { @stored_offer(state, id) == result and result.id == id }
+  claim if succeeds {
+    identical(@stored_offer(state, id), some(result)) and result.id == id
+  }
 
   row = error.found(state.offers.get(@key(id)))
   offer = @open(row)
   if offer.id != id { panic("an offer is saved under its id") }
   offer
+}
+
+// Adds or replaces one of the brand's offers.
+pub fn Viewer.put_offer(self, edit state: State, offer: Offer) {
+  claim identical(@stored_offer(state, offer.id), some(offer))
+  claim every brand: Text {
+    every id: Text {
+      identical(state.offers.row((brand, id)), (old state).offers.row((brand, id)))
+        or (brand == @brand() and id == offer.id)
+    }
+  }
+
+  claim every day: Date {
+    if (old state).was_found_to_fit(@brand(), offer.id, false, offer.terms, day) {
+      state.was_found_to_fit(@brand(), offer.id, false, offer.terms, day)
+    }
+  }
+
+  state.offers.put(@key(offer.id), @own(offer))
 }
 
 pub fn Viewer.promoted_post(self, state: State, offer_id: Str) -> Post {
@@ -92,7 +118,7 @@ pub fn Viewer.open_offers(self, state: State) -> List<Offer> {
     offer.stage is :open and @stored_offer(state, offer.id) == offer
   }
 
-  claim every key in state.offers.rows_with(it => it.open_in_brand, @rows.owner).keys() {
+  claim every key in @open_keys(state) {
     any offer in result { offer.id == key.1 }
   }
 

@@ -75,6 +75,17 @@ fn check_dates(was: Terms, starts: Date, ends: Date, today: Date) {
 
 // An offer that's short may always lower its promise, though what's left still doesn't fit.
 pub fn needs_room(offer: Offer, terms: Terms) -> Bool {
+  spec was = offer.terms
+  spec has_same_readers = terms.partner == was.partner
+    and terms.category == was.category
+    and terms.audience == was.audience
+    and terms.max_per_reader == was.max_per_reader
+    and terms.max_per_reader_per_day == was.max_per_reader_per_day
+  spec has_same_days = terms.starts == was.starts and terms.ends == was.ends
+  claim result
+    == (terms.showings > offer.delivered
+      and (terms.showings > was.showings or not has_same_readers or not has_same_days))
+
   only_lowers = terms.showings <= offer.terms.showings
     and terms == Terms { ..offer.terms, showings: terms.showings }
   terms.showings > offer.delivered and not only_lowers

@@ -21,6 +21,14 @@ pub type Assessment {
   pub readonly only_room_for: Size?,
 }
 
+pub fn Assessment.passed(self, brand: Str, amends: Text?, terms: Terms, day: Date) -> Bool {
+  @only_room_for is none
+    and @brand == brand
+    and @amends == amends
+    and @terms == terms
+    and @day == day
+}
+
 // An offer that's amended is judged like a new one, for what it would still owe. It keeps its id,
 // so that each reader's showings count against the new limits.
 pub fn assess(
@@ -101,6 +109,18 @@ pub fn if_current(
   today: Date,
   amends: Text? = none,
 ) -> Assessment? {
+  claim if result is some(made) {
+    made.brand == viewer.brand()
+      and made.amends == amends
+      and made.terms == terms
+      and made.day == today
+      and every key in viewer.open_keys(state) {
+        key.1 == amends
+          or (viewer.stored_offer(state, key.1) is some(other)
+            and made.beside.any(promise => promise.id == key.1 and promise.terms == other.terms))
+      }
+  }
+
   made = try assessment
   is_of_these = made.brand == viewer.brand() and made.amends == amends and made.terms == terms
   beside = promises_of(other_than(amends, viewer.open_offers(state)))

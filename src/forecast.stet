@@ -126,7 +126,9 @@ type Forecaster {
 // The positions of the offers that the reader could still add a showing to, on some day.
 fn Forecaster.offers_for(self, reader: Reader, accepted: u64) -> List<Size> {
   claim every position in result {
-    position < @offers.size and ((accepted >> position) & 1) == 1
+    position < @offers.size
+      and ((accepted >> position) & 1) == 1
+      and reader.days_shown(@offers[position].id).size < @offers[position].terms.max_per_reader
   }
 
   var positions = List<Size>()

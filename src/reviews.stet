@@ -60,6 +60,7 @@ spec fn only_reviews_differ(before: State, after: State, now: Moment) -> Bool {
 // Closes the offers whose last day is over, and asks for a review of the rest.
 fn start_hour(edit state: State, edit tx: Tx) {
   require tx.user_id == ""  // A review has no caller.
+  claim only_reviews_differ(old state, state, tx.now)
 
   for brand in state.brands.all().keys() {
     invariant only_reviews_differ(old state, state, tx.now)

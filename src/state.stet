@@ -1,10 +1,10 @@
 // The stored data, and the rules that every change to it has to follow.
 import error
-import time
+import time { Date }
 import server/private_rows { Private }
 import server/saved_state { Tx }
 import server/store
-import ./amendment { Amendment }
+import ./amendment { Amendment, needs_room }
 import ./assessment { Assessment, Promise }
 import ./audit
 import ./names { Body, Title }
@@ -74,7 +74,8 @@ pub State is saved_state.Stored {
 
   fn rules(before: State, after: State, edit tx: Tx) {
     // A new table won't compile until it's listed here.
-    State { brands, keys, posts, readers, offers, promoted_posts, amendments, assessments } = after
+    State { brands, keys, posts, readers, offers, promoted_posts, amendments, assessments: _ } =
+      after
 
     is_operator = tx.role >= operator_role
     by_operator = brands.all_changes(before.brands, (_, _, _) => is_operator)
@@ -106,14 +107,11 @@ pub State is saved_state.Stored {
         :ended => is_review and offer.terms.ends < time.date(tx.now)
       }
 
-      if offer.terms != was.terms {
-        return is_manager and offer.id == id and may_amend(was, offer, time.date(tx.now))
-      }
-
-      offer.id == id
+      keeps_terms = offer.terms == was.terms
         and offer.paced_from == was.paced_from
         and (offer.stage == was.stage or (was.stage is :open and may_take_stage))
         and (offer.outlook == was.outlook or is_review)
+      offer.id == id and (keeps_terms or (is_manager and may_amend(was, offer, time.date(tx.now))))
     })
 
     kept_promises_stand =
@@ -124,16 +122,15 @@ pub State is saved_state.Stored {
       rows = private_rows.read_as(brand)
       was = old_row?.read(rows) else return true
       offer = new_row?.read(rows) else return false
-      if offer.terms == was.terms { return true }
-
       key = before.next_amendment(brand, id)
-      entry = amendments.get(key)?.read(rows) else return false
-      not before.amendments.has(key)
-        and entry.at == tx.now
-        and entry.by == before.keys.get(tx.user_id)?.label
-        and entry.delivered == was.delivered
-        and entry.before == was.terms
-        and entry.after == offer.terms
+      offer.terms == was.terms
+        or (not before.amendments.has(key)
+          and amendments.get(key)?.read(rows) is some(entry)
+          and entry.at == tx.now
+          and entry.by == before.keys.get(tx.user_id)?.label
+          and entry.delivered == was.delivered
+          and entry.before == was.terms
+          and entry.after == offer.terms)
     })
 
     are_real = amendments.all_changes(before.amendments, (key, old_row, _) => {
@@ -153,19 +150,9 @@ pub State is saved_state.Stored {
     are_assessed = offers.all_changes(before.offers, ((brand, id), old_row, new_row) => {
       rows = private_rows.read_as(brand)
       offer = new_row?.read(rows) else return false
-      if old_row?.read(rows) is some(was) and asks_no_more(was, offer.terms) { return true }
+      if old_row?.read(rows) is some(was) and not needs_room(was, offer.terms) { return true }
 
-      made = assessments.get(brand)?.read(rows) else return false
-      open = offers.all_with_key(it => it.open_in_brand, brand).to_list()
-      made.only_room_for is none
-        and made.brand == brand
-        and made.amends == (if old_row is none { none } else { some(id) })
-        and made.terms == offer.terms
-        and made.day == time.date(tx.now)
-        and open.all((((_, other_id), row)) => {
-          other = row.read(rows) else return false
-          other_id == id or made.beside.has(Promise { id: other_id, terms: other.terms })
-        })
+      after.has_assessment(brand, id, old_row is none, offer.terms, time.date(tx.now))
     })
 
     kept_are_assessed =
@@ -215,21 +202,59 @@ pub fn State.next_amendment(self, brand: Str, id: Str) -> (Text, Text, Int) {
   (brand, id, @amendments.count_under((brand, id)))
 }
 
+// Whether each of the brand's open offers, but for the one with this id, is among those promises.
+pub spec fn State.others_are_among(self, brand: Str, id: Str, promises: [Promise]) -> Bool {
+  every key in @offers.rows_with(it => it.open_in_brand, brand).keys() {
+    key.1 == id
+      or (@offers.row((brand, key.1))?.read(private_rows.read_as(brand)) is some(other)
+        and promises.any(promise => promise.id == key.1 and promise.terms == other.terms))
+  }
+}
+
+// Whether the brand's latest assessment passed these terms for this offer.
+pub spec fn State.was_found_to_fit(
+  self,
+  brand: Str,
+  id: Str,
+  is_new: Bool,
+  terms: Terms,
+  today: Date,
+) -> Bool {
+  opaque
+  @assessments.row(brand)?.read(private_rows.read_as(brand)) is some(made)
+    and made.passed(brand, if is_new { none } else { id }, terms, today)
+    and @others_are_among(brand, id, made.beside)
+}
+
+fn State.has_assessment(
+  self,
+  brand: Str,
+  id: Str,
+  is_new: Bool,
+  terms: Terms,
+  today: Date,
+) -> Bool {
+  claim result == @was_found_to_fit(brand, id, is_new, terms, today)
+
+  rows = private_rows.read_as(brand)
+  made = @assessments.get(brand)?.read(rows) else return false
+  made.passed(brand, if is_new { none } else { id }, terms, today)
+    and @offers.all_with_key(it => it.open_in_brand, brand).keys().all(key => {
+      key.1 == id
+        or (@offers.get((brand, key.1))?.read(rows) is some(other)
+          and made.beside.any(promise => promise.id == key.1 and promise.terms == other.terms))
+    })
+}
+
 // An offer is amended only while it's open, and keeps its count, its partner and its category.
-fn may_amend(was: Offer, offer: Offer, today: time.Date) -> Bool {
-  was.stage is :open
+fn may_amend(was: Offer, offer: Offer, today: Date) -> Bool {
+  offer.terms != was.terms
+    and was.stage is :open
     and offer.stage is :open
     and today <= was.terms.ends
     and offer.delivered == was.delivered
     and offer.terms.partner == was.terms.partner
     and offer.terms.category == was.terms.category
-}
-
-// Whether the terms leave nothing owed, or are the old ones with no more showings.
-fn asks_no_more(was: Offer, terms: Terms) -> Bool {
-  terms.showings <= was.delivered
-    or (terms.showings <= was.terms.showings
-      and was.terms == Terms { ..terms, showings: was.terms.showings })
 }
 
 fn State.is_manager_edit(

@@ -88,7 +88,7 @@ fn save_amendment(
 
       // What it has delivered since needs no room.
       if made.only_room_for is some(room) { return no_room(max(room, was.delivered)) }
-      state.assessments.put(viewer.brand(), viewer.own(made))
+      put_assessment(edit state, viewer, id, made)
     }
 
     key = state.keys.get(tx.user_id) else panic("a writer has a key")
@@ -101,11 +101,19 @@ fn save_amendment(
     }
 
     offer = amend(was, terms, today)
+    viewer.put_offer(edit state, offer)
     state.amendments.insert(state.next_amendment(viewer.brand(), id), viewer.own(entry))
-    state.offers.put(viewer.key(id), viewer.own(offer))
     reviews.request(edit tx, viewer.brand())
     http.json_of(200, offer_json(state, viewer, offer, today))
   })
+}
+
+fn put_assessment(edit state: State, viewer: Viewer, id: Str, made: Assessment) {
+  proved require made.only_room_for is none and made.brand == viewer.brand() and made.amends == id
+  proved require state.others_are_among(viewer.brand(), id, made.beside)
+  claim state.was_found_to_fit(viewer.brand(), id, false, made.terms, made.day)
+
+  state.assessments.put(viewer.brand(), viewer.own(made))
 }
 
 data AmendmentList is Json { amendments: List<Amendment> }

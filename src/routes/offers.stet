@@ -130,12 +130,25 @@ fn save_offer(
 
     offer = Offer { id: tx.new_id(), terms: new.terms }
     post = Post { title: new.title, body: new.body, posted_at: tx.now }
-    state.offers.insert(viewer.key(offer.id), viewer.own(offer))
+    prove state.others_are_among(viewer.brand(), offer.id, made.beside)
+    insert_offer(edit state, viewer, offer)
+    prove state.others_are_among(viewer.brand(), offer.id, made.beside)
     state.assessments.put(viewer.brand(), viewer.own(made))
     state.promoted_posts.insert(viewer.key(offer.id), viewer.own(post))
     reviews.request(edit tx, viewer.brand())
     Created(offer_json(state, viewer, offer, today)).respond()
   })
+}
+
+fn insert_offer(edit state: State, viewer: Viewer, offer: Offer) {
+  claim (old state).offers.row(viewer.key(offer.id)) is none
+  claim identical(viewer.stored_offer(state, offer.id), some(offer))
+  claim state.offers.differs_only_at((old state).offers, viewer.key(offer.id))
+  claim every key in viewer.open_keys(state) {
+    key.1 == offer.id or viewer.open_keys(old state).has(key)
+  }
+
+  state.offers.insert(viewer.key(offer.id), viewer.own(offer))
 }
 
 fn list_offers(caller: SignedIn<Text>, request: Request, paging: Paging) -> OfferList {
@@ -168,7 +181,7 @@ fn withdraw_offer(caller: SignedIn<Text>, request: Request, id: Str) -> Response
     var offer = viewer.offer(state, id)
     if offer.status(today) is :fell_short { fail error.conflict("it has ended", code: "ended") }
     if offer.stage is :open { offer.stage = :withdrawn }
-    state.offers.put(viewer.key(id), viewer.own(offer))
+    viewer.put_offer(edit state, offer)
     reviews.request(edit tx, viewer.brand())
     http.json_of(200, offer_json(state, viewer, offer, today))
   })
