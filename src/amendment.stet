@@ -28,6 +28,24 @@ pub fn check_open(offer: Offer, today: Date) {
 
 // Returns the offer's terms with these changes, or fails if it can't have them, whatever the room.
 pub fn Changes.applied_to(self, offer: Offer, today: Date) -> Terms {
+  // What's named is taken, and what's left out stays.
+  claim if succeeds {
+    result.audience == (@audience else offer.terms.audience)
+      and result.starts == (@starts else offer.terms.starts)
+      and result.ends == (@ends else offer.terms.ends)
+      and result.showings == (@showings else offer.terms.showings)
+      and result.max_per_reader == (@max_per_reader else offer.terms.max_per_reader)
+      and result.max_per_reader_per_day
+        == (@max_per_reader_per_day else offer.terms.max_per_reader_per_day)
+  }
+
+  // Whether a day that's over was one of the offer's never changes, and it can't be closed by this.
+  claim if succeeds {
+    today <= result.ends and every day: Date {
+      if day < today { result.runs_on(day) == offer.terms.runs_on(day) }
+    }
+  }
+
   check_open(offer, today)
   was = offer.terms
   (partner, category) = (@partner else was.partner, @category else was.category)

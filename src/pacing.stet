@@ -1,6 +1,7 @@
 // Spreads each offer's showings over its days, and says which offers need a place most.
 import time { Date }
-import ./offer { Offer, PaceStart }
+import ./amendment { amend }
+import ./offer { Offer, PaceStart, Terms }
 
 // How many showings an even pace has reached, so many days after the start of today. It spreads the
 // whole promise over the offer's days, or what an amendment left owed over the days that it left.
@@ -23,6 +24,16 @@ pub fn target(offer: Offer, today: Date) -> Size {
   claim if time.days_between(offer.terms.ends, today) >= 0 { result == offer.terms.showings }
 
   max(due_by_tonight(offer, today), offer.outlook?.needed_by_tonight else 0)
+}
+
+// On the day that it's amended, a running offer is due a day's share of what it still owes, rounded
+// up. So it neither goes dark nor floods the feed, until a review says that it has to hurry.
+pub proof fn amended_pace_is_even(was: Offer, terms: Terms, today: Date) {
+  require was.delivered <= terms.showings, terms.runs_on(today)
+
+  spec days_left = time.days_between(today, terms.ends) + 1
+  spec share = target(amend(was, terms, today), today) - was.delivered
+  claim (share - 1) * days_left < terms.showings - was.delivered <= share * days_left
 }
 
 // What earlier days left undelivered, in billionths of the promise.

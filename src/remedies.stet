@@ -14,6 +14,13 @@ pub Remedies is Json { writes_null = true }
 // Each day that's tried has an assessment of its own, just as an amendment would. One forecast for
 // all of them would be quicker, but would sample other readers, and its day might be refused.
 pub fn remedies(state: State, viewer: Viewer, offer: Offer, now: Moment) -> Remedies {
+  // A later last day is given only if the amendment to it passes its assessment.
+  claim if succeeds and result.ends is some(day) and day != offer.terms.ends {
+    day > offer.terms.ends
+      and assess(state, viewer, Terms { ..offer.terms, ends: day }, now, offer.id).only_room_for
+        is none
+  }
+
   largest = Terms { ..offer.terms, showings: max_showings }
   room = assess(state, viewer, largest, now, amends: offer.id).only_room_for else max_showings
   showings = Showings.of(room)
@@ -36,6 +43,8 @@ const near_days: [Size; 2] = [15, 63]
 
 // Returns one of the days that fits. It's the earliest, if each day after one that fits does too.
 fn first_fit<E>(days: [Date], fits: fn(Date) -> Bool fails E) -> Date? {
+  claim if succeeds and result is some(day) { days.has(day) and fits(day) }
+
   var from = 0
   for near in near_days {
     day = days.get(near) else break
