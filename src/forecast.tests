@@ -108,19 +108,26 @@ test "readers who have seen enough of an offer still count toward its audience's
 }
 
 type AFew = Int where 1 <= it <= 4
+type UpToThree = Int where 0 <= it <= 3
 type Many = Int where 1 <= it <= 30
 type Recently = Int where -14 <= it <= -1
 type Soon = Int where 0 <= it <= 20
 type SmallBudget = Int where 0 <= it <= 300
 
 // So many readers who are alike. Each visit is a day and its pages.
-data Kind { count: Many, is_student: Bool, visits: [(Recently, Many); 3], has_seen_first: Bool }
+data Kind {
+  count: Many,
+  is_student: Bool,
+  visits: [(Recently, Many); 3],
+  times_shown_first: UpToThree,
+}
+
 data Wish { for_students: Bool?, starts: Soon, more_days: Soon, in_all: Many, per_day: AFew }
 
 fn Kind.readers(self, first: Offer) -> List<Reader> {
   var reader = reader_with(@visits.map(((number, pages)) => (Int(number), Size(pages))))
   if @is_student { reader.segments = ["students"] }
-  if @has_seen_first { reader.count_showing(first, day(0)) }
+  for _ in 0..@times_shown_first { reader.count_showing(first, day(0)) }
   List.filled(@count, reader)
 }
 
