@@ -4,6 +4,8 @@
 - **What are the remedies of an offer that has had its 100 amendments?** The ticket says that a
   remedy is accepted, and also that the next amendment is refused. For now the remedies still say
   what would fit, and sending one gets 409 `over_quota`.
+- **May `ends` be null where readers are sampled, though some day would fit?** For now it may, in the
+  case that README.md gives. Trying every day would take the largest brand six minutes.
 
 ## Rules that must always hold
 1. An offer is accepted only if the forecast has room for all of it, without taking anything from

@@ -49,6 +49,9 @@ A key belongs to one brand. An app is the brand's own backend, which acts for it
 | | `POST /offers` | `{title, body, terms}`, as above. An audience has `all_of`, `any_of` and `none_of`. |
 | | `GET /offers`, `GET /offers/:id` | With `status` and `delivered` |
 | | `POST /offers/:id/withdrawal` | Stops it, and frees its room |
+| | `POST /offers/:id/amendments` | Any of `starts`, `ends`, `showings`, `audience` and the two limits. The reply is the offer. |
+| | `GET /offers/:id/amendments` | `{amendments}`, oldest first, each with `at`, `by`, `delivered`, `before` and `after` |
+| | `GET /offers/:id/remedies` | `{showings, ends}`: a promise and a last day, either of which would fit |
 | | `GET /warnings` | Each offer's `likely_short_by`, and the `rivals` that need the same pages |
 | app | `PUT`, `GET /readers/:id` | `{segments}` |
 | | `PUT /readers/:id/opt-outs` | `{everything, partners, categories}`, all three required |
@@ -60,6 +63,27 @@ A key belongs to one brand. An app is the brand's own backend, which acts for it
 `GET /posts` and `GET /offers` take `limit`, and `from` with the last reply's `next`. Send an
 `Idempotency-Key` header to make a `POST` safe to retry. A caller may use 100,000 of those in 24
 hours. Visits and pages are safe to retry without one, and ignore it.
+
+## Amending an offer
+What an amendment leaves out stays, and an audience is replaced whole. `showings` is the whole
+promise, including what's delivered. The offer keeps its id and its count, and each reader's showings
+count against the new limits. One that changes nothing gets 200, and isn't recorded.
+
+| Refusal | When |
+|---|---|
+| 400 | It changes the partner or the category, or is outside a new offer's bounds. |
+| 400 `bad_dates` | A new offer couldn't have its dates, except that a first day that has come has to stay. |
+| 409 `ended` | The offer is withdrawn, or past its last day. It then has no remedies, but keeps its record. |
+| 409 `already_delivered` | It has fewer showings than are delivered. |
+| 409 `over_quota` | The offer has had 100 amendments. |
+| 409 `no_room` | What it would still owe doesn't fit. `room` is the largest `showings` that would. |
+
+One that only lowers `showings`, or leaves nothing owed, needs no room.
+
+Of the remedies, `showings` is the largest promise that fits on the present terms, or null if that's
+0. `ends` is the earliest last day, from the present one on, by which the present promise fits, or
+null if there's none within 180 days. Either is accepted while nothing else has changed. The forecast
+does change with each hour, and with the pages that readers open.
 
 ## How it decides
 - **Forecast.** Each reader's last one to four whole weeks repeat. The whole forecast shrinks if
@@ -97,9 +121,14 @@ hours. Visits and pages are safe to retry without one, and ignore it.
 
 - **Admission.** Showings flow from offers, through each reader's limits and each day's categories,
   to the places on pages. An offer fits if the maximum flow has all of it, and as much as before
-  for each earlier promise, which may move to other readers and days.
-- **Pacing.** An offer follows an even line over its days. It runs ahead if the later days'
-  forecast, less a fifth, wouldn't be enough. By the latest review, a page's offers go in this order:
+  for each earlier promise, which may move to other readers and days. An amendment is judged the same
+  way, for what the offer would still owe, with its old promise set aside.
+- **Remedies.** Up to nine later days are each judged as an amendment would be. Where readers are
+  sampled, a later day can have less room than an earlier one. So `ends` may not be the very earliest,
+  and may be null if the promise fits on just a few days, by less than sampling's error.
+- **Pacing.** An offer follows an even line over its days, or after an amendment, from its count then
+  over the days that are left. It runs ahead if the later days' forecast, less a fifth, wouldn't be
+  enough. By the latest review, a page's offers go in this order:
   1. **Urgent:** those with showings that the later days can't give, to them alone or to them and
      their rivals. The one with the fewest of today's chances to spare goes first, since the others
      can use other readers. Then it's the furthest behind, counting today.
@@ -126,10 +155,13 @@ hours. Visits and pages are safe to retry without one, and ignore it.
   | Half | 1 of 200 | 3 of 1,200 | 5 of 153,179 |
   | Four fifths | 9 of 200 | 14 of 1,200 | 50 of 222,506 |
 
-- **Warnings.** The flow is solved again every hour, and when an offer is accepted or withdrawn.
+- **Warnings.** The flow is solved again every hour, and when an offer is accepted, amended or
+  withdrawn.
 
 A brand may have 1,000,000 readers and 60 open offers, which end within 180 days. At those limits,
-with eight segments to a reader, deciding an offer took under two seconds, and the server used 1.4 GB.
+with eight segments to a reader, deciding an offer or an amendment took about two seconds, and the
+server used 1.4 GB. Remedies take that long if the promise fits, and up to ten times as long if it
+doesn't. Pages aren't held up meanwhile.
 
 ## How far it's checked
 The numbers are those of the rules in NOTES.md. Proofs cover the calls that return, and take the
@@ -157,14 +189,27 @@ offers a review finds urgent, and the rest of their order. The line on urgent of
 at `placement.load_page`.
 
 **Proved of every route and job,** and checked again before each change is saved:
-- Only the operator changes brands and keys. Only a brand's managers change its posts, or make and
-  withdraw its offers, and only its app changes its readers (7).
-- An offer's terms never change. It's never removed or reopened, and isn't ended before its last
-  day is over.
+- Only the operator changes brands and keys. Only a brand's managers change its posts, or make, amend
+  and withdraw its offers, and only its app changes its readers (7).
+- An offer is never removed or reopened, and isn't ended before its last day is over.
+- Its terms change only while it's open, and with a new entry on its record, which has the time, the
+  key's label, the count, and the terms before and after. No entry is added otherwise, or is ever
+  changed or removed. Its partner and category never change (15).
+- An amendment leaves the offer's count, and every reader, as they were (14).
 - A new offer has an assessment that passed: for its brand and its terms, that day, and beside every
-  other open offer (1). An assessment passes only if admission did, given those offers as they were
-  stored. Readers may come or opt out between it and the save, and then it's the review that finds
-  any shortfall.
+  other open offer, on the terms that those have as it's saved (1). So does an amendment, unless it
+  only lowers the promise or leaves nothing owed (13). An assessment passes only if admission did,
+  given those offers as they were stored. Readers may come or opt out between it and the save, and
+  then it's the review that finds any shortfall.
+
+**Proved of an amendment:**
+- If its terms are taken, they have what it names and keep the rest. No day that's over becomes one
+  of the offer's days, or stops being one.
+- On that day, until a review, a running offer is due a day's share of what it still owes, rounded up.
+- A later last day is given as a remedy only if an amendment to it passes its assessment.
+
+These stop short of the handlers. Which amendments are refused and how, the pace on later days, and
+the remedy for `showings` are only tested. So is that a day is found at all, and is the earliest.
 
 **Proved of who sees what (7):** a caller's view is of their key's brand, and needs one of the roles
 that its route names. Adding or changing another brand's reader or offer makes no difference to
@@ -178,6 +223,7 @@ review and the store's rules can open a brand's rows.
   where anyone came on two days. Adding up an audience's pages, passing that turnout to its offers,
   and saving and listing the warning are only tested.
 - A forecast reader's limits are the offer's own, less their showings so far, and only on its dates.
+  One who's over a lowered limit has nothing left of it (3).
 
 **Checked on every call:**
 - The flow solver isn't proved, so admission checks its answers, and saves nothing if one is wrong
@@ -204,7 +250,7 @@ review and the store's rules can open a brand's rows.
   are delivered if one's days and readers are among the other's, and a long and a short one lose the
   same share to opt-outs. A test fails if over 2 of the 200 brands above break a promise at half of
   the room, or over 14 at four fifths, or if they miss over 10 or 80 showings.
-- The routes as a whole. Drawn visits, reloads, opt-outs and crashes are compared with a plain model
-  of one reader. Other tests have callers who race, and retries after crashes.
+- The routes as a whole. Drawn visits, reloads, opt-outs, amendments and crashes are compared with a
+  plain model of one reader. Other tests have callers who race, and retries after crashes.
 - That every route refuses other brands and the wrong role, and that lists, warnings and `room`
   don't depend on what another brand has done (7).
