@@ -1,11 +1,7 @@
 # Notes
 
 ## Open questions about the spec
-- **What are the remedies of an offer that has had its 100 amendments?** The ticket says that a
-  remedy is accepted, and also that the next amendment is refused. For now the remedies still say
-  what would fit, and sending one gets 409 `over_quota`.
-- **May `ends` be null where readers are sampled, though some day would fit?** For now it may, in the
-  case that README.md gives. Trying every day would take the largest brand six minutes.
+None.
 
 ## Rules that must always hold
 1. An offer is accepted only if the forecast has room for all of it, without taking anything from
@@ -30,11 +26,14 @@
 14. An amendment forgets no showing, of the offer or of any reader.
 15. An offer's terms change only by an amendment that's on its record. Its partner and its category
     never do.
+16. Reinstating an offer never takes from another promise what the forecast had for it, even when
+    managers act at the same moment.
+17. A withdrawn offer is on no page until a manager of its brand reinstates it.
 
-Rules 2 to 4 hold however urgent an offer is.
+Rules 2 to 4 hold however urgent an offer is. Rule 3 counts the showings from before a withdrawal.
 
 ## Other rules
-The owner has settled these nine:
+The owner has settled these eleven:
 - **Which offers compete?** Any two of the same category, even from one partner.
 - **What is a reload?** Asking again for a page of the same visit. Opening the feed within 30
   minutes of the last look at it continues that visit. Later than that it's a new visit, whose
@@ -51,6 +50,10 @@ The owner has settled these nine:
 - **Should the forecast judge regular readers by their last week alone?** No. It keeps its rules,
   and the limits that README.md gives.
 - **Are sampling's errors acceptable?** Yes, as README.md gives them.
+- **What are the remedies of an offer that has had its 100 amendments?** They still say what would
+  fit, though sending one gets 409 `over_quota`.
+- **May `ends` be null where readers are sampled, though some day would fit?** Yes, in the case that
+  README.md gives.
 
 The rest:
 - A brand with no use before today has no room for any offer. Importing past use gives it some.
@@ -69,19 +72,27 @@ The rest:
   warns, the warning has a new `since`, and is logged again.
 - The even pace begins again at each amendment, so today gets a day's share of what's still owed,
   whatever it has had already.
-- An offer that has ended short can't be withdrawn. One that has closed stays closed, even if the
-  clock goes back.
+- An offer that has ended short can't be withdrawn.
+- A withdrawal can be undone for 24 hours, including their last instant. Withdrawing an offer again
+  restarts that time only if it was reinstated in between.
+- The hourly review closes an offer whose last day is over, or that was withdrawn over 24 hours ago.
+  It then stays closed, even if the clock goes back. Reinstating it then gets `ended`, or `too_late`
+  if it was withdrawn and the clock is back before the end of its last day.
+- Reinstating an offer whose last day is over gets `ended`, even if it was never withdrawn.
+- A reinstated offer has no warning or urgency until the review that follows. If that warns, the
+  warning has a new `since`, and is logged again.
 - An offer that has been delivered in full still counts toward a brand's 60 open ones, until its
   last day is over or it's withdrawn.
-- If the brand's offers keep changing while a new one or an amendment is assessed, the fifth try
-  gets 409 `try_again`.
+- If the brand's offers keep changing while a new one, an amendment or a reinstatement is assessed,
+  the fifth try gets 409 `try_again`.
 - Posts come newest first. Offers come after the second and the seventh, or at the end of a shorter
   page. A page with no posts has no offers, and counts nothing. It's still a look at the feed,
   which keeps the visit going. A request that's refused isn't one.
 - A visit's pages are first loaded in order, and it has at most 500. Only a reader's latest visit
   can be loaded.
 - A reload has fresh posts and the same offers. An offer drops off if it has stopped, or the reader
-  has opted out or left its audience, and nothing takes its place.
+  has opted out or left its audience, and nothing takes its place. One that's reinstated is back on
+  the pages that had it, and isn't counted again.
 - An import replaces a reader's segments and past use, and keeps their opt-outs and showings. A
   visit in the future is refused.
 - Brands, segments, partners and categories are named by 1 to 64 lower-case letters, digits, `-` or
