@@ -150,6 +150,10 @@ pub fn Viewer.open_offers(self, state: State) -> List<Offer> {
   offers
 }
 
+pub fn Viewer.reinstatable_ids(self, state: State) -> List<Text> {
+  state.offers.all_with_key(it => it.reinstatable_in_brand, @brand()).keys().map(key => copy key.1)
+}
+
 pub fn Viewer.each_reader(self, state: State, visit: fn(Reader)) {
   for row in state.readers.all().under(@brand()) { row.read(stored => visit(@open(stored))) }
 }

@@ -38,8 +38,12 @@ pub data Terms is Json {
 
 pub fn Terms.runs_on(self, day: Date) -> Bool { @starts <= day <= @ends }
 
-// An offer that has left `open` never goes back, even if the clock does.
-pub type Stage = open | withdrawn | ended
+// A withdrawal leaves an offer `reinstatable`, until a review finds it too late to undo and makes
+// it `withdrawn`. An offer that's `withdrawn` or `ended` never goes back, even if the clock does.
+pub type Stage = open | withdrawn | ended | reinstatable(withdrawn_at: Moment)
+
+// How long a withdrawal can be undone for.
+const time_to_undo = 24h
 
 // `rivals` are the ids of the offers that are short of the same pages.
 pub data Shortfall { since: Moment, showings: Size, rivals: List<Text> }
@@ -82,6 +86,13 @@ pub data Offer {
 
 pub fn Offer.owed(self) -> Size { @terms.showings - @delivered }
 
+// Whether the offer has been withdrawn, and that can still be undone.
+pub fn Offer.is_in_time_to_reinstate(self, now: Moment) -> Bool {
+  @stage is :reinstatable(withdrawn_at)
+    and now - withdrawn_at <= time_to_undo
+    and time.date(now) <= @terms.ends
+}
+
 pub spec fn is_same_but_for_count(was: Offer, offer: Offer) -> Bool {
   offer.id == was.id
     and offer.terms == was.terms
@@ -94,7 +105,7 @@ pub type Status = scheduled | running | delivered | fell_short | withdrawn
 
 pub fn Offer.status(self, today: Date) -> Status {
   if @owed() == 0 { return :delivered }
-  if @stage is :withdrawn { return :withdrawn }
+  if @stage is :withdrawn | :reinstatable(_) { return :withdrawn }
   if @stage is :ended or today > @terms.ends { return :fell_short }
   if today < @terms.starts { :scheduled } else { :running }
 }

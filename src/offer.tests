@@ -1,4 +1,4 @@
-import ./samples { day, sample_offer }
+import ./samples { at, day, sample_offer }
 
 test "an audience takes all of its conditions" {
   audience = Audience { all_of: ["a", "b"], any_of: ["c", "d"], none_of: ["e"] }
@@ -13,4 +13,15 @@ test "an offer's status follows its dates until it's delivered or withdrawn" {
     == [:scheduled, :running, :running, :fell_short]
   expect Offer { ..offer, delivered: 5 }.status(day(10)) == :delivered
   expect Offer { ..offer, stage: :withdrawn }.status(day(1)) == :withdrawn
+  expect Offer { ..offer, stage: :reinstatable(at(0, 9)) }.status(day(10)) == :withdrawn
+}
+
+test "a withdrawal can be undone for exactly 24 hours, and not after the last day" {
+  early = Offer { ..sample_offer("a", 5), stage: :reinstatable(at(0, 9)) }
+  expect early.is_in_time_to_reinstate(at(1, 9)) and early.is_in_time_to_reinstate(at(0, 8))
+  expect not early.is_in_time_to_reinstate(at(1, 9) + 1ms)
+
+  late = Offer { ..early, stage: :reinstatable(at(9, 23)) }
+  expect late.is_in_time_to_reinstate(at(10, 0) - 1ms)
+  expect not late.is_in_time_to_reinstate(at(10, 0))
 }

@@ -36,13 +36,17 @@ pub fn request(edit tx: Tx, brand: Str) {
   Reviews {}.add(edit tx, brand, brand)
 }
 
-// A review changes nothing of an offer but its outlook, and ends it only after its last day.
+// A review changes nothing of an offer but its outlook, and closes it only after its last day, or
+// when it's too late to reinstate.
 spec fn is_reviewed(was: Offer, offer: Offer, now: Moment) -> Bool {
   offer.terms == was.terms
     and offer.delivered == was.delivered
     and offer.paced_from == was.paced_from
     and (offer.stage == was.stage
-      or (was.stage is :open and offer.stage is :ended and was.terms.ends < time.date(now)))
+      or (was.stage is :open and offer.stage is :ended and was.terms.ends < time.date(now))
+      or (was.stage is :reinstatable(_)
+        and offer.stage is :withdrawn
+        and not was.is_in_time_to_reinstate(now)))
 }
 
 spec fn only_reviews_differ(before: State, after: State, now: Moment) -> Bool {
@@ -57,7 +61,8 @@ spec fn only_reviews_differ(before: State, after: State, now: Moment) -> Bool {
   }
 }
 
-// Closes the offers whose last day is over, and asks for a review of the rest.
+// Closes the offers whose last day is over or whose withdrawal can no longer be undone, and asks
+// for a review of the open ones.
 fn start_hour(edit state: State, edit tx: Tx) {
   require tx.user_id == ""  // A review has no caller.
   claim only_reviews_differ(old state, state, tx.now)
@@ -70,6 +75,13 @@ fn start_hour(edit state: State, edit tx: Tx) {
     for offer in open {
       if offer.terms.ends < time.date(tx.now) {
         state.offers.put(viewer.key(offer.id), viewer.own(Offer { ..offer, stage: :ended }))
+      }
+    }
+
+    for id in viewer.reinstatable_ids(state) {
+      offer = viewer.offer(state, id)
+      if not offer.is_in_time_to_reinstate(tx.now) {
+        state.offers.put(viewer.key(offer.id), viewer.own(Offer { ..offer, stage: :withdrawn }))
       }
     }
 

@@ -3,6 +3,7 @@ import server/scenarios { becomes_true, checkpoint, kill, move_clock, start, wai
 import ./campaigns { loan }
 import ./samples { at, day, loan_for, next_week }
 import ./scenes { Bank, new_bank, with_server }
+import ./state { Brand }
 
 with scenarios
 
@@ -203,4 +204,18 @@ test "an amendment is followed by a review, which warns or clears the offer's ri
     expect bank.amend(ids[1], `{"showings":5}`).status() == 200
     expect becomes_true(5s, () => warning_count(bank) == 0)
   })
+}
+
+test "the hourly review makes just the withdrawals final that are too late to undo" {
+  var state = State {}, tx = saved_state.fake_tx("", at(1, 9), 0)
+  state.brands.put("north", Brand { name: "North" })
+  for (id, hour, last_day) in [("in-time", 9, 1), ("late", 8, 1), ("over", 23, 0)] {
+    offer = Offer { id, terms: loan(5, 0, last_day), stage: :reinstatable(at(0, hour)) }
+    state.offers.put(("north", id), Private("north", offer))
+  }
+
+  start_hour(edit state, edit tx)
+  viewer = access.viewer_for_review("north")
+  expect ["in-time", "late", "over"].map(id => viewer.offer(state, id).stage)
+    == [:reinstatable(at(0, 9)), :withdrawn, :withdrawn]
 }

@@ -31,11 +31,14 @@ pub KeyIndexes is store.Indexes<Text, Key> {
 
 pub data Post { title: Title, body: Body, posted_at: Moment }
 
-pub data OfferIndexes { open_in_brand: store.Index<Text> }
+pub data OfferIndexes { open_in_brand: store.Index<Text>, reinstatable_in_brand: store.Index<Text> }
 
 pub OfferIndexes is store.Indexes<(Text, Text), Private<Offer>> {
   fn add_keys(edit self, key: (Text, Text), row: Private<Offer>) {
     if row.read_for_index(@open_in_brand).stage is :open { @open_in_brand.add(key.0) }
+    if row.read_for_index(@reinstatable_in_brand).stage is :reinstatable(_) {
+      @reinstatable_in_brand.add(key.0)
+    }
   }
 }
 
@@ -101,15 +104,17 @@ pub State is saved_state.Stored {
       is_manager = before.has_role(tx.user_id, brand, :manager)
       was = old_row?.read(rows) else return is_manager and offer.id == id
       is_review = tx.user_id == ""
-      may_take_stage = match offer.stage {
-        :open => false
-        :withdrawn => is_manager
-        :ended => is_review and offer.terms.ends < time.date(tx.now)
+      is_over = was.terms.ends < time.date(tx.now)
+      may_take_stage = match (was.stage, offer.stage) {
+        (:open, :ended) => is_review and is_over
+        (:open, :reinstatable(at)) => is_manager and at == tx.now
+        (:reinstatable(at), :withdrawn) => is_review and (is_over or tx.now > at + 24h)
+        else => false
       }
 
       keeps_terms = offer.terms == was.terms
         and offer.paced_from == was.paced_from
-        and (offer.stage == was.stage or (was.stage is :open and may_take_stage))
+        and (offer.stage == was.stage or may_take_stage)
         and (offer.outlook == was.outlook or is_review)
       offer.id == id and (keeps_terms or (is_manager and may_amend(was, offer, time.date(tx.now))))
     })

@@ -3,7 +3,7 @@
 import ./access
 import ./amendment { amend }
 import ./assessment { assess }
-import ./offer { Outlook, PaceStart }
+import ./offer { Outlook, PaceStart, Stage }
 import ./samples { day, reader_with, sample_offer }
 
 fn noon() -> Moment { day(0).start_of_day() + 12h }
@@ -92,11 +92,13 @@ fn broken_by_offer(user_id: Str, offer: Offer) -> Text {
   })
 }
 
+fn loan_at(stage: Stage) -> Offer { Offer { ..sample_offer("loans", 5), stage } }
+
 const promise_rule = "only a brand's managers make, amend and withdraw its promises"
 
 test "only a brand's managers make and withdraw its promises" {
   rule = promise_rule
-  for offer in [sample_offer("new", 5), Offer { ..sample_offer("loans", 5), stage: :withdrawn }] {
+  for offer in [sample_offer("new", 5), loan_at(:reinstatable(noon()))] {
     expect broken_by_offer("north manager", offer) == ""
     for other in ["north app", "south manager", ""] { expect broken_by_offer(other, offer) == rule }
   }
@@ -112,6 +114,41 @@ test "only a brand's managers make and withdraw its promises" {
   expect broken_by_offer("north manager", sample_offer("loans", 6)) == record_rule
   expect broken_by_offer("north manager", sample_offer("cards", 5)) == rule
   expect broken_rule("north manager", state => state.offers.remove(("north", "loans"))) == rule
+}
+
+// Replaces one offer with another, which has an assessment, and returns the rule that's broken.
+fn broken_by_replacing(was: Offer, offer: Offer, user_id: Str = "north manager") -> Text {
+  var before = sample_state()
+  put_offer(edit before, was)
+  broken_from(before, user_id, state => {
+    put_assessment(edit state, "north", offer, noon(), amends: offer.id)
+    put_offer(edit state, offer)
+  })
+}
+
+fn withdrawn_loan(ago: Duration) -> Offer { loan_at(:reinstatable(noon() - ago)) }
+
+// The same offer, if its last day had been yesterday.
+fn past_its_end(offer: Offer) -> Offer {
+  Offer { ..offer, terms: Terms { ..offer.terms, starts: day(-2), ends: day(-1) } }
+}
+
+test "a withdrawal is saved with its time, which never restarts" {
+  for offer in [withdrawn_loan(1s), withdrawn_loan(-1s), loan_at(:withdrawn)] {
+    expect broken_by_replacing(loan_at(:open), offer) == promise_rule
+  }
+
+  for was in [withdrawn_loan(1h), loan_at(:withdrawn), loan_at(:ended)] {
+    expect broken_by_replacing(was, withdrawn_loan(0s)) == promise_rule
+  }
+}
+
+test "only a review makes a withdrawal final, once it's too late to undo" {
+  closed = loan_at(:withdrawn)
+  expect broken_by_replacing(withdrawn_loan(24h + 1ms), closed, "") == ""
+  expect broken_by_replacing(past_its_end(withdrawn_loan(13h)), past_its_end(closed), "") == ""
+  expect broken_by_replacing(withdrawn_loan(24h), closed, "") == promise_rule
+  expect broken_by_replacing(withdrawn_loan(25h), closed, "south manager") == promise_rule
 }
 
 const assessment_rule = "new terms were found to fit that day, beside all that are open"
@@ -195,8 +232,8 @@ test "only a brand's managers amend an offer, while it's open" {
   expect broken_by_amending(was, terms, _ => {}, each("north app", "south manager", ""))
     == promise_rule
 
-  over = Offer { ..was, terms: Terms { ..was.terms, starts: day(-2), ends: day(-1) } }
-  for closed in [Offer { ..was, stage: :withdrawn }, Offer { ..was, stage: :ended }, over] {
+  stages = [Stage.reinstatable(noon()), :withdrawn, :ended]
+  for closed in stages.map(stage => Offer { ..was, stage }) + [past_its_end(was)] {
     expect broken_by_amending(closed, terms, _ => {}) == promise_rule
   }
 }
@@ -290,6 +327,7 @@ type Fault =
   | category_declined
   | outside_audience
   | not_started
+  | just_withdrawn
   | withdrawn
   | over_limit
   | over_daily_limit
@@ -307,6 +345,7 @@ test "a showing has to be allowed" {
     :category_declined => reader.opt_outs.categories = ["b"]
     :outside_audience => offers[0].terms.audience.all_of = ["students"]
     :not_started => offers[0].terms.starts = day(1)
+    :just_withdrawn => offers[0].stage = :reinstatable(noon())
     :withdrawn => offers[0].stage = :withdrawn
     :over_limit => offers[0].terms.max_per_reader = 1
     :over_daily_limit => offers[0].terms.max_per_reader_per_day = 1

@@ -180,7 +180,7 @@ fn withdraw_offer(caller: SignedIn<Text>, request: Request, id: Str) -> Response
     today = time.date(tx.now)
     var offer = viewer.offer(state, id)
     if offer.status(today) is :fell_short { fail error.conflict("it has ended", code: "ended") }
-    if offer.stage is :open { offer.stage = :withdrawn }
+    if offer.stage is :open { offer.stage = :reinstatable(tx.now) }
     viewer.put_offer(edit state, offer)
     reviews.request(edit tx, viewer.brand())
     http.json_of(200, offer_json(state, viewer, offer, today))
