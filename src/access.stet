@@ -88,6 +88,11 @@ pub fn Viewer.offer(self, state: State, id: Str) -> Offer {
   offer
 }
 
+pub fn Viewer.is_closed_for_good(self, state: State, offer_id: Str) -> Bool {
+  row = state.offers.get(@key(offer_id)) else panic("an offer is never removed")
+  @open(row).stage is :withdrawn | :ended
+}
+
 // Adds or replaces one of the brand's offers.
 pub fn Viewer.put_offer(self, edit state: State, offer: Offer) {
   claim identical(@stored_offer(state, offer.id), some(offer))

@@ -5,15 +5,17 @@ import ./offer { Offer }
 import ./reader { Reader }
 
 // Returns the ids of the offers that a change counted for this reader, or none if it shouldn't
-// have. `open_offer` finds an offer as it was before the change.
+// have. `stored_offer` finds an offer as it was before the change.
 pub fn counted_offers(
   was: Reader,
   reader: Reader,
   today: Date,
-  open_offer: fn(Str) -> Offer?,
+  stored_offer: fn(Str) -> Offer?,
 ) -> List<Text>? {
   for id, _ in was.showings {
-    if not reader.showings.has(id) and open_offer(id) is not none { return none }
+    if not reader.showings.has(id) and stored_offer(id)?.stage is some(:open | :reinstatable(_)) {
+      return none
+    }
   }
 
   // Showings are counted only as a page is added, and for just the offers on it.
@@ -26,7 +28,7 @@ pub fn counted_offers(
   var counted = List<Text>(), categories = Set<Text>()
   for id, days in reader.showings {
     if days == was.days_shown(id) { continue }
-    offer = try open_offer(id)
+    offer = try stored_offer(id)
     is_one_more = days == was.days_shown(id) + [today] and on_new_page.has(id)
     if not is_one_more or not is_allowed(reader, offer, days, today) { return none }
     if categories.has(offer.terms.category) { return none }
@@ -43,7 +45,8 @@ fn is_allowed(reader: Reader, offer: Offer, days: [Date], today: Date) -> Bool {
     or reader.opt_outs.partners.has(terms.partner)
     or reader.opt_outs.categories.has(terms.category)
 
-  not has_opted_out
+  offer.stage is :open
+    and not has_opted_out
     and terms.audience.includes(reader.segments)
     and terms.starts <= today <= terms.ends
     and days.size <= terms.max_per_reader

@@ -116,9 +116,11 @@ pub fn Reader.count_showing(edit self, offer: Offer, today: Date) {
   @showings.get_or_insert(offer.id, []).push(today)
 }
 
-// An offer that has closed is never shown again, so its showings needn't be kept.
-pub fn Reader.forget_closed(edit self, open: [Offer]) {
-  claim every offer in open { @days_shown(offer.id) == (old self).days_shown(offer.id) }
+// An offer that has closed for good is never shown again, so its showings needn't be kept.
+pub fn Reader.forget_closed(edit self, is_closed: fn(Str) -> Bool) {
+  claim every id: Text {
+    is_closed(id) or @days_shown(id) == (old self).days_shown(id)
+  }
 
-  @showings.retain((id, _) => open.any(offer => offer.id == id))
+  @showings.retain((id, _) => not is_closed(id))
 }

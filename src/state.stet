@@ -181,8 +181,7 @@ pub State is saved_state.Stored {
       was = old_row?.read(rows) else Reader.new()
       counted = audit.counted_offers(was, reader, time.date(tx.now), id => {
         row = try before.offers.get((brand, id))
-        offer = try row.read(rows)
-        if offer.stage is :open { copy offer } else { none }
+        copy try row.read(rows)
       })
 
       for id in counted else return false { unmatched.increment((brand, id)) }

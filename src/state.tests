@@ -360,10 +360,12 @@ test "a showing is on a new page, and is never forgotten" {
   show_all(edit reader, edit offers)
   expect broken_by(reader, offers, count_all) == showing_rule
   expect broken_by(reader, offers, (ann, _) => ann.add_page(["a"], "", noon())) == showing_rule
-  expect broken_by(reader, offers, (ann, _) => ann.forget_closed([])) == showing_rule
 
-  offers[0].stage = :withdrawn
-  expect broken_by(reader, offers, (ann, _) => ann.forget_closed([])) == ""
+  by_forgetting = [Stage.open, :reinstatable(noon() - 48h), :withdrawn, :ended].map(stage => {
+    broken_by(reader, [Offer { ..offers[0], stage }], (ann, _) => ann.forget_closed(_ => true))
+  })
+
+  expect by_forgetting == [showing_rule, showing_rule, "", ""]
 }
 
 const visit_rule = "a visit keeps its pages, until the reader has been away for half an hour"

@@ -33,7 +33,7 @@ fn start_visit(caller: SignedIn<Text>, request: Request, reader_id: WithSlashes)
     viewer = access.writer_for(state, tx, :app)
     var reader = viewer.reader(state, reader_id.text)
     id = reader.start_visit(tx.new_id(), tx.now)
-    reader.forget_closed(viewer.open_offers(state))
+    reader.forget_closed(offer_id => viewer.is_closed_for_good(state, offer_id))
     state.readers.put(viewer.key(reader_id.text), viewer.own(reader))
     http.json_of(200, VisitJson { id })
   })
