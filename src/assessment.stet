@@ -10,8 +10,8 @@ import ./state { State }
 pub data Promise { id: Text, terms: Terms }
 
 // Whether the terms fitted on this day, beside these other promises. `amends` is the id of the
-// offer that they're for, or none for a new one. `only_room_for` is none if they did, and otherwise
-// includes what that offer has delivered.
+// offer that's amended or reinstated, or none for a new one. `only_room_for` is none if they did,
+// and otherwise includes what that offer has delivered.
 pub type Assessment {
   pub readonly brand: Text,
   pub readonly amends: Text?,
@@ -29,8 +29,8 @@ pub fn Assessment.passed(self, brand: Str, amends: Text?, terms: Terms, day: Dat
     and @day == day
 }
 
-// An offer that's amended is judged like a new one, for what it would still owe. It keeps its id,
-// so that each reader's showings count against the new limits.
+// An offer that's amended or reinstated is judged like a new one, for what it would still owe. It
+// keeps its id, so that each reader's showings count against the new limits.
 pub fn assess(
   state: State,
   viewer: Viewer,

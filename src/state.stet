@@ -57,8 +57,8 @@ pub type State {
   // Each offer's record, by its brand, its id and the number of amendments that came before.
   pub amendments: store.Table<(Text, Text, Int), Private<Amendment>> = store.Table(),
 
-  // The assessment of each brand's latest offer or amendment, which is only here for the rules to
-  // see.
+  // The assessment of each brand's latest offer, amendment or reinstatement, which is only here
+  // for the rules to see.
   pub assessments: store.Table<Text, Private<Assessment>, store.Unsaved> = store.Table(),
 }
 
@@ -108,6 +108,11 @@ pub State is saved_state.Stored {
       may_take_stage = match (was.stage, offer.stage) {
         (:open, :ended) => is_review and is_over
         (:open, :reinstatable(at)) => is_manager and at == tx.now
+        (:reinstatable(at), :open) => is_manager
+          and not is_over
+          and tx.now <= at + 24h
+          and offer.delivered == was.delivered
+          and offer.outlook is none
         (:reinstatable(at), :withdrawn) => is_review and (is_over or tx.now > at + 24h)
         else => false
       }
@@ -115,12 +120,14 @@ pub State is saved_state.Stored {
       keeps_terms = offer.terms == was.terms
         and offer.paced_from == was.paced_from
         and (offer.stage == was.stage or may_take_stage)
-        and (offer.outlook == was.outlook or is_review)
+        and (offer.outlook == was.outlook or is_review or is_reopened(was, offer))
       offer.id == id and (keeps_terms or (is_manager and may_amend(was, offer, time.date(tx.now))))
     })
 
-    kept_promises_stand =
-      tx.keeps_rule("only a brand's managers make, amend and withdraw its promises", promises_stand)
+    kept_promises_stand = tx.keeps_rule(
+      "only a brand's managers make, amend, withdraw and reinstate its promises",
+      promises_stand,
+    )
     proved require kept_promises_stand
 
     are_recorded = offers.all_changes(before.offers, ((brand, id), old_row, new_row) => {
@@ -155,7 +162,7 @@ pub State is saved_state.Stored {
     are_assessed = offers.all_changes(before.offers, ((brand, id), old_row, new_row) => {
       rows = private_rows.read_as(brand)
       offer = new_row?.read(rows) else return false
-      if old_row?.read(rows) is some(was) and not needs_room(was, offer.terms) { return true }
+      if old_row?.read(rows) is some(was) and not takes_room(was, offer) { return true }
 
       after.has_assessment(brand, id, old_row is none, offer.terms, time.date(tx.now))
     })
@@ -248,6 +255,13 @@ fn State.has_assessment(
         or (@offers.get((brand, key.1))?.read(rows) is some(other)
           and made.beside.any(promise => promise.id == key.1 and promise.terms == other.terms))
     })
+}
+
+fn is_reopened(was: Offer, offer: Offer) -> Bool { was.stage is not :open and offer.stage is :open }
+
+// A withdrawal freed all of an offer's room, so it needs some again for whatever it still owes.
+fn takes_room(was: Offer, offer: Offer) -> Bool {
+  needs_room(was, offer.terms) or (is_reopened(was, offer) and offer.owed() > 0)
 }
 
 // An offer is amended only while it's open, and keeps its count, its partner and its category.

@@ -94,7 +94,7 @@ fn broken_by_offer(user_id: Str, offer: Offer) -> Text {
 
 fn loan_at(stage: Stage) -> Offer { Offer { ..sample_offer("loans", 5), stage } }
 
-const promise_rule = "only a brand's managers make, amend and withdraw its promises"
+const promise_rule = "only a brand's managers make, amend, withdraw and reinstate its promises"
 
 test "only a brand's managers make and withdraw its promises" {
   rule = promise_rule
@@ -193,6 +193,54 @@ test "a new offer needs an assessment of its own" {
 
     put_offer(edit state, offer)
   })
+}
+
+test "only a brand's managers reinstate an offer, within 24 hours and by its last day" {
+  open = loan_at(:open)
+  expect broken_by_replacing(withdrawn_loan(24h), open) == ""
+  for other in ["north app", "south manager", "operator", ""] {
+    expect broken_by_replacing(withdrawn_loan(1h), open, other) == promise_rule
+  }
+
+  for was in [withdrawn_loan(24h + 1ms), loan_at(:withdrawn), loan_at(:ended)] {
+    expect broken_by_replacing(was, open) == promise_rule
+  }
+
+  expect broken_by_replacing(past_its_end(withdrawn_loan(13h)), past_its_end(open)) == promise_rule
+}
+
+test "a reinstated offer keeps its terms, its count and its pace, but not its outlook" {
+  open = Offer { ..running_loan(), paced_from: PaceStart { day: day(0), delivered: 1 } }
+  outlook = Outlook { made_at: noon() - 2h, shortfall: none }
+  was = Offer { ..open, stage: :reinstatable(noon() - 1h), outlook }
+  expect broken_by_replacing(was, open) == ""
+
+  wrong = each(
+    Offer { ..open, terms: Terms { ..open.terms, showings: 4 } },
+    Offer { ..open, delivered: 0 },
+    Offer { ..open, paced_from: none },
+    Offer { ..open, outlook },
+  )
+
+  expect broken_by_replacing(was, wrong) == promise_rule
+}
+
+test "a reinstated offer has to fit, unless it owes nothing" {
+  // It has had 2 showings, and there's room for 20 more.
+  outcomes = [(22, true), (23, true), (3, false), (2, false)].map(((showings, is_assessed)) => {
+    open = Offer { ..sample_offer("loans", showings), delivered: 2 }
+    var before = sample_state()
+    put_offer(edit before, Offer { ..open, stage: :reinstatable(noon()) })
+    broken_from(before, "north manager", state => {
+      if is_assessed {
+        put_assessment(edit state, "north", open, noon(), amends: "loans")
+      }
+
+      put_offer(edit state, open)
+    })
+  })
+
+  expect outcomes == ["", assessment_rule, assessment_rule, ""]
 }
 
 const record_rule = "an offer's record has just the changes to its terms"
