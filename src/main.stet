@@ -17,6 +17,7 @@ import ./routes/feed
 import ./routes/offers
 import ./routes/posts
 import ./routes/readers
+import ./routes/reinstatements
 import ./state { database, operator_role }
 
 // A brand's rows can only be read for a caller who holds one of its keys, for its review, or by the
@@ -35,6 +36,7 @@ fn add_routes(edit router: http.Router<Text>) {
   feed.add_routes(edit router)
   offers.add_routes(edit router)
   amendments.add_routes(edit router)
+  reinstatements.add_routes(edit router)
   reviews.run_in_background(edit router)
   router.health("/healthz", () => true)
 }

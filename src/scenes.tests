@@ -91,6 +91,14 @@ pub fn Bank.add_regulars(self, name: Str, count: Size, take segments: List<Text>
   @add_daily(name, count, segments, -28)
 }
 
+// Its ten readers open 100 pages in the first ten days.
+pub fn small_bank() -> Bank {
+  bank = new_bank("north")
+  bank.add_regulars("reader", 10, [])
+  _ = bank.add_posts(1)
+  bank
+}
+
 // The offer's title is its partner.
 pub fn offer_body(terms: Terms) -> Text {
   json.object().put("title", terms.partner).put("terms", terms).finish()
@@ -128,3 +136,11 @@ pub fn refusal(reply: Reply) -> Text {
 }
 
 pub fn Bank.remedies(self, offer_id: Str) -> Reply { @manager.get("/offers/{offer_id}/remedies") }
+
+pub fn Bank.withdraw(self, offer_id: Str) {
+  expect @manager.post("/offers/{offer_id}/withdrawal", "").status() == 200
+}
+
+pub fn Bank.reinstate(self, offer_id: Str) -> Reply {
+  @manager.post("/offers/{offer_id}/reinstatement", "")
+}

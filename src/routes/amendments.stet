@@ -108,7 +108,7 @@ fn save_amendment(
   })
 }
 
-fn put_assessment(edit state: State, viewer: Viewer, id: Str, made: Assessment) {
+pub fn put_assessment(edit state: State, viewer: Viewer, id: Str, made: Assessment) {
   proved require made.only_room_for is none and made.brand == viewer.brand() and made.amends == id
   proved require state.others_are_among(viewer.brand(), id, made.beside)
   claim state.was_found_to_fit(viewer.brand(), id, false, made.terms, made.day)

@@ -3,17 +3,9 @@ import tasks
 import server/scenarios { kill, move_clock, start }
 import ../campaigns { loan }
 import ../samples { day }
-import ../scenes { Bank, new_bank, new_key, offer_body, operator, refusal, with_server }
+import ../scenes { Bank, new_key, offer_body, operator, refusal, small_bank, with_server }
 
 with scenarios
-
-// Its ten readers open 100 pages in the first ten days.
-fn small_bank() -> Bank {
-  bank = new_bank("north")
-  bank.add_regulars("reader", 10, [])
-  _ = bank.add_posts(1)
-  bank
-}
 
 test "an amendment changes what it names, and stays on record after its key and its offer" {
   with_server(() => {

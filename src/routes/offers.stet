@@ -61,6 +61,10 @@ fn check_limits(terms: Terms, open_offers: [Offer], today: Date) {
     fail error.bad_request("ends is more than 180 days away", code: "bad_dates")
   }
 
+  check_quota(open_offers)
+}
+
+pub fn check_quota(open_offers: [Offer]) {
   if open_offers.size >= max_open_offers {
     fail error.conflict("the brand has too many open offers", code: "over_quota")
   }

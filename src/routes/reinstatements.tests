@@ -1,0 +1,177 @@
+import json
+import server/scenarios { becomes_true, checkpoint, kill, move_clock, start, wait }
+import ../campaigns { loan }
+import ../offer { Terms }
+import ../samples { day }
+import ../scenes { Bank, refusal, small_bank, with_server }
+
+with scenarios
+
+fn shows(bank: Bank, reader: Str, id: Str) -> Bool { bank.load(bank.visit(reader), 1).contains(id) }
+
+test "an offer comes back as it was, and can be amended, withdrawn and reinstated again" {
+  with_server(() => {
+    bank = small_bank()
+    id = bank.promise(loan(10, 0, 9))
+    for showings in [50, 90] {
+      bank.visit_all("reader", 1)
+      amended = bank.amend(id, json.object().put("showings", showings).finish())
+      record = bank.record(id).body
+      bank.withdraw(id)
+      move_clock(1m)
+      for _ in 0..2 {
+        reply = bank.reinstate(id)
+        expect reply.status() == 200 and reply.body == amended.body
+      }
+
+      expect bank.manager.get("/offers/{id}").body == amended.body
+        and bank.record(id).body == record
+    }
+  })
+}
+
+test "a reinstated offer keeps the pace that its amendment set" {
+  with_server(() => {
+    bank = small_bank()
+    id = bank.promise(loan(1, 0, 9))
+    for _ in 0..5 {
+      bank.visit_all("reader", 10)
+      move_clock(24h)
+    }
+
+    // That's 2 a day from day 5, so day 6 has 4. A new pace would give it 3, and the first one 7.
+    expect bank.amend(id, `{"showings":11}`).status() == 200
+    bank.withdraw(id)
+    bank.visit_all("reader", 10)
+    move_clock(23h)
+    expect bank.reinstate(id).int_at("delivered") == 1
+    bank.visit_all("reader", 10)
+    expect bank.delivered(id) == 5
+  })
+}
+
+test "a reader's showings still count, though she visited while the offer was withdrawn" {
+  with_server(() => {
+    bank = small_bank()
+    id = bank.promise(Terms { ..loan(5, 0, 1), max_per_reader: 1 })
+    expect shows(bank, "reader-0", id)
+    bank.withdraw(id)
+    move_clock(2h)
+    expect not shows(bank, "reader-0", id) and not shows(bank, "reader-1", id)
+    kill()
+    start([])
+    move_clock(1h)
+    expect bank.reinstate(id).status() == 200
+    expect not shows(bank, "reader-0", id) and shows(bank, "reader-1", id)
+  })
+}
+
+test "a reinstated offer is back on the page that had it, and isn't counted again" {
+  with_server(() => {
+    bank = small_bank()
+    id = bank.promise(loan(50, 0, 9))
+    expect shows(bank, "reader-0", id)
+    bank.withdraw(id)
+    expect not shows(bank, "reader-0", id) and not shows(bank, "reader-1", id)
+    expect bank.reinstate(id).status() == 200
+    expect shows(bank, "reader-0", id) and not shows(bank, "reader-1", id)
+    expect bank.delivered(id) == 1
+  })
+}
+
+test "room includes what's delivered, and an offer that owes nothing needs none" {
+  with_server(() => {
+    bank = small_bank()
+    (done, owing) = (bank.promise(loan(1, 0, 0)), bank.promise(loan(50, 0, 9)))
+    bank.visit_all("reader", 4)
+    for id in [done, owing] { bank.withdraw(id) }
+    _ = bank.promise(loan(60, 0, 9))
+    expect refusal(bank.reinstate(owing)) == "409 no_room 39"
+
+    bank.add_daily("reader", 10, [], -28, -8)  // Nobody has come for a week.
+    expect refusal(bank.reinstate(owing)) == "409 no_room 3"
+    expect bank.reinstate(done).text_at("status") == "delivered"
+    expect bank.amend(done, `{}`).status() == 200
+    expect refusal(bank.amend(owing, `{}`)) == "409 ended"
+  })
+}
+
+test "refusals come in order, and an offer that's open needs no place or room" {
+  with_server(() => {
+    bank = small_bank()
+    (id, done) =
+      (bank.promise(loan(100, 0, 9)), bank.promise(Terms { ..loan(1, 0, 9), category: "cards" }))
+    bank.visit_all("reader", 1)
+    for each_id in [id, done] { bank.withdraw(each_id) }
+    others = List.filled_by(59, _ => bank.promise(loan(1, 0, 9)))
+    expect refusal(bank.reinstate(id)) == "409 no_room 41"
+
+    _ = bank.promise(loan(1, 0, 9))
+    expect refusal(bank.reinstate(each(id, done))) == "409 over_quota"
+    move_clock(24h + 1s)
+    expect refusal(bank.reinstate(id)) == "409 too_late"
+    move_clock(24h * 8)
+    expect bank.reinstate(others[0]).status() == 200
+    move_clock(15h)
+    expect refusal(bank.reinstate(id)) == "409 ended"
+    expect refusal(bank.reinstate(others[0])) == "409 ended"
+  })
+}
+
+test "a withdrawal after a reinstatement has 24 hours of its own" {
+  with_server(() => {
+    bank = small_bank()
+    id = bank.promise(loan(1, 0, 9))
+    for _ in 0..2 {
+      bank.withdraw(id)
+      move_clock(24h - 1m)
+      expect bank.reinstate(id).status() == 200
+    }
+  })
+}
+
+test "an offer that has closed stays closed if the clock goes back" {
+  with_server(() => {
+    bank = small_bank()
+    (withdrawn, ended) = (bank.promise(loan(1, 0, 9)), bank.promise(loan(1, 0, 0)))
+    bank.withdraw(withdrawn)
+    move_clock(25h)
+    wait(5s)
+    move_clock(-24h)
+    expect refusal(bank.reinstate(withdrawn)) == "409 too_late"
+    expect refusal(bank.reinstate(ended)) == "409 ended"
+  })
+}
+
+test "a reinstated offer's warnings are worked out afresh" {
+  with_server(() => {
+    bank = small_bank()
+    (id, rival) = (bank.promise(loan(45, 1, 9)), bank.promise(loan(45, 1, 9)))
+    bank.add_daily("reader", 1, [], 0)  // One reader's past use is wiped.
+    move_clock(1h)
+    expect becomes_true(5s, () => bank.manager.get("/warnings").int_at("warnings.size") == 2)
+
+    for each_id in [id, rival] { bank.withdraw(each_id) }
+    since = checkpoint()
+    expect bank.reinstate(id).status() == 200
+    expect bank.manager.get("/warnings").int_at("warnings.size") == 0
+
+    bank.add_daily("reader", 6, [], 0)
+    move_clock(1h)
+    expect becomes_true(5s, () => since.was_logged("offer {id} is likely to be 9 showings short"))
+    expect bank.manager.get("/warnings").text_at("warnings.0.since").starts_with("{day(0)}T11:00")
+  })
+}
+
+test "a reinstatement is followed by a review of the brand" {
+  with_server(() => {
+    bank = small_bank()
+    id = bank.promise(Terms { ..loan(10, 1, 9), category: "cards" })
+    short = bank.promise(loan(90, 1, 9))
+    bank.withdraw(id)
+    wait(5s)
+    bank.add_daily("reader", 1, [], 0)
+    expect not bank.manager.get("/warnings").contains(short) and bank.reinstate(id).status() == 200
+    expect becomes_true(5s, () => bank.manager.get("/warnings").contains(short))
+  })
+}
