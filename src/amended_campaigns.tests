@@ -13,12 +13,12 @@ with scenarios
 // A scene begins at 09:00, so here day 0 is the next one, and can be played from its start.
 fn day(number: Int) -> Date { samples.day(number + 1) }
 
-fn loan(showings: Int, first: Int, last: Int) -> Terms {
+pub fn loan(showings: Int, first: Int, last: Int) -> Terms {
   campaigns.loan(showings, first + 1, last + 1)
 }
 
 // It has 100 readers who open a page at 09:00 every day, and the first 30 are students.
-fn with_brand(scene: fn(Bank)) {
+pub fn with_brand(scene: fn(Bank)) {
   with_server(() => {
     bank = new_bank("north")
     _ = bank.add_posts(30)
@@ -30,7 +30,7 @@ fn with_brand(scene: fn(Bank)) {
 }
 
 // Plays whole days, and returns how often the offer was shown on each.
-fn play(bank: Bank, days: Size, id: Str) -> List<Int> {
+pub fn play(bank: Bank, days: Size, id: Str) -> List<Int> {
   List.filled_by(days, _ => {
     before = bank.delivered(id)
     wait(9h)
@@ -41,11 +41,11 @@ fn play(bank: Bank, days: Size, id: Str) -> List<Int> {
 }
 
 // Has every reader open a page, and returns the numbers of those whose page had the offer.
-fn who_sees(bank: Bank, id: Str) -> List<Int> {
+pub fn who_sees(bank: Bank, id: Str) -> List<Int> {
   List.filled_by(100, i => Int(i)).filter(i => bank.load(bank.visit("reader-{i}"), 1).contains(id))
 }
 
-fn set_showings(bank: Bank, id: Str, showings: Int) -> Reply {
+pub fn set_showings(bank: Bank, id: Str, showings: Int) -> Reply {
   bank.amend(id, json.object().put("showings", showings).finish())
 }
 
