@@ -44,6 +44,7 @@ type Step =
   | decline(Choice)
   | set_saver(Bool)
   | withdraw(Promo)
+  | reinstate(Promo)
   | amend(Promo, is_for_savers: Bool, in_all: Limit, daily: Limit)
   | crash
 
@@ -55,7 +56,7 @@ type Model {
   last_look: Moment = at(0, 9),
   is_saver: Bool = true,
   declined: Choice = :nothing,
-  withdrawn: List<Promo> = [],
+  withdrawn: Map<Promo, Moment> = Map(),
   amended: Map<Promo, Bounds> = Map(),
   pages: List<List<Promo>> = [],
   showings: List<(Promo, Int)> = [],
@@ -149,6 +150,20 @@ fn Model.amend(edit self, bank: Bank, promo: Promo, bounds: Bounds) {
   }
 }
 
+// Requests take a moment too, so 24 hours of steps are just too many.
+fn Model.reinstate(edit self, bank: Bank, promo: Promo) {
+  reply = bank.reinstate(@ids[Int(promo)])
+  if @today() > promo.last_day {
+    expect refusal(reply) == "409 ended"
+  } else if @withdrawn.get(promo) is some(since) and @now - since >= 24h {
+    expect refusal(reply) == "409 too_late"
+  } else if reply.status() == 200 {
+    _ = @withdrawn.swap_remove(promo)
+  } else {
+    expect @withdrawn.has(promo) and @today() > 0 and reply.text_at("error") == "no_room"
+  }
+}
+
 fn Choice.body(self) -> Text {
   partners: List<Text> = if self is :partner(promo) { [promo.name] } else { [] }
   categories: List<Text> = if self is :category(promo) { [promo.category] } else { [] }
@@ -185,8 +200,9 @@ fn Model.play(edit self, bank: Bank, step: Step) {
       reply = bank.manager.post("/offers/{@ids[Int(promo)]}/withdrawal", "")
       expect reply.status()
         == if @today() > promo.last_day and not @withdrawn.has(promo) { 409 } else { 200 }
-      if reply.status() == 200 { @withdrawn.push(promo) }
+      if reply.status() == 200 and not @withdrawn.has(promo) { @withdrawn[promo] = @now }
     }
+    :reinstate(promo) => @reinstate(bank, promo)
     :amend(promo, is_for_savers, in_all, daily) =>
       @amend(bank, promo, Bounds { is_for_savers, in_all, daily })
     :crash => {
@@ -229,4 +245,13 @@ test "a reader's showings count against limits that are lowered, and then raised
   lower: List<Step> = [:amend(:acme, false, 3, 1), :amend(:deal, true, 1, 3), :load(1)]
   raise: List<Step> = [:amend(:deal, true, 3, 3), :crash, :stay_away(:a_day)]
   check_steps([Step.load(2)] + lower + visit + raise + visit + visit)
+}
+
+test "a reader's showings count across withdrawals, until one isn't undone in time" {
+  visit: List<Step> = [:stay_away(:an_hour), :open_feed, :load(2)]
+  withdraw = Promo.all.map(promo => Step.withdraw(promo))
+  reinstate = Promo.all.map(promo => Step.reinstate(promo))
+  undone = withdraw + visit + [Step.crash] + reinstate + visit
+  next_day = [Step.stay_away(:a_day)]
+  check_steps(undone + next_day + undone + withdraw + next_day + reinstate + visit)
 }

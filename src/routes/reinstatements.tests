@@ -1,9 +1,10 @@
 import json
+import tasks
 import server/scenarios { becomes_true, checkpoint, kill, move_clock, start, wait }
 import ../campaigns { loan }
 import ../offer { Terms }
 import ../samples { day }
-import ../scenes { Bank, refusal, small_bank, with_server }
+import ../scenes { Bank, offer_body, refusal, small_bank, with_server }
 
 with scenarios
 
@@ -173,5 +174,84 @@ test "a reinstatement is followed by a review of the brand" {
     bank.add_daily("reader", 1, [], 0)
     expect not bank.manager.get("/warnings").contains(short) and bank.reinstate(id).status() == 200
     expect becomes_true(5s, () => bank.manager.get("/warnings").contains(short))
+  })
+}
+
+test "managers who reinstate, amend and post at the same time don't get the same room" {
+  with_server(() => {
+    bank = small_bank()
+    open = bank.promise(loan(10, 0, 9))
+    withdrawn = List.filled_by(2, _ => bank.promise(loan(40, 0, 9)))
+    for id in withdrawn { bank.withdraw(id) }
+
+    // Each asks for 40 of the 90 that are left.
+    replies = simulate(only: [], () => {
+      tasks.map_index(4, i => match i {
+        0 | 1 => bank.reinstate(withdrawn[i])
+        2 => bank.amend(open, `{"showings":50}`)
+        else => bank.manager.post("/offers", offer_body(loan(40, 0, 9)))
+      })
+    })
+
+    refused = replies.filter(reply => reply.status() >= 300)
+    expect refused.map(reply => reply.text_at("error")) == ["no_room", "no_room"]
+    expect bank.room_for(loan(1, 0, 9)) == 10
+  })
+}
+
+test "offers that are reinstated at the same time don't both get the brand's last place" {
+  with_server(() => {
+    bank = small_bank()
+    ids = List.filled_by(60, _ => bank.promise(loan(1, 0, 9)))
+    for id in ids[..2] { bank.withdraw(id) }
+    _ = bank.promise(loan(1, 0, 9))
+    replies = simulate(only: [], () => tasks.map_index(2, i => bank.reinstate(ids[i])))
+    expect replies.filter(reply => reply.status() != 200).map(refusal) == ["409 over_quota"]
+  })
+}
+
+test "managers who reinstate one offer while it's being shown both get it, and no count is lost" {
+  with_server(() => {
+    bank = small_bank()
+    id = bank.promise(loan(100, 0, 9))
+    bank.withdraw(id)
+    seen = simulate(only: [], () => {
+      tasks.map_index(4, i => {
+        if i >= 2 { return shows(bank, "reader-{i}", id) }
+        expect bank.reinstate(id).text_at("status") == "running"
+        shows(bank, "reader-{i}", id)
+      })
+    })
+
+    expect seen[0] and seen[1] and bank.delivered(id) == seen.count(is_shown => is_shown)
+  })
+}
+
+test "whatever fails, a retry with the same key reinstates once, and undoes no later withdrawal" {
+  with_server(() => {
+    bank = small_bank()
+    id = bank.promise(loan(100, 0, 9))
+    bank.withdraw(id)
+    retrying = Bank { ..bank, manager: bank.manager.with_header("idempotency-key", "k") }
+    _ = simulate(() => retrying.reinstate(id))
+    first = retrying.reinstate(id)
+    expect first.text_at("status") == "running" and shows(bank, "reader-0", id)
+
+    bank.withdraw(id)
+    expect retrying.reinstate(id).body == first.body and not shows(bank, "reader-1", id)
+    _ = bank.promise(loan(90, 0, 9))
+    expect retrying.reinstate(id).body == first.body
+  })
+}
+
+test "a retry of a reinstatement that changed nothing doesn't undo a later withdrawal" {
+  with_server(() => {
+    bank = small_bank()
+    id = bank.promise(loan(10, 0, 9))
+    retrying = Bank { ..bank, manager: bank.manager.with_header("idempotency-key", "k") }
+    expect retrying.reinstate(id).status() == 200
+    bank.withdraw(id)
+    expect retrying.reinstate(id).status() == 200
+    expect bank.manager.get("/offers/{id}").text_at("status") == "withdrawn"
   })
 }
