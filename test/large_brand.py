@@ -1,5 +1,5 @@
 #!/usr/bin/env python3
-"""Runs the built server with a large brand, as many offers as it may have, amendments and a crash.
+"""Runs the built server with a large brand, all the offers it may have, changes and a crash.
 
 READERS sets the size of the brand. It prints how long each part took.
 """
@@ -164,6 +164,16 @@ def mend_offer(manager, app, shown):
     assert len(record["amendments"]) == 100
 
 
+def undo_withdrawal(manager, app, shown):
+    """Withdraws and reinstates an offer that hasn't started, so that no page changes meanwhile."""
+    offers = call(manager, "GET", "/offers?limit=200")["offers"]
+    was = next(each for each in offers if each["terms"]["partner"] == f"partner-{OFFERS - 2}")
+    path = f"/offers/{was['id']}"
+    assert call(manager, "POST", f"{path}/withdrawal")["status"] == "withdrawn"
+    reinstate = lambda: call(manager, "POST", f"{path}/reinstatement")
+    assert beside_pages(app, shown, "reinstating", reinstate) == was
+
+
 def main():
     server = start()
     try:
@@ -174,6 +184,7 @@ def main():
         )
         shown = fill_brand(manager, app)
         mend_offer(manager, app, shown)
+        undo_withdrawal(manager, app, shown)
         shown = [id for page in shown.values() for id in page]
         print(f"{len(shown)} showings")
         os.system(f"grep -E 'VmHWM|VmRSS' /proc/{server.pid}/status")
