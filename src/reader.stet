@@ -119,7 +119,7 @@ pub fn Reader.count_showing(edit self, offer: Offer, today: Date) {
 // An offer that has closed for good is never shown again, so its showings needn't be kept.
 pub fn Reader.forget_closed(edit self, is_closed: fn(Str) -> Bool) {
   claim every id: Text {
-    is_closed(id) or @days_shown(id) == (old self).days_shown(id)
+    @days_shown(id) == (old self).days_shown(id) or ((old @showings).has(id) and is_closed(id))
   }
 
   @showings.retain((id, _) => not is_closed(id))

@@ -79,9 +79,11 @@ fn start_hour(edit state: State, edit tx: Tx) {
     }
 
     for id in viewer.reinstatable_ids(state) {
+      invariant only_reviews_differ(old state, state, tx.now)
+
       offer = viewer.offer(state, id)
-      if not offer.is_in_time_to_reinstate(tx.now) {
-        state.offers.put(viewer.key(offer.id), viewer.own(Offer { ..offer, stage: :withdrawn }))
+      if offer.stage is :reinstatable(_) and not offer.is_in_time_to_reinstate(tx.now) {
+        viewer.put_offer(edit state, Offer { ..offer, stage: :withdrawn })
       }
     }
 

@@ -19,6 +19,13 @@ pub fn add_routes(edit router: http.Router<Text>) {
 
 // Fails with any refusal but the one for room. An offer that's already open has no other.
 fn check_may_reinstate(offer: Offer, open_offers: [Offer], now: Moment) {
+  claim succeeds
+    == (time.date(now) <= offer.terms.ends and match offer.stage {
+      :open => true
+      :reinstatable(withdrawn_at) => now <= withdrawn_at + 24h and open_offers.size < 60
+      :withdrawn | :ended => false
+    })
+
   if offer.stage is :ended or offer.terms.ends < time.date(now) {
     fail error.conflict("it has ended", code: "ended")
   }
