@@ -49,6 +49,7 @@ A key belongs to one brand. An app is the brand's own backend, which acts for it
 | | `POST /offers` | `{title, body, terms}`, as above. An audience has `all_of`, `any_of` and `none_of`. |
 | | `GET /offers`, `GET /offers/:id` | With `status` and `delivered` |
 | | `POST /offers/:id/withdrawal` | Stops it, and frees its room |
+| | `POST /offers/:id/reinstatement` | Undoes a withdrawal. It has no body, and the reply is the offer. |
 | | `POST /offers/:id/amendments` | Any of `starts`, `ends`, `showings`, `audience` and the two limits. The reply is the offer. |
 | | `GET /offers/:id/amendments` | `{amendments}`, oldest first, each with `at`, `by`, `delivered`, `before` and `after` |
 | | `GET /offers/:id/remedies` | `{showings, ends}`: a promise and a last day, either of which would fit |
@@ -84,6 +85,18 @@ Of the remedies, `showings` is the largest promise that fits on the present term
 0. `ends` is the earliest last day, from the present one on, by which the present promise fits, or
 null if there's none within 180 days. Either is accepted while nothing else has changed. The forecast
 does change with each hour, and with the pages that readers open.
+
+## Undoing a withdrawal
+A reinstated offer is open again, with the id, terms, count, record and pace that it had, and catches
+up like any that's behind. Each reader's earlier showings still count against its limits. An offer
+that's already open gets 200, and nothing changes. Refusals change nothing, and come in this order:
+
+| Refusal | When |
+|---|---|
+| 409 `ended` | Its last day is over. |
+| 409 `too_late` | It was withdrawn over 24 hours ago, or before this route existed. Repeating a withdrawal doesn't restart that time. |
+| 409 `over_quota` | The brand has 60 open offers. |
+| 409 `no_room` | What it still owes doesn't fit. `room` includes what's delivered. One that owes nothing needs no room. |
 
 ## How it decides
 - **Forecast.** Each reader's last one to four whole weeks repeat. The whole forecast shrinks if
@@ -122,7 +135,7 @@ does change with each hour, and with the pages that readers open.
 - **Admission.** Showings flow from offers, through each reader's limits and each day's categories,
   to the places on pages. An offer fits if the maximum flow has all of it, and as much as before
   for each earlier promise, which may move to other readers and days. An amendment is judged the same
-  way, for what the offer would still owe, with its old promise set aside.
+  way, for what the offer would still owe, with its old promise set aside. So is a reinstatement.
 - **Remedies.** Up to nine later days are each judged as an amendment would be. Where readers are
   sampled, a later day can have less room than an earlier one. So `ends` may not be the very earliest,
   and may be null if the promise fits on just a few days, by less than sampling's error.
@@ -155,13 +168,13 @@ does change with each hour, and with the pages that readers open.
   | Half | 1 of 200 | 3 of 1,200 | 5 of 153,179 |
   | Four fifths | 9 of 200 | 14 of 1,200 | 50 of 222,506 |
 
-- **Warnings.** The flow is solved again every hour, and when an offer is accepted, amended or
-  withdrawn.
+- **Warnings.** The flow is solved again every hour, and when an offer is accepted, amended,
+  withdrawn or reinstated.
 
 A brand may have 1,000,000 readers and 60 open offers, which end within 180 days. At those limits,
-with eight segments to a reader, deciding an offer or an amendment took about two seconds, and the
-server used 1.4 GB. Remedies take that long if the promise fits, and up to ten times as long if it
-doesn't. Pages aren't held up meanwhile.
+with eight segments to a reader, deciding an offer, an amendment or a reinstatement took two or three
+seconds, and the server used 1.4 GB. Remedies take that long if the promise fits, and up to ten times
+as long if it doesn't. Pages aren't held up meanwhile.
 
 ## How far it's checked
 The numbers are those of the rules in NOTES.md. Proofs cover the calls that return, and take the
@@ -189,18 +202,22 @@ offers a review finds urgent, and the rest of their order. The line on urgent of
 at `placement.load_page`.
 
 **Proved of every route and job,** and checked again before each change is saved:
-- Only the operator changes brands and keys. Only a brand's managers change its posts, or make, amend
-  and withdraw its offers, and only its app changes its readers (7).
-- An offer is never removed or reopened, and isn't ended before its last day is over.
+- Only the operator changes brands and keys. Only a brand's managers change its posts, or make, amend,
+  withdraw and reinstate its offers, and only its app changes its readers (7).
+- An offer is never removed, and isn't ended before its last day is over.
+- A withdrawn offer is open again only by a manager of its brand (17), within 24 hours of the
+  withdrawal that stopped it, and by its last day. It keeps its terms, count, pace and record, and
+  loses any warning. It's closed for good only once that time is up, and is then never reopened.
 - Its terms change only while it's open, and with a new entry on its record, which has the time, the
   key's label, the count, and the terms before and after. No entry is added otherwise, or is ever
   changed or removed. Its partner and category never change (15).
 - An amendment leaves the offer's count, and every reader, as they were (14).
 - A new offer has an assessment that passed: for its brand and its terms, that day, and beside every
   other open offer, on the terms that those have as it's saved (1). So does an amendment, unless it
-  only lowers the promise or leaves nothing owed (13). An assessment passes only if admission did,
-  given those offers as they were stored. Readers may come or opt out between it and the save, and
-  then it's the review that finds any shortfall.
+  only lowers the promise or leaves nothing owed (13), and a reinstatement, unless the offer owes
+  nothing (16). An assessment passes only if admission did, given those offers as they were stored.
+  Readers may come or opt out between it and the save, and then it's the review that finds any
+  shortfall.
 
 **Proved of an amendment:**
 - If its terms are taken, they have what it names and keep the rest. No day that's over becomes one
@@ -210,6 +227,10 @@ at `placement.load_page`.
 
 These stop short of the handlers. Which amendments are refused and how, the pace on later days, and
 the remedy for `showings` are only tested. So is that a day is found at all, and is the earliest.
+
+**Proved of a reinstatement:** the check that comes before room passes an offer just when its last
+day isn't over, and it's either open, or was withdrawn within 24 hours, isn't closed for good, and
+would be one of at most 60. Which refusal is sent, its `room`, and catching up are only tested.
 
 **Proved of who sees what (7):** a caller's view is of their key's brand, and needs one of the roles
 that its route names. Adding or changing another brand's reader or offer makes no difference to
@@ -236,7 +257,8 @@ review and the store's rules can open a brand's rows.
     has all of it, and no such plan has more for it than the room that admission found.
 - Before any change is saved, the store's rules check each showing that it counts against rules 2
   to 5 again, and against the offer's audience and dates. They check that a visit's pages keep their
-  offers, and that it doesn't end early (5). These aren't proved of every route.
+  offers, and that it doesn't end early (5), and that a reader's showings of an offer are kept while
+  it's open or could be reinstated (3). These aren't proved of every route.
 
 **Only tested:**
 - The forecast's pages, its sampling, and which offers it finds for each reader. Drawn histories
@@ -250,7 +272,8 @@ review and the store's rules can open a brand's rows.
   are delivered if one's days and readers are among the other's, and a long and a short one lose the
   same share to opt-outs. A test fails if over 2 of the 200 brands above break a promise at half of
   the room, or over 14 at four fifths, or if they miss over 10 or 80 showings.
-- The routes as a whole. Drawn visits, reloads, opt-outs, amendments and crashes are compared with a
-  plain model of one reader. Other tests have callers who race, and retries after crashes.
+- The routes as a whole. Drawn visits, reloads, opt-outs, amendments, withdrawals, reinstatements and
+  crashes are compared with a plain model of one reader. Other tests have callers who race, and
+  retries after crashes.
 - That every route refuses other brands and the wrong role, and that lists, warnings and `room`
   don't depend on what another brand has done (7).
