@@ -178,7 +178,8 @@ as long if it doesn't. Pages aren't held up meanwhile.
 
 ## How far it's checked
 The numbers are those of the rules in NOTES.md. Proofs cover the calls that return, and take the
-store's library at its word.
+store's library at its word. They begin with a caller who's known: telling from a token which key it
+is, or that it's the operator's, is only tested.
 
 **Proved of each page,** from the stored reader and offers to the reply and the rows that are saved:
 - No page, new or reloaded, has an offer that the reader opted out of (2), one outside its audience
@@ -190,11 +191,11 @@ store's library at its word.
 - A page with posts leaves neither place empty while an offer could go there. On a new page, that's
   one that pacing calls for and these rules allow, and on a reload, one of its own that's still
   meant for the reader. On an offer's last day, pacing calls for all that it owes.
-- An offer that the latest review found urgent never loses its place on a new page to one that it
-  didn't (11).
+- On a new page, a showing that the latest review found urgent never loses its place to one that
+  isn't urgent (11).
 - A page is refused only if it's out of turn, or its visit isn't the reader's latest.
-- Every page that's sent keeps the visit going. A reader who comes back within 30 minutes keeps
-  that visit and its pages, and one who comes later begins another (5).
+- Opening the feed within 30 minutes of the last look keeps the visit and its pages, and opening it
+  later begins another (5). Loading a page of the latest visit keeps it going, however late that is.
 
 These stop at `serve_page` and `Reader.start_visit`. That the handlers pass them the request's reader
 and time, and send their answers, is only tested. So are a page's posts and its offers' text, which
@@ -212,39 +213,45 @@ at `placement.load_page`.
   key's label, the count, and the terms before and after. No entry is added otherwise, or is ever
   changed or removed. Its partner and category never change (15).
 - An amendment leaves the offer's count, and every reader, as they were (14).
-- A new offer has an assessment that passed: for its brand and its terms, that day, and beside every
-  other open offer, on the terms that those have as it's saved (1). So does an amendment, unless it
-  only lowers the promise or leaves nothing owed (13), and a reinstatement, unless the offer owes
-  nothing (16). An assessment passes only if admission did, given those offers as they were stored.
-  Readers may come or opt out between it and the save, and then it's the review that finds any
-  shortfall.
+- A new offer is saved only if admission passed it that day, beside all of the brand's other open
+  offers, on the terms that they still have (1). So is an amendment, unless it only lowers the
+  promise or leaves nothing owed (13), and a reinstatement, unless the offer owes nothing (16). What
+  passing means is under "Checked on every call". Readers may come or opt out before the save, and
+  then it's the review that finds any shortfall.
 
 **Proved of an amendment:**
-- If its terms are taken, they have what it names and keep the rest. No day that's over becomes one
-  of the offer's days, or stops being one.
-- On that day, until a review, a running offer is due a day's share of what it still owes, rounded up.
-- A later last day is given as a remedy only if an amendment to it passes its assessment.
+- It sets the terms that it names, and keeps the rest. No day that's over becomes one of the offer's
+  days, or stops being one.
+- On its day, until a review, a running offer is due a day's share of what it still owes, rounded up.
+- A later last day is given as a remedy only if admission passes the offer with that day.
 
 These stop short of the handlers. Which amendments are refused and how, the pace on later days, and
 the remedy for `showings` are only tested. So is that a day is found at all, and is the earliest.
 
-**Proved of a reinstatement:** the check that comes before room passes an offer just when its last
-day isn't over, and it's either open, or was withdrawn within 24 hours, isn't closed for good, and
-would be one of at most 60. Which refusal is sent, its `room`, and catching up are only tested.
+**Proved of a reinstatement:** apart from room, it's allowed just when the offer's last day isn't
+over, and either:
+- The offer is already open.
+- It was withdrawn within 24 hours, isn't closed for good, and the brand has fewer than 60 open.
+
+This stops short of the handler too, so that the route keeps a brand to 60 is only tested. So are
+which refusal is sent, its `room`, and catching up.
 
 **Proved of who sees what (7):** a caller's view is of their key's brand, and needs one of the roles
 that its route names. Adding or changing another brand's reader or offer makes no difference to
 looking one up by id, or to how that's refused. The compiler checks that only such a view, the hourly
 review and the store's rules can open a brand's rows.
 
-**Proved of the forecast:**
+**Proved of the forecast,** where turnout is the share of past use that's expected to come again:
 - An offer's turnout is never above the brand's, or above 100%.
+- An audience with no pages in the last week has a turnout of 0, provided that the brand's is at
+  least 1%, and that one of the brand's readers came on two days in the last four weeks.
 - At a turnout of 0, a new offer has no room, and a review finds an open one short by all that it
-  owes (9). An audience with no pages in the last week has that turnout, in a brand that has one and
-  where anyone came on two days. Adding up an audience's pages, passing that turnout to its offers,
-  and saving and listing the warning are only tested.
-- A forecast reader's limits are the offer's own, less their showings so far, and only on its dates.
-  One who's over a lowered limit has nothing left of it (3).
+  owes (9).
+- The forecast allows a reader an offer only on its dates, and only for what their showings so far
+  leave of its limits. One who's over a lowered limit has nothing left of it (3).
+
+Adding up an audience's pages, passing its turnout to its offers, and saving and listing the warning
+are only tested.
 
 **Checked on every call:**
 - The flow solver isn't proved, so admission checks its answers, and saves nothing if one is wrong
@@ -255,6 +262,10 @@ review and the store's rules can open a brand's rows.
     If they could all be kept, they still are.
   - If the earlier promises can all be kept, an offer is refused only when no plan that keeps them
     has all of it, and no such plan has more for it than the room that admission found.
+
+  Where readers are sampled, all of that holds only for the sample, which is chosen again for each
+  offer. So an offer can pass and still take pages from an earlier promise (1, 13, 16). REVIEWS.md
+  has a case in which two rivals were promised a third more than their readers' pages.
 - Before any change is saved, the store's rules check each showing that it counts against rules 2
   to 5 again, and against the offer's audience and dates. They check that a visit's pages keep their
   offers, and that it doesn't end early (5), and that a reader's showings of an offer are kept while
@@ -267,7 +278,8 @@ review and the store's rules can open a brand's rows.
   just its pages, and that sampling adds none to an offer's own room (10).
 - That real pages could hold a plan, that all of the `room` can be had, and that it's right when an
   earlier promise is already short. That there's a warning just when promises can't all be kept.
-  These are compared with brute force on small cases.
+  These are compared with brute force on small cases. A warning's `likely_short_by` can still be far
+  out, as REVIEWS.md shows.
 - That pacing delivers what was promised (11), and shares a shortfall (12). Of two drawn offers, both
   are delivered if one's days and readers are among the other's, and a long and a short one lose the
   same share to opt-outs. A test fails if over 2 of the 200 brands above break a promise at half of
