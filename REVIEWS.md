@@ -71,3 +71,69 @@ These follow from README.md, NOTES.md or the ticket, or aren't ruled out, but co
 - **The limits that the owner has settled are as README.md gives them.** There was room for 1,876
   where 700 pages will come, which was accepted with no warning, and for 10,800 where 2,800 will. The
   offer of 80 whose readers come just as forecast gets 66.
+
+## 2027-01-09, a second look, of commit afdd03b
+Three more bugs, numbered on from those above, with the same conventions. The code is the same.
+
+**Tried on the built server:** data saved by the builds of 5cec891 and 0aedd2c; reader ids that look
+like routes or escapes; a retried request for a key; a list of 200 of the largest offers, and pages
+among 60 of them; eight drawn brands with 50 to 60 tight offers each, whose rooms and some remedies
+were then sent back; and 1,000,000 readers with 84 visits each, with eight offers sent at once while another
+brand loaded pages, and then a restart. **On a simulated clock:** several categories on the same
+pages, readers who come late, and readers who come on random days and at random hours. All of that
+went as it should, but for what follows.
+
+### Bugs
+**4. Rivals fall short because two other categories take both of a page's places.**
+- Input: 100 readers. Six offers to everyone run on day 0 alone: four in `loans` of 20 showings each,
+  one in `travel` of 60, and one in `shops` of 60. All are accepted. Every reader comes as forecast.
+- Right: all six are delivered, as with a loan on 80 pages, beside travel on 40 and shops on 40, and
+  travel and shops together on the other 20. Those two could plainly have used other readers (rule
+  11). It's neither of README.md's exceptions, since the audiences and dates are all the same, and
+  no limit per reader is reached.
+- Got: 15 for each loan, which is a quarter short, and 60 each for the others. Forty pages had no
+  loan, and twenty had an empty place. There was no warning before the readers came.
+- It needn't be nearly sold out. Ten loans of 8, with 40 each for travel and shops, take 160 of the
+  200 places, and the loans got 68 of their 80. That run with readers spread over ten hours gave 70.
+- Longer offers lose too. On days 0 to 9, five loans of 200, with 500 each for travel and shops, got
+  194 each.
+
+**5. When readers come an hour late, an offer on its last day loses its pages to one that can wait.**
+- Input: 100 readers. A is 800 showings on days 0 to 9, and B is 100 on day 0 alone, both to everyone
+  in `loans`. On day 0 every reader comes at 10:01, and not at 09:00, as when the clocks go back. On
+  the other days they come at 09:01.
+- Right: B gets 100 and A 800, as they do when the readers are on time. No visit is missing. B has
+  no later day, so README.md makes it urgent, while A has 900 pages to come for its 800 (rule 11, and
+  "Who gives way?" in NOTES.md).
+- Got: A took 80 of day 0's pages, and B ended with 20 of its 100. A hundred of the later pages went
+  unused. The only warning came at 10:00, and said that B would get none.
+- With 850 for A and 50 for B, B got 15. It also shows when each reader comes once a day, at a random
+  hour from 08:00 to 19:00. In one of five draws, B got 93 of 100, and A all of its 800.
+
+**6. Sampling can lose a whole audience, whose offer is then used up in a day.**
+- Input: 25 regions have 1,000 readers each, of whom 50 are also `savers`. They come at 20:00. All
+  offers run on days 0 to 89, and are posted before 20:00 on day 0.
+  1. Post A: 900 showings to savers, in `loans`. There's room for 112,500.
+  2. Post 55 offers of one showing each: one to each region in `shops`, and 30 to everyone in `travel`.
+  3. Read the warnings and A's remedies, and amend A to 901. Then have each saver open a page.
+- Right: no warning, 200 for the amendment, and 10 showings of A on day 0. It needs under 1% of its
+  1,250 readers' pages, and "an offer with room to spare keeps its even pace" (NOTES.md).
+- Got: A is warned of as short by all 900, and both remedies are null. The amendment gets `no_room`
+  with room 0, and so does a new offer of one showing to savers. Then A was shown 900 times on day 0,
+  which leaves nothing for its other 89 days.
+- The room for savers was 112,500 with 44 offers open, and 0 with 47.
+- The owner accepted that with 60 long offers an audience "may keep only one or two readers, and lose
+  a third of its room or more". I count this as a bug since it loses all of its room, and README.md
+  doesn't say that sampling can upset an offer's pace.
+
+### For the owner to decide
+- **An import counts pages that the feed would call reloads.** 100 readers were imported with three
+  visits a day, ten minutes apart, of one page each. An offer of 300 for today was accepted with no
+  warning. They each opened the feed three times within half an hour, and it got 100. Should an
+  import join visits that are within 30 minutes, or README.md tell the app to?
+- **Days without data count as days when nobody came, and count twice.** 100 daily readers were
+  imported from an export that stopped three days short. There was room for 448 of next week's 700
+  pages, and 1,600 of the next four weeks' 2,800. Those days repeat empty, and also shrink the rest.
+- **Readers who vary their hour raise false warnings on an offer's last day.** In the draws of bug 5,
+  every reader came, but B's warning rose to between 23 and 30 of its 100 showings. It was delivered
+  in full in four of the five.
