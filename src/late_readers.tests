@@ -1,6 +1,10 @@
 // Campaigns whose readers don't come at their usual hour.
+import time { Hour }
 import server/scenarios { wait }
 import ./amended_campaigns { play, with_brand }
+import ./campaigns { Brand, Habit, daily, loan }
+import ./offer { Terms }
+import ./samples { at }
 import ./scenes { Bank }
 
 // Plays a day on which the readers all come at a minute past this hour.
@@ -36,4 +40,78 @@ test "a three-day offer is delivered, though the readers come late on its last" 
     _ = play(bank, 7, long)
     expect bank.delivered(long) == 800
   })
+}
+
+// Five daily readers, with the hour that they usually come and the one that they do on day 2.
+data Group { usual: Hour, actual: Hour }
+
+// The readers come as usual on days 0 and 1, but are shown nothing.
+fn brand_of(groups: [Group]) -> Brand {
+  var brand = Brand {}
+  for group in groups {
+    brand.add_regulars(5, "savers", Habit { ..daily, hour: group.usual })
+  }
+
+  for position, habit in brand.habits {
+    for number in 0..2 {
+      brand.readers[position].usage.record(at(number, habit.hour), 1)
+    }
+  }
+
+  brand
+}
+
+// Plays day 2, with a review at every hour.
+fn Brand.play_odd_day(edit self, groups: [Group]) {
+  for hour in 0..24 {
+    @review(at(2, hour))
+    for reader in 0..@readers.size {
+      if groups[reader / 5].actual == hour { @visit(reader, 1, at(2, hour) + 1m) }
+    }
+  }
+}
+
+type OfADay = Int where 1 <= it <= 20
+type OfAWeek = Int where 1 <= it <= 140
+type DaysBefore = Int where 0 <= it <= 2
+
+// The long offers have had no showings, so they may be far behind, but the week after day 2 has
+// room for all of them. One may compete, or two may want both of a page's places.
+test "an offer on its last day loses no page to those that can wait, whenever the readers come" (
+  groups: [Group; 4],
+  long: OfAWeek,
+  is_rival: Bool,
+  short: OfADay,
+  days_before: DaysBefore,
+) {
+  var brand = brand_of(groups)
+  for category in if is_rival { ["loans"][..] } else { ["shops", "travel"][..] } {
+    brand.promise(Terms { ..loan(long, 0, 9), category })
+  }
+
+  brand.promise(loan(short, 2 - days_before, 2))
+  brand.play_odd_day(groups)
+  expect brand.offers.last()?.owed() == 0
+}
+
+// The long offer needs all of the later pages, and whatever the short one leaves of day 2's.
+test "it leaves a long offer the pages that can't wait, whenever the readers come" (
+  groups: [Group; 4],
+  short: OfADay,
+) {
+  var brand = brand_of(groups)
+  brand.promise(loan(160 - short, 2, 9))
+  brand.promise(loan(short, 2, 2))
+  brand.play_odd_day(groups)
+  expect brand.delivered() == [20 - short, short]
+}
+
+test "when the pages are too few, late readers are shared with a long offer that's short too" {
+  groups = List.filled(20, Group { usual: 9, actual: 10 })
+  var brand = brand_of(groups)
+  brand.promise(loan(720, 2, 9))
+  brand.promise(loan(80, 2, 2))
+  for edit reader in brand.readers[50..] { reader.opt_outs.everything = true }
+  brand.play_odd_day(groups)
+  expect brand.delivered().sum() == 50 and brand.delivered().all(count => count >= 20)
 }
