@@ -29,6 +29,8 @@ None.
 16. Reinstating an offer never takes from another promise what the forecast had for it, even when
     managers act at the same moment.
 17. A withdrawn offer is on no page until a manager of its brand reinstates it.
+18. An offer on its last day never loses a page to one that can plainly wait, whatever the hour that
+    readers come.
 
 Rules 2 to 4 hold however urgent an offer is. Rule 3 counts the showings from before a withdrawal.
 

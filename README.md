@@ -145,11 +145,14 @@ that's already open gets 200, and nothing changes. Refusals change nothing, and 
   1. **Urgent:** those with showings that the later days can't give, to them alone or to them and
      their rivals. The one with the fewest of today's chances to spare goes first, since the others
      can use other readers. Then it's the furthest behind, counting today.
-  2. **At risk:** those that can't wait if the later days are a fifth quieter. Any that has just
+  2. **Can't wait:** those on their last day, and those that the forecast leaves short, for as many
+     showings as that. So they have the pages of readers who come late, or weren't expected. The
+     furthest behind goes first, counting today.
+  3. **At risk:** those that can't wait if the later days are a fifth quieter. Any that has just
      had its urgent showings goes first, and then the furthest behind.
-  3. **The rest,** furthest behind first.
+  4. **The rest,** furthest behind first.
 - **Too few visits.** Rivals are each urgent only as far as the same share of their promises, and
-  at risk beyond it. Among them the furthest behind goes first, unless other readers would do for it.
+  can't wait beyond it. Among them the furthest behind goes first, unless other readers would do for it.
   - Until a review has warned of a fall, urgent rivals lose the same number of showings, and not
     the same share. Later hours or days even that out, if there are any. Offers of 75 and 25 for one
     day got 55 and 5, when 60 of 100 readers came, all in one hour.
@@ -192,15 +195,16 @@ is, or that it's the operator's, is only tested.
   one that pacing calls for and these rules allow, and on a reload, one of its own that's still
   meant for the reader. On an offer's last day, pacing calls for all that it owes.
 - On a new page, a showing that the latest review found urgent never loses its place to one that
-  isn't urgent (11).
+  isn't urgent. An offer on its last day loses its place only to another on its last day, or to a
+  showing that the latest review found can't wait (11, 18).
 - A page is refused only if it's out of turn, or its visit isn't the reader's latest.
 - Opening the feed within 30 minutes of the last look keeps the visit and its pages, and opening it
   later begins another (5). Loading a page of the latest visit keeps it going, however late that is.
 
 These stop at `serve_page` and `Reader.start_visit`. That the handlers pass them the request's reader
 and time, and send their answers, is only tested. So are a page's posts and its offers' text, which
-offers a review finds urgent, and the rest of their order. The line on urgent offers stops sooner,
-at `placement.load_page`.
+showings a review finds urgent or unable to wait, and the rest of their order. The line on urgent
+offers and last days stops sooner, at `placement.load_page`.
 
 **Proved of every route and job,** and checked again before each change is saved:
 - Only the operator changes brands and keys. Only a brand's managers change its posts, or make, amend,
@@ -282,7 +286,8 @@ are only tested.
   out, as REVIEWS.md shows.
 - That pacing delivers what was promised (11), and shares a shortfall (12). Of two drawn offers, both
   are delivered if one's days and readers are among the other's, and a long and a short one lose the
-  same share to opt-outs. A test fails if over 2 of the 200 brands above break a promise at half of
+  same share to opt-outs. An offer on its last day is delivered beside ones that can wait, at whatever
+  hours the readers are drawn to come. A test fails if over 2 of the 200 brands above break a promise at half of
   the room, or over 14 at four fifths, or if they miss over 10 or 80 showings.
 - The routes as a whole. Drawn visits, reloads, opt-outs, amendments, withdrawals, reinstatements and
   crashes are compared with a plain model of one reader. Other tests have callers who race, and

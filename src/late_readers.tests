@@ -115,3 +115,13 @@ test "when the pages are too few, late readers are shared with a long offer that
   brand.play_odd_day(groups)
   expect brand.delivered().sum() == 50 and brand.delivered().all(count => count >= 20)
 }
+
+test "an offer that's short only by its limit per reader gives way, since its readers will be back" {
+  groups = List.filled(4, Group { usual: 9, actual: 10 })
+  var brand = brand_of(groups)
+  brand.promise(Terms { ..loan(20, 0, 9), max_per_reader: 1 })
+  brand.promise(loan(15, 2, 2))
+  for edit reader in brand.readers[15..] { reader.opt_outs.everything = true }
+  brand.play_odd_day(groups)
+  expect brand.delivered() == [0, 15]
+}

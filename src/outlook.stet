@@ -13,6 +13,20 @@ fn reaches(cohorts: [Cohort], offer_count: Size) -> List<Size> {
   totals
 }
 
+// What each offer wants beyond all that its limit per reader allows the forecast's readers. More of
+// their pages wouldn't help with that.
+fn beyond_limits(cohorts: [Cohort], wanted: [Size]) -> List<Size> {
+  var allowed = List.filled(wanted.size, Size(0))
+  for cohort in cohorts {
+    for total in cohort.allowances { allowed[total.offer] += cohort.readers * total.limit }
+  }
+
+  // With no readers forecast, any who come are new to the offer.
+  List.filled_by(wanted.size, offer => {
+    if allowed[offer] == 0 { 0 } else { max(wanted[offer] - allowed[offer], 0) }
+  })
+}
+
 // What an offer wants and can't have. `own` is beyond its reach in any case. `shared` is what it
 // and its `rivals` lack between them, and `share` is its part of that.
 data Gap { reach: Size, own: Size, shared: Size = 0, share: Size = 0, rivals: List<Size> = [] }
@@ -140,6 +154,7 @@ pub fn outlooks(forecast: Forecast, offers: [Offer], now: Moment) -> List<Outloo
   fair = fair_shares(forecast, offers, wanted, overall)
   chances = reaches(on_days(forecast.cohorts, days_ahead => days_ahead == 0), offers.size)
   urgency = urgencies(fair, chances, overall, gaps(after_today, offers, fair))
+  out_of_bounds = beyond_limits(forecast.cohorts, wanted)
 
   List.filled_by(offers.size, position => {
     (offer, gap) = (offers[position], overall[position])
@@ -157,12 +172,14 @@ pub fn outlooks(forecast: Forecast, offers: [Offer], now: Moment) -> List<Outloo
     Urgency { least, to_be_sure } = urgency[position]
     served_at = count_after(forecast, offers, position, fair[position], least)
     sure_at = count_after(forecast, offers, position, fair[position], to_be_sure)
+    no_use_today = fair[position] - least + out_of_bounds[position]
     Outlook {
       made_at: now,
       shortfall: if short_by > 0 { shortfall } else { none },
       needed_by_tonight: max(offer.terms.showings - can_wait, sure_at),
       pressure: if gap.reach > 0 { wanted[position] * 1_000 / gap.reach } else { 0 },
       urgent_until: if least > 0 { served_at } else { 0 },
+      cannot_wait_until: offer.terms.showings - forecast.expected_from(position, no_use_today),
       chances_today: forecast.expected_from(position, chances[position]),
     }
   })

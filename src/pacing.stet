@@ -42,8 +42,8 @@ fn lag(offer: Offer, today: Date) -> Size {
   max(due - offer.delivered, 0) * 1_000_000_000 / offer.terms.showings
 }
 
-// What's undelivered of all that's due by tonight, in billionths of that. Urgent offers count today
-// too, since one that has only today is never behind until it's too late.
+// What's undelivered of all that's due by tonight, in billionths of that. Offers that can't wait
+// count today too, since one that has only today is never behind until it's too late.
 fn lag_tonight(offer: Offer, today: Date) -> Size {
   due = due_by_tonight(offer, today)
   if offer.delivered >= due { 0 } else { (due - offer.delivered) * 1_000_000_000 / due }
@@ -57,20 +57,24 @@ pub fn wanting(open: [Offer], today: Date) -> List<Offer> {
   open.filter(offer => offer.delivered < target(offer, today))
 }
 
-// An urgent offer can't wait for later days. One that's at risk could, but only if they brought
-// nearly all that's forecast. One that has just had its urgent showings is more at risk, since it
-// may be short, or have had the wrong readers for its limits.
-type Need = urgent | still_at_risk | at_risk | can_wait
+// An urgent offer can't wait for later days, and the forecast has pages for it today. The next kind
+// can't wait either, and takes any others that turn up. One that's at risk could wait, but only if
+// the later days brought nearly all that's forecast. One that has just had its urgent showings is
+// more at risk, since it may have had the wrong readers for its limits.
+type Need = urgent | cannot_wait | still_at_risk | at_risk | can_wait
 
-fn need_of(offer: Offer) -> Need {
+fn need_of(offer: Offer, today: Date) -> Need {
+  if offer.delivered < (offer.outlook?.urgent_until else 0) { return :urgent }
+  if today >= offer.terms.ends { return :cannot_wait }
+
   outlook = offer.outlook else return :can_wait
-  if offer.delivered < outlook.urgent_until { return :urgent }
+  if offer.delivered < outlook.cannot_wait_until { return :cannot_wait }
   if offer.delivered >= outlook.needed_by_tonight { return :can_wait }
   if outlook.urgent_until > 0 { :still_at_risk } else { :at_risk }
 }
 
-fn chances_if_urgent(offer: Offer) -> Size? {
-  if need_of(offer) is :urgent { offer.outlook?.chances_today } else { none }
+fn chances_if_urgent(offer: Offer, today: Date) -> Size? {
+  if need_of(offer, today) is :urgent { offer.outlook?.chances_today } else { none }
 }
 
 // How many of today's chances an urgent offer can pass up, and still be served by other readers.
@@ -78,23 +82,30 @@ fn chances_if_urgent(offer: Offer) -> Size? {
 //
 // `narrowest` is the fewest chances of any urgent offer that wants this page. An offer that's short
 // has none to spare while it needs some of those, or small rivals would bear all of a shortfall.
-fn chances_to_spare(offer: Offer, narrowest: Size) -> Int {
+fn chances_to_spare(offer: Offer, narrowest: Size, today: Date) -> Int {
   outlook = offer.outlook else return 0
-  if need_of(offer) is not :urgent { return 0 }
+  if need_of(offer, today) is not :urgent { return 0 }
 
   spare = outlook.chances_today - (outlook.urgent_until - offer.delivered)
   if outlook.shortfall is not none and spare < narrowest { 0 } else { spare }
 }
 
-// Whether the latest review found that the offer's showing of this number can't wait.
-pub spec fn is_urgent(offer: Offer, showing: Int) -> Bool {
-  offer.outlook is some(outlook) and showing <= outlook.urgent_until
+// How pressing the offer's showing of this number is. It's 2 if the latest review found it urgent,
+// and otherwise 1 if there's no later day, or the review found that those can't make it up.
+pub spec fn haste(offer: Offer, showing: Int, today: Date) -> Int {
+  if showing <= (offer.outlook?.urgent_until else 0) {
+    2
+  } else if offer.terms.ends <= today or showing <= (offer.outlook?.cannot_wait_until else 0) {
+    1
+  } else {
+    0
+  }
 }
 
-pub spec fn urgent_come_first(offers: [Offer]) -> Bool {
+pub spec fn pressing_come_first(offers: [Offer], today: Date) -> Bool {
   every later, offer in offers {
     every i in 0..later {
-      is_urgent(offers[i], offers[i].delivered + 1) or not is_urgent(offer, offer.delivered + 1)
+      haste(offers[i], offers[i].delivered + 1, today) >= haste(offer, offer.delivered + 1, today)
     }
   }
 }
@@ -105,15 +116,21 @@ pub spec fn urgent_come_first(offers: [Offer]) -> Bool {
 pub fn ranked(candidates: [Offer], today: Date) -> List<Offer> {
   claim every offer in result { candidates.has(offer) }
   claim every offer in candidates { result.has(offer) }
-  claim urgent_come_first(result)
+  claim pressing_come_first(result, today)
 
-  narrowest = candidates.filter_map(offer => chances_if_urgent(offer)).min() else 0
+  narrowest = candidates.filter_map(offer => chances_if_urgent(offer, today)).min() else 0
   candidates.sorted_by(offer => {
-    behind = if need_of(offer) is :urgent { lag_tonight(offer, today) } else { lag(offer, today) }
+    need = need_of(offer, today)
+    behind = if need is :urgent | :cannot_wait {
+      lag_tonight(offer, today)
+    } else {
+      lag(offer, today)
+    }
+
     is_ahead = offer.delivered >= due_by_tonight(offer, today)
     (
-      Int(need_of(offer)),
-      chances_to_spare(offer, narrowest),
+      Int(need),
+      chances_to_spare(offer, narrowest, today),
       -behind,
       is_ahead,
       -(offer.outlook?.pressure else 0),

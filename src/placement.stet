@@ -1,7 +1,7 @@
 // Decides which offers go on a page, and counts their showings.
 import time { Date }
 import ./offer { Offer, Terms, is_same_but_for_count }
-import ./pacing { is_urgent, urgent_come_first }
+import ./pacing { haste, pressing_come_first }
 import ./reader { Reader, times_on }
 
 pub const places_per_page = 2
@@ -27,13 +27,14 @@ spec fn takes_place_of(shown: Offer, offer: Offer) -> Bool {
   shown.id == offer.id or shown.terms.category == offer.terms.category
 }
 
-// Whether each place that the offer could have had is held by an urgent showing. `uncounted` is 1
-// until the page's showings have been counted, and then 0.
-spec fn yields_only_to_urgent(offer: Offer, page: [Offer], uncounted: Int) -> Bool {
+// Whether each place that the offer could have had is held by a showing that's at least as
+// pressing. `uncounted` is 1 until the page's showings have been counted, and then 0.
+spec fn yields_only_to_pressing(offer: Offer, page: [Offer], uncounted: Int, today: Date) -> Bool {
+  own = haste(offer, offer.delivered + 1, today)
   page.size >= 1
-    and is_urgent(page[0], page[0].delivered + uncounted)
+    and haste(page[0], page[0].delivered + uncounted, today) >= own
     and (takes_place_of(page[0], offer)
-      or (page.size == 2 and is_urgent(page[1], page[1].delivered + uncounted)))
+      or (page.size == 2 and haste(page[1], page[1].delivered + uncounted, today) >= own))
 }
 
 // Loads the page at `index` of the reader's visit, and returns its offers with their new counts.
@@ -100,12 +101,11 @@ pub fn load_page(
     }
   }
 
-  // An offer that can't wait for a later day never loses its place to one that can.
+  // An offer that can't wait for a later day never loses its place to one that can, nor an urgent
+  // one to one that isn't.
   claim if not is_reload {
     every offer in open {
-      if is_due_for(old reader, offer, today) and is_urgent(offer, offer.delivered + 1) {
-        yields_only_to_urgent(offer, result, 0)
-      }
+      if is_due_for(old reader, offer, today) { yields_only_to_pressing(offer, result, 0, today) }
     }
   }
 
@@ -144,8 +144,8 @@ pub fn load_page(
   candidates = pacing.wanting(open, day).filter(offer => reader.may_be_shown(offer, day))
   chosen = pick(pacing.ranked(candidates, day))
   prove every offer in open {
-    if is_due_for(old reader, offer, today) and is_urgent(offer, offer.delivered + 1) {
-      candidates.has(offer) and yields_only_to_urgent(offer, chosen, 1)
+    if is_due_for(old reader, offer, today) {
+      candidates.has(offer) and yields_only_to_pressing(offer, chosen, 1, today)
     }
   }
 
@@ -203,9 +203,9 @@ fn pick(candidates: [Offer]) -> List<Offer> {
     result[0].id != result[1].id and result[0].terms.category != result[1].terms.category
   }
 
-  claim if urgent_come_first(candidates) {
-    every offer in candidates {
-      if is_urgent(offer, offer.delivered + 1) { yields_only_to_urgent(offer, result, 1) }
+  claim every today: Date {
+    if pressing_come_first(candidates, today) {
+      every offer in candidates { yields_only_to_pressing(offer, result, 1, today) }
     }
   }
 
