@@ -70,3 +70,26 @@ test "rivals that are short may each press for just the same share of their prom
   expect urgent([between(-1, 0, 300, delivered: 100), between(0, 0, 100)]) == "150/100 50/100"
   expect urgent([between(-1, 0, 300, delivered: 290), between(0, 0, 200)]) == "0/100 100/100"
 }
+
+fn warnings(brand: campaigns.Brand) -> List<Int> {
+  brand.offers.map(offer => Int(offer.outlook?.shortfall?.showings else 0))
+}
+
+test "a club's shortfall isn't put down to a wide rival that has lost one reader" {
+  var brand = campaigns.Brand {}
+  brand.add_regulars(100, "club", campaigns.daily)
+  brand.add_regulars(1_000, "others", campaigns.daily)
+  brand.promise(campaigns.loan(10_000, 1, 10))
+  for _ in 0..2 { brand.promise(campaigns.loan(500, 1, 10, ["club"])) }
+
+  for edit reader in brand.readers[..50] { reader.opt_outs.everything = true }
+  brand.review(at(0, 0))
+  expect warnings(brand) == [0, 250, 250]
+
+  brand.readers[100].opt_outs.everything = true
+  brand.review(at(0, 1))
+  expect warnings(brand) == [10, 250, 250]
+
+  brand.play(0, 10)
+  expect brand.delivered() == [9_990, 250, 250]
+}
