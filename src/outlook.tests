@@ -1,4 +1,6 @@
 import ./campaigns
+import ./names { Name }
+import ./offer { Terms }
 import ./samples { at, forecast_of, loan_for, reader_with }
 import ./small_worlds { World }
 
@@ -41,6 +43,55 @@ test "there's a warning just when no way of filling the pages keeps every promis
   can_keep_all =
     world.outcomes().any(counts => [0, 1, 2].all(i => counts[i] >= world.offers[i].showings))
   expect found.all(outlook => outlook.shortfall is none) == can_keep_all
+}
+
+test "some way of filling the pages gives each offer all that its warning leaves it" (
+  world: World,
+) {
+  offers = world.real_offers()
+  found = outlooks(forecast_of(world.real_readers(), offers, at(0, 0)), offers, at(0, 0))
+  left = List.filled_by(3, i => offers[i].owed() - (found[i].shortfall?.showings else 0))
+  expect world.outcomes().any(counts => [0, 1, 2].all(i => counts[i] >= left[i]))
+}
+
+type Members = Int where 1 <= it <= 30
+type Percent = Int where 1 <= it <= 100
+type Soon = Int where 0 <= it <= 3
+
+// An offer to some of four clubs, or else to everyone, for a share of the room that it has alone.
+data Wish { clubs: [Bool; 4], first: Soon, more_days: Soon, category: Soon?, share: Percent }
+
+fn Wish.terms(self) -> Terms {
+  clubs = [0, 1, 2, 3].filter(club => @clubs[club]).map(club => Name("club-{club}"))
+  terms = campaigns.loan(1, @first, @first + @more_days, clubs)
+  if @category is some(number) { Terms { ..terms, category: "category-{number}" } } else { terms }
+}
+
+test "any offers are warned of all that they'd lack between them with the feed to themselves" (
+  clubs: [Members; 4],
+  wishes: [Wish; 5],
+) {
+  var brand = campaigns.Brand {}
+  for club, members in clubs { brand.add_regulars(members, "club-{club}", campaigns.daily) }
+  brand.offers = List.filled_by(wishes.size, position => {
+    (terms, share) = (wishes[position].terms(), wishes[position].share)
+    showings = (brand.room_for(terms) * share).ceil_div(100)
+    Offer { id: "{position}", terms: Terms { ..terms, showings } }
+  })
+
+  brand.review(at(0, 0))
+  cohorts = forecast_of(brand.readers, brand.offers, at(0, 0)).cohorts
+  for group in 1..32 {
+    members = [0, 1, 2, 3, 4].filter(offer => ((group >> offer) & 1) == 1)
+    wanted: List<Size> =
+      List.filled_by(5, offer => if members.has(offer) { brand.offers[offer].owed() } else { 0 })
+    lacking = wanted.sum() - allocate(cohorts, brand.offers, wanted).totals(5).sum()
+    warned = members.sum(offer => warnings(brand)[offer])
+    expect warned >= lacking
+
+    // All five are warned of no more than that, apart from rounding.
+    if members.size == 5 { expect warned < lacking + 5 }
+  }
 }
 
 // The count that each offer is urgent until, and its chances, on day 0 with 100 daily readers.
