@@ -31,6 +31,7 @@ None.
 17. A withdrawn offer is on no page until a manager of its brand reinstates it.
 18. An offer on its last day never loses a page to one that can plainly wait, whatever the hour that
     readers come.
+19. Warnings never tell offers that they can have more between them than the forecast has for them.
 
 Rules 2 to 4 hold however urgent an offer is. Rule 3 counts the showings from before a withdrawal.
 
@@ -63,8 +64,9 @@ The rest:
   it, if any. Today counts only for the hours that are left.
 - An offer whose audience has stopped still holds the pages that it would need if they came back.
 - An offer that has given way catches up on the next pages that it can have.
-- A warning divides rivals' shortfall by what each still owes, and pacing by their whole promises.
-  So one that's already ahead may end shorter than it was warned, and one that's behind less short.
+- A warning divides rivals' shortfall by what each still owes, as far as their readers and days
+  allow. Pacing divides it by their whole promises. So one that's already ahead may end shorter than
+  it was warned, and one that's behind less short.
 - An offer can't start in the past, and runs on both its first and its last day.
 - An amendment's refusals come in this order: `ended`, a new partner or category, `bad_dates`,
   `already_delivered`, `over_quota`, `no_room`. One that changes nothing gets 200 even after 100.

@@ -172,7 +172,8 @@ that's already open gets 200, and nothing changes. Refusals change nothing, and 
   | Four fifths | 9 of 200 | 14 of 1,200 | 50 of 222,506 |
 
 - **Warnings.** The flow is solved again every hour, and when an offer is accepted, amended,
-  withdrawn or reinstated.
+  withdrawn or reinstated. Rivals divide a shortfall by what each owes. If some of them have too few
+  readers or days for their part, they divide what those give, and the others bear only the rest.
 
 A brand may have 1,000,000 readers and 60 open offers, which end within 180 days. At those limits,
 with eight segments to a reader, deciding an offer, an amendment or a reinstatement took two or three
@@ -282,8 +283,8 @@ are only tested.
   just its pages, and that sampling adds none to an offer's own room (10).
 - That real pages could hold a plan, that all of the `room` can be had, and that it's right when an
   earlier promise is already short. That there's a warning just when promises can't all be kept.
-  These are compared with brute force on small cases. A warning's `likely_short_by` can still be far
-  out, as REVIEWS.md shows.
+  That real pages could give every offer what its warning leaves it (19). These are compared with
+  brute force on small cases, and the last also with a flow for each group of five drawn offers.
 - That pacing delivers what was promised (11), and shares a shortfall (12). Of two drawn offers, both
   are delivered if one's days and readers are among the other's, and a long and a short one lose the
   same share to opt-outs. An offer on its last day is delivered beside ones that can wait, at whatever

@@ -22,6 +22,7 @@ const sink = 1
 // The edge whose flow is one of a cohort's bookings, and the node of the day that it leads to.
 data BookingEdge { edge: Size, day_node: Size, cohort: Size, day: Size, offer: Size }
 
+// The first edges lead from the source to the offers, in their order.
 type Network {
   node_count: Size = 2,
   edges: List<(Int, Int)> = [],
@@ -135,6 +136,12 @@ fn Network.plan(self, flow: graph.Flow, cohort_count: Size) -> Plan {
   Plan { bookings, bottlenecks: @bottlenecks(flow.is_source_side) }
 }
 
+fn Network.max_flow(self) -> graph.Flow {
+  solver =
+    graph.Network.from_edges(@node_count, @edges) else panic("each edge joins two of the nodes")
+  solver.max_flow(source, sink, @capacities)
+}
+
 fn solve(cohorts: [Cohort], offers: [Offer], wanted: [Size]) -> (Network, graph.Flow) {
   require wanted.size == offers.size
 
@@ -146,9 +153,7 @@ fn solve(cohorts: [Cohort], offers: [Offer], wanted: [Size]) -> (Network, graph.
 
   for position, cohort in cohorts { network.add_cohort(position, cohort, offers) }
 
-  solver = graph.Network.from_edges(network.node_count, network.edges)
-    else panic("each edge joins two of the nodes")
-  flow = solver.max_flow(source, sink, network.capacities)
+  flow = network.max_flow()
   (network, flow)
 }
 
@@ -162,4 +167,69 @@ pub fn allocate(cohorts: [Cohort], offers: [Offer], wanted: [Size]) -> Plan {
 pub fn allocate_with_cut(cohorts: [Cohort], offers: [Offer], wanted: [Size]) -> (Plan, Cut) {
   (network, flow) = solve(cohorts, offers, wanted)
   (network.plan(flow, cohorts.size), network.cut(flow.is_source_side, cohorts.size, offers))
+}
+
+// What each offer can have of what it wants, so that one plan has all of it. Those that are short
+// divide their pages by what each wants, as far as their readers and days allow.
+pub fn share_out(cohorts: [Cohort], offers: [Offer], wanted: [Size]) -> List<Size> {
+  (network, flow) = solve(cohorts, offers, wanted)
+  held_back = network.bottlenecks(flow.is_source_side).flat_map(group => copy group)
+  available = held_back.sum(offer => Size(flow.edge_flows[offer]))
+
+  var shares = copy wanted
+  network.side(flow.is_source_side, true).divide(held_back, available, wanted, edit shares)
+  shares
+}
+
+// Tries giving each of the group the same part of what it wants. If some can't have that between
+// them, the cut shows which. They divide all that they can have, and the rest what that leaves.
+fn Network.divide(take self, group: [Size], available: Size, wanted: [Size], edit shares: [Size]) {
+  total = group.sum(offer => wanted[offer])
+  for offer in group {
+    shares[offer] =
+      available.mul_div(wanted[offer], total, :down) else panic("a share is at most the whole")
+    @capacities[offer] = u32(shares[offer])
+  }
+
+  flow = @max_flow()
+  missing = @supply() - flow.total
+  if missing == 0 { return }
+
+  short = group.filter(offer => flow.is_source_side[@offer_nodes[offer]])
+  rest = group.filter(offer => not short.has(offer))
+  theirs = short.sum(offer => shares[offer]) - missing
+  @side(flow.is_source_side, true).divide(short, theirs, wanted, edit shares)
+  @side(flow.is_source_side, false).divide(rest, available - theirs, wanted, edit shares)
+}
+
+// All that the source could send.
+fn Network.supply(self) -> Int {
+  var total = 0
+  for edge, (from, _) in @edges {
+    if from == source { total += @capacities[edge] }
+  }
+
+  total
+}
+
+// One side of a minimum cut, as a smaller network whose offers want nothing yet. The other side
+// becomes part of the sink or the source, so that the edges across the cut stay full.
+fn Network.side(self, is_source_side: [Bool], keeps_source_side: Bool) -> Network {
+  var side = Network { node_count: @node_count, offer_nodes: @offer_nodes }
+  for node in @offer_nodes { side.add_edge(source, node, 0) }
+
+  for edge in @offer_nodes.size..@edges.size {
+    (from, to) = @edges[edge]
+    is_across = is_source_side[from] and not is_source_side[to]
+    if is_across and keeps_source_side {
+      if from != source { side.add_edge(from, sink, @capacities[edge]) }
+    } else if is_across {
+      if to != sink { side.add_edge(source, to, @capacities[edge]) }
+    } else if is_source_side[from] == keeps_source_side
+        and is_source_side[to] == keeps_source_side {
+      side.add_edge(from, to, @capacities[edge])
+    }
+  }
+
+  side
 }

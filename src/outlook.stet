@@ -1,5 +1,5 @@
 // Works out from a fresh forecast which promises are likely to fall short, and which have to hurry.
-import ./allocation { allocate }
+import ./allocation { allocate, share_out }
 import ./forecast { Cohort, Forecast }
 import ./offer { Offer, Outlook, Shortfall }
 
@@ -28,8 +28,8 @@ fn beyond_limits(cohorts: [Cohort], wanted: [Size]) -> List<Size> {
 }
 
 // What an offer wants and can't have. `own` is beyond its reach in any case. `shared` is what it
-// and its `rivals` lack between them, and `share` is its part of that.
-data Gap { reach: Size, own: Size, shared: Size = 0, share: Size = 0, rivals: List<Size> = [] }
+// and its `rivals` lack between them.
+data Gap { reach: Size, own: Size, shared: Size = 0, rivals: List<Size> = [] }
 
 fn gaps(cohorts: [Cohort], offers: [Offer], wanted: [Size]) -> List<Gap> {
   reach = reaches(cohorts, offers.size)
@@ -37,19 +37,15 @@ fn gaps(cohorts: [Cohort], offers: [Offer], wanted: [Size]) -> List<Gap> {
   plan = allocate(cohorts, offers, reachable)
   booked = plan.totals(offers.size)
 
-  // The flow leaves a group's gap with any of its members. Pacing evens it out, and so does this.
   var found = List.filled_by(offers.size, offer => Gap {
     reach: reach[offer],
     own: wanted[offer] - reachable[offer],
   })
 
   for group in plan.bottlenecks {
-    total = group.sum(offer => reachable[offer])
-    shared = total - group.sum(offer => booked[offer])
+    shared = group.sum(offer => reachable[offer] - booked[offer])
     for offer in group {
       found[offer].shared = shared
-      found[offer].share =
-        shared.mul_div(reachable[offer], total, :up) else panic("a share is at most the whole")
       found[offer].rivals = group.filter(other => other != offer)
     }
   }
@@ -64,10 +60,18 @@ fn on_days(cohorts: [Cohort], is_kept: fn(Size) -> Bool) -> List<Cohort> {
   })
 }
 
+// What each offer's warning leaves it of what it wants.
+fn likely_shares(cohorts: [Cohort], offers: [Offer], wanted: [Size], overall: [Gap]) -> List<Size> {
+  reachable: List<Size> = List.filled_by(offers.size, offer => wanted[offer] - overall[offer].own)
+  if overall.all(gap => gap.shared == 0) { return reachable }
+  share_out(cohorts, offers, reachable)
+}
+
 const billion = 1_000_000_000
 
-// What each offer can expect of what it wants. Rivals divide what they can have between them so as
-// to end with the same share of their promises, which counts what they've had so far.
+// What each offer may press for. Rivals divide what they can have between them so as to end with
+// the same share of their promises, which counts what they've had so far. One whose readers can't
+// give it that much presses for all that they do.
 fn fair_shares(forecast: Forecast, offers: [Offer], wanted: [Size], overall: [Gap]) -> List<Size> {
   reachable: List<Size> = List.filled_by(offers.size, offer => wanted[offer] - overall[offer].own)
   List.filled_by(offers.size, position => {
@@ -151,6 +155,7 @@ pub fn outlooks(forecast: Forecast, offers: [Offer], now: Moment) -> List<Outloo
   after_today = on_days(forecast.cohorts, days_ahead => days_ahead > 0)
   later = gaps(after_today, offers, with_slack)
 
+  likely = likely_shares(forecast.cohorts, offers, wanted, overall)
   fair = fair_shares(forecast, offers, wanted, overall)
   chances = reaches(on_days(forecast.cohorts, days_ahead => days_ahead == 0), offers.size)
   urgency = urgencies(fair, chances, overall, gaps(after_today, offers, fair))
@@ -158,8 +163,7 @@ pub fn outlooks(forecast: Forecast, offers: [Offer], now: Moment) -> List<Outloo
 
   List.filled_by(offers.size, position => {
     (offer, gap) = (offers[position], overall[position])
-    short_by =
-      offer.owed() - forecast.expected_from(position, wanted[position] - gap.own - gap.share)
+    short_by = offer.owed() - forecast.expected_from(position, likely[position])
     shortfall = Shortfall {
       since: offer.outlook?.shortfall?.since else now,
       showings: short_by,
@@ -172,7 +176,7 @@ pub fn outlooks(forecast: Forecast, offers: [Offer], now: Moment) -> List<Outloo
     Urgency { least, to_be_sure } = urgency[position]
     served_at = count_after(forecast, offers, position, fair[position], least)
     sure_at = count_after(forecast, offers, position, fair[position], to_be_sure)
-    no_use_today = fair[position] - least + out_of_bounds[position]
+    no_use_today = max(fair[position], likely[position]) - least + out_of_bounds[position]
     Outlook {
       made_at: now,
       shortfall: if short_by > 0 { shortfall } else { none },
