@@ -145,14 +145,14 @@ that's already open gets 200, and nothing changes. Refusals change nothing, and 
   1. **Urgent:** those with showings that the later days can't give, to them alone or to them and
      their rivals. The one with the fewest of today's chances to spare goes first, since the others
      can use other readers. Then it's the furthest behind, counting today.
-  2. **Can't wait:** those on their last day, and those that the forecast leaves short, for as many
-     showings as that. So they have the pages of readers who come late, or weren't expected. The
-     furthest behind goes first, counting today.
+  2. **Can't wait:** those on their last day. Also those that are short and have no more pages
+     forecast today, for as many showings as they're short. So these have the readers who come late,
+     or weren't expected. The furthest behind goes first, counting today.
   3. **At risk:** those that can't wait if the later days are a fifth quieter. Any that has just
      had its urgent showings goes first, and then the furthest behind.
   4. **The rest,** furthest behind first.
 - **Too few visits.** Rivals are each urgent only as far as the same share of their promises, and
-  can't wait beyond it. Among them the furthest behind goes first, unless other readers would do for it.
+  at risk beyond it. Among them the furthest behind goes first, unless other readers would do for it.
   - Until a review has warned of a fall, urgent rivals lose the same number of showings, and not
     the same share. Later hours or days even that out, if there are any. Offers of 75 and 25 for one
     day got 55 and 5, when 60 of 100 readers came, all in one hour.

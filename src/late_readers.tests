@@ -125,3 +125,14 @@ test "an offer that's short only by its limit per reader gives way, since its re
   brand.play_odd_day(groups)
   expect brand.delivered() == [0, 15]
 }
+
+test "an offer whose readers won't be back before it ends has them, though they come late" {
+  groups = List.filled(4, Group { usual: 9, actual: 10 })
+  var brand = brand_of(groups[..2])
+  brand.add_regulars(10, "students", Habit { pages: [0, 0, 1, 0, 0, 0, 0] })
+  brand.promise(loan(70, 0, 9))
+  brand.promise(loan(10, 2, 4, ["students"]))
+  brand.readers.reverse()
+  brand.play_odd_day(groups)
+  expect brand.delivered()[1] == 10
+}

@@ -63,8 +63,8 @@ pub data Outlook {
   // 0 if all of them can.
   urgent_until: Size = 0,
 
-  // The later days can't make up its showings up to this count either. Those beyond `urgent_until`
-  // need pages that aren't forecast for it, such as those of readers who come late.
+  // Once that day has no more pages forecast for it, nothing is urgent, but readers may still come
+  // late. This is then the count up to which the later days can't make up its showings.
   cannot_wait_until: Size = 0,
 
   // How often it could be shown in the rest of that day, if it had the feed to itself.

@@ -159,7 +159,7 @@ pub fn outlooks(forecast: Forecast, offers: [Offer], now: Moment) -> List<Outloo
   fair = fair_shares(forecast, offers, wanted, overall)
   chances = reaches(on_days(forecast.cohorts, days_ahead => days_ahead == 0), offers.size)
   urgency = urgencies(fair, chances, overall, gaps(after_today, offers, fair))
-  out_of_bounds = beyond_limits(forecast.cohorts, wanted)
+  too_many = beyond_limits(forecast.cohorts, wanted)
 
   List.filled_by(offers.size, position => {
     (offer, gap) = (offers[position], overall[position])
@@ -176,14 +176,15 @@ pub fn outlooks(forecast: Forecast, offers: [Offer], now: Moment) -> List<Outloo
     Urgency { least, to_be_sure } = urgency[position]
     served_at = count_after(forecast, offers, position, fair[position], least)
     sure_at = count_after(forecast, offers, position, fair[position], to_be_sure)
-    no_use_today = max(fair[position], likely[position]) - least + out_of_bounds[position]
+    made_up_at =
+      offer.terms.showings - forecast.expected_from(position, likely[position] + too_many[position])
     Outlook {
       made_at: now,
       shortfall: if short_by > 0 { shortfall } else { none },
       needed_by_tonight: max(offer.terms.showings - can_wait, sure_at),
       pressure: if gap.reach > 0 { wanted[position] * 1_000 / gap.reach } else { 0 },
       urgent_until: if least > 0 { served_at } else { 0 },
-      cannot_wait_until: offer.terms.showings - forecast.expected_from(position, no_use_today),
+      cannot_wait_until: if chances[position] == 0 { made_up_at } else { 0 },
       chances_today: forecast.expected_from(position, chances[position]),
     }
   })

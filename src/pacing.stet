@@ -60,7 +60,7 @@ pub fn wanting(open: [Offer], today: Date) -> List<Offer> {
 // An urgent offer can't wait for later days, and the forecast has pages for it today. The next kind
 // can't wait either, and takes any others that turn up. One that's at risk could wait, but only if
 // the later days brought nearly all that's forecast. One that has just had its urgent showings is
-// more at risk, since it may have had the wrong readers for its limits.
+// more at risk, since it may be short, or have had the wrong readers for its limits.
 type Need = urgent | cannot_wait | still_at_risk | at_risk | can_wait
 
 fn need_of(offer: Offer, today: Date) -> Need {
