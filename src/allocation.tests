@@ -1,4 +1,4 @@
-import ./samples { at, forecast_of, reader_with, sample_offer }
+import ./samples { at, forecast_of, loan_for, reader_with, sample_offer }
 import ./small_worlds { World }
 
 test "a broad offer moves over to leave a narrow one its only readers" {
@@ -34,4 +34,13 @@ test "the flow's cut comes to just what its plan has" (world: World) {
   wanted = offers.map(offer => offer.owed())
   (plan, cut) = allocate_with_cut(cohorts, offers, wanted)
   expect cut.ceiling(cohorts, offers, wanted) == plan.totals(3).sum()
+}
+
+test "a million readers can have more showings on a day than one of the solver's edges takes" {
+  offers = List.filled_by(6, number => Offer { id: "{number}", terms: loan_for([], 1_000_000_000) })
+  one = forecast_of([reader_with([(-1, 5_000)])], offers, at(0, 0)).cohorts[0]
+  (cohorts, wanted) = ([Cohort { ..one, readers: 1_000_000 }], offers.map(offer => offer.owed()))
+  (plan, cut) = allocate_with_cut(cohorts, offers, wanted)
+  expect plan.totals(6).sum() == 5_000_000_000
+  expect cut.ceiling(cohorts, offers, wanted) == 5_000_000_000
 }

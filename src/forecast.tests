@@ -191,3 +191,28 @@ test "a few readers to an audience find most of its room, though the keenest ope
     expect room_alone(sampled, offers, position) >= room_alone(whole, offers, position) * 9 / 10
   }
 }
+
+type Ago = Int where -28 <= it <= -1
+type Budget = Int where 0 <= it <= 3_000
+
+// Readers of the two kinds take turns, so that no fixed step through them is a fair sample.
+test "a forecast keeps close to its budget, however the visits and the offers' days fall" (
+  visits: [[(Ago, AFew); 2]; 2],
+  days: [(Soon, UpToThree); 20],
+  max_work: Budget,
+) {
+  kinds = visits.map(own => reader_with(own.map(((ago, pages)) => (Int(ago), Size(pages)))))
+  readers = List.filled_by(1_200, number => kinds[number % 2])
+  offers = List.filled_by(days.size, position => {
+    (first, more) = days[position]
+    terms = Terms { ..loan_for([], 1), starts: day(first), ends: day(first + more) }
+    Offer { id: "{position}", terms }
+  })
+
+  allowances = forecast_of(readers, offers, at(0, 0), max_work).cohorts.sum(cohort => {
+    cohort.allowances.size + cohort.days.sum(each => each.allowances.size)
+  })
+
+  // Even the smallest sample has a few readers, each with up to three allowances for an offer.
+  expect allowances <= max_work * 3 / 2 + 4 * 3 * offers.size
+}
