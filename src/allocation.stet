@@ -18,6 +18,7 @@ import ./plan { Booking, Limit, Plan }
 
 const source = 0
 const sink = 1
+const max_capacity = Int(u32.max_value())
 
 // The edge whose flow is one of a cohort's bookings, and the node of the day that it leads to.
 data BookingEdge { edge: Size, day_node: Size, cohort: Size, day: Size, offer: Size }
@@ -40,7 +41,7 @@ fn Network.new_node(edit self) -> Size {
 // promised.
 fn Network.add_edge(edit self, from: Size, to: Size, capacity: Size) {
   @edges.push((from, to))
-  @capacities.push(u32(min(capacity, Int(u32.max_value()))))
+  @capacities.push(u32(min(capacity, max_capacity)))
 }
 
 fn Network.new_node_after(edit self, from: Size, capacity: Size) -> Size {
@@ -49,9 +50,11 @@ fn Network.new_node_after(edit self, from: Size, capacity: Size) -> Size {
   node
 }
 
+// All of the offers may pass through this node, so it can take several edges to carry them.
 fn Network.new_node_before(edit self, to: Size, capacity: Size) -> Size {
   node = @new_node()
-  @add_edge(node, to, capacity)
+  useful = min(capacity, @offer_nodes.size * max_capacity)
+  for carried in 0..useful by max_capacity { @add_edge(node, to, useful - carried) }
   node
 }
 
@@ -183,6 +186,7 @@ pub fn share_out(cohorts: [Cohort], offers: [Offer], wanted: [Size]) -> List<Siz
 
 // Tries giving each of the group the same part of what it wants. If some can't have that between
 // them, the cut shows which. They divide all that they can have, and the rest what that leaves.
+// allow(may-not-terminate): the cut has some of the group on each side, so each call has fewer
 fn Network.divide(take self, group: [Size], available: Size, wanted: [Size], edit shares: [Size]) {
   total = group.sum(offer => wanted[offer])
   for offer in group {

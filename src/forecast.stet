@@ -7,7 +7,7 @@ import time { Date }
 import ./matcher { Matcher }
 import ./offer { Offer }
 import ./reader { Reader, times_on }
-import ./sampling { Prospect }
+import ./sampling { Pick, Prospect }
 import ./traffic { Percent, Traffic, Trend }
 import ./usage { Usage, day_of }
 import ./weighting { Part, Sum }
@@ -193,9 +193,10 @@ fn add_to_trends(edit trends: [Trend], accepted: u64, cycle: [Size]) {
   })
 }
 
-// A cohort of so many readers like this one.
-fn Forecaster.cohort_for(self, reader: Reader, readers: Size) -> Cohort {
-  claim result.readers == readers
+// A cohort of readers like this one. It leaves out the offers that they have no pages for, which
+// the budget hasn't counted.
+fn Forecaster.cohort_for(self, reader: Reader, pick: Pick) -> Cohort {
+  claim result.readers == pick.readers
 
   // An allowance is what the offer's limit leaves after the reader's showings so far.
   claim every total in result.allowances {
@@ -223,6 +224,7 @@ fn Forecaster.cohort_for(self, reader: Reader, readers: Size) -> Cohort {
   }
 
   offers = @offers_for(reader, @matcher.accepted_by(reader))
+    .filter(offer => ((pick.offers >> offer) & 1) == 1)
   cycle = @cycle.pages_of(reader.usage)
   pages_today = @cycle.pages_left_today(reader.usage, @hour)
 
@@ -243,7 +245,7 @@ fn Forecaster.cohort_for(self, reader: Reader, readers: Size) -> Cohort {
   }
 
   in_all = offers.map(offer => Allowance { offer, limit: reader.showings_left(@offers[offer]) })
-  Cohort { readers, allowances: in_all, days }
+  Cohort { readers: pick.readers, allowances: in_all, days }
 }
 
 // Covers the time from `now` to the end of the last of these offers. Readers are sampled if the
@@ -289,7 +291,7 @@ pub fn forecast(
   chosen = sampling.choose(prospects, max_work)
   var cohorts = List<Cohort>()
   each_numbered(each_reader, (position, reader) => {
-    if chosen.get(position) is some(count) { cohorts.push(forecaster.cohort_for(reader, count)) }
+    if chosen.get(position) is some(pick) { cohorts.push(forecaster.cohort_for(reader, pick)) }
   })
 
   fit_to_reaches(edit cohorts, reaches)

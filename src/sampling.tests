@@ -7,14 +7,14 @@ fn prospects() -> List<Prospect> {
 
 test "everyone stands for themselves if there's room" {
   chosen = choose(prospects(), 10_000)
-  expect chosen.size == 10_000 and chosen.all((_, readers) => readers == 1)
+  expect chosen.size == 10_000 and chosen.all((_, pick) => pick.readers == 1)
   expect choose([], 0).is_empty()
 }
 
 test "a sample keeps all of a small audience" {
   chosen = choose(prospects(), 200)
   expect 150 <= chosen.size <= 202
-  for position in 0..30 { expect chosen.get(position) == 1 }
+  for position in 0..30 { expect chosen.get(position)?.readers == 1 }
 }
 
 test "a sample stands for each reader once" (kinds: List<(u8, u8, u8)>, max_work: u8) {
@@ -23,5 +23,5 @@ test "a sample stands for each reader once" (kinds: List<(u8, u8, u8)>, max_work
     Prospect { position, offers, pages, work }
   })
 
-  expect choose(all, max_work).values().sum() == all.size
+  expect choose(all, max_work).values().sum(pick => pick.readers) == all.size
 }
