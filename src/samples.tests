@@ -39,7 +39,7 @@ pub fn forecast_of(
   readers: [Reader],
   offers: [Offer],
   now: Moment,
-  max_work: Size = 1_000_000,
+  max_work: Size = 500_000,  // as in the service
 ) -> Forecast {
   forecast.forecast(visit => for reader in readers { visit(reader) }, offers, now, max_work)
 }
