@@ -288,14 +288,19 @@ pub fn forecast(
     if traffic.own_turnout(trend) is some(percent) { own_turnouts[offer] = percent }
   }
 
-  chosen = sampling.choose(prospects, max_work)
+  // An offer has some room if it has as many readers as one showing needs at its turnout.
+  expected = Forecast { turnout, own_turnouts }
+  fewest = List.filled_by(offers.size, offer => expected.to_book(offer, 1))
+  var chosen = sampling.choose(prospects, max_work)
+  sampling.fill_gaps(edit chosen, prospects, fewest)
+
   var cohorts = List<Cohort>()
   each_numbered(each_reader, (position, reader) => {
     if chosen.get(position) is some(pick) { cohorts.push(forecaster.cohort_for(reader, pick)) }
   })
 
   fit_to_reaches(edit cohorts, reaches)
-  Forecast { turnout, own_turnouts, cohorts }
+  Forecast { ..expected, cohorts }
 }
 
 // Corrects how many readers each cohort has, by each offer's reach among all of the brand's.

@@ -47,11 +47,14 @@ pub fn choose(prospects: [Prospect], max_work: Size) -> Map<Size, Pick> {
   chosen
 }
 
+fn audience_sizes_of(prospects: [Prospect]) -> List<Size> {
+  var sizes = List.filled(max_offers, Size(0))
+  for prospect in prospects { each_bit(prospect.offers, offer => sizes[offer] += 1) }
+  sizes
+}
+
 fn strata_of(prospects: [Prospect]) -> List<Stratum> {
-  var audience_sizes: [Size; max_offers] = [0; max_offers]
-  for prospect in prospects {
-    each_bit(prospect.offers, offer => audience_sizes[offer] += 1)
-  }
+  audience_sizes = audience_sizes_of(prospects)
 
   // These go by the offer and not by the size, or two audiences of one size would share a sample.
   var strata = Map<Size, Stratum>()
@@ -70,8 +73,47 @@ fn strata_of(prospects: [Prospect]) -> List<Stratum> {
   strata.values()
 }
 
+// Adds readers for the audiences that a sample has missed by chance. Each offer then has as many as
+// `fewest` gives for it, or all that there are.
+pub fn fill_gaps(edit chosen: Map<Size, Pick>, prospects: [Prospect], fewest: [Size]) {
+  var kept = List.filled(max_offers, Size(0)), stood_for = List.filled(max_offers, Size(0))
+  for _, pick in chosen {
+    each_bit(pick.offers, offer => {
+      kept[offer] += 1
+      stood_for[offer] += pick.readers
+    })
+  }
+
+  var missed: u64 = 0, too_few: u64 = 0
+  for offer, size in audience_sizes_of(prospects)[..fewest.size] {
+    if stood_for[offer] * 2 < size { missed |= 1 << offer }
+    if kept[offer] < fewest[offer] { too_few |= 1 << offer }
+  }
+
+  for prospect in prospects {
+    if (prospect.offers & (missed | too_few)) == 0 or chosen.has(prospect.position) { continue }
+
+    // Weighting can make one who stands for a second reader stand for any number. One who only
+    // makes up the count has no other offers, since there may be thousands of those.
+    pick = if (prospect.offers & missed) != 0 {
+      Pick { readers: 2, offers: prospect.offers }
+    } else {
+      Pick { readers: 1, offers: prospect.offers & too_few }
+    }
+
+    chosen[prospect.position] = pick
+    missed &= ~pick.offers
+    each_bit(pick.offers & too_few, offer => {
+      kept[offer] += 1
+      if kept[offer] == fewest[offer] { too_few &= ~(u64(1) << offer) }
+    })
+  }
+}
+
 pub fn each_bit(bits: u64, visit: fn(Size)) {
-  for position in 0..max_offers {
-    if ((bits >> position) & 1) == 1 { visit(position) }
+  var left = bits
+  while left != 0 {
+    visit(left.trailing_zeros())
+    left &= left - 1
   }
 }
