@@ -52,7 +52,7 @@ test "a tenth of the readers give nearly the room that all of them do" {
 
   :only_room_for(exact) =
     decide(forecast_of(readers, offers, at(0, 0)), offers) else panic("it fit")
-  sampled = forecast_of(readers, offers, at(0, 0), max_work: 2_000)
+  sampled = forecast_of(readers, offers, at(0, 0), max_work: 1_400)
   :only_room_for(rough) = decide(sampled, offers) else panic("it fit")
   expect sampled.cohorts.size <= 350 and exact > 0
   expect (rough - exact).abs() * 100 <= exact * 3

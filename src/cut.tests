@@ -1,8 +1,9 @@
-import ./samples { at, forecast_of, reader_with, sample_offer }
+import ./samples { at, day, forecast_of, reader_with, sample_offer }
 
 // One reader has 3 pages on each of two days. Offer 0 is held back, and offer 1 wants 5 showings.
 fn ceiling_of(limits: [Limit]) -> Int? {
-  offers = [sample_offer("a", 100), sample_offer("b", 5)]
+  var offers = [sample_offer("a", 100), sample_offer("b", 5)]
+  offers[1].terms.starts = day(6)  // That's the second day, so the two aren't joined.
   cohorts = forecast_of([reader_with([(-2, 3), (-1, 3)])], offers, at(0, 0)).cohorts
   Cut { held_back: [true, false], limits: [Set.of(limits)] }.ceiling(cohorts, offers, [100, 5])
 }

@@ -1,7 +1,6 @@
 // Draws brands with overlapping audiences, mixed habits and long offers, to compare what a sample
 // of the readers gives with what all of them do.
 import random
-import ./allocation { allocate }
 import ./forecast { Forecast }
 import ./names { Names }
 import ./offer { Offer, Terms }

@@ -8,6 +8,7 @@ import ./matcher { Matcher }
 import ./offer { Offer }
 import ./reader { Reader, times_on }
 import ./sampling { Pick, Prospect }
+import ./schedule { AlikeDays, Schedule }
 import ./traffic { Percent, Traffic, Trend }
 import ./usage { Usage, day_of }
 import ./weighting { Part, Sum }
@@ -16,7 +17,9 @@ import ./weighting { Part, Sum }
 pub data Allowance { offer: Size, limit: Size }
 
 // One reader's pages on a day, and the allowance that day for each offer that they may be shown.
-pub data ReaderDay { days_ahead: Size, pages: Size, allowances: List<Allowance> }
+// Days that are alike are joined to the first of them, which then has `count` times as much of
+// both.
+pub data ReaderDay { days_ahead: Size, pages: Size, allowances: List<Allowance>, count: Size = 1 }
 
 // A number of readers who are alike. `allowances` are for all of the days together.
 pub data Cohort { readers: Size, allowances: List<Allowance>, days: List<ReaderDay> }
@@ -120,6 +123,7 @@ type Forecaster {
   dates: List<Date>,
   offers: [Offer],
   spans: List<List<Size>>,
+  schedule: Schedule,
   matcher: Matcher,
 }
 
@@ -142,6 +146,18 @@ fn Forecaster.offers_for(self, reader: Reader, accepted: u64) -> List<Size> {
   positions
 }
 
+// The days on which the reader has pages for any of these offers. A day's showings count against
+// its limit, so today is like no other. Nor is a later one that has some, if the clock went back.
+fn Forecaster.days_for(self, reader: Reader, cycle: [Size], offers: u64) -> List<AlikeDays> {
+  var latest = @dates[0]
+  for _, days in reader.showings {
+    for day in days { latest = max(latest, day) }
+  }
+
+  pages_today = @cycle.pages_left_today(reader.usage, @hour)
+  @schedule.days_for(offers, pages_today, cycle, time.days_between(@dates[0], latest))
+}
+
 // Also adds to each offer's reach the most that this reader could be shown of it. `accepted` has a
 // bit for each offer that the reader accepts, and `cycle` is their pages.
 fn Forecaster.prospect_for(
@@ -162,25 +178,26 @@ fn Forecaster.prospect_for(
   var prospect = Prospect { position, offers: 0, pages: cycle.sum(), work: 0 }
   for index in @offers_for(reader, accepted) {
     (offer, span) = (@offers[index], @spans[index])
-    var days = 0, reach = 0
+    var reach = 0
     if pages_today > 0 and offer.terms.runs_on(today) {
-      days += 1
       reach += min(pages_today, reader.showings_left_on(offer, today))
     }
 
     for day in active_days {
-      days += span[day]
       reach += span[day] * min(cycle[day], offer.terms.max_per_reader_per_day)
     }
 
     if reach > 0 {
       prospect.offers |= 1 << index
-      prospect.work += 1 + days
       reaches[index] += min(reach, reader.showings_left(offer))
     }
   }
 
-  if prospect.offers == 0 { none } else { prospect }
+  if prospect.offers == 0 { return none }
+
+  days = @days_for(reader, cycle, prospect.offers)
+  prospect.work = prospect.offers.count_ones() + days.sum(alike => alike.offers.count_ones())
+  prospect
 }
 
 // Adds a reader's pages to the trend of each offer that they accept, even if they've seen enough of
@@ -216,32 +233,28 @@ fn Forecaster.cohort_for(self, reader: Reader, pick: Pick) -> Cohort {
       @dates.get(day.days_ahead) is some(date)
         and @offers.get(daily.offer) is some(offer)
         and offer.terms.starts <= date <= offer.terms.ends
-        and daily.limit == max(
-          offer.terms.max_per_reader_per_day - times_on(reader.days_shown(offer.id), date),
-          0,
-        )
+        and daily.limit
+          == day.count * max(
+            offer.terms.max_per_reader_per_day - times_on(reader.days_shown(offer.id), date),
+            0,
+          )
     }
   }
 
   offers = @offers_for(reader, @matcher.accepted_by(reader))
     .filter(offer => ((pick.offers >> offer) & 1) == 1)
   cycle = @cycle.pages_of(reader.usage)
-  pages_today = @cycle.pages_left_today(reader.usage, @hour)
 
   var days = List<ReaderDay>()
-  for days_ahead, date in @dates {
-    pages = if days_ahead == 0 { pages_today } else { cycle[days_ahead % cycle.size] }
-    if pages == 0 { continue }
-
+  for AlikeDays { first, count, pages, .. } in @days_for(reader, cycle, pick.offers) {
+    date = @dates[first]
     running = offers.filter(offer => @offers[offer].terms.runs_on(date))
     daily = running.map(offer => Allowance {
       offer,
-      limit: reader.showings_left_on(@offers[offer], date),
+      limit: count * reader.showings_left_on(@offers[offer], date),
     })
 
-    if not daily.is_empty() {
-      days.push(ReaderDay { days_ahead, pages, allowances: daily })
-    }
+    days.push(ReaderDay { days_ahead: first, pages: count * pages, allowances: daily, count })
   }
 
   in_all = offers.map(offer => Allowance { offer, limit: reader.showings_left(@offers[offer]) })
@@ -270,6 +283,7 @@ pub fn forecast(
     dates,
     offers,
     spans: offers.map(offer => cycle.span_of(offer, dates)),
+    schedule: Schedule.new(offers, dates),
     matcher: Matcher.new(offers),
   }
 

@@ -3,11 +3,17 @@ import ./allocation { allocate }
 import ./offer { Terms }
 import ./samples { at, day, forecast_of, loan_for, reader_with, sample_offer }
 
-// Lists one reader's forecast as DAY:PAGES, for an offer that runs from day 0 to `last_day`.
+// Lists one reader's forecast as DAY:PAGES, from day 0 to `last_day`. Each day has an offer of its
+// own, so that none are joined.
 fn pages_of(reader: Reader, last_day: Int, now: Moment) -> Text {
-  var offer = sample_offer("a", 100)
-  offer.terms.ends = day(last_day)
-  days = forecast_of([reader], [offer], now).cohorts.flat_map(cohort => copy cohort.days)
+  offers = List.filled_by(last_day + 1, number => {
+    Offer {
+      id: "{number}",
+      terms: Terms { ..loan_for([], 100), starts: day(number), ends: day(number) },
+    }
+  })
+
+  days = forecast_of([reader], offers, now).cohorts.flat_map(cohort => copy cohort.days)
   days.map(each => "{each.days_ahead}:{each.pages}").join(" ")
 }
 
@@ -63,7 +69,19 @@ test "allowances leave out past showings, and offers that can't reach the reader
   later = Allowance { offer: 3, limit: 1_000 }
   expect cohort.allowances == [Allowance { offer: 0, limit: 4 }, later]
   expect cohort.days[0].allowances == [Allowance { offer: 0, limit: 1 }]
-  expect cohort.days[1].allowances == [Allowance { offer: 0, limit: 2 }, later]
+
+  // Days 1, 7 and 8 are joined.
+  expect cohort.days[1].allowances
+    == [Allowance { offer: 0, limit: 3 * 2 }, Allowance { offer: 3, limit: 3 * 1_000 }]
+}
+
+test "days that are alike are joined, but not one that has showings from before the clock went back" {
+  var offer = sample_offer("a", 100), reader = reader_with(List.filled_by(7, i => (i - 7, Size(3))))
+  offer.terms.max_per_reader_per_day = 2
+  reader.count_showing(offer, day(1))
+
+  days = forecast_of([reader], [offer], at(0, 0)).cohorts[0].days
+  expect days.map(each => "{each.pages}/{each.allowances[0].limit}") == ["3/2", "3/1", "24/16"]
 }
 
 test "a reader who's over a lowered limit adds no room while that lasts, and takes none away" {
@@ -184,7 +202,7 @@ test "a few readers to an audience find most of its room, though the keenest ope
     Offer { id: "{number}", terms: Terms { ..terms, max_per_reader: [1_000, 5][number % 2] } }
   })
 
-  sampled = forecast_of(readers, offers, at(0, 0), max_work: 500)
+  sampled = forecast_of(readers, offers, at(0, 0), max_work: 300)
   whole = forecast_of(readers, offers, at(0, 0))
   expect sampled.cohorts.size <= 40
   for position in 0..offers.size {

@@ -1,0 +1,43 @@
+import ./offer { Terms }
+import ./samples { day, loan_for }
+
+type Weeks = Int where 1 <= it <= 4
+type FewPages = Int where 0 <= it <= 2
+type Ahead = Int where 0 <= it <= 90
+type Soon = Int where 0 <= it <= 3
+
+test "joined days have the pages and the offers that each day has by itself" (
+  spans: [(Ahead, Ahead); 4],
+  accepted: u8,
+  pages: [FewPages; 28],
+  weeks: Weeks,
+  pages_today: FewPages,
+  kept_apart: Soon,
+) {
+  offers = spans.map(((first, more)) => {
+    Offer {
+      id: "",
+      terms: Terms { ..loan_for([], 1), starts: day(first), ends: day(first + more) },
+    }
+  })
+
+  (cycle, dates) = (pages[..7 * weeks].map(count => Size(count)), day(0).through(day(180)))
+  var alone = List<(Int, u64)>()
+  for ahead, date in dates {
+    var running: u64 = 0
+    for position, offer in offers {
+      if offer.terms.runs_on(date) { running |= (1 << position) & accepted }
+    }
+
+    alone.push((if ahead == 0 { pages_today } else { cycle[ahead % cycle.size] }, running))
+  }
+
+  var joined = List<(Int, u64)>()
+  for alike in Schedule.new(offers, dates).days_for(accepted, pages_today, cycle, kept_apart) {
+    expect alone[alike.first] == (alike.pages, alike.offers)
+    expect alike.count == 1 or alike.first > kept_apart
+    joined.grow_by(alike.count, (alike.pages, alike.offers))
+  }
+
+  expect joined.sorted() == alone.filter(((count, running)) => count > 0 and running != 0).sorted()
+}
