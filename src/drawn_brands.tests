@@ -1,9 +1,10 @@
 // Draws brands with overlapping audiences, mixed habits and long offers, to compare what a sample
 // of the readers gives with what all of them do.
 import random
+import ./admission
 import ./forecast { Forecast }
 import ./names { Names }
-import ./offer { Offer, Terms }
+import ./offer { Offer, Terms, max_showings }
 import ./reader { Reader }
 import ./samples { at, day, forecast_of, loan_for, reader_with }
 
@@ -127,4 +128,30 @@ test "a sample of some 30 readers leaves each of 14 offers a third of its room" 
   brand = draw_brand(seed, 300, 14)
   whole = own_rooms(brand.forecast(unsampled), 14)
   for offer, room in own_rooms(brand.forecast(20_000), 14) { expect room >= whole[offer] / 3 }
+}
+
+// What the last of the offers could be promised.
+fn room_in(found: Forecast, offers: [Offer]) -> Size {
+  :only_room_for(room) = admission.decide(found, offers) else panic("a billion don't fit")
+  room
+}
+
+// Each earlier offer is promised a share of its own room, or else one showing.
+test "a sample never adds to an offer's room beside any one rival" (
+  seed: u16,
+  stayed: Percent?,
+  shares: [Percent?; 13],
+  max_work: Budget,
+) {
+  var brand = draw_brand(seed, 200, 14, stayed else 100)
+  for offer, room in own_rooms(brand.forecast(unsampled), 14)[..13] {
+    brand.offers[offer].terms.showings = max(room * (101 - (shares[offer] else 101)) / 100, 1)
+  }
+
+  brand.offers[13].terms.showings = max_showings
+  sampled = room_in(brand.forecast(max_work), brand.offers)
+  for rival in brand.offers[..13] {
+    pair = DrawnBrand { ..brand, offers: [rival, brand.offers[13]] }
+    expect sampled <= room_in(pair.forecast(unsampled), pair.offers)
+  }
 }
