@@ -17,8 +17,9 @@ None.
    now.
 9. Once an offer's whole audience has stopped coming, that audience is promised nothing more, and
    its offers are warned about, however busy the rest of the brand is.
-10. Sampling never gives an offer more room of its own than all of the readers would, and never
-    leaves it none where they give it some.
+10. Sampling never gives an offer more room than all of the readers would, alone or beside any one
+    rival, however many other offers are open. It never leaves an offer no room of its own where they
+    give it some.
 11. An offer doesn't fall short just because its pages went to one that could plainly have waited,
     or used other readers. README.md says where pacing can't tell.
 12. When there are too few visits, offers that need the same readers share the shortfall.

@@ -3,6 +3,8 @@
 // The last few whole weeks are taken to repeat. Unlike an average, that keeps each reader's
 // weekdays, and the difference between a few keen readers and many occasional ones, which is what
 // limits per reader depend on.
+part totals
+
 import time { Date }
 import ./matcher { Matcher }
 import ./offer { Offer }
@@ -106,23 +108,30 @@ fn Cycle.pages_left_today(self, usage: Usage, hour: time.Hour) -> Size {
   max(min(later, unopened), 0)
 }
 
-// How many of an offer's days after today fall on each day of the cycle.
-fn Cycle.span_of(self, offer: Offer, dates: [Date]) -> List<Size> {
+// How many of the days after today that both offers run on fall on each day of the cycle.
+fn Cycle.span_of(self, offer: Offer, other: Offer, dates: [Date]) -> List<Size> {
   var span = List.filled(7 * @weeks, Size(0))
   for days_ahead, date in dates {
-    if days_ahead > 0 and offer.terms.runs_on(date) { span[days_ahead % span.size] += 1 }
+    if days_ahead > 0 and offer.terms.runs_on(date) and other.terms.runs_on(date) {
+      span[days_ahead % span.size] += 1
+    }
   }
 
   span
 }
 
-// What's the same for every reader. `dates` begins with today, and `spans` goes with `offers`.
+// What's the same for every reader. `dates` begins with today. `spans` goes with `offers`, and so
+// does `spans_with_last`, for the days that each has in common with the last one. `rivals` has a
+// bit for each offer that competes with that.
 type Forecaster {
   cycle: Cycle,
+  today: Date,
   hour: time.Hour,
   dates: List<Date>,
   offers: [Offer],
   spans: List<List<Size>>,
+  spans_with_last: List<List<Size>>,
+  rivals: u64,
   schedule: Schedule,
   matcher: Matcher,
 }
@@ -146,58 +155,34 @@ fn Forecaster.offers_for(self, reader: Reader, accepted: u64) -> List<Size> {
   positions
 }
 
-// The days on which the reader has pages for any of these offers. A day's showings count against
-// its limit, so today is like no other. Nor is a later one that has some, if the clock went back.
-fn Forecaster.days_for(self, reader: Reader, cycle: [Size], offers: u64) -> List<AlikeDays> {
-  var latest = @dates[0]
-  for _, days in reader.showings {
-    for day in days { latest = max(latest, day) }
-  }
+// A reader's pages for the rest of today, and on each day of the cycle. `active_days` are those of
+// the cycle that have any.
+data Pages { today: Size, cycle: List<Size>, active_days: List<Size> }
 
-  pages_today = @cycle.pages_left_today(reader.usage, @hour)
-  @schedule.days_for(offers, pages_today, cycle, time.days_between(@dates[0], latest))
-}
-
-// Also adds to each offer's reach the most that this reader could be shown of it. `accepted` has a
-// bit for each offer that the reader accepts, and `cycle` is their pages.
-fn Forecaster.prospect_for(
-  self,
-  reader: Reader,
-  position: Size,
-  accepted: u64,
-  cycle: [Size],
-  edit reaches: [Size],
-) -> Prospect? {
-  today = @dates.first() else return none
-  pages_today = @cycle.pages_left_today(reader.usage, @hour)
+fn Forecaster.pages_of(self, reader: Reader) -> Pages {
+  cycle = @cycle.pages_of(reader.usage)
   var active_days = List<Size>()
   for day, pages in cycle {
     if pages > 0 { active_days.push(day) }
   }
 
-  var prospect = Prospect { position, offers: 0, pages: cycle.sum(), work: 0 }
-  for index in @offers_for(reader, accepted) {
-    (offer, span) = (@offers[index], @spans[index])
-    var reach = 0
-    if pages_today > 0 and offer.terms.runs_on(today) {
-      reach += min(pages_today, reader.showings_left_on(offer, today))
-    }
+  Pages { today: @cycle.pages_left_today(reader.usage, @hour), cycle, active_days }
+}
 
-    for day in active_days {
-      reach += span[day] * min(cycle[day], offer.terms.max_per_reader_per_day)
-    }
-
-    if reach > 0 {
-      prospect.offers |= 1 << index
-      reaches[index] += min(reach, reader.showings_left(offer))
-    }
+// The days on which the reader has pages for any of these offers. A day's showings count against
+// its limit, so today is like no other. Nor is a later one that has some, if the clock went back.
+fn Forecaster.days_for(self, reader: Reader, pages: Pages, offers: u64) -> List<AlikeDays> {
+  var latest = @today
+  for _, days in reader.showings {
+    for day in days { latest = max(latest, day) }
   }
 
-  if prospect.offers == 0 { return none }
+  @schedule.days_for(offers, pages.today, pages.cycle, time.days_between(@today, latest))
+}
 
-  days = @days_for(reader, cycle, prospect.offers)
-  prospect.work = prospect.offers.count_ones() + days.sum(alike => alike.offers.count_ones())
-  prospect
+// How many allowances the reader's cohort would have, for these offers.
+fn Forecaster.work_for(self, reader: Reader, pages: Pages, offers: u64) -> Size {
+  offers.count_ones() + @days_for(reader, pages, offers).sum(days => days.offers.count_ones())
 }
 
 // Adds a reader's pages to the trend of each offer that they accept, even if they've seen enough of
@@ -243,10 +228,9 @@ fn Forecaster.cohort_for(self, reader: Reader, pick: Pick) -> Cohort {
 
   offers = @offers_for(reader, @matcher.accepted_by(reader))
     .filter(offer => ((pick.offers >> offer) & 1) == 1)
-  cycle = @cycle.pages_of(reader.usage)
 
   var days = List<ReaderDay>()
-  for AlikeDays { first, count, pages, .. } in @days_for(reader, cycle, pick.offers) {
+  for AlikeDays { first, count, pages, .. } in @days_for(reader, @pages_of(reader), pick.offers) {
     date = @dates[first]
     running = offers.filter(offer => @offers[offer].terms.runs_on(date))
     daily = running.map(offer => Allowance {
@@ -262,7 +246,8 @@ fn Forecaster.cohort_for(self, reader: Reader, pick: Pick) -> Cohort {
 }
 
 // Covers the time from `now` to the end of the last of these offers. Readers are sampled if the
-// forecast would have more than about `max_work` allowances.
+// forecast would have more than about `max_work` allowances. An offer that's to be decided comes
+// last, since that's the one whose room beside each rival the sample is held to.
 pub fn forecast(
   each_reader: EachReader,
   offers: [Offer],
@@ -275,25 +260,31 @@ pub fn forecast(
   each_reader(reader => traffic.add(reader.usage))
   turnout = traffic.turnout() else return Forecast {}
   last_day = offers.map(offer => offer.terms.ends).max() else return Forecast {}
+  last = offers[offers.size - 1]
   dates = time.date(now).through(last_day)
   cycle = Cycle { today: day_of(now), weeks: traffic.weeks() }
   forecaster = Forecaster {
     cycle,
+    today: time.date(now),
     hour: time.time_of_day(now).hour,
     dates,
     offers,
-    spans: offers.map(offer => cycle.span_of(offer, dates)),
+    spans: offers.map(offer => cycle.span_of(offer, offer, dates)),
+    spans_with_last: offers.map(offer => cycle.span_of(offer, last, dates)),
+    rivals: rivals_of_last(offers),
     schedule: Schedule.new(offers, dates),
     matcher: Matcher.new(offers),
   }
 
   var prospects = List<Prospect>(), trends = List.filled(offers.size, Trend {})
-  var reaches = List.filled(offers.size, Size(0))
+  var totals = Totals.new(offers.size)
   each_numbered(each_reader, (position, reader) => {
-    (accepted, pages) = (forecaster.matcher.accepted_by(reader), cycle.pages_of(reader.usage))
-    add_to_trends(edit trends, accepted, pages)
-    if forecaster.prospect_for(reader, position, accepted, pages, edit reaches) is some(prospect) {
-      prospects.push(prospect)
+    (accepted, pages) = (forecaster.matcher.accepted_by(reader), forecaster.pages_of(reader))
+    add_to_trends(edit trends, accepted, pages.cycle)
+    reaching = forecaster.add_to_totals(reader, pages, accepted, edit totals)
+    if reaching != 0 {
+      work = forecaster.work_for(reader, pages, reaching)
+      prospects.push(Prospect { position, offers: reaching, pages: pages.cycle.sum(), work })
     }
   })
 
@@ -309,26 +300,23 @@ pub fn forecast(
   sampling.fill_gaps(edit chosen, prospects, fewest)
 
   var cohorts = List<Cohort>()
+  var sums = totals.bounds(forecaster.rivals).map(of_all => Sum { of_all })
   each_numbered(each_reader, (position, reader) => {
-    if chosen.get(position) is some(pick) { cohorts.push(forecaster.cohort_for(reader, pick)) }
-  })
-
-  fit_to_reaches(edit cohorts, reaches)
-  Forecast { ..expected, cohorts }
-}
-
-// Corrects how many readers each cohort has, by each offer's reach among all of the brand's.
-fn fit_to_reaches(edit cohorts: [Cohort], reaches: [Size]) {
-  var sums = reaches.map(reach => Sum { of_all: reach })
-  for reader, cohort in cohorts {
-    for offer, size in cohort.reaches(reaches.size) {
-      if size > 0 { sums[offer].parts.push(Part { reader, size }) }
+    pick = chosen.get(position) else return
+    var own = Totals.new(offers.size)
+    _ = forecaster.add_to_totals(reader, forecaster.pages_of(reader), pick.offers, edit own)
+    for index, size in own.bounds(forecaster.rivals) {
+      if size > 0 { sums[index].parts.push(Part { reader: cohorts.size, size }) }
     }
-  }
+
+    cohorts.push(forecaster.cohort_for(reader, pick))
+  })
 
   for position, readers in weighting.reweigh(cohorts.map(cohort => cohort.readers), sums) {
     cohorts[position].readers = readers
   }
+
+  Forecast { ..expected, cohorts }
 }
 
 fn each_numbered(each_reader: EachReader, visit: fn(Size, Reader)) {

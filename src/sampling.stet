@@ -94,16 +94,19 @@ pub fn fill_gaps(edit chosen: Map<Size, Pick>, prospects: [Prospect], fewest: [S
     if (prospect.offers & (missed | too_few)) == 0 or chosen.has(prospect.position) { continue }
 
     // Weighting can make one who stands for a second reader stand for any number. One who only
-    // makes up the count has no other offers, since there may be thousands of those.
+    // makes up the count has no other offers, since there may be thousands of those. But the last
+    // offer's readers keep theirs, or it would have pages that its rivals need.
+    wanting = prospect.offers & too_few
     pick = if (prospect.offers & missed) != 0 {
       Pick { readers: 2, offers: prospect.offers }
     } else {
-      Pick { readers: 1, offers: prospect.offers & too_few }
+      is_for_last = (wanting >> (fewest.size - 1)) == 1
+      Pick { readers: 1, offers: if is_for_last { prospect.offers } else { wanting } }
     }
 
     chosen[prospect.position] = pick
     missed &= ~pick.offers
-    each_bit(pick.offers & too_few, offer => {
+    each_bit(wanting, offer => {
       kept[offer] += 1
       if kept[offer] == fewest[offer] { too_few &= ~(u64(1) << offer) }
     })

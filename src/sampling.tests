@@ -29,7 +29,7 @@ test "a sample stands for each reader once" (kinds: List<(u8, u8, u8)>, max_work
 test "an audience that was missed gets a reader to stand for it, and as many more as it needs" {
   var chosen = Map<Size, Pick>()
   chosen[9_999] = Pick { readers: 10_000, offers: 1 }
-  fill_gaps(edit chosen, prospects(), [1, 3])
+  fill_gaps(edit chosen, prospects(), [1, 3, 1])
   expect chosen.values()[1..] == [
     Pick { readers: 2, offers: 3 },
     Pick { readers: 1, offers: 2 },

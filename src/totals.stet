@@ -1,0 +1,83 @@
+// Adds up exactly what all of the readers have for each offer, which is what a sample is held to.
+// One offer, or two rivals, can be counted reader by reader with no flow to solve.
+part of forecast
+
+// The most that a reader could be shown of an offer: today, on all of its days by the daily limit
+// alone, and by both limits.
+data Reach { today: Size = 0, by_day: Size = 0, in_all: Size = 0 }
+
+fn Forecaster.reach_of(self, reader: Reader, pages: Pages, index: Size) -> Reach {
+  (offer, span) = (@offers[index], @spans[index])
+  is_on_today = pages.today > 0 and offer.terms.runs_on(@today)
+  today = if is_on_today { min(pages.today, reader.showings_left_on(offer, @today)) } else { 0 }
+  by_day = today + pages.active_days.sum(day => {
+    span[day] * min(pages.cycle[day], offer.terms.max_per_reader_per_day)
+  })
+
+  Reach { today, by_day, in_all: min(by_day, reader.showings_left(offer)) }
+}
+
+// What the last offer loses of its reach to a rival that has all of its own. Their daily limits may
+// add up to more than a day's pages, but a limit in all may leave either of them days to spare.
+fn Forecaster.lost_to(self, rival: Size, theirs: Reach, own: Reach, pages: Pages) -> Size {
+  span = @spans_with_last[rival]
+  their_limit = @offers[rival].terms.max_per_reader_per_day
+  own_limit = @offers[@offers.size - 1].terms.max_per_reader_per_day
+  clashes = max(own.today + theirs.today - pages.today, 0) + pages.active_days.sum(day => {
+    count = pages.cycle[day]
+    span[day] * max(min(count, own_limit) + min(count, their_limit) - count, 0)
+  })
+
+  max(clashes - (own.by_day - own.in_all) - (theirs.by_day - theirs.in_all), 0)
+}
+
+// What some readers have for each offer alone, and what the last offer loses of that to each rival.
+data Totals { reaches: List<Size>, lost_to: List<Size> }
+
+fn Totals.new(offer_count: Size) -> Totals {
+  Totals { reaches: List.filled(offer_count, 0), lost_to: List.filled(offer_count, 0) }
+}
+
+// The sums that a sample mustn't pass: what each rival leaves of the last offer's reach, and then
+// each offer's reach. Beside one rival, the last offer has what that leaves, and at most as much
+// more as the rival's reach is above its promise. So a sample within these adds nothing to its
+// room.
+fn Totals.bounds(self, rivals: u64) -> List<Size> {
+  var bounds = List<Size>()
+  sampling.each_bit(rivals, rival => bounds.push(@reaches[@reaches.size - 1] - @lost_to[rival]))
+  bounds + @reaches
+}
+
+// Adds the reader to the totals, for the offers in `accepted`. Returns those that reach them.
+fn Forecaster.add_to_totals(
+  self,
+  reader: Reader,
+  pages: Pages,
+  accepted: u64,
+  edit totals: Totals,
+) -> u64 {
+  var reaching: u64 = 0, of_last = Reach {}
+  for index in reverse @offers_for(reader, accepted) {
+    reach = @reach_of(reader, pages, index)
+    if reach.in_all == 0 { continue }
+
+    reaching |= 1 << index
+    totals.reaches[index] += reach.in_all
+    if index == @offers.size - 1 {
+      of_last = reach
+    } else if of_last.in_all > 0 and ((@rivals >> index) & 1) == 1 {
+      totals.lost_to[index] += @lost_to(index, reach, of_last, pages)
+    }
+  }
+
+  reaching
+}
+
+fn rivals_of_last(offers: [Offer]) -> u64 {
+  var rivals: u64 = 0
+  for position, offer in offers[..offers.size - 1] {
+    if offer.terms.category == offers[offers.size - 1].terms.category { rivals |= 1 << position }
+  }
+
+  rivals
+}
