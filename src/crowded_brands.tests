@@ -138,3 +138,29 @@ test "nor does it get them when the readers keep every kind of week" {
   brand.add_small_offers(28, 1, 98, each(false, true))
   expect 41_700 <= brand.room_for(loan(1, 1, 98, ["students"])) <= 43_904
 }
+
+// Three loans have all of their readers' pages between them. A fourth is to some of each, but not
+// to the keen ones whom those share, so no sum that's counted for it tells of that overlap.
+test "a rival is sold at most 7% of the pages that three others need" {
+  set_time_limit(120s)
+  (segments, keen) = (["savers", "owners", "renters"], each(5, 20, 50))
+  var brand = Brand {}
+  for region in 0..26 { brand.add_regulars(500, "region-{region}", daily) }
+  brand.add_regulars(10_000, "others", daily)
+  for segment in segments {
+    brand.add_regulars(1_000 - keen, segment, daily)
+    for edit reader in brand.readers[brand.readers.size - 500..] {
+      reader.segments.push("students")
+    }
+  }
+
+  brand.add_regulars(keen, "savers", Habit { pages: [5; 7] })
+  for edit reader in brand.readers[brand.readers.size - keen..] {
+    reader.segments = ["savers", "owners", "renters"]
+  }
+
+  pages = 180 * (3 * (1_000 - keen) + 5 * keen)
+  for segment in segments { brand.add(loan(pages / 3, 1, 180, [segment])) }
+  brand.add_small_offers(26, 1, 180, true)
+  expect brand.room_for(loan(1, 1, 180, ["students"])) <= pages * 7 / 100
+}

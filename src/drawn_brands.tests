@@ -2,7 +2,8 @@
 // of the readers gives with what all of them do.
 import random
 import ./admission
-import ./forecast { Forecast }
+import ./allocation { allocate }
+import ./forecast { Cohort, Forecast, ReaderDay }
 import ./names { Names }
 import ./offer { Offer, Terms, max_showings }
 import ./reader { Reader }
@@ -154,4 +155,64 @@ test "a sample never adds to an offer's room beside any one rival" (
     pair = DrawnBrand { ..brand, offers: [rival, brand.offers[13]] }
     expect sampled <= room_in(pair.forecast(unsampled), pair.offers)
   }
+}
+
+// The most that these offers could have between them, with the feed to themselves.
+fn room_between(found: Forecast, offers: [Offer], group: [Size]) -> Int {
+  cohorts = found.cohorts.map(cohort => Cohort {
+    ..cohort,
+    days: cohort.days.map(each => ReaderDay {
+      ..each,
+      allowances: each.allowances.filter(daily => group.has(daily.offer)),
+    }),
+  })
+
+  wanted = List.filled(offers.size, Size(max_showings))
+  allocate(cohorts, offers, wanted).totals(offers.size).sum()
+}
+
+// The last offer and two to five of its rivals. Those to everyone would hide the others' overlaps,
+// so they're mostly left out.
+fn DrawnBrand.draw_group(self, edit rng: random.Rng) -> List<Size> {
+  (last, takes_wide) = (@offers.size - 1, rng.below(4) == 0)
+  rivals = List.filled_by(last, offer => Size(offer)).filter(offer => {
+    terms = @offers[offer].terms
+    terms.category == @offers[last].terms.category
+      and (takes_wide or not terms.audience.any_of.is_empty())
+  })
+
+  count = min(2 + rng.below(4), rivals.size)
+  rng.sample(rivals, count) + [last]
+}
+
+// What the service's sample has, for each thousand that all of the readers have.
+data Ratios { alone: List<Int>, in_groups: List<Int> }
+
+fn ratios(seed: Int, reader_count: Size, group_count: Size) -> Ratios {
+  brand = draw_brand(seed, reader_count, 60)
+  sampled = forecast_of(brand.readers, brand.offers, at(0, 0))
+  rooms = own_rooms(sampled, 60)
+  alone = List.filled_by(60, offer => {
+    whole = forecast_of(brand.readers, brand.offers[offer..offer + 1], at(0, 0), unsampled)
+    rooms[offer] * 1_000 / own_rooms(whole, 1)[0]
+  })
+
+  var rng = random.new(seed)
+  in_groups = List.filled_by(group_count, _ => {
+    group = brand.draw_group(edit rng)
+    offers = group.map(offer => brand.offers[offer])
+    whole = forecast_of(brand.readers, offers, at(0, 0), unsampled)
+    room_between(sampled, brand.offers, group) * 1_000
+      / room_between(whole, offers, List.filled_by(group.size, offer => Size(offer)))
+  })
+
+  Ratios { alone, in_groups }
+}
+
+// README.md gives the figures for 200 such brands, with 20,000 readers each.
+test "rivals have at most 7% too much between them, among 60 long offers" {
+  set_time_limit(120s)
+  found = ratios(each(0..8), 3_000, 4)
+  expect found.in_groups.all(ratio => 900 <= ratio <= 1_070)
+  expect found.alone.all(ratio => 850 <= ratio <= 1_000)
 }
