@@ -124,8 +124,9 @@ test "a sample leaves room for each offer that has some, and no more than it has
   }
 }
 
-// That's far fewer readers to an audience than the service keeps.
-test "a sample of some 30 readers leaves each of 14 offers a third of its room" (seed: u16) {
+test "a sample with a 25th of the service's budget leaves each offer a third of its room" (
+  seed: u16,
+) {
   brand = draw_brand(seed, 300, 14)
   whole = own_rooms(brand.forecast(unsampled), 14)
   for offer, room in own_rooms(brand.forecast(20_000), 14) { expect room >= whole[offer] / 3 }

@@ -296,7 +296,8 @@ pub fn forecast(
   // An offer has some room if it has as many readers as one showing needs at its turnout.
   expected = Forecast { turnout, own_turnouts }
   fewest = List.filled_by(offers.size, offer => expected.to_book(offer, 1))
-  var chosen = sampling.choose(prospects, max_work)
+  focus = forecaster.rivals | (1 << (offers.size - 1))
+  var chosen = sampling.choose(prospects, max_work, focus)
   sampling.fill_gaps(edit chosen, prospects, fewest)
 
   var cohorts = List<Cohort>()

@@ -231,6 +231,6 @@ test "a forecast keeps close to its budget, however the visits and the offers' d
     cohort.allowances.size + cohort.days.sum(each => each.allowances.size)
   })
 
-  // Even the smallest sample has a few readers, each with up to three allowances for an offer.
-  expect allowances <= max_work * 3 / 2 + 4 * 3 * offers.size
+  // Even the smallest sample has some ten readers, each with up to three allowances for an offer.
+  expect allowances <= max_work * 3 / 2 + 10 * 3 * offers.size
 }

@@ -2,7 +2,8 @@
 //
 // An even sample would leave a small audience with a handful of readers, or none. So each reader is
 // sampled at the rate that suits the smallest audience that they're in, and every audience keeps
-// about the same number of readers, or all that it has.
+// about the same number of readers, or all that it has. Keen readers and those in several small
+// audiences are sampled more often, since they have the most to do with what rivals share.
 
 pub const max_offers = 64
 
@@ -13,15 +14,21 @@ pub data Prospect { position: Size, offers: u64, pages: Size, work: Size }
 // A chosen reader stands for so many, and the forecast has them for just these offers.
 pub data Pick { readers: Size, offers: u64 }
 
-// The prospects who have the same smallest audience.
-type Stratum { audience_size: Size, prospects: List<Prospect> = [] }
+// A prospect who matters about as much as the average reader of an audience of `one_in`.
+data Member { prospect: Prospect, one_in: Size }
+
+// The prospects who have the same smallest audience, with those who are alike next to each other.
+type Stratum = List<Member>
 
 // Visits the readers who stand for the rest, if each audience is to keep `quota` of them, each with
 // how many they stand for.
 fn each_chosen(strata: [Stratum], quota: Size, visit: fn(Prospect, Size)) {
   for stratum in strata {
-    for run in stratum.prospects.chunks(stratum.audience_size.ceil_div(quota)) {
-      visit(run[(run.size - 1) / 2], run.size)
+    var from = 0
+    while stratum.get(from) is some(first) {
+      run = stratum[from..].first_items(first.one_in.ceil_div(quota))
+      visit(run[(run.size - 1) / 2].prospect, run.size)
+      from += run.size
     }
   }
 }
@@ -33,10 +40,10 @@ fn work_of(strata: [Stratum], quota: Size) -> Size {
 }
 
 // Returns the chosen readers, by their positions. Everyone stands for themselves if their work adds
-// up to no more than `max_work`.
-pub fn choose(prospects: [Prospect], max_work: Size) -> Map<Size, Pick> {
-  strata = strata_of(prospects)
-  var quota = prospects.size
+// up to no more than `max_work`. `focus` has a bit for each offer whose overlaps matter the most.
+pub fn choose(prospects: [Prospect], max_work: Size, focus: u64 = 0) -> Map<Size, Pick> {
+  strata = strata_of(prospects, focus)
+  var quota = strata.map(stratum => stratum[stratum.size - 1].one_in).max() else 1
   while quota > 1 and work_of(strata, quota) > max_work { quota = quota * 9 / 10 }
 
   var chosen = Map<Size, Pick>()
@@ -47,27 +54,58 @@ pub fn choose(prospects: [Prospect], max_work: Size) -> Map<Size, Pick> {
   chosen
 }
 
-fn audience_sizes_of(prospects: [Prospect]) -> List<Size> {
-  var sizes = List.filled(max_offers, Size(0))
-  for prospect in prospects { each_bit(prospect.offers, offer => sizes[offer] += 1) }
-  sizes
+data Audience { readers: Size = 0, pages: Size = 0 }
+
+fn audiences_of(prospects: [Prospect]) -> List<Audience> {
+  var audiences = List.filled(max_offers, Audience {})
+  for prospect in prospects {
+    each_bit(prospect.offers, offer => {
+      audiences[offer].readers += 1
+      audiences[offer].pages += prospect.pages
+    })
+  }
+
+  audiences
 }
 
-fn strata_of(prospects: [Prospect]) -> List<Stratum> {
-  audience_sizes = audience_sizes_of(prospects)
+// A reader's part in an audience counts both heads and pages, since a limit per reader can make
+// either one what matters. It's rounded to a power of two, so that many readers have the same.
+fn one_in(prospect: Prospect, audiences: [Audience]) -> Size {
+  var squares = 0.0
+  each_bit(prospect.offers, offer => {
+    Audience { readers, pages } = audiences[offer]
+    part = (1.0 / F64(readers) + F64(prospect.pages) / F64(pages)) / 2.0
+    squares += part * part
+  })
+
+  1 << (-squares.sqrt().log2()).round().to_int_clamped(0, 30)
+}
+
+// An audience that's in focus keeps its readers together, unless another is this many times
+// smaller.
+const focus_factor = 8
+
+fn strata_of(prospects: [Prospect], focus: u64) -> List<Stratum> {
+  audiences = audiences_of(prospects)
 
   // These go by the offer and not by the size, or two audiences of one size would share a sample.
   var strata = Map<Size, Stratum>()
   for prospect in prospects {
-    var smallest = (Size(prospects.size), Size(max_offers))
-    each_bit(prospect.offers, offer => smallest = min(smallest, (audience_sizes[offer], offer)))
-    (audience_size, offer) = smallest
-    strata.get_or_insert(offer, Stratum { audience_size }).prospects.push(prospect)
+    var smallest = (Int.max_value(), Size(max_offers))
+    each_bit(prospect.offers, offer => {
+      factor = if ((focus >> offer) & 1) == 1 { 1 } else { focus_factor }
+      smallest = min(smallest, (factor * audiences[offer].readers, offer))
+    })
+
+    strata.get_or_insert(smallest.1, [])
+      .push(Member { prospect, one_in: one_in(prospect, audiences) })
   }
 
-  // Sorting puts readers who are alike in the same run.
   for _, edit stratum in strata {
-    stratum.prospects.sort_by(prospect => (prospect.pages, prospect.offers))
+    stratum.sort_by(member => {
+      Prospect { offers, pages, .. } = member.prospect
+      (member.one_in, offers & focus, pages, offers)
+    })
   }
 
   strata.values()
@@ -85,8 +123,8 @@ pub fn fill_gaps(edit chosen: Map<Size, Pick>, prospects: [Prospect], fewest: [S
   }
 
   var missed: u64 = 0, too_few: u64 = 0
-  for offer, size in audience_sizes_of(prospects)[..fewest.size] {
-    if stood_for[offer] * 2 < size { missed |= 1 << offer }
+  for offer, audience in audiences_of(prospects)[..fewest.size] {
+    if stood_for[offer] * 2 < audience.readers { missed |= 1 << offer }
     if kept[offer] < fewest[offer] { too_few |= 1 << offer }
   }
 

@@ -17,6 +17,13 @@ test "a sample keeps all of a small audience" {
   for position in 0..30 { expect chosen.get(position)?.readers == 1 }
 }
 
+test "a sample keeps the few readers who open half of an audience's pages" {
+  var all = prospects()[30..].map(prospect => Prospect { ..prospect, pages: 1 })
+  for edit keen in all[..10] { keen.pages = 1_000 }
+  chosen = choose(all, 100)
+  expect chosen.size <= 100 and all[..10].all(keen => chosen.get(keen.position)?.readers == 1)
+}
+
 test "a sample stands for each reader once" (kinds: List<(u8, u8, u8)>, max_work: u8) {
   all = List.filled_by(kinds.size, position => {
     (offers, pages, work) = kinds[position]
