@@ -12,6 +12,9 @@ pub data Sum { of_all: Size, parts: List<Part> = [] }
 // Fitting one sum upsets the others, by less each time.
 const rounds = 100
 
+// More than these would move a count far from its fit.
+const top_ups = 3
+
 // Returns how many readers each of the sample stands for, so that it comes close to each sum and
 // passes none. Everyone still stands for themselves, so an audience that was kept whole stays so.
 pub fn reweigh(counts: [Size], sums: [Sum]) -> List<Size> {
@@ -29,9 +32,29 @@ pub fn reweigh(counts: [Size], sums: [Sum]) -> List<Size> {
   }
 
   var whole: List<Size> =
-    others.map(count => 1 + (count.round().to_int() else panic("a count is at most a sum")))
-  for sum in sums { sum.undo_rounding_up(edit whole) }
+    others.map(count => 1 + (count.floor().to_int() else panic("a count is at most a sum")))
+  sampled = List.filled_by(counts.size, reader => Size(reader)).filter(reader => counts[reader] > 1)
+  by_loss = sampled.sorted_by(reader => others[reader].floor() - others[reader])
+  top_up(edit whole, by_loss, sums)
   whole
+}
+
+// Makes up for rounding down, by adding one to each of these readers in turn if no sum is passed.
+fn top_up(edit counts: [Size], in_turn: [Size], sums: [Sum]) {
+  var left = sums.map(sum => sum.of_all - sum.parts.sum(part => counts[part.reader] * part.size))
+  var adds_to = List.filled(counts.size, List<(Size, Size)>())
+  for position, sum in sums {
+    for part in sum.parts { adds_to[part.reader].push((position, part.size)) }
+  }
+
+  for _ in 0..top_ups {
+    for reader in in_turn {
+      if adds_to[reader].any(((sum, size)) => size > left[sum]) { continue }
+
+      counts[reader] += 1
+      for (sum, size) in adds_to[reader] { left[sum] -= size }
+    }
+  }
 }
 
 // What the readers outside the sample add, over what they're taken to. `others` is how many of them
@@ -50,16 +73,5 @@ fn Sum.fit(self, edit others: [F64]) {
   largest = @parts.max_by(part => part.size) else return
   for part in @parts {
     others[part.reader] *= ratio.pow(F64(part.size) / F64(largest.size))
-  }
-}
-
-// Rounding added less than one to each count, so taking one off is enough.
-fn Sum.undo_rounding_up(self, edit counts: [Size]) {
-  var excess = @parts.sum(part => counts[part.reader] * part.size) - @of_all
-  for part in @parts {
-    if excess > 0 and counts[part.reader] > 1 {
-      counts[part.reader] -= 1
-      excess -= part.size
-    }
   }
 }

@@ -13,6 +13,10 @@ test "a sample that's right is left alone, and so is a reader who stands for nob
   expect reweigh([1, 50], [sum_of(100, [1, 1])]) == [1, 99]
 }
 
+test "rounding loses no more of a sum than it has to" {
+  expect reweigh(List.filled(10, Size(2)), [sum_of(24, List.filled(10, Size(1)))]).sum() == 24
+}
+
 // `outside` is what the readers who weren't sampled add.
 data Drawn { sizes: [u16; 4], outside: u32 }
 
