@@ -11,6 +11,7 @@ pub data Sum { of_all: Size, parts: List<Part> = [] }
 
 // Fitting one sum upsets the others, by less each time.
 const rounds = 100
+const close_enough = 0.000_2
 
 // More than these would move a count far from its fit.
 const top_ups = 3
@@ -21,14 +22,17 @@ pub fn reweigh(counts: [Size], sums: [Sum]) -> List<Size> {
   if counts.all(count => count == 1) { return copy counts }
 
   var others = counts.map(count => F64(count - 1))
+  targets = sums.map(sum => sum.target())
   for _ in 0..rounds {
-    for sum in sums { sum.fit(edit others) }
+    var furthest = 0.0
+    for target in targets { furthest = max(furthest, target.fit(edit others)) }
+    if furthest < close_enough { break }
   }
 
   // A few readers can't meet every sum at once, and too little room is the safer mistake.
-  for sum in sums {
-    ratio = min(sum.ratio_to(others), 1.0)
-    for part in sum.parts { others[part.reader] *= ratio }
+  for target in targets {
+    ratio = min(target.ratio_to(others), 1.0)
+    for part in target.parts { others[part.reader] *= ratio }
   }
 
   var whole: List<Size> =
@@ -57,21 +61,27 @@ fn top_up(edit counts: [Size], in_turn: [Size], sums: [Sum]) {
   }
 }
 
-// What the readers outside the sample add, over what they're taken to. `others` is how many of them
-// each of the sample stands for. It's 1 if there are none to speak of.
-fn Sum.ratio_to(self, others: [F64]) -> F64 {
+// What the readers outside the sample add to a sum, and its largest part.
+type Target { parts: [Part], outside: F64, largest: F64 }
+
+fn Sum.target(self) -> Target {
   outside = Size(@of_all - @parts.sum(part => part.size))
+  largest = @parts.max_by(part => part.size)?.size else 1
+  Target { parts: @parts, outside: F64(outside), largest: F64(largest) }
+}
+
+// What those readers add, over what they're taken to. `others` is how many of them each of the
+// sample stands for. It's 1 if there are none to speak of.
+fn Target.ratio_to(self, others: [F64]) -> F64 {
   taken = @parts.sum(part => others[part.reader] * F64(part.size))
-  if taken < 0.01 { 1.0 } else { F64(outside) / taken }
+  if taken < 0.01 { 1.0 } else { @outside / taken }
 }
 
 // Those who add the most are moved the furthest, so that the same readers can meet several sums.
-fn Sum.fit(self, edit others: [F64]) {
-  ratio = @ratio_to(others)
-  if (ratio - 1.0).abs() < 0.000_1 { return }
-
-  largest = @parts.max_by(part => part.size) else return
-  for part in @parts {
-    others[part.reader] *= ratio.pow(F64(part.size) / F64(largest.size))
-  }
+// Returns how far off it was.
+fn Target.fit(self, edit others: [F64]) -> F64 {
+  error = @ratio_to(others) - 1.0
+  step = error / @largest
+  for part in @parts { others[part.reader] *= max(1.0 + step * F64(part.size), 0.0) }
+  error.abs()
 }
