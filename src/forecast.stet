@@ -10,7 +10,7 @@ import ./matcher { Matcher }
 import ./offer { Offer }
 import ./reader { Reader, times_on }
 import ./sampling { Pick, Prospect }
-import ./schedule { AlikeDays, Schedule }
+import ./schedule { AlikeDays, Pages, Schedule, Span }
 import ./traffic { Percent, Traffic, Trend }
 import ./usage { Usage, day_of }
 import ./weighting { Part, Sum }
@@ -108,16 +108,11 @@ fn Cycle.pages_left_today(self, usage: Usage, hour: time.Hour) -> Size {
   max(min(later, unopened), 0)
 }
 
-// How many of the days after today that both offers run on fall on each day of the cycle.
-fn Cycle.span_of(self, offer: Offer, other: Offer, dates: [Date]) -> List<Size> {
-  var span = List.filled(7 * @weeks, Size(0))
-  for days_ahead, date in dates {
-    if days_ahead > 0 and offer.terms.runs_on(date) and other.terms.runs_on(date) {
-      span[days_ahead % span.size] += 1
-    }
-  }
-
-  span
+// The days after today that both offers run on.
+fn Cycle.span_of(self, offer: Offer, other: Offer) -> Span {
+  first = max(max(offer.terms.starts, other.terms.starts).day_number() - @today, 1)
+  last = min(offer.terms.ends, other.terms.ends).day_number() - @today
+  Span.new(first, max(last - first + 1, 0), 7 * @weeks)
 }
 
 // What's the same for every reader. `dates` begins with today. `spans` goes with `offers`, and so
@@ -129,8 +124,8 @@ type Forecaster {
   hour: time.Hour,
   dates: List<Date>,
   offers: [Offer],
-  spans: List<List<Size>>,
-  spans_with_last: List<List<Size>>,
+  spans: List<Span>,
+  spans_with_last: List<Span>,
   rivals: u64,
   schedule: Schedule,
   matcher: Matcher,
@@ -155,40 +150,30 @@ fn Forecaster.offers_for(self, reader: Reader, accepted: u64) -> List<Size> {
   positions
 }
 
-// A reader's pages for the rest of today, and on each day of the cycle. `active_days` are those of
-// the cycle that have any.
-data Pages { today: Size, cycle: List<Size>, active_days: List<Size> }
-
 fn Forecaster.pages_of(self, reader: Reader) -> Pages {
-  cycle = @cycle.pages_of(reader.usage)
-  var active_days = List<Size>()
-  for day, pages in cycle {
-    if pages > 0 { active_days.push(day) }
-  }
-
-  Pages { today: @cycle.pages_left_today(reader.usage, @hour), cycle, active_days }
+  Pages.new(@cycle.pages_left_today(reader.usage, @hour), @cycle.pages_of(reader.usage))
 }
 
-// The days on which the reader has pages for any of these offers. A day's showings count against
-// its limit, so today is like no other. Nor is a later one that has some, if the clock went back.
-fn Forecaster.days_for(self, reader: Reader, pages: Pages, offers: u64) -> List<AlikeDays> {
+// A day's showings count against its limit, so a day that has any is joined to no other. That's
+// only ever today, unless the clock has gone back.
+fn Forecaster.days_kept_apart(self, reader: Reader) -> Size {
   var latest = @today
   for _, days in reader.showings {
     for day in days { latest = max(latest, day) }
   }
 
-  @schedule.days_for(offers, pages.today, pages.cycle, time.days_between(@today, latest))
+  time.days_between(@today, latest)
 }
 
 // How many allowances the reader's cohort would have, for these offers.
 fn Forecaster.work_for(self, reader: Reader, pages: Pages, offers: u64) -> Size {
-  offers.count_ones() + @days_for(reader, pages, offers).sum(days => days.offers.count_ones())
+  offers.count_ones() + @schedule.size_for(offers, pages, @days_kept_apart(reader))
 }
 
 // Adds a reader's pages to the trend of each offer that they accept, even if they've seen enough of
 // it. Leaving those readers out would make the rest look like an audience that has stopped coming.
-fn add_to_trends(edit trends: [Trend], accepted: u64, cycle: [Size]) {
-  (last_week, total) = (cycle.last_items(7).sum(), cycle.sum())
+fn add_to_trends(edit trends: [Trend], accepted: u64, pages: Pages) {
+  (last_week, total) = (pages.in_last_days(7), pages.in_last_days(pages.cycle_length))
   sampling.each_bit(accepted, offer => {
     trends[offer].last_week += last_week
     trends[offer].total += total
@@ -229,8 +214,9 @@ fn Forecaster.cohort_for(self, reader: Reader, pick: Pick) -> Cohort {
   offers = @offers_for(reader, @matcher.accepted_by(reader))
     .filter(offer => ((pick.offers >> offer) & 1) == 1)
 
+  joined = @schedule.days_for(pick.offers, @pages_of(reader), @days_kept_apart(reader))
   var days = List<ReaderDay>()
-  for AlikeDays { first, count, pages, .. } in @days_for(reader, @pages_of(reader), pick.offers) {
+  for AlikeDays { first, count, pages, .. } in joined {
     date = @dates[first]
     running = offers.filter(offer => @offers[offer].terms.runs_on(date))
     daily = running.map(offer => Allowance {
@@ -269,8 +255,8 @@ pub fn forecast(
     hour: time.time_of_day(now).hour,
     dates,
     offers,
-    spans: offers.map(offer => cycle.span_of(offer, offer, dates)),
-    spans_with_last: offers.map(offer => cycle.span_of(offer, last, dates)),
+    spans: offers.map(offer => cycle.span_of(offer, offer)),
+    spans_with_last: offers.map(offer => cycle.span_of(offer, last)),
     rivals: rivals_of_last(offers),
     schedule: Schedule.new(offers, dates),
     matcher: Matcher.new(offers),
@@ -280,11 +266,15 @@ pub fn forecast(
   var totals = Totals.new(offers.size)
   each_numbered(each_reader, (position, reader) => {
     (accepted, pages) = (forecaster.matcher.accepted_by(reader), forecaster.pages_of(reader))
-    add_to_trends(edit trends, accepted, pages.cycle)
+    add_to_trends(edit trends, accepted, pages)
     reaching = forecaster.add_to_totals(reader, pages, accepted, edit totals)
     if reaching != 0 {
-      work = forecaster.work_for(reader, pages, reaching)
-      prospects.push(Prospect { position, offers: reaching, pages: pages.cycle.sum(), work })
+      prospects.push(Prospect {
+        position,
+        offers: reaching,
+        pages: pages.in_last_days(pages.cycle_length),
+        work: forecaster.work_for(reader, pages, reaching),
+      })
     }
   })
 

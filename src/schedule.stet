@@ -33,65 +33,95 @@ pub fn Schedule.new(offers: [Offer], dates: [Date]) -> Schedule {
   Schedule { changes }
 }
 
-// The days of a reader's cycle that have these pages, as a bit for each, twice over.
-data Habit { pages: Size, days: u64 }
+// The `count` days of a reader's cycle that have these pages. `days` has a bit for each, and the
+// same again for the next cycle.
+pub data Habit { pages: Size, count: Size, days: u64 }
 
-fn habits_of(cycle: [Size]) -> List<Habit> {
+// A reader's pages for the rest of today, and after it. The cycle begins with today's counterpart.
+pub data Pages { today: Size, cycle_length: Size, habits: List<Habit> }
+
+pub fn Pages.new(today: Size, cycle: [Size]) -> Pages {
   var habits = List<Habit>()
   for day, pages in cycle {
     if pages == 0 { continue }
 
     days = (u64(1) << day) | (u64(1) << (day + cycle.size))
     if edit habits.first_where(habit => habit.pages == pages) is some(habit) {
+      habit.count += 1
       habit.days |= days
     } else {
-      habits.push(Habit { pages, days })
+      habits.push(Habit { pages, count: 1, days })
     }
   }
 
-  habits
+  Pages { today, cycle_length: cycle.size, habits }
 }
 
-// The days on which a reader has pages and any of these offers runs. `cycle` is their pages from
-// today's counterpart on. Today, and any others up to `kept_apart` days ahead, are joined to none.
-pub fn Schedule.days_for(
-  self,
-  offers: u64,
-  pages_today: Size,
-  cycle: [Size],
-  kept_apart: Size,
-) -> List<AlikeDays> {
-  var found = List<AlikeDays>(), from = 1, running = @changes[0].offers & offers
-  if pages_today > 0 and running != 0 {
-    found.push(AlikeDays { first: 0, count: 1, pages: pages_today, offers: running })
-  }
+// A run of days, as so many whole cycles and a bit for each day that's left over.
+pub data Span { laps: Size, rest: u64 }
 
-  habits = habits_of(cycle)
+pub fn Span.new(from: Size, length: Size, cycle_length: Size) -> Span {
+  rest = ((u64(1) << (length % cycle_length)) - 1) << (from % cycle_length)
+  Span { laps: length / cycle_length, rest }
+}
+
+pub fn Habit.days_in(self, span: Span) -> Size {
+  span.laps * @count + (@days & span.rest).count_ones()
+}
+
+// The pages of so many days at the end of the cycle.
+pub fn Pages.in_last_days(self, count: Size) -> Size {
+  span = Span.new(@cycle_length - count, count, @cycle_length)
+  @habits.sum(habit => habit.days_in(span) * habit.pages)
+}
+
+// Visits each run of days after today on which the same of these offers run, with its first day and
+// its length. The days up to `kept_apart` are each a run of their own.
+fn Schedule.each_run(self, offers: u64, kept_apart: Size, visit: fn(Size, Size, u64)) {
+  var from = 1, running = @changes[0].offers & offers
   for change in @changes {
     if (change.offers & offers) == running { continue }
 
     while from < change.from and running != 0 {
       length = if from <= kept_apart { 1 } else { change.from - from }
-      (start, laps, rest) = (from % cycle.size, length / cycle.size, length % cycle.size)
-      for Habit { pages, days } in habits {
-        ahead = days >> start
-        count = laps * count_among_first(ahead, cycle.size) + count_among_first(ahead, rest)
-        first = from + ahead.trailing_zeros()
-        if count > 0 {
-          found.push(AlikeDays { first, count, pages, offers: running })
-        }
-      }
-
+      visit(from, length, running)
       from += length
     }
 
     from = change.from
     running = change.offers & offers
   }
+}
+
+// The days on which a reader has pages and any of these offers runs. Today, and any others up to
+// `kept_apart` days ahead, are joined to none.
+pub fn Schedule.days_for(self, offers: u64, pages: Pages, kept_apart: Size) -> List<AlikeDays> {
+  var found = List<AlikeDays>()
+  today = AlikeDays { first: 0, count: 1, pages: pages.today, offers: @changes[0].offers & offers }
+  if today.pages > 0 and today.offers != 0 { found.push(today) }
+
+  @each_run(offers, kept_apart, (from, length, running) => {
+    span = Span.new(from, length, pages.cycle_length)
+    for habit in pages.habits {
+      first = from + (habit.days >> (from % pages.cycle_length)).trailing_zeros()
+      count = habit.days_in(span)
+      if count > 0 {
+        found.push(AlikeDays { first, count, pages: habit.pages, offers: running })
+      }
+    }
+  })
 
   found
 }
 
-fn count_among_first(days: u64, count: Size) -> Size {
-  (days & ((u64(1) << count) - 1)).count_ones()
+// How many offers those days have in all. It's asked of every reader, so it doesn't list the days.
+pub fn Schedule.size_for(self, offers: u64, pages: Pages, kept_apart: Size) -> Size {
+  var size = if pages.today > 0 { (@changes[0].offers & offers).count_ones() } else { 0 }
+  @each_run(offers, kept_apart, (from, length, running) => {
+    span = Span.new(from, length, pages.cycle_length)
+    covered = if span.laps > 0 { u64.max_value() } else { span.rest }
+    size += running.count_ones() * pages.habits.count(habit => (habit.days & covered) != 0)
+  })
+
+  size
 }

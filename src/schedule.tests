@@ -33,7 +33,10 @@ test "joined days have the pages and the offers that each day has by itself" (
   }
 
   var joined = List<(Int, u64)>()
-  for alike in Schedule.new(offers, dates).days_for(accepted, pages_today, cycle, kept_apart) {
+  (schedule, own) = (Schedule.new(offers, dates), Pages.new(pages_today, cycle))
+  days = schedule.days_for(accepted, own, kept_apart)
+  expect schedule.size_for(accepted, own, kept_apart) == days.sum(each => each.offers.count_ones())
+  for alike in days {
     expect alone[alike.first] == (alike.pages, alike.offers)
     expect alike.count == 1 or alike.first > kept_apart
     joined.grow_by(alike.count, (alike.pages, alike.offers))

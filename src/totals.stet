@@ -10,8 +10,8 @@ fn Forecaster.reach_of(self, reader: Reader, pages: Pages, index: Size) -> Reach
   (offer, span) = (@offers[index], @spans[index])
   is_on_today = pages.today > 0 and offer.terms.runs_on(@today)
   today = if is_on_today { min(pages.today, reader.showings_left_on(offer, @today)) } else { 0 }
-  by_day = today + pages.active_days.sum(day => {
-    span[day] * min(pages.cycle[day], offer.terms.max_per_reader_per_day)
+  by_day = today + pages.habits.sum(habit => {
+    habit.days_in(span) * min(habit.pages, offer.terms.max_per_reader_per_day)
   })
 
   Reach { today, by_day, in_all: min(by_day, reader.showings_left(offer)) }
@@ -23,9 +23,9 @@ fn Forecaster.lost_to(self, rival: Size, theirs: Reach, own: Reach, pages: Pages
   span = @spans_with_last[rival]
   their_limit = @offers[rival].terms.max_per_reader_per_day
   own_limit = @offers[@offers.size - 1].terms.max_per_reader_per_day
-  clashes = max(own.today + theirs.today - pages.today, 0) + pages.active_days.sum(day => {
-    count = pages.cycle[day]
-    span[day] * max(min(count, own_limit) + min(count, their_limit) - count, 0)
+  clashes = max(own.today + theirs.today - pages.today, 0) + pages.habits.sum(habit => {
+    count = habit.pages
+    habit.days_in(span) * max(min(count, own_limit) + min(count, their_limit) - count, 0)
   })
 
   max(clashes - (own.by_day - own.in_all) - (theirs.by_day - theirs.in_all), 0)
