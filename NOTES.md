@@ -54,7 +54,8 @@ The owner has settled these eleven:
 - **Has an audience stopped, if it comes all at once each month and missed the last week?** Yes.
 - **Should the forecast judge regular readers by their last week alone?** No. It keeps its rules,
   and the limits that README.md gives.
-- **Are sampling's errors acceptable?** Yes, as README.md gives them.
+- **Are sampling's errors acceptable?** Yes, as README.md gives them. Three or more rivals may have up
+  to 7% too much between them.
 - **What are the remedies of an offer that has had its 100 amendments?** They still say what would
   fit, though sending one gets 409 `over_quota`.
 - **May `ends` be null where readers are sampled, though some day would fit?** Yes, in the case that

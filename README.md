@@ -101,11 +101,23 @@ that's already open gets 200, and nothing changes. Refusals change nothing, and 
 ## How it decides
 - **Forecast.** Each reader's last one to four whole weeks repeat. The whole forecast shrinks if
   the last week was below their average.
-- **Sampling.** With many readers, or many long offers, some readers stand for others, audience by
-  audience. They're weighted so that no offer has more room alone than all of the readers give it.
-  - Room is then usually a few percent too low. With 60 long offers, an audience may keep only one
-    or two readers, and lose a third of its room or more, which can raise a false warning.
-  - What rivals have between them isn't corrected, and was up to 7% too high in trials.
+- **Sampling.** With many readers, or many long offers whose dates differ, some readers stand for
+  others, audience by audience. Keen readers, and those in several small audiences, are kept more often.
+  - They're weighted so that no offer has more room than all of the readers give it, alone or beside
+    any one rival. An offer that they give any room of its own keeps some.
+  - Room is usually a little too low, which can raise a false warning for an offer that took it all.
+  - What three or more rivals have between them isn't counted exactly, and can be too high.
+
+  These errors are for 200 drawn brands of each size, with overlapping audiences, mixed habits and 60
+  offers of 47 to 181 days. Each brand had ten groups drawn, of an offer and up to five of its rivals.
+
+  | Room | Readers | Lowest | Median | Highest |
+  |---|---|---|---|---|
+  | Of an offer alone | 4,000 | −8.1% | −0.2% | 0 |
+  | | 20,000 | −5.9% | −0.2% | 0 |
+  | Of a group between them | 4,000 | −6.6% | −0.4% | +1.0% |
+  | | 20,000 | −2.9% | −0.4% | +4.3% |
+
 - **A launch.** The oldest week is left out, and then the next, if it began before a launch. That
   shows in its first or last days: on the same weekdays of a later week, readers who have joined
   since opened at least ten pages, and ten times as many as those days had.
@@ -253,10 +265,11 @@ review and the store's rules can open a brand's rows.
 - At a turnout of 0, a new offer has no room, and a review finds an open one short by all that it
   owes (9).
 - The forecast allows a reader an offer only on its dates, and only for what their showings so far
-  leave of its limits. One who's over a lowered limit has nothing left of it (3).
+  leave of its limits. One who's over a lowered limit has nothing left of it (3). Days that are alike
+  for a reader count as the first of them repeated, and this is proved of that first day.
 
-Adding up an audience's pages, passing its turnout to its offers, and saving and listing the warning
-are only tested.
+That those days are alike, adding up an audience's pages, passing its turnout to its offers, and
+saving and listing the warning are only tested.
 
 **Checked on every call:**
 - The flow solver isn't proved, so admission checks its answers, and saves nothing if one is wrong
@@ -269,8 +282,8 @@ are only tested.
     has all of it, and no such plan has more for it than the room that admission found.
 
   Where readers are sampled, all of that holds only for the sample, which is chosen again for each
-  offer. So an offer can pass and still take pages from an earlier promise (1, 13, 16). REVIEWS.md
-  has a case in which two rivals were promised a third more than their readers' pages.
+  offer. So among three or more offers, one can pass and still take pages from an earlier promise
+  (1, 13, 16), by sampling's error.
 - Before any change is saved, the store's rules check each showing that it counts against rules 2
   to 5 again, and against the offer's audience and dates. They check that a visit's pages keep their
   offers, and that it doesn't end early (5), and that a reader's showings of an offer are kept while
@@ -280,7 +293,9 @@ are only tested.
 - The forecast's pages, its sampling, and which offers it finds for each reader. Drawn histories
   check that use before a brand's launch takes at most a percent of the room (8), that an offer
   whose whole audience has stopped gets no room and a warning (9), that a steady brand has room for
-  just its pages, and that sampling adds none to an offer's own room (10).
+  just its pages, and that a forecast keeps close to its budget however the visits fall. Drawn brands
+  check that sampling adds nothing to an offer's room, alone or beside one rival, that it leaves some,
+  and that larger groups have at most 7% too much (10). Eight of the brands above are run for that.
 - That real pages could hold a plan, that all of the `room` can be had, and that it's right when an
   earlier promise is already short. That there's a warning just when promises can't all be kept.
   That real pages could give every offer what its warning leaves it (19). These are compared with
