@@ -65,6 +65,13 @@ A key belongs to one brand. An app is the brand's own backend, which acts for it
 `Idempotency-Key` header to make a `POST` safe to retry. A caller may use 100,000 of those in 24
 hours. Visits and pages are safe to retry without one, and ignore it.
 
+- **Open the feed each time** that a reader does, and don't keep a visit's id. A page of the latest
+  visit that has been loaded is a reload however late it's asked for, and counts no showing.
+- **An import is taken at its word.** Join visits that are within 30 minutes of each other, or pages
+  that the feed would call reloads add room. Have it run up to yesterday, since a missing day counts
+  as one when nobody came, and also shrinks the rest of the forecast.
+- **An offer that's delivered in full** has the `status` `delivered`, even once it's withdrawn.
+
 ## Amending an offer
 What an amendment leaves out stays, and an audience is replaced whole. `showings` is the whole
 promise, including what's delivered. The offer keeps its id and its count, and each reader's showings
@@ -89,7 +96,8 @@ does change with each hour, and with the pages that readers open.
 ## Undoing a withdrawal
 A reinstated offer is open again, with the id, terms, count, record and pace that it had, and catches
 up like any that's behind. Each reader's earlier showings still count against its limits. An offer
-that's already open gets 200, and nothing changes. Refusals change nothing, and come in this order:
+that's already open gets 200, and nothing changes. A reinstatement can't lower the promise, so an
+offer that was already short may not get back in. Refusals change nothing, and come in this order:
 
 | Refusal | When |
 |---|---|
@@ -100,7 +108,8 @@ that's already open gets 200, and nothing changes. Refusals change nothing, and 
 
 ## How it decides
 - **Forecast.** Each reader's last one to four whole weeks repeat. The whole forecast shrinks if
-  the last week was below their average.
+  the last week was below their average. Room assumes that there are enough posts to fill the pages
+  that readers opened before, since a page with no posts has no offers.
 - **Sampling.** With many readers, or many long offers whose dates differ, some readers stand for
   others, audience by audience. Keen readers, and those in several small audiences, are kept more often.
   - They're weighted so that no offer has more room than all of the readers give it, alone or beside
@@ -174,6 +183,8 @@ that's already open gets 200, and nothing changes. Refusals change nothing, and 
   - Several offers' audiences or dates partly overlap, and nearly all of their pages are sold.
   - A limit per reader makes an offer need certain readers, and another that can't wait either takes
     their pages. With 98% of the pages sold, one such offer got 66 of its 80.
+  - Two other categories fill both places on the pages that rivals need. On a day of 100 pages, four
+    loans of 20 got 15 each, beside two other offers of 60.
 
   These figures are for 200 drawn brands, whose 90 readers repeat their week exactly. Each has six
   offers, of one day to three weeks, and half have low limits per reader.
@@ -186,11 +197,14 @@ that's already open gets 200, and nothing changes. Refusals change nothing, and 
 - **Warnings.** The flow is solved again every hour, and when an offer is accepted, amended,
   withdrawn or reinstated. Rivals divide a shortfall by what each owes. If some of them have too few
   readers or days for their part, they divide what those give, and the others bear only the rest.
+  Pages drop out of the forecast once their usual hour has passed, so readers who vary their hour can
+  raise a false warning on an offer's last day. They're still shown it when they come.
 
 A brand may have 1,000,000 readers and 60 open offers, which end within 180 days. At those limits,
 with eight segments to a reader, deciding an offer, an amendment or a reinstatement took two or three
 seconds, and the server used 1.4 GB. Remedies take that long if the promise fits, and up to ten times
-as long if it doesn't. Pages aren't held up meanwhile.
+as long if it doesn't. Audiences with hundreds of names take longer: about twice as long with 200
+to each offer, and three times with 400. Pages aren't held up meanwhile.
 
 ## How far it's checked
 The numbers are those of the rules in NOTES.md. Proofs cover the calls that return, and take the
