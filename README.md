@@ -118,7 +118,7 @@ offer that was already short may not get back in. Refusals change nothing, and c
   - What three or more rivals have between them isn't counted exactly, and can be too high.
 
   These errors are for 200 drawn brands of each size, with overlapping audiences, mixed habits and 60
-  offers of 47 to 181 days. Each brand had ten groups drawn, of an offer and up to five of its rivals.
+  offers of 48 to 181 days. Each brand had ten groups drawn, of an offer and up to five of its rivals.
 
   | Room | Readers | Lowest | Median | Highest |
   |---|---|---|---|---|
@@ -305,20 +305,22 @@ saving and listing the warning are only tested.
 
 **Only tested:**
 - The forecast's pages, its sampling, and which offers it finds for each reader. Drawn histories
-  check that use before a brand's launch takes at most a percent of the room (8), that an offer
-  whose whole audience has stopped gets no room and a warning (9), that a steady brand has room for
-  just its pages, and that a forecast keeps close to its budget however the visits fall. Drawn brands
-  check that sampling adds nothing to an offer's room, alone or beside one rival, that it leaves some,
-  and that larger groups have at most 7% too much (10). Eight of the brands above are run for that.
+  check that use before a brand's launch takes at most a percent of the room (8), that an offer whose
+  whole audience has stopped gets no room and a warning (9), that a steady brand has room for just
+  its pages, and that a forecast keeps close to its budget however the visits fall. Drawn brands
+  check that sampling adds nothing to an offer's room, alone or beside one rival, that it leaves
+  some, and that larger groups have at most 7% too much (10). That last test has eight smaller
+  brands.
 - That real pages could hold a plan, that all of the `room` can be had, and that it's right when an
   earlier promise is already short. That there's a warning just when promises can't all be kept.
   That real pages could give every offer what its warning leaves it (19). These are compared with
   brute force on small cases, and the last also with a flow for each group of five drawn offers.
 - That pacing delivers what was promised (11), and shares a shortfall (12). Of two drawn offers, both
   are delivered if one's days and readers are among the other's, and a long and a short one lose the
-  same share to opt-outs. An offer on its last day is delivered beside ones that can wait, at whatever
-  hours the readers are drawn to come. A test fails if over 2 of the 200 brands above break a promise at half of
-  the room, or over 14 at four fifths, or if they miss over 10 or 80 showings.
+  same share to opt-outs. An offer on its last day is delivered beside ones that can wait, at
+  whatever hours the readers are drawn to come (18). A test fails if over 2 of the 200 brands above
+  break a promise at half of the room, or over 14 at four fifths, or if they miss over 10 or 80
+  showings.
 - The routes as a whole. Drawn visits, reloads, opt-outs, amendments, withdrawals, reinstatements and
   crashes are compared with a plain model of one reader. Other tests have callers who race, and
   retries after crashes.

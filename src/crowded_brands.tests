@@ -1,5 +1,4 @@
 // Brands with so many readers and long offers that the forecast has to be cut down to size.
-import arrays
 import server/private_rows { Private }
 import ./access
 import ./assessment { assess }
@@ -71,10 +70,9 @@ test "an audience that's spread over the regions keeps its room and its pace" {
 
 // Adds readers who are savers and students, and open ten times the habit's pages.
 fn Brand.add_both(edit self, count: Size, habit: Habit) {
-  @add_regulars(count, "savers", Habit {
-    pages: arrays.map(habit.pages, pages => Size(10 * pages)),
-  })
-
+  var keen = habit
+  for edit pages in keen.pages { pages *= 10 }
+  @add_regulars(count, "savers", keen)
   for edit reader in @readers[@readers.size - count..] { reader.segments.push("students") }
 }
 
