@@ -4,14 +4,17 @@
 None.
 
 ## Rules that must always hold
-1. An offer is accepted only if the forecast has room for all of it, without taking anything from
-   the promises made before it.
-2. A reader is never shown an offer that they have opted out of, however far behind it is.
+1. A new offer, an amendment or a reinstatement gets room only if the forecast has all that it needs,
+   without taking from another promise what the forecast had for it. That holds even when managers
+   act at the same moment.
+2. A reader is never shown an offer that they have opted out of.
 3. A reader is never shown an offer more often than its limits allow, in a day or in all. One who's
    at or over a limit that was lowered sees it on no new page, and adds no room for it.
 4. Competing offers never share a page.
-5. Reloading never counts as another showing, and each showing is counted exactly once.
-6. An offer is shown only to its audience, on its dates, and no more often than was promised.
+5. Each showing is counted exactly once, for the offer and for the reader. Reloading never counts as
+   another, and neither an amendment nor a withdrawal that's undone forgets one.
+6. An offer is shown only to its audience, on its dates, and no more often than was promised. Once
+   it's withdrawn, it's on no page until a manager of its brand reinstates it.
 7. One brand never sees or changes another's posts, readers or offers.
 8. A little use before a whole brand's launch doesn't take away the room of the readers who come
    now.
@@ -21,80 +24,56 @@ None.
     rival, however many other offers are open. It never leaves an offer no room of its own where they
     give it some.
 11. An offer doesn't fall short just because its pages went to one that could plainly have waited,
-    or used other readers. README.md says where pacing can't tell.
-12. When there are too few visits, offers that need the same readers share the shortfall.
-13. An amendment never takes from another promise what the forecast had for it, even when managers
-    amend and post offers at the same moment.
-14. An amendment forgets no showing, of the offer or of any reader.
-15. An offer's terms change only by an amendment that's on its record. Its partner and its category
+    or used other readers. README.md says where pacing can't tell. On its last day, it never loses a
+    page to one that can plainly wait, whatever the hour that readers come.
+12. When there are too few visits, offers that need the same readers share the shortfall, and no
+    promise outranks another.
+13. An offer's terms change only by an amendment that's on its record. Its partner and its category
     never do.
-16. Reinstating an offer never takes from another promise what the forecast had for it, even when
-    managers act at the same moment.
-17. A withdrawn offer is on no page until a manager of its brand reinstates it.
-18. An offer on its last day never loses a page to one that can plainly wait, whatever the hour that
-    readers come.
-19. Warnings never tell offers that they can have more between them than the forecast has for them.
+14. Warnings never tell offers that they can have more between them than the forecast has for them.
 
-Rules 2 to 4 hold however urgent an offer is. Rule 3 counts the showings from before a withdrawal.
+Rules 2 to 4 hold however urgent or far behind an offer is.
 
 ## Other rules
-The owner has settled these eleven:
-- **Which offers compete?** Any two of the same category, even from one partner.
-- **What is a reload?** Asking again for a page of the same visit. Opening the feed within 30
-  minutes of the last look at it continues that visit. Later than that it's a new visit, whose
-  pages count.
-- **May an offer be accepted while another is already falling short?** Yes, if it fits in full
-  and the forecast leaves every earlier promise as much as it had without it.
-- **Who gives way?** An offer that can make up its showings on later days, or with other readers,
-  gives way to one that can't, even if it's further behind. Otherwise the furthest behind goes
-  first. When there are too few visits for all, no promise outranks another. An offer with room to
-  spare keeps its even pace. Pacing needn't be perfect.
-- **How are managers warned?** By a list that they read, and a line in the log. Nothing is sent.
-- **Whose day is it?** UTC's, for every brand.
-- **Has an audience stopped, if it comes all at once each month and missed the last week?** Yes.
-- **Should the forecast judge regular readers by their last week alone?** No. It keeps its rules,
-  and the limits that README.md gives.
-- **Are sampling's errors acceptable?** Yes, as README.md gives them. Three or more rivals may have up
-  to 7% too much between them.
-- **What are the remedies of an offer that has had its 100 amendments?** They still say what would
-  fit, though sending one gets 409 `over_quota`.
-- **May `ends` be null where readers are sampled, though some day would fit?** Yes, in the case that
-  README.md gives.
-
-The rest:
+- Any two offers of one category compete, even if they're from one partner.
+- Days are those of UTC, for every brand.
+- An offer may be accepted while another is already falling short, if it fits in full and the
+  forecast leaves every earlier promise as much as it had without it.
+- Managers are warned by a list that they read, and a line in the log. Nothing is sent.
 - A brand with no use before today has no room for any offer. Importing past use gives it some.
 - In the week after a launch, the weekdays still to come have only the pages that they had before
   it, if any. Today counts only for the hours that are left.
 - An offer whose audience has stopped still holds the pages that it would need if they came back.
 - An offer that has given way catches up on the next pages that it can have.
-- A warning divides rivals' shortfall by what each still owes, as far as their readers and days
-  allow. Pacing divides it by their whole promises. So one that's already ahead may end shorter than
-  it was warned, and one that's behind less short.
+- A warning divides rivals' shortfall by what each still owes, but pacing divides it by their whole
+  promises. So one that's already ahead may end shorter than it was warned, and one that's behind
+  less short.
 - An offer can't start in the past, and runs on both its first and its last day.
 - An amendment's refusals come in this order: `ended`, a new partner or category, `bad_dates`,
   `already_delivered`, `over_quota`, `no_room`. One that changes nothing gets 200 even after 100.
 - An amendment may repeat the offer's own partner and category. A null gets 400. An end that's in
   the past, or before the start, gets `bad_dates`. An audience's names in another order are a change.
-- An amendment drops the offer's warning and urgency until the review that follows it. If that still
-  warns, the warning has a new `since`, and is logged again.
-- The even pace begins again at each amendment, so today gets a day's share of what's still owed,
-  whatever it has had already.
+- The remedies of an offer that has had its 100 amendments still say what would fit, though sending
+  one gets 409 `over_quota`.
+- An offer that's amended or reinstated has no warning or urgency until the review that follows. If
+  that warns, the warning has a new `since`, and is logged again.
+- On the day of an amendment, an offer gets a day's share of what's still owed, whatever it has had
+  already that day.
 - An offer that has ended short can't be withdrawn.
-- A withdrawal can be undone for 24 hours, including their last instant. Withdrawing an offer again
-  restarts that time only if it was reinstated in between.
+- The 24 hours in which a withdrawal can be undone include their last instant. An offer that's
+  reinstated and then withdrawn again has another 24.
 - The hourly review closes an offer whose last day is over, or that was withdrawn over 24 hours ago.
   It then stays closed, even if the clock goes back. Reinstating it then gets `ended`, or `too_late`
   if it was withdrawn and the clock is back before the end of its last day.
 - Reinstating an offer whose last day is over gets `ended`, even if it was never withdrawn.
-- A reinstated offer has no warning or urgency until the review that follows. If that warns, the
-  warning has a new `since`, and is logged again.
 - An offer that has been delivered in full still counts toward a brand's 60 open ones, until its
   last day is over or it's withdrawn.
 - If the brand's offers keep changing while a new one, an amendment or a reinstatement is assessed,
   the fifth try gets 409 `try_again`.
 - Posts come newest first. Offers come after the second and the seventh, or at the end of a shorter
-  page. A page with no posts has no offers, and counts nothing. It's still a look at the feed,
-  which keeps the visit going. A request that's refused isn't one.
+  page.
+- A page with no posts counts nothing, but is still a look at the feed, which keeps the visit going.
+  A request that's refused isn't one.
 - A visit's pages are first loaded in order, and it has at most 500. Only a reader's latest visit
   can be loaded.
 - A reload has fresh posts and the same offers. An offer drops off if it has stopped, or the reader

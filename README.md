@@ -114,7 +114,8 @@ offer that was already short may not get back in. Refusals change nothing, and c
   others, audience by audience. Keen readers, and those in several small audiences, are kept more often.
   - They're weighted so that no offer has more room than all of the readers give it, alone or beside
     any one rival. An offer that they give any room of its own keeps some.
-  - Room is usually a little too low, which can raise a false warning for an offer that took it all.
+  - Room is usually a little too low, which can raise a false warning, and not only for an offer that
+    took all of its room. Three rivals have been warned of 3%, though none had taken over 95%.
   - What three or more rivals have between them isn't counted exactly, and can be too high.
 
   These errors are for 200 drawn brands of each size, with overlapping audiences, mixed habits and 60
@@ -172,6 +173,9 @@ offer that was already short may not get back in. Refusals change nothing, and c
   3. **At risk:** those that can't wait if the later days are a fifth quieter. Any that has just
      had its urgent showings goes first, and then the furthest behind.
   4. **The rest,** furthest behind first.
+
+  So an urgent offer goes ahead of a last-day offer whose readers are late, even if other readers
+  would have done for it.
 - **Too few visits.** Rivals are each urgent only as far as the same share of their promises, and
   at risk beyond it. Among them the furthest behind goes first, unless other readers would do for it.
   - Until a review has warned of a fall, urgent rivals lose the same number of showings, and not
@@ -223,7 +227,7 @@ is, or that it's the operator's, is only tested.
   meant for the reader. On an offer's last day, pacing calls for all that it owes.
 - On a new page, a showing that the latest review found urgent never loses its place to one that
   isn't urgent. An offer on its last day loses its place only to another on its last day, or to a
-  showing that the latest review found can't wait (11, 18).
+  showing that the latest review found can't wait (11).
 - A page is refused only if it's out of turn, or its visit isn't the reader's latest.
 - Opening the feed within 30 minutes of the last look keeps the visit and its pages, and opening it
   later begins another (5). Loading a page of the latest visit keeps it going, however late that is.
@@ -237,16 +241,16 @@ offers and last days stops sooner, at `placement.load_page`.
 - Only the operator changes brands and keys. Only a brand's managers change its posts, or make, amend,
   withdraw and reinstate its offers, and only its app changes its readers (7).
 - An offer is never removed, and isn't ended before its last day is over.
-- A withdrawn offer is open again only by a manager of its brand (17), within 24 hours of the
+- A withdrawn offer is open again only by a manager of its brand (6), within 24 hours of the
   withdrawal that stopped it, and by its last day. It keeps its terms, count, pace and record, and
   loses any warning. It's closed for good only once that time is up, and is then never reopened.
 - Its terms change only while it's open, and with a new entry on its record, which has the time, the
   key's label, the count, and the terms before and after. No entry is added otherwise, or is ever
-  changed or removed. Its partner and category never change (15).
-- An amendment leaves the offer's count, and every reader, as they were (14).
+  changed or removed. Its partner and category never change (13).
+- An amendment leaves the offer's count, and every reader, as they were (5).
 - A new offer is saved only if admission passed it that day, beside all of the brand's other open
   offers, on the terms that they still have (1). So is an amendment, unless it only lowers the
-  promise or leaves nothing owed (13), and a reinstatement, unless the offer owes nothing (16). What
+  promise or leaves nothing owed, and a reinstatement, unless the offer owes nothing. What
   passing means is under "Checked on every call". Readers may come or opt out before the save, and
   then it's the review that finds any shortfall.
 
@@ -297,7 +301,7 @@ saving and listing the warning are only tested.
 
   Where readers are sampled, all of that holds only for the sample, which is chosen again for each
   offer. So among three or more offers, one can pass and still take pages from an earlier promise
-  (1, 13, 16), by sampling's error.
+  (1), by sampling's error.
 - Before any change is saved, the store's rules check each showing that it counts against rules 2
   to 5 again, and against the offer's audience and dates. They check that a visit's pages keep their
   offers, and that it doesn't end early (5), and that a reader's showings of an offer are kept while
@@ -313,12 +317,12 @@ saving and listing the warning are only tested.
   brands.
 - That real pages could hold a plan, that all of the `room` can be had, and that it's right when an
   earlier promise is already short. That there's a warning just when promises can't all be kept.
-  That real pages could give every offer what its warning leaves it (19). These are compared with
+  That real pages could give every offer what its warning leaves it (14). These are compared with
   brute force on small cases, and the last also with a flow for each group of five drawn offers.
 - That pacing delivers what was promised (11), and shares a shortfall (12). Of two drawn offers, both
   are delivered if one's days and readers are among the other's, and a long and a short one lose the
   same share to opt-outs. An offer on its last day is delivered beside ones that can wait, at
-  whatever hours the readers are drawn to come (18). A test fails if over 2 of the 200 brands above
+  whatever hours the readers are drawn to come. A test fails if over 2 of the 200 brands above
   break a promise at half of the room, or over 14 at four fifths, or if they miss over 10 or 80
   showings.
 - The routes as a whole. Drawn visits, reloads, opt-outs, amendments, withdrawals, reinstatements and
