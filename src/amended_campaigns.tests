@@ -1,53 +1,13 @@
 // Whole campaigns with amendments, played on the real server with its hourly reviews.
 import json
 import tasks
-import time { Date }
 import server/scenarios { Reply, kill, start, wait }
-import ./campaigns
 import ./offer { Terms }
-import ./samples
-import ./scenes { Bank, new_bank, offer_body, refusal, with_server }
+import ./samples { day, loan }
+import ./scenes { Bank, new_bank, offer_body, refusal }
+import ./served_campaigns { play, who_sees, with_brand }
 
 with scenarios
-
-// A scene begins at 09:00, so here day 0 is the next one, and can be played from its start.
-fn day(number: Int) -> Date { samples.day(number + 1) }
-
-pub fn loan(showings: Int, first: Int, last: Int) -> Terms {
-  campaigns.loan(showings, first + 1, last + 1)
-}
-
-// It has 100 readers who open a page at 09:00 every day, and the first 30 are students.
-pub fn with_brand(scene: fn(Bank)) {
-  with_server(() => {
-    bank = new_bank("north")
-    _ = bank.add_posts(30)
-    bank.add_daily("reader", 100, [], -27, 0)
-    for i in 0..30 { bank.add_reader("reader-{i}", ["students"]) }
-    wait(15h)
-    scene(bank)
-  })
-}
-
-// Plays whole days, and returns how often the offer was shown on each.
-pub fn play(bank: Bank, days: Size, id: Str) -> List<Int> {
-  List.filled_by(days, _ => {
-    before = bank.delivered(id)
-    wait(9h)
-    bank.visit_all("reader", 100)
-    wait(15h)
-    bank.delivered(id) - before
-  })
-}
-
-// Has every reader open a page, and returns the numbers of those whose page had the offer.
-pub fn who_sees(bank: Bank, id: Str) -> List<Int> {
-  List.filled_by(100, i => Int(i)).filter(i => bank.load(bank.visit("reader-{i}"), 1).contains(id))
-}
-
-pub fn set_showings(bank: Bank, id: Str, showings: Int) -> Reply {
-  bank.amend(id, json.object().put("showings", showings).finish())
-}
 
 fn set_end(bank: Bank, id: Str, last: Int) -> Reply {
   bank.amend(id, json.object().put("ends", day(last)).finish())
@@ -62,9 +22,9 @@ test "an offer that's topped up is shown evenly on the days that are left" {
   with_brand(bank => {
     id = bank.promise(loan(100, 0, 9))
     expect play(bank, 5, id).sum() == 50
-    expect refusal(set_showings(bank, id, 551)) == "409 no_room 550"
+    expect refusal(bank.set_showings(id, 551)) == "409 no_room 550"
     expect bank.record(id).int_at("amendments.size") == 0
-    expect set_showings(bank, id, 300).status() == 200
+    expect bank.set_showings(id, 300).status() == 200
 
     record = bank.record(id)
     expect record.int_at("amendments.size") == 1
@@ -93,7 +53,7 @@ test "an amendment and a new offer can't both have the last of the room" {
   with_brand(bank => {
     id = bank.promise(loan(400, 1, 5))
     _ = bank.promise(loan(450, 6, 10))
-    expect refusal(set_showings(bank, id, 501)) == "409 no_room 500"
+    expect refusal(bank.set_showings(id, 501)) == "409 no_room 500"
     expect refusal(set_both(bank, id, 551, 10)) == "409 no_room 550"
 
     replies = simulate(only: [], () => {
@@ -130,7 +90,7 @@ test "rivals that opt-outs left short are mended by a lower promise and a later 
     expect bank.remedies(b).body == "\{\"showings\":null,\"ends\":\"{day(15)}\"}"
 
     expect refusal(set_end(bank, a, 16)) == "409 no_room 710"
-    expect set_showings(bank, a, 700).status() == 200 and warnings_after_review(bank) == 2
+    expect bank.set_showings(a, 700).status() == 200 and warnings_after_review(bank) == 2
     expect set_end(bank, a, 16).status() == 200 and warnings_after_review(bank) == 0
 
     wait(21h)
@@ -168,7 +128,7 @@ test "a reader who's over a lowered limit keeps her pages, and gets no new showi
     wait(8h)
     anns = bank.visit("reader-0")
     for number in 1..=3 { expect bank.load(anns, number).contains(id) }
-    expect refusal(set_showings(bank, id, 2)) == "409 already_delivered"
+    expect refusal(bank.set_showings(id, 2)) == "409 already_delivered"
 
     once_each = `{"showings":103,"max_per_reader":1,"max_per_reader_per_day":1}`
     expect refusal(bank.amend(id, once_each)) == "409 no_room 102"
@@ -202,7 +162,7 @@ test "an offer that's narrowed goes to its new audience alone" {
 test "one of 60 offers is amended by its own managers alone, until it's withdrawn" {
   with_brand(bank => {
     id = List.filled_by(60, _ => bank.promise(loan(10, 0, 9)))[0]
-    for _ in 0..2 { expect set_showings(bank, id, 11).status() == 200 }
+    for _ in 0..2 { expect bank.set_showings(id, 11).status() == 200 }
     expect bank.record(id).int_at("amendments.size") == 1
     expect bank.amend(id, `{"partner":"other"}`).status() == 400
     expect refusal(bank.amend(id, json.object().put("starts", day(1)).finish())) == "400 bad_dates"
@@ -210,13 +170,13 @@ test "one of 60 offers is amended by its own managers alone, until it's withdraw
 
     for (manager, status) in [(bank.app, 403), (new_bank("south").manager, 404)] {
       other = Bank { ..bank, manager }
-      for reply in [set_showings(other, id, 12), other.record(id), other.remedies(id)] {
+      for reply in [other.set_showings(id, 12), other.record(id), other.remedies(id)] {
         expect reply.status() == status
       }
     }
 
     expect bank.manager.post("/offers/{id}/withdrawal", "").status() == 200
-    expect refusal(set_showings(bank, id, 12)) == "409 ended"
+    expect refusal(bank.set_showings(id, 12)) == "409 ended"
     expect refusal(bank.remedies(id)) == "409 ended"
     expect bank.record(id).int_at("amendments.size") == 1
   })

@@ -1,5 +1,4 @@
-import ./campaigns { loan }
-import ./samples { day }
+import ./samples { day, loan }
 
 // Returns the code that an offer for days 2 to 9 gets on this day, or "" if the dates are taken.
 fn answer_on(today: Int, starts: Int, ends: Int) -> Text {

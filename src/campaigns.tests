@@ -2,12 +2,11 @@
 // admission, reviews, pacing and placement.
 import time
 import ./admission
-import ./names { Names }
 import ./offer { Offer, Terms }
 import ./outlook { outlooks }
 import ./placement
 import ./reader { Reader }
-import ./samples { at, day, forecast_of, loan_for }
+import ./samples { at, forecast_of }
 
 // The pages that a reader opens on each day from Monday to Sunday, at this hour.
 pub data Habit { pages: [Size; 7], hour: Int = 9 }
@@ -96,8 +95,3 @@ pub fn Brand.play(edit self, first: Int, last: Int) { @play_if(first, last, _ =>
 
 pub fn Brand.delivered(self) -> List<Int> { @offers.map(offer => Int(offer.delivered)) }
 pub fn Brand.promised(self) -> List<Int> { @offers.map(offer => Int(offer.terms.showings)) }
-
-// A loan on the days from `first` to `last`, to these segments or else to everyone.
-pub fn loan(showings: Int, first: Int, last: Int, take segments: Names = []) -> Terms {
-  Terms { ..loan_for(segments, showings), starts: day(first), ends: day(last) }
-}

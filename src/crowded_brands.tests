@@ -2,10 +2,10 @@
 import server/private_rows { Private }
 import ./access
 import ./assessment { assess }
-import ./campaigns { Brand, Habit, daily, loan }
+import ./campaigns { Brand, Habit, daily }
 import ./offer { Offer, Terms }
 import ./remedies { remedies }
-import ./samples { at }
+import ./samples { at, loan }
 import ./state { State }
 
 // Adds an offer without assessing it.

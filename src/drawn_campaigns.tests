@@ -1,9 +1,10 @@
 // Draws campaigns, to see that promises are kept when the readers come, and that a shortfall is
 // shared when they don't.
 import random
-import ./campaigns { Brand, Habit, daily, loan, weekdays }
+import ./campaigns { Brand, Habit, daily, weekdays }
 import ./names { Name }
 import ./offer { Terms }
+import ./samples { loan }
 
 type Percent = Int where 1 <= it <= 100
 type Few = Int where 0 <= it <= 4

@@ -1,7 +1,7 @@
 // Who gives way, in campaigns whose readers come just as forecast, or fall away.
-import ./campaigns { Brand, Habit, daily, loan, weekdays }
+import ./campaigns { Brand, Habit, daily, weekdays }
 import ./offer { Terms }
-import ./samples { at }
+import ./samples { at, loan }
 
 fn brand_of(count: Size, habit: Habit) -> Brand {
   var brand = Brand {}

@@ -1,11 +1,11 @@
 // Campaigns whose readers don't come at their usual hour.
 import time { Hour }
 import server/scenarios { wait }
-import ./amended_campaigns { play, with_brand }
-import ./campaigns { Brand, Habit, daily, loan }
+import ./campaigns { Brand, Habit, daily }
 import ./offer { Terms }
-import ./samples { at }
+import ./samples { at, loan }
 import ./scenes { Bank }
+import ./served_campaigns { play, with_brand }
 
 // Plays a day on which the readers all come at a minute past this hour.
 fn play_late(bank: Bank, hour: Int) {
@@ -18,8 +18,8 @@ test "one-day offers are delivered beside a long one, though the readers come la
   set_time_limit(120s)
   (promises, hour) = each(([60, 40][..], 10), ([60, 40][..], 23), ([100][..], 10))
   with_brand(bank => {
-    long = bank.promise(amended_campaigns.loan(800, 0, 9))
-    short = promises.map(showings => bank.promise(amended_campaigns.loan(showings, 0, 0)))
+    long = bank.promise(loan(800, 0, 9))
+    short = promises.map(showings => bank.promise(loan(showings, 0, 0)))
     play_late(bank, hour)
     expect short.map(id => bank.delivered(id)) == promises
 
@@ -31,8 +31,8 @@ test "one-day offers are delivered beside a long one, though the readers come la
 test "a three-day offer is delivered, though the readers come late on its last" with scenarios {
   set_time_limit(120s)
   with_brand(bank => {
-    long = bank.promise(amended_campaigns.loan(800, 0, 9))
-    short = bank.promise(amended_campaigns.loan(150, 0, 2))
+    long = bank.promise(loan(800, 0, 9))
+    short = bank.promise(loan(150, 0, 2))
     _ = play(bank, 2, short)
     play_late(bank, 10)
     expect bank.delivered(short) == 150

@@ -1,7 +1,7 @@
 import ./campaigns
 import ./names { Name }
 import ./offer { Terms }
-import ./samples { at, forecast_of, loan_for, reader_with }
+import ./samples { at, forecast_of, loan, loan_for, reader_with }
 import ./small_worlds { World }
 
 // Each of these has a student and a saver, who open 100 pages each in the offers' ten days.
@@ -18,23 +18,23 @@ fn shortfalls(offers: [Offer]) -> Text {
     .join(" ")
 }
 
-fn loan(id: Str, segment: Str, showings: Int) -> Offer {
+fn offer_to(segment: Str, id: Str, showings: Int) -> Offer {
   Offer { id, terms: loan_for([segment], showings) }
 }
 
 test "offers share a shortfall only with those that need the same pages" {
-  students = [loan("a", "students", 90), loan("b", "students", 30)]
-  expect shortfalls(students + [loan("c", "savers", 100)]) == "15(b) 5(a) none"
-  expect shortfalls(students + [loan("c", "savers", 100), loan("d", "savers", 100)])
+  students = [offer_to("students", "a", 90), offer_to("students", "b", 30)]
+  expect shortfalls(students + [offer_to("savers", "c", 100)]) == "15(b) 5(a) none"
+  expect shortfalls(students + [offer_to("savers", "c", 100), offer_to("savers", "d", 100)])
     == "15(b) 5(a) 50(d) 50(c)"
 }
 
 test "what's out of an offer's own reach isn't put down to its rivals" {
-  var limited = loan("a", "students", 1_000)
+  var limited = offer_to("students", "a", 1_000)
   limited.terms.max_per_reader = 10
-  expect shortfalls([limited, loan("b", "students", 90)]) == "990() none"
-  expect shortfalls([limited, loan("b", "students", 100)]) == "991(b) 10(a)"
-  expect shortfalls([loan("a", "nobody", 7)]) == "7()"
+  expect shortfalls([limited, offer_to("students", "b", 90)]) == "990() none"
+  expect shortfalls([limited, offer_to("students", "b", 100)]) == "991(b) 10(a)"
+  expect shortfalls([offer_to("nobody", "a", 7)]) == "7()"
 }
 
 test "there's a warning just when no way of filling the pages keeps every promise" (world: World) {
@@ -63,7 +63,7 @@ data Wish { clubs: [Bool; 4], first: Soon, more_days: Soon, category: Soon?, sha
 
 fn Wish.terms(self) -> Terms {
   clubs = [0, 1, 2, 3].filter(club => @clubs[club]).map(club => Name("club-{club}"))
-  terms = campaigns.loan(1, @first, @first + @more_days, clubs)
+  terms = loan(1, @first, @first + @more_days, clubs)
   if @category is some(number) { Terms { ..terms, category: "category-{number}" } } else { terms }
 }
 
@@ -104,7 +104,7 @@ fn urgent(offers: [Offer]) -> Text {
 }
 
 fn between(first: Int, last: Int, showings: Int, delivered: Size = 0) -> Offer {
-  Offer { id: "{showings}", terms: campaigns.loan(showings, first, last), delivered }
+  Offer { id: "{showings}", terms: loan(showings, first, last), delivered }
 }
 
 test "what's urgent is what the later days can't give, to an offer or to rivals between them" {
@@ -113,7 +113,7 @@ test "what's urgent is what the later days can't give, to an offer or to rivals 
   expect urgent([between(0, 9, 500), between(0, 0, 30)]) == "0/100 30/100"
   expect urgent([between(0, 9, 750), between(0, 9, 250)]) == "75/100 25/100"
   expect urgent([between(0, 9, 540), between(5, 9, 400)]) == "40/100 0/0"
-  expect urgent([between(0, 9, 500), loan("narrow", "students", 190)]) == "0/100 10/20"
+  expect urgent([between(0, 9, 500), offer_to("students", "narrow", 190)]) == "0/100 10/20"
 }
 
 test "rivals that are short may each press for just the same share of their promises" {
@@ -130,8 +130,8 @@ test "a club's shortfall isn't put down to a wide rival that has lost one reader
   var brand = campaigns.Brand {}
   brand.add_regulars(100, "club", campaigns.daily)
   brand.add_regulars(1_000, "others", campaigns.daily)
-  brand.promise(campaigns.loan(10_000, 1, 10))
-  for _ in 0..2 { brand.promise(campaigns.loan(500, 1, 10, ["club"])) }
+  brand.promise(loan(10_000, 1, 10))
+  for _ in 0..2 { brand.promise(loan(500, 1, 10, ["club"])) }
 
   for edit reader in brand.readers[..50] { reader.opt_outs.everything = true }
   brand.review(at(0, 0))

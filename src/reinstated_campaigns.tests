@@ -3,8 +3,9 @@
 import json
 import tasks
 import server/scenarios { kill, start, wait }
-import ./amended_campaigns { loan, play, set_showings, who_sees, with_brand }
+import ./samples { loan }
 import ./scenes { Bank, new_bank, offer_body, refusal }
+import ./served_campaigns { play, who_sees, with_brand }
 
 with scenarios
 
@@ -62,7 +63,7 @@ test "an offer whose room was taken is reinstated once there's room again" {
     b = bank.promise(loan(500, 1, 10))
     expect refusal(bank.reinstate(a)) == "409 no_room 500" and status_of(bank, a) == "withdrawn"
 
-    expect set_showings(bank, b, 400).status() == 200
+    expect bank.set_showings(b, 400).status() == 200
     expect bank.reinstate(a).text_at("status") == "scheduled"
     expect play(bank, 11, a).sum() == 600 and bank.delivered(b) == 400
   })
@@ -119,6 +120,6 @@ test "an offer is reinstated by its own managers alone, once the brand has a pla
 
     bank.withdraw(ids[1])
     expect bank.reinstate(ids[0]).status() == 200
-    expect set_showings(bank, ids[0], 11).status() == 200
+    expect bank.set_showings(ids[0], 11).status() == 200
   })
 }

@@ -1,7 +1,6 @@
 import server/private_rows { Private }
 import server/scenarios { becomes_true, checkpoint, kill, move_clock, start, wait }
-import ./campaigns { loan }
-import ./samples { at, day, loan_for, next_week }
+import ./samples { at, day, loan, loan_for, next_week }
 import ./scenes { Bank, new_bank, with_server }
 import ./state { Brand }
 

@@ -49,7 +49,12 @@ pub fn loan_for(take segments: Names, showings: Int) -> Terms {
   Terms { ..sample_offer("loans", showings).terms, audience: Audience { any_of: segments } }
 }
 
+// A loan on the days from `first` to `last`, to these segments or else to everyone.
+pub fn loan(showings: Int, first: Int, last: Int, take segments: Names = []) -> Terms {
+  Terms { ..loan_for(segments, showings), starts: day(first), ends: day(last) }
+}
+
 // A loan for the seven days from tomorrow.
 pub fn next_week(take segments: Names, showings: Int = 1) -> Terms {
-  Terms { ..loan_for(segments, showings), starts: day(1), ends: day(7) }
+  loan(showings, 1, 7, segments)
 }

@@ -1,15 +1,23 @@
 // Helpers for the tests that run the real server on a simulated network, disk and clock.
 import json { Json }
-import server/scenarios { Reply, TestClient, as_user }
+import server/scenarios { Reply, TestClient, as_user, move_clock, start }
 import ./main
 import ./offer { Terms }
 import ./samples { at }
 
 const operator_token = "a-token-for-the-operator-in-tests"
+const operators = "OPERATOR_TOKENS=olga:{operator_token}"
 
 // The clock starts on Monday 2027-03-01, just after 09:00 UTC.
-pub fn with_server(scene: fn()) {
-  scenarios.run(main.main, settings: ["OPERATOR_TOKENS=olga:{operator_token}"], scene)
+pub fn with_server(scene: fn()) { scenarios.run(main.main, settings: [operators], scene) }
+
+// The same, but just after that day's midnight, so that all of day 0 can be played.
+pub fn with_server_from_midnight(scene: fn()) {
+  scenarios.run(main.main, autostart: false, settings: [operators], () => {
+    move_clock(-9h)
+    start([])
+    scene()
+  })
 }
 
 pub fn operator() -> TestClient {
@@ -124,6 +132,10 @@ pub fn Bank.room_for(self, terms: Terms) -> Int {
 
 pub fn Bank.amend(self, offer_id: Str, changes: Str) -> Reply {
   @manager.post("/offers/{offer_id}/amendments", changes)
+}
+
+pub fn Bank.set_showings(self, offer_id: Str, showings: Int) -> Reply {
+  @amend(offer_id, json.object().put("showings", showings).finish())
 }
 
 pub fn Bank.record(self, offer_id: Str) -> Reply { @manager.get("/offers/{offer_id}/amendments") }

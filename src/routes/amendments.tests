@@ -1,8 +1,7 @@
 import json
 import tasks
 import server/scenarios { kill, move_clock, start }
-import ../campaigns { loan }
-import ../samples { day }
+import ../samples { day, loan }
 import ../scenes { Bank, new_key, offer_body, operator, refusal, small_bank, with_server }
 
 with scenarios

@@ -1,9 +1,7 @@
-import json
 import tasks
 import server/scenarios { becomes_true, checkpoint, kill, move_clock, start, wait }
-import ../campaigns { loan }
 import ../offer { Terms }
-import ../samples { day }
+import ../samples { day, loan }
 import ../scenes { Bank, offer_body, refusal, small_bank, with_server }
 
 with scenarios
@@ -16,7 +14,7 @@ test "an offer comes back as it was, and can be amended, withdrawn and reinstate
     id = bank.promise(loan(10, 0, 9))
     for showings in [50, 90] {
       bank.visit_all("reader", 1)
-      amended = bank.amend(id, json.object().put("showings", showings).finish())
+      amended = bank.set_showings(id, showings)
       record = bank.record(id).body
       bank.withdraw(id)
       move_clock(1m)
