@@ -1,7 +1,7 @@
 import random
 import ./names { Names }
 import ./reader { Reader }
-import ./samples { at, day, forecast_of, reader_with, sample_offer }
+import ./samples { at, day, forecast_of, reader_with, room_in, sample_offer }
 import ./small_worlds { World }
 
 test "an offer fits just when some way of filling the pages has all of it and costs the rest nothing" (
@@ -50,10 +50,9 @@ test "a tenth of the readers give nearly the room that all of them do" {
   offers[1].terms.audience.all_of = [each("savers", "private")]
   offers[1].terms.max_per_reader = 10
 
-  :only_room_for(exact) =
-    decide(forecast_of(readers, offers, at(0, 0)), offers) else panic("it fit")
   sampled = forecast_of(readers, offers, at(0, 0), max_work: 1_400)
-  :only_room_for(rough) = decide(sampled, offers) else panic("it fit")
+  (exact, rough) =
+    (room_in(forecast_of(readers, offers, at(0, 0)), offers), room_in(sampled, offers))
   expect sampled.cohorts.size <= 350 and exact > 0
   expect (rough - exact).abs() * 100 <= exact * 3
 }
@@ -83,7 +82,6 @@ test "many long offers don't change how much room a town has" {
   })
 
   offers = others + [long_offer("new", ["town-{each(0, 1)}"], 1_000_000)]
-  :only_room_for(room) = decide(forecast_of(towns(29), offers, at(0, 0), 500_000), offers)
-    else panic("a million don't fit")
+  room = room_in(forecast_of(towns(29), offers, at(0, 0)), offers)
   expect pages * 9 / 10 <= room <= pages
 }

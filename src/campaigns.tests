@@ -22,26 +22,36 @@ pub data Brand {
   warned: Set<Text> = Set(),
 }
 
+// Adds readers with this one's past, who keep to the habit from now on.
+pub fn Brand.add_readers(edit self, count: Size, segment: Str, take reader: Reader, habit: Habit) {
+  reader.segments = [segment]
+  @readers.grow_by(count, reader)
+  @habits.grow_by(count, habit)
+}
+
 // Adds readers who have kept to the habit for four weeks.
 pub fn Brand.add_regulars(edit self, count: Size, segment: Str, habit: Habit) {
   var reader = Reader.new()
-  reader.segments = [segment]
   for number in -28..0 {
     pages = habit.pages[number.floor_mod(7)]
     if pages > 0 { reader.usage.record(at(number, habit.hour), pages) }
   }
 
-  @readers.grow_by(count, reader)
-  @habits.grow_by(count, habit)
+  @add_readers(count, segment, reader, habit)
 }
 
-// The most showings that an offer on these terms could be promised, at the start of day 0.
-pub fn Brand.room_for(self, terms: Terms) -> Size {
-  offers = @offers + [Offer { id: "", terms: Terms { ..terms, showings: 1_000_000 } }]
-  :only_room_for(room) = admission.decide(forecast_of(@readers, offers, at(0, 0)), offers)
-    else panic("a million don't fit")
-  room
+pub fn brand_of(count: Size, habit: Habit) -> Brand {
+  var brand = Brand {}
+  brand.add_regulars(count, "savers", habit)
+  brand
 }
+
+// Has the readers at positions `from..to` opt out of everything.
+pub fn Brand.opt_out(edit self, from: Size, to: Size) {
+  for edit reader in @readers[from..to] { reader.opt_outs.everything = true }
+}
+
+pub fn Brand.room_for(self, terms: Terms) -> Size { samples.room_for(@readers, terms, @offers) }
 
 pub fn Brand.promise(edit self, terms: Terms) {
   @offers.push(Offer { id: "offer-{@offers.size}", terms })

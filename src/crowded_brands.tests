@@ -1,12 +1,10 @@
 // Brands with so many readers and long offers that the forecast has to be cut down to size.
-import server/private_rows { Private }
-import ./access
-import ./assessment { assess }
 import ./campaigns { Brand, Habit, daily }
 import ./offer { Offer, Terms }
 import ./remedies { remedies }
 import ./samples { at, loan }
 import ./state { State }
+import ./states { north, only_room_for, state_with }
 
 // Adds an offer without assessing it.
 fn Brand.add(edit self, terms: Terms) {
@@ -29,23 +27,7 @@ fn Brand.add_small_offers(edit self, regions: Size, first: Int, last: Int, are_s
   }
 }
 
-fn Brand.state(self) -> State {
-  var state = State {}
-  for number, reader in @readers {
-    state.readers.put(("north", "{number}"), Private("north", reader))
-  }
-
-  for offer in @offers {
-    state.offers.put(("north", offer.id), Private("north", offer))
-  }
-
-  state
-}
-
-// It's none if the terms fit, as a new offer, an amendment or a reinstatement.
-fn only_room_for(state: State, terms: Terms, now: Moment, amends: Text? = none) -> Size? {
-  assess(state, access.viewer_for_review("north"), terms, now, amends).only_room_for
-}
+fn Brand.state(self) -> State { state_with(@readers, @offers) }
 
 test "an audience that's spread over the regions keeps its room and its pace" {
   set_time_limit(120s)
@@ -116,7 +98,7 @@ test "nor does it get them by a reinstatement, a remedy or an amendment" {
 
   brand.add(to_students(1_000))
   (state, offer) = (brand.state(), brand.offers[60])
-  found = remedies(state, access.viewer_for_review("north"), offer, at(0, 0))
+  found = remedies(state, north(), offer, at(0, 0))
   expect 85_500 <= (found.showings else 0) <= 90_000
   expect only_room_for(state, to_students(150_000), at(0, 0), amends: offer.id) == found.showings
 }

@@ -1,54 +1,35 @@
 // Plays whole campaigns through the forecast, admission, reviews, pacing and placement, to see that
 // promises which were accepted are really kept.
 import random
-import ./campaigns { Brand }
+import ./campaigns { Brand, brand_of, daily, weekdays }
 import ./offer { Terms }
-import ./samples { at, day, loan_for, reader_with }
-
-// Adds readers who opened a page on each of these days.
-fn Brand.add_readers(edit self, count: Size, segment: Str, days: [Int]) {
-  var reader = reader_with(days.map(number => (number, Size(1))))
-  reader.segments = [segment]
-  @readers.grow_by(count, reader)
-}
-
-// Reviews the offers at midnight. At 09:00, in order, the readers who come open a page.
-fn Brand.play_day(edit self, number: Int, comes: fn(Size) -> Bool) {
-  @review(at(number, 0))
-  for position in 0..@readers.size {
-    if comes(position) { @visit(position, 1, at(number, 9)) }
-  }
-}
-
-const every_day = [-7, -6, -5, -4, -3, -2, -1]
+import ./samples { day, loan, loan_for, reader_with }
 
 test "a broad offer leaves a narrow one its readers, though they come first" {
   var brand = Brand {}
-  for segment in ["students", "savers"] { brand.add_readers(10, segment, every_day) }
+  for segment in ["students", "savers"] { brand.add_regulars(10, segment, daily) }
   brand.promise(loan_for([], 100))
   brand.promise(loan_for(["students"], 100))
   for number in 0..10 {
-    brand.play_day(number, _ => true)
+    brand.play(number, number)
     expect brand.delivered() == [10 * (number + 1), 10 * (number + 1)]
   }
 }
 
 test "an offer runs ahead if a later one has been promised its last days" {
-  var brand = Brand {}
-  brand.add_readers(10, "savers", every_day)
+  var brand = brand_of(10, daily)
   brand.promise(loan_for([], 50))
-  brand.promise(Terms { ..loan_for([], 50), starts: day(5) })
-  for number in 0..10 { brand.play_day(number, _ => true) }
+  brand.promise(loan(50, 5, 9))
+  brand.play(0, 9)
   expect brand.delivered() == [50, 50]
 }
 
 test "an offer runs ahead if its readers don't come at the weekend" {
-  var brand = Brand {}
-  brand.add_readers(10, "savers", every_day[..5])
-  brand.promise(Terms { ..loan_for([], 35), ends: day(6) })
+  var brand = brand_of(10, weekdays)
+  brand.promise(loan(35, 0, 6))
   var totals = List<Int>()
   for number in 0..7 {
-    brand.play_day(number, _ => number < 5)
+    brand.play(number, number)
     totals.push(brand.delivered()[0])
   }
 
@@ -61,7 +42,8 @@ test "promises that fill nine tenths of the room are kept when readers come at r
   segments = ["students", "savers", "owners"]
   for position in 0..600 {
     days = List.filled_by(28, i => i - 28).filter(_ => rng.below(5) <= position % 4)
-    brand.add_readers(1, segments[rng.below(3)], days)
+    past = reader_with(days.map(number => (number, Size(1))))
+    brand.add_readers(1, segments[rng.below(3)], past, daily)
   }
 
   for terms in [
@@ -73,9 +55,6 @@ test "promises that fill nine tenths of the room are kept when readers come at r
     brand.promise(Terms { ..terms, showings: brand.room_for(terms) * 9 / 10 })
   }
 
-  for number in 0..10 {
-    brand.play_day(number, position => rng.below(5) <= position % 4)
-  }
-
-  expect brand.delivered() == brand.offers.map(offer => Int(offer.terms.showings))
+  brand.play_if(0, 9, position => rng.below(5) <= position % 4)
+  expect brand.delivered() == brand.promised()
 }

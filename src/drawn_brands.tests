@@ -1,13 +1,12 @@
 // Draws brands with overlapping audiences, mixed habits and long offers, to compare what a sample
 // of the readers gives with what all of them do.
 import random
-import ./admission
 import ./allocation { allocate }
 import ./forecast { Cohort, Forecast, ReaderDay }
 import ./names { Names }
 import ./offer { Offer, Terms, max_showings }
 import ./reader { Reader }
-import ./samples { at, day, forecast_of, loan_for, reader_with }
+import ./samples { at, day, forecast_of, loan_for, reader_with, room_in }
 
 const interests = 6
 
@@ -130,12 +129,6 @@ test "a sample with a 25th of the service's budget leaves each offer a third of 
   brand = draw_brand(seed, 300, 14)
   whole = own_rooms(brand.forecast(unsampled), 14)
   for offer, room in own_rooms(brand.forecast(20_000), 14) { expect room >= whole[offer] / 3 }
-}
-
-// What the last of the offers could be promised.
-fn room_in(found: Forecast, offers: [Offer]) -> Size {
-  :only_room_for(room) = admission.decide(found, offers) else panic("a billion don't fit")
-  room
 }
 
 // Each earlier offer is promised a share of its own room, or else one showing.

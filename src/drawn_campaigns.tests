@@ -1,7 +1,7 @@
 // Draws campaigns, to see that promises are kept when the readers come, and that a shortfall is
 // shared when they don't.
 import random
-import ./campaigns { Brand, Habit, daily, weekdays }
+import ./campaigns { Brand, Habit, brand_of, daily, weekdays }
 import ./names { Name }
 import ./offer { Terms }
 import ./samples { loan }
@@ -54,11 +54,10 @@ test "a long offer and a short one lose the same share, when their readers opt o
   short_share: Percent,
   leavers: Leavers,
 ) {
-  var brand = Brand {}
-  brand.add_regulars(20, "savers", daily)
+  var brand = brand_of(20, daily)
   brand.promise_share(loan(1, first, first + more_days), short_share)
   brand.promise_share(loan(1, 0, 9), 100)
-  for edit reader in brand.readers[..leavers] { reader.opt_outs.everything = true }
+  brand.opt_out(0, leavers)
 
   brand.play(0, 9)
   expect brand.delivered().sum() == 10 * (20 - leavers)

@@ -1,13 +1,7 @@
 // Who gives way, in campaigns whose readers come just as forecast, or fall away.
-import ./campaigns { Brand, Habit, daily, weekdays }
+import ./campaigns { Brand, Habit, brand_of, daily, weekdays }
 import ./offer { Terms }
 import ./samples { at, loan }
-
-fn brand_of(count: Size, habit: Habit) -> Brand {
-  var brand = Brand {}
-  brand.add_regulars(count, "savers", habit)
-  brand
-}
 
 test "a long offer gives way to a short one, though it's further behind" {
   var brand = brand_of(50, weekdays)

@@ -3,7 +3,7 @@ import ./admission
 import ./offer { Audience, Offer, Terms }
 import ./outlook { outlooks }
 import ./reader { Reader }
-import ./samples { at, day, forecast_of, next_week, reader_with }
+import ./samples { at, day, forecast_of, next_week, reader_with, room_for }
 
 type Habit = daily | weekdays | every_other_day | weekly | fortnightly | monthly
 
@@ -33,13 +33,6 @@ fn Habit.readers(self, count: Size, first: Int, last: Int = -1, pages: Size = 1)
   })
 }
 
-fn room(readers: [Reader], terms: Terms, earlier: [Offer] = []) -> Int {
-  offers = earlier + [Offer { id: "", terms: Terms { ..terms, showings: 1_000_000_000 } }]
-  :only_room_for(showings) = admission.decide(forecast_of(readers, offers, at(0, 0)), offers)
-    else panic("a billion don't fit")
-  showings
-}
-
 type Recently = Int where -28 <= it <= -1
 type Earlier = Int where 1 <= it <= 60
 
@@ -64,7 +57,7 @@ test "a little use before a launch takes no room from the readers who come now" 
 
   // The testers' own use may be falling, and the turnout is rounded down to a whole percent.
   for terms in [next_week([]), Terms { ..next_week([]), ends: day(28), max_per_reader: 1 }] {
-    expect room(tried_out, terms) >= room(launched, terms) * 99 / 100
+    expect room_for(tried_out, terms) >= room_for(launched, terms) * 99 / 100
   }
 }
 
@@ -78,9 +71,10 @@ test "a steady brand has room for just the pages that its readers will open" (
     to_come += habit.readers(280, 1, 28)
   }
 
-  expect room(readers, next_week([]))
+  expect room_for(readers, next_week([]))
     == to_come.sum(reader => reader.usage.hours.count(use => use.day <= day(7).day_number()))
-  expect room(readers, Terms { ..next_week([]), ends: day(28), max_per_reader: 1 }) == readers.size
+  expect room_for(readers, Terms { ..next_week([]), ends: day(28), max_per_reader: 1 })
+    == readers.size
 }
 
 fn in_segment(segment: Str, take readers: List<Reader>) -> List<Reader> {
@@ -135,20 +129,21 @@ test "if a few of an audience still come, its offers share no more room than the
     in_segment("students", Habit.daily.readers(50, -60, last) + Habit.daily.readers(stayed, -60))
   readers = students + Savers { habit, first: -28, pages }.readers()
   for terms in for_students(5) {
-    beside = room(readers, terms, earlier: [Offer { id: "earlier", terms }])
-    expect 0 < beside and terms.showings + beside <= room(students, terms)
+    beside = room_for(readers, terms, earlier: [Offer { id: "earlier", terms }])
+    expect 0 < beside and terms.showings + beside <= room_for(students, terms)
   }
 }
 
 test "in a steady brand of monthly readers, an audience isn't refused because it's not its week" {
   var readers = Habit.monthly.readers(28, -60)
   for edit reader in readers[..10] { reader.segments = ["students"] }
-  expect room(readers, Terms { ..next_week(["students"]), ends: day(28) }) == 10
+  expect room_for(readers, Terms { ..next_week(["students"]), ends: day(28) }) == 10
 }
 
 test "a promise to an audience that has stopped keeps its pages, and takes no more" {
   students = in_segment("students", Habit.daily.readers(100, -28, -8))
   readers = students + Habit.daily.readers(100, -28)
   earlier = [Offer { id: "earlier", terms: next_week(["students"], 57) }]
-  expect room(readers, next_week([])) == 798 and room(readers, next_week([]), earlier) == 798 - 57
+  expect room_for(readers, next_week([])) == 798
+    and room_for(readers, next_week([]), earlier) == 798 - 57
 }

@@ -46,7 +46,7 @@ test "a three-day offer is delivered, though the readers come late on its last" 
 data Group { usual: Hour, actual: Hour }
 
 // The readers come as usual on days 0 and 1, but are shown nothing.
-fn brand_of(groups: [Group]) -> Brand {
+fn brand_with(groups: [Group]) -> Brand {
   var brand = Brand {}
   for group in groups {
     brand.add_regulars(5, "savers", Habit { ..daily, hour: group.usual })
@@ -84,7 +84,7 @@ test "an offer on its last day loses no page to those that can wait, whenever th
   short: OfADay,
   days_before: DaysBefore,
 ) {
-  var brand = brand_of(groups)
+  var brand = brand_with(groups)
   for category in if is_rival { ["loans"][..] } else { ["shops", "travel"][..] } {
     brand.promise(Terms { ..loan(long, 0, 9), category })
   }
@@ -99,7 +99,7 @@ test "it leaves a long offer the pages that can't wait, whenever the readers com
   groups: [Group; 4],
   short: OfADay,
 ) {
-  var brand = brand_of(groups)
+  var brand = brand_with(groups)
   brand.promise(loan(160 - short, 2, 9))
   brand.promise(loan(short, 2, 2))
   brand.play_odd_day(groups)
@@ -108,27 +108,27 @@ test "it leaves a long offer the pages that can't wait, whenever the readers com
 
 test "when the pages are too few, late readers are shared with a long offer that's short too" {
   groups = List.filled(20, Group { usual: 9, actual: 10 })
-  var brand = brand_of(groups)
+  var brand = brand_with(groups)
   brand.promise(loan(720, 2, 9))
   brand.promise(loan(80, 2, 2))
-  for edit reader in brand.readers[50..] { reader.opt_outs.everything = true }
+  brand.opt_out(50, 100)
   brand.play_odd_day(groups)
   expect brand.delivered().sum() == 50 and brand.delivered().all(count => count >= 20)
 }
 
 test "an offer that's short only by its limit per reader gives way, since its readers will be back" {
   groups = List.filled(4, Group { usual: 9, actual: 10 })
-  var brand = brand_of(groups)
+  var brand = brand_with(groups)
   brand.promise(Terms { ..loan(20, 0, 9), max_per_reader: 1 })
   brand.promise(loan(15, 2, 2))
-  for edit reader in brand.readers[15..] { reader.opt_outs.everything = true }
+  brand.opt_out(15, 20)
   brand.play_odd_day(groups)
   expect brand.delivered() == [0, 15]
 }
 
 test "an offer whose readers won't be back before it ends has them, though they come late" {
   groups = List.filled(4, Group { usual: 9, actual: 10 })
-  var brand = brand_of(groups[..2])
+  var brand = brand_with(groups[..2])
   brand.add_regulars(10, "students", Habit { pages: [0, 0, 1, 0, 0, 0, 0] })
   brand.promise(loan(70, 0, 9))
   brand.promise(loan(10, 2, 4, ["students"]))

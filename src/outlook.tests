@@ -133,11 +133,11 @@ test "a club's shortfall isn't put down to a wide rival that has lost one reader
   brand.promise(loan(10_000, 1, 10))
   for _ in 0..2 { brand.promise(loan(500, 1, 10, ["club"])) }
 
-  for edit reader in brand.readers[..50] { reader.opt_outs.everything = true }
+  brand.opt_out(0, 50)
   brand.review(at(0, 0))
   expect warnings(brand) == [0, 250, 250]
 
-  brand.readers[100].opt_outs.everything = true
+  brand.opt_out(100, 101)
   brand.review(at(0, 1))
   expect warnings(brand) == [10, 250, 250]
 

@@ -1,7 +1,6 @@
-import server/private_rows { Private }
-import ./access
 import ./samples { at, day }
 import ./small_worlds { World }
+import ./states { north, only_room_for, state_with }
 
 fn days_until(last: Int) -> List<Date> { day(1).through(day(last)) }
 
@@ -34,7 +33,7 @@ test "the search finds a near day, though the far ones have too little room" {
 }
 
 // The most that any way of filling the pages has for the last offer, at no cost to the other two.
-fn room_in(world: World) -> Int {
+fn brute_force_room(world: World) -> Int {
   outcomes =
     world.outcomes().filter(counts => [0, 1].all(i => counts[i] <= world.offers[i].showings))
   best = outcomes.map(counts => counts[0] + counts[1]).max()
@@ -42,26 +41,17 @@ fn room_in(world: World) -> Int {
 }
 
 test "the remedies are what trying every way to fill the pages finds, and they fit" (world: World) {
-  var state = State {}
-  for i, reader in world.real_readers() {
-    state.readers.put(("north", "{i}"), Private("north", reader))
-  }
-
   // The offer to mend is the oldest, though it's judged last.
   var offers = world.real_offers()
   offers[2].id = "a"
-  for offer in offers {
-    state.offers.put(("north", offer.id), Private("north", offer))
-  }
-
-  (viewer, offer, now) = (access.viewer_for_review("north"), offers[2], at(0, 0))
-  found = remedies(state, viewer, offer, now)
-  expect found.showings == Showings.of(room_in(world))
+  (state, offer, now) = (state_with(world.real_readers(), offers), offers[2], at(0, 0))
+  found = remedies(state, north(), offer, now)
+  expect found.showings == Showings.of(brute_force_room(world))
   if found.showings is some(showings) {
-    expect assess(state, viewer, Terms { ..offer.terms, showings }, now, "a").only_room_for is none
+    expect only_room_for(state, Terms { ..offer.terms, showings }, now, "a") is none
   }
 
   expect found.ends == offer.terms.ends.through(day(180)).first_where(ends => {
-    assess(state, viewer, Terms { ..offer.terms, ends }, now, "a").only_room_for is none
+    only_room_for(state, Terms { ..offer.terms, ends }, now, "a") is none
   })
 }

@@ -1,8 +1,8 @@
-import server/private_rows { Private }
 import server/scenarios { becomes_true, checkpoint, kill, move_clock, start, wait }
 import ./samples { at, day, loan, loan_for, next_week }
 import ./scenes { Bank, new_bank, with_server }
 import ./state { Brand }
+import ./states { north, put_offer }
 
 with scenarios
 
@@ -180,14 +180,13 @@ test "a review that began before an amendment isn't applied to the new terms" {
   outlook = Outlook { made_at: at(0, 9), shortfall: none, needed_by_tonight: 100 }
   var state = State {}, tx = saved_state.fake_tx("", at(0, 9), 0), found = Map<Text, Finding>()
   for (id, terms) in [("kept", reviewed), ("amended", lowered)] {
-    state.offers.put(("north", id), Private("north", Offer { id, terms }))
+    put_offer(edit state, Offer { id, terms })
     found[id] = Finding { terms: reviewed, outlook }
   }
 
   save_review(edit state, edit tx, "north", found)
-  viewer = access.viewer_for_review("north")
-  expect viewer.offer(state, "kept").outlook == outlook
-  expect viewer.offer(state, "amended").outlook is none
+  expect north().offer(state, "kept").outlook == outlook
+  expect north().offer(state, "amended").outlook is none
 }
 
 test "an amendment is followed by a review, which warns or clears the offer's rivals too" {
@@ -210,11 +209,10 @@ test "the hourly review makes just the withdrawals final that are too late to un
   state.brands.put("north", Brand { name: "North" })
   for (id, hour, last_day) in [("in-time", 9, 1), ("late", 8, 1), ("over", 23, 0)] {
     offer = Offer { id, terms: loan(5, 0, last_day), stage: :reinstatable(at(0, hour)) }
-    state.offers.put(("north", id), Private("north", offer))
+    put_offer(edit state, offer)
   }
 
   start_hour(edit state, edit tx)
-  viewer = access.viewer_for_review("north")
-  expect ["in-time", "late", "over"].map(id => viewer.offer(state, id).stage)
+  expect ["in-time", "late", "over"].map(id => north().offer(state, id).stage)
     == [:reinstatable(at(0, 9)), :withdrawn, :withdrawn]
 }

@@ -1,8 +1,9 @@
 // Values for the tests that need no server.
 import time { Date }
+import ./admission
 import ./forecast { Forecast }
 import ./names { Names }
-import ./offer { Audience, Offer, Terms }
+import ./offer { Audience, Offer, Terms, max_showings }
 import ./reader { Reader }
 
 // Day 0 is Monday 2027-03-01, as in a scene.
@@ -42,6 +43,18 @@ pub fn forecast_of(
   max_work: Size = 500_000,  // as in the service
 ) -> Forecast {
   forecast.forecast(visit => for reader in readers { visit(reader) }, offers, now, max_work)
+}
+
+// What the last of the offers could be promised. It has to ask for more than that.
+pub fn room_in(found: Forecast, offers: [Offer]) -> Size {
+  :only_room_for(room) = admission.decide(found, offers) else panic("the last offer fits")
+  room
+}
+
+// The most showings that an offer on these terms could be promised, at the start of day 0.
+pub fn room_for(readers: [Reader], terms: Terms, earlier: [Offer] = []) -> Size {
+  offers = earlier + [Offer { id: "", terms: Terms { ..terms, showings: max_showings } }]
+  room_in(forecast_of(readers, offers, at(0, 0)), offers)
 }
 
 // Loans compete with each other.

@@ -5,6 +5,7 @@ import ./amendment { amend }
 import ./assessment { assess }
 import ./offer { Outlook, PaceStart, Stage }
 import ./samples { day, reader_with, sample_offer }
+import ./states { put_offer, put_reader }
 
 fn noon() -> Moment { day(0).start_of_day() + 12h }
 
@@ -22,9 +23,8 @@ fn sample_state() -> State {
     state.readers.insert((brand, "regular"), Private(brand, reader_with([(-6, 10)])))
   }
 
-  state.offers.insert(("north", "loans"), Private("north", sample_offer("loans", 5)))
-  withdrawn = Offer { ..sample_offer("cards", 5), stage: :withdrawn }
-  state.offers.insert(("north", "cards"), Private("north", withdrawn))
+  put_offer(edit state, sample_offer("loans", 5))
+  put_offer(edit state, Offer { ..sample_offer("cards", 5), stage: :withdrawn })
   state
 }
 
@@ -73,10 +73,6 @@ test "only a brand's app changes its readers" {
   expect broken_rule("north app", state => add_reader(edit state, "north", "south")) == rule
   other = each("north manager", "south app", "operator", "")
   expect broken_rule(other, state => add_reader(edit state, "north", "north")) == rule
-}
-
-fn put_offer(edit state: State, offer: Offer) {
-  state.offers.put(("north", offer.id), Private("north", offer))
 }
 
 // Assesses the offer for a brand, and files that as north's latest assessment.
@@ -345,7 +341,7 @@ test "an amendment has to fit, unless it only lowers the promise or leaves nothi
 const showing_rule = "a showing is on a new page, is allowed, and is never forgotten"
 
 fn put_rows(edit state: State, reader: Reader, offers: [Offer]) {
-  state.readers.put(("north", "ann"), Private("north", reader))
+  put_reader(edit state, "ann", reader)
   for offer in offers { put_offer(edit state, offer) }
 }
 
