@@ -4,7 +4,7 @@ import tasks
 import server/scenarios { Reply, kill, start, wait }
 import ./offer { Terms }
 import ./samples { day, loan }
-import ./scenes { Bank, new_bank, offer_body, refusal }
+import ./scenes { Bank, new_bank, refusal }
 import ./served_campaigns { play, who_sees, with_brand }
 
 with scenarios
@@ -59,7 +59,7 @@ test "an amendment and a new offer can't both have the last of the room" {
     replies = simulate(only: [], () => {
       tasks.map_index(2, i => {
         if i == 0 { return set_both(bank, id, 550, 10) }
-        bank.manager.post("/offers", offer_body(loan(150, 1, 10)))
+        bank.post_offer(loan(150, 1, 10))
       })
     })
 
@@ -73,17 +73,14 @@ test "an amendment and a new offer can't both have the last of the room" {
 
 fn warnings_after_review(bank: Bank) -> Int {
   wait(1h)
-  bank.manager.get("/warnings").int_at("warnings.size")
+  bank.warning_count()
 }
 
 test "rivals that opt-outs left short are mended by a lower promise and a later end" {
   set_time_limit(120s)
   with_brand(bank => {
     (a, b) = (bank.promise(loan(750, 1, 10)), bank.promise(loan(250, 1, 10)))
-    opt_outs = `{"everything":true,"partners":[],"categories":[]}`
-    for i in 0..40 {
-      expect bank.app.put("/readers/reader-{i}/opt-outs", opt_outs).status() == 200
-    }
+    for i in 0..40 { bank.opt_out("reader-{i}") }
 
     expect warnings_after_review(bank) == 2
     expect bank.remedies(a).body == "\{\"showings\":350,\"ends\":\"{day(17)}\"}"
@@ -175,7 +172,7 @@ test "one of 60 offers is amended by its own managers alone, until it's withdraw
       }
     }
 
-    expect bank.manager.post("/offers/{id}/withdrawal", "").status() == 200
+    bank.withdraw(id)
     expect refusal(bank.set_showings(id, 12)) == "409 ended"
     expect refusal(bank.remedies(id)) == "409 ended"
     expect bank.record(id).int_at("amendments.size") == 1

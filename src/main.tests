@@ -6,7 +6,9 @@ import server/request_search
 import server/scenarios { anonymous, becomes_true, move_clock }
 import server/two_worlds
 import ./samples { loan_for, sample_offer }
-import ./scenes { Bank, new_bank, new_key, offer_body, operator, titles, with_server }
+import ./scenes {
+  Bank, declines_everything, new_bank, new_key, offer_body, operator, titles, with_server,
+}
 
 with scenarios
 
@@ -43,15 +45,13 @@ test "each route keeps brands apart" {
   access_test.run(with_server, set_up_brand, [:untested("GET /warnings")])
 }
 
-const declines_everything = `{"everything":true,"partners":[],"categories":[]}`
-
 // The brand promises an offer to its only reader, who then opts out.
 fn set_up_warning(name: Str) -> Customer {
   bank = new_bank(name)
   (spare, spare_id) = new_key(name, "manager")
   bank.add_regulars(name, 1, [])
   _ = bank.promise(sample_offer(name, 5).terms)
-  expect bank.app.put("/readers/{name}-0/opt-outs", declines_everything).status() == 200
+  bank.opt_out("{name}-0")
   move_clock(1h)
   expect becomes_true(5s, () => spare.get("/warnings").contains(name))
 
@@ -93,14 +93,10 @@ test "no reply to one brand depends on what another has done" {
     loan = loan_for(["savers"], 15)
 
     _ = worlds.secretly(manager, outsiders, () => manager.post("/posts", `{"title":"News"}`))
-    _ = worlds.secretly(manager, outsiders, () => manager.post("/offers", offer_body(loan)))
+    _ = worlds.secretly(manager, outsiders, () => north.post_offer(loan))
     _ = worlds.secretly(manager, outsiders, () => north.load(pages, 1))
     _ = worlds.secretly(app, outsiders, () => app.put("/readers/ann", `{"segments":["savers"]}`))
-    _ = worlds.secretly(
-      app,
-      outsiders,
-      () => app.put("/readers/reader-0/opt-outs", declines_everything),
-    )
+    _ = worlds.secretly(app, outsiders, () => north.set_opt_outs("reader-0", declines_everything))
 
     expect south.room_for(loan) == 15 and south.load(pages, 1).status() == 404
     expect titles(south.load(south.visit("reader-0"), 1)) == "1 loans"

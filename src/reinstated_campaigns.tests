@@ -4,7 +4,7 @@ import json
 import tasks
 import server/scenarios { kill, start, wait }
 import ./samples { loan }
-import ./scenes { Bank, new_bank, offer_body, refusal }
+import ./scenes { Bank, new_bank, refusal }
 import ./served_campaigns { play, who_sees, with_brand }
 
 with scenarios
@@ -76,7 +76,7 @@ test "a reinstatement and a new offer can't both have the last of the room" {
     replies = simulate(only: [], () => {
       tasks.map_index(2, i => {
         if i == 0 { return bank.reinstate(id) }
-        bank.manager.post("/offers", offer_body(loan(500, 1, 10)))
+        bank.post_offer(loan(500, 1, 10))
       })
     })
 

@@ -1,12 +1,10 @@
 import server/scenarios { becomes_true, checkpoint, kill, move_clock, start, wait }
 import ./samples { at, day, loan, loan_for, next_week }
-import ./scenes { Bank, new_bank, with_server }
+import ./scenes { new_bank, with_server }
 import ./state { Brand }
 import ./states { north, put_offer }
 
 with scenarios
-
-fn warning_count(bank: Bank) -> Int { bank.manager.get("/warnings").int_at("warnings.size") }
 
 // Moves on to just after 09:00, by when that hour's review has run.
 fn next_morning() {
@@ -23,7 +21,7 @@ test "a promise that readers keep up with is delivered in full, with no warning"
     for _ in 0..10 {
       bank.visit_all("reader", 3)
       next_morning()
-      expect warning_count(bank) == 0
+      expect bank.warning_count() == 0
     }
 
     offer = bank.manager.get("/offers/{id}")
@@ -42,7 +40,7 @@ test "managers are warned while there's still time, when visits fall off" {
     // One reader in five now comes. The first day of that leaves just enough room.
     bank.visit_all("reader", 1)
     next_morning()
-    expect warning_count(bank) == 0
+    expect bank.warning_count() == 0
 
     bank.visit_all("reader", 1)
     next_morning()
@@ -65,15 +63,14 @@ test "opt-outs raise a warning for rivals, which lasts until there is room again
     bank = new_bank("north")
     bank.add_regulars("reader", 2, [])
     ids = [10, 10].map(showings => bank.promise(loan_for([], showings)))
-    opt_outs = `{"everything":true,"partners":[],"categories":[]}`
-    expect bank.app.put("/readers/reader-0/opt-outs", opt_outs).status() == 200
+    bank.opt_out("reader-0")
     move_clock(1h)
-    expect becomes_true(5s, () => warning_count(bank) == 2)
+    expect becomes_true(5s, () => bank.warning_count() == 2)
     expect bank.manager.get("/warnings").text_at("warnings.0.rivals.0") == ids[1]
-    expect warning_count(new_bank("south")) == 0 and bank.app.get("/warnings").status() == 403
+    expect new_bank("south").warning_count() == 0 and bank.app.get("/warnings").status() == 403
 
     // Today's visit at 09:00 didn't come, so the other offer is still one short.
-    expect bank.manager.post("/offers/{ids[1]}/withdrawal", "").status() == 200
+    bank.withdraw(ids[1])
     wait(5s)
     warnings = bank.manager.get("/warnings")
     expect warnings.int_at("warnings.size") == 1
@@ -81,7 +78,7 @@ test "opt-outs raise a warning for rivals, which lasts until there is room again
 
     bank.add_regulars("newcomer", 1, [])
     move_clock(1h)
-    expect becomes_true(5s, () => warning_count(bank) == 0)
+    expect becomes_true(5s, () => bank.warning_count() == 0)
   })
 }
 
@@ -92,14 +89,14 @@ test "a warning shrinks with each showing, and goes with the last, before the ne
     _ = bank.add_posts(1)
     _ = bank.promise(Terms { ..loan_for(["students"], 2), ends: day(0) })
     move_clock(1h)
-    expect becomes_true(5s, () => warning_count(bank) == 1)
+    expect becomes_true(5s, () => bank.warning_count() == 1)
     expect bank.manager.get("/warnings").int_at("warnings.0.likely_short_by") == 2
 
     // The students come an hour later than usual.
     bank.visit_all("student", 1)
     expect bank.manager.get("/warnings").int_at("warnings.0.likely_short_by") == 1
     bank.visit_all("student", 2)
-    expect warning_count(bank) == 0
+    expect bank.warning_count() == 0
   })
 }
 
@@ -115,7 +112,7 @@ test "an offer that has ended stays ended if the clock goes back" {
     bank.visit_all("reader", 1)
     offer = bank.manager.get("/offers/{id}")
     expect offer.int_at("delivered") == 0 and offer.text_at("status") == "fell_short"
-    expect warning_count(bank) == 0
+    expect bank.warning_count() == 0
   })
 }
 
@@ -127,7 +124,7 @@ test "importing a tester's page from before the launch raises no warning" {
     bank.add_daily("tester", 1, [], -30, -30)
     move_clock(1h)
     wait(5s)
-    expect warning_count(bank) == 0
+    expect bank.warning_count() == 0
   })
 }
 
@@ -148,7 +145,7 @@ test "an offer whose students stop coming is warned about as soon with savers as
     for _ in 0..7 {
       bank.visit_all("saver", savers)
       next_morning()
-      counts.push(warning_count(bank))
+      counts.push(bank.warning_count())
     }
 
     expect bank.manager.get("/warnings").int_at("warnings.0.likely_short_by") == 40
@@ -165,7 +162,7 @@ test "a long offer leaves a one-day offer its pages, even after a crash that mor
     for number in 0..7 {
       if number < 5 { bank.visit_all("reader", 50) }
       next_morning()
-      expect warning_count(bank) == 0
+      expect bank.warning_count() == 0
     }
 
     kill()
@@ -194,13 +191,12 @@ test "an amendment is followed by a review, which warns or clears the offer's ri
     bank = new_bank("north")
     bank.add_regulars("reader", 2, [])
     ids = [10, 10].map(showings => bank.promise(loan_for([], showings)))
-    opt_outs = `{"everything":true,"partners":[],"categories":[]}`
-    expect bank.app.put("/readers/reader-0/opt-outs", opt_outs).status() == 200
+    bank.opt_out("reader-0")
     expect bank.amend(ids[0], `{"showings":5}`).status() == 200
-    expect becomes_true(5s, () => warning_count(bank) == 2)
+    expect becomes_true(5s, () => bank.warning_count() == 2)
 
     expect bank.amend(ids[1], `{"showings":5}`).status() == 200
-    expect becomes_true(5s, () => warning_count(bank) == 0)
+    expect becomes_true(5s, () => bank.warning_count() == 0)
   })
 }
 

@@ -2,7 +2,7 @@
 import json { Json }
 import server/scenarios { Reply, TestClient, as_user, move_clock, start }
 import ./main
-import ./offer { Terms }
+import ./offer { Terms, max_showings }
 import ./samples { at }
 
 const operator_token = "a-token-for-the-operator-in-tests"
@@ -49,6 +49,17 @@ pub fn Bank.add_posts(self, count: Size) -> List<Text> {
 
 pub fn Bank.add_reader(self, id: Str, take segments: List<Text>) {
   expect @app.put("/readers/{id}", json.object().put("segments", segments).finish()).status() == 200
+}
+
+pub const declines_everything = `{"everything":true,"partners":[],"categories":[]}`
+
+pub fn Bank.set_opt_outs(self, reader: Str, opt_outs: Str) -> Reply {
+  @app.put("/readers/{reader}/opt-outs", opt_outs)
+}
+
+// Has the reader opt out of everything.
+pub fn Bank.opt_out(self, reader: Str) {
+  expect @set_opt_outs(reader, declines_everything).status() == 200
 }
 
 // Opens the reader's feed, and returns the path of that visit's pages.
@@ -112,9 +123,11 @@ pub fn offer_body(terms: Terms) -> Text {
   json.object().put("title", terms.partner).put("terms", terms).finish()
 }
 
+pub fn Bank.post_offer(self, terms: Terms) -> Reply { @manager.post("/offers", offer_body(terms)) }
+
 // Posts an offer that has to be accepted, and returns its id.
 pub fn Bank.promise(self, terms: Terms) -> Text {
-  reply = @manager.post("/offers", offer_body(terms))
+  reply = @post_offer(terms)
   expect reply.status() == 201
   reply.text_at("id")
 }
@@ -125,7 +138,7 @@ pub fn Bank.delivered(self, offer_id: Str) -> Int {
 
 // Returns the most showings that an offer on these terms could be promised.
 pub fn Bank.room_for(self, terms: Terms) -> Int {
-  reply = @manager.post("/offers", offer_body(Terms { ..terms, showings: 1_000_000_000 }))
+  reply = @post_offer(Terms { ..terms, showings: max_showings })
   expect reply.status() == 409 and reply.text_at("error") == "no_room"
   reply.int_at("room")
 }
@@ -149,10 +162,14 @@ pub fn refusal(reply: Reply) -> Text {
 
 pub fn Bank.remedies(self, offer_id: Str) -> Reply { @manager.get("/offers/{offer_id}/remedies") }
 
-pub fn Bank.withdraw(self, offer_id: Str) {
-  expect @manager.post("/offers/{offer_id}/withdrawal", "").status() == 200
+pub fn Bank.try_withdraw(self, offer_id: Str) -> Reply {
+  @manager.post("/offers/{offer_id}/withdrawal", "")
 }
+
+pub fn Bank.withdraw(self, offer_id: Str) { expect @try_withdraw(offer_id).status() == 200 }
 
 pub fn Bank.reinstate(self, offer_id: Str) -> Reply {
   @manager.post("/offers/{offer_id}/reinstatement", "")
 }
+
+pub fn Bank.warning_count(self) -> Int { @manager.get("/warnings").int_at("warnings.size") }

@@ -2,7 +2,7 @@ import json
 import tasks
 import server/scenarios { kill, move_clock, start }
 import ../samples { day, loan }
-import ../scenes { Bank, new_key, offer_body, operator, refusal, small_bank, with_server }
+import ../scenes { Bank, new_key, operator, refusal, small_bank, with_server }
 
 with scenarios
 
@@ -20,7 +20,7 @@ test "an amendment changes what it names, and stays on record after its key and 
 
     expect bank.amend(id, `{"showings":15}`).status() == 200
     expect operator().delete("/keys/{spare_id}").status() == 204
-    expect bank.manager.post("/offers/{id}/withdrawal", "").status() == 200
+    bank.withdraw(id)
     kill()
     start([])
     record = bank.record(id)
@@ -106,12 +106,12 @@ test "managers who amend and post at the same time don't get the same room" {
     statuses = simulate(only: [], () => {
       tasks.map_index(3, i => match ids.get(i) {
         some(id) => bank.amend(id, `{"showings":50}`).status()
-        none => bank.manager.post("/offers", offer_body(loan(40, 0, 9))).status()
+        none => bank.post_offer(loan(40, 0, 9)).status()
       })
     })
 
     expect statuses.count(status => status == 409) == 1 and bank.room_for(loan(1, 0, 9)) == 0
-    expect bank.manager.get("/warnings").int_at("warnings.size") == 0
+    expect bank.warning_count() == 0
   })
 }
 
@@ -146,7 +146,7 @@ test "whatever fails, a retry with the same key amends once, and undoes nothing 
 
     expect bank.amend(id, `{"showings":5}`).status() == 200
     expect retrying.amend(id, `{"showings":100}`).body == first.body
-    expect bank.manager.post("/offers/{id}/withdrawal", "").int_at("terms.showings") == 5
+    expect bank.try_withdraw(id).int_at("terms.showings") == 5
     expect retrying.amend(id, `{"showings":100}`).body == first.body
   })
 }
@@ -170,10 +170,7 @@ test "remedies count what's delivered, and are null where there's none" {
     bank.visit_all("reader", 2)
     expect bank.remedies(shown).body == `{"showings":90,"ends":"2027-03-10"}`
 
-    opt_outs = `{"everything":true,"partners":[],"categories":[]}`
-    for i in 0..10 {
-      expect bank.app.put("/readers/reader-{i}/opt-outs", opt_outs).status() == 200
-    }
+    for i in 0..10 { bank.opt_out("reader-{i}") }
 
     expect bank.remedies(unseen).body == `{"showings":null,"ends":null}`
     expect bank.remedies(shown).body == `{"showings":2,"ends":null}`

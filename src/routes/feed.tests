@@ -95,9 +95,9 @@ test "an opt-out or a withdrawal takes an offer off a page at once, whatever key
     expect titles(retrying.put(page, "")) == "1 cards loans"
 
     opt_outs = `{"everything":false,"partners":["cards"],"categories":[]}`
-    expect bank.app.put("/readers/reader-0/opt-outs", opt_outs).status() == 200
+    expect bank.set_opt_outs("reader-0", opt_outs).status() == 200
     expect titles(retrying.put(page, "")) == "1 loans"
-    expect bank.manager.post("/offers/{ids[1]}/withdrawal", "").status() == 200
+    bank.withdraw(ids[1])
     expect titles(retrying.put(page, "")) == "1"
   })
 }

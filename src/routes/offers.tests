@@ -19,10 +19,8 @@ test "a manager posts an offer, reads it back and withdraws it" {
     expect listed.json_at("offers.0.terms") == json.encode(terms)
     expect listed.text_at("offers.0.status") == "running"
 
-    expect new_bank("south").manager.post("/offers/{id}/withdrawal", "").status() == 404
-    for _ in 0..2 {
-      expect bank.manager.post("/offers/{id}/withdrawal", "").status() == 200
-    }
+    expect new_bank("south").try_withdraw(id).status() == 404
+    for _ in 0..2 { bank.withdraw(id) }
 
     expect bank.manager.get("/offers/{id}").text_at("status") == "withdrawn"
   })
@@ -34,7 +32,7 @@ test "an offer that fell short can't be passed off as withdrawn" {
     bank.add_regulars("reader", 1, [])
     id = bank.promise(sample_offer("loans", 5).terms)
     move_clock(24h * 10)
-    expect bank.manager.post("/offers/{id}/withdrawal", "").status() == 409
+    expect bank.try_withdraw(id).status() == 409
     expect bank.manager.get("/offers/{id}").text_at("status") == "fell_short"
   })
 }
@@ -63,7 +61,7 @@ test "overlapping audiences share their room" {
     bank.add_regulars("saver", 3, ["savers"])
     broad = bank.promise(loan_for([], 35))
     expect bank.room_for(loan_for(["students"], 1)) == 15
-    expect bank.manager.post("/offers", offer_body(loan_for(["students"], 16))).status() == 409
+    expect bank.post_offer(loan_for(["students"], 16)).status() == 409
     _ = bank.promise(loan_for(["students"], 15))
     expect bank.room_for(loan_for(["savers"], 1)) == 0
 
@@ -71,10 +69,10 @@ test "overlapping audiences share their room" {
     _ = bank.promise(sample_offer("cards", 50).terms)
     expect bank.room_for(sample_offer("travel", 1).terms) == 0
 
-    expect bank.manager.post("/offers/{broad}/withdrawal", "").status() == 200
+    bank.withdraw(broad)
     expect bank.room_for(loan_for(["savers"], 1)) == 30
     opt_outs = `{"everything":false,"partners":[],"categories":["loans"]}`
-    expect bank.app.put("/readers/saver-0/opt-outs", opt_outs).status() == 200
+    expect bank.set_opt_outs("saver-0", opt_outs).status() == 200
     expect bank.room_for(loan_for(["savers"], 1)) == 20
   })
 }
@@ -95,7 +93,7 @@ test "managers who post at the same time don't get the same room" {
     bank = new_bank("north")
     bank.add_regulars("reader", 1, [])
     statuses = simulate(only: [], () => {
-      tasks.map_index(3, _ => bank.manager.post("/offers", offer_body(loan_for([], 4))).status())
+      tasks.map_index(3, _ => bank.post_offer(loan_for([], 4)).status())
     })
 
     expect statuses.sorted() == [201, 201, 409] and bank.room_for(loan_for([], 1)) == 2
@@ -190,6 +188,6 @@ test "a post, an offer and opt-outs are taken at all of their limits at once" {
     expect bank.manager.post("/offers", "\{{text},\"terms\":{terms}}").status() == 201
 
     opt_outs = OptOuts { everything: false, partners: longest, categories: others }
-    expect bank.app.put("/readers/reader-0/opt-outs", json.encode(opt_outs)).status() == 200
+    expect bank.set_opt_outs("reader-0", json.encode(opt_outs)).status() == 200
   })
 }

@@ -1,6 +1,6 @@
 import json
 import server/scenarios { TestClient }
-import ../scenes { new_bank, with_server }
+import ../scenes { declines_everything, new_bank, with_server }
 
 with scenarios
 
@@ -40,18 +40,18 @@ fn import_of(at: Str) -> Text {
 
 test "an import replaces past use and keeps opt-outs" {
   with_server(() => {
-    app = new_bank("north").app
+    bank = new_bank("north")
+    app = bank.app
     for _ in 0..2 {
       expect app.post("/reader-imports", import_of("2027-02-20T10:00:00Z")).status() == 204
       expect app.get("/readers/ann").int_at("recent_pages") == 3
     }
 
-    opt_outs = `{"everything":true,"partners":[],"categories":[]}`
-    expect app.put("/readers/ann/opt-outs", opt_outs).status() == 200
+    bank.opt_out("ann")
     expect app.post("/reader-imports", import_of("2027-03-02T10:00:00Z")).status() == 400
     expect app.post("/reader-imports", import_of("2026-02-20T10:00:00Z")).status() == 204
     ann = app.get("/readers/ann")
-    expect ann.int_at("recent_pages") == 0 and ann.json_at("opt_outs") == opt_outs
+    expect ann.int_at("recent_pages") == 0 and ann.json_at("opt_outs") == declines_everything
   })
 }
 
@@ -64,8 +64,7 @@ test "a reader whose id has a slash can opt out and open the feed" {
   with_server(() => {
     bank = new_bank("north")
     expect import_reader(bank.app, "q83v/Zw==") == 204
-    opt_outs = `{"everything":true,"partners":[],"categories":[]}`
-    expect bank.app.put("/readers/q83v%2FZw==/opt-outs", opt_outs).status() == 200
+    bank.opt_out("q83v%2FZw==")
     expect bank.load(bank.visit("q83v%2FZw=="), 1).status() == 200
   })
 }

@@ -2,7 +2,7 @@ import tasks
 import server/scenarios { becomes_true, checkpoint, kill, move_clock, start, wait }
 import ../offer { Terms }
 import ../samples { day, loan }
-import ../scenes { Bank, offer_body, refusal, small_bank, with_server }
+import ../scenes { Bank, refusal, small_bank, with_server }
 
 with scenarios
 
@@ -148,12 +148,12 @@ test "a reinstated offer's warnings are worked out afresh" {
     (id, rival) = (bank.promise(loan(45, 1, 9)), bank.promise(loan(45, 1, 9)))
     bank.add_daily("reader", 1, [], 0)  // One reader's past use is wiped.
     move_clock(1h)
-    expect becomes_true(5s, () => bank.manager.get("/warnings").int_at("warnings.size") == 2)
+    expect becomes_true(5s, () => bank.warning_count() == 2)
 
     for each_id in [id, rival] { bank.withdraw(each_id) }
     since = checkpoint()
     expect bank.reinstate(id).status() == 200
-    expect bank.manager.get("/warnings").int_at("warnings.size") == 0
+    expect bank.warning_count() == 0
 
     bank.add_daily("reader", 6, [], 0)
     move_clock(1h)
@@ -187,7 +187,7 @@ test "managers who reinstate, amend and post at the same time don't get the same
       tasks.map_index(4, i => match i {
         0 | 1 => bank.reinstate(withdrawn[i])
         2 => bank.amend(open, `{"showings":50}`)
-        else => bank.manager.post("/offers", offer_body(loan(40, 0, 9)))
+        else => bank.post_offer(loan(40, 0, 9))
       })
     })
 
