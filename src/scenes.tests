@@ -81,11 +81,15 @@ pub fn titles(page: Reply) -> Text {
   found.join(" ")
 }
 
-data PastVisit { at: Moment, pages: Int }
-data PastReader is Json { id: Text, segments: List<Text>, visits: List<PastVisit> }
+pub data PastVisit { at: Moment, pages: Int }
+pub data PastReader is Json { id: Text, segments: List<Text> = [], visits: List<PastVisit> = [] }
 
-// Adds readers called NAME-0, NAME-1 and so on, who each opened one page at 09:00 on every day from
-// `first` to `last`, or just on the first few days of each week.
+pub fn Bank.import_readers(self, take readers: List<PastReader>) -> Reply {
+  @app.post("/reader-imports", json.object().put("readers", readers).finish())
+}
+
+// Adds readers called NAME-0, NAME-1 and so on, who each opened one page at this hour on every day
+// from `first` to `last`, or just on the first few days of each week.
 pub fn Bank.add_daily(
   self,
   name: Str,
@@ -94,15 +98,17 @@ pub fn Bank.add_daily(
   first: Int,
   last: Int = -1,
   days_a_week: Int = 7,
+  hour: Int = 9,
 ) {
   var visits = List<PastVisit>()
   for number in first..=last {
-    if number.floor_mod(7) < days_a_week { visits.push(PastVisit { at: at(number, 9), pages: 1 }) }
+    if number.floor_mod(7) < days_a_week {
+      visits.push(PastVisit { at: at(number, hour), pages: 1 })
+    }
   }
 
   readers = List.filled_by(count, i => PastReader { id: "{name}-{i}", segments, visits })
-  expect @app.post("/reader-imports", json.object().put("readers", readers).finish()).status()
-    == 204
+  expect @import_readers(readers).status() == 204
 }
 
 // These have been daily for the last four weeks.
@@ -115,6 +121,14 @@ pub fn small_bank() -> Bank {
   bank = new_bank("north")
   bank.add_regulars("reader", 10, [])
   _ = bank.add_posts(1)
+  bank
+}
+
+// Its ten readers open a page at 23:00 every day, so today's are still to come.
+pub fn evening_bank(posts: Size = 5) -> Bank {
+  bank = new_bank("north")
+  bank.add_daily("reader", 10, [], -28, hour: 23)
+  _ = bank.add_posts(posts)
   bank
 }
 

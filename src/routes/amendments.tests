@@ -2,7 +2,7 @@ import json
 import tasks
 import server/scenarios { kill, move_clock, start }
 import ../samples { day, loan }
-import ../scenes { Bank, new_key, operator, refusal, small_bank, with_server }
+import ../scenes { Bank, evening_bank, new_key, operator, refusal, small_bank, with_server }
 
 with scenarios
 
@@ -60,6 +60,25 @@ test "a refusal changes nothing, and nor does an amendment to the same terms" {
     expect refusal(bank.amend(id, `{"showings":101}`)) == "409 no_room 100"
     for body in [`{}`, json.encode(terms)] { expect bank.amend(id, body).body == before }
     expect bank.record(id).int_at("amendments.size") == 0
+  })
+}
+
+test "an amendment that's wrong in several ways gets the first of its refusals" {
+  with_server(() => {
+    bank = evening_bank()
+    id = bank.promise(loan(5, 0, 0))
+    bank.visit_all("reader", 2)
+    expect bank.delivered(id) == 2
+
+    all_wrong =
+      json.object().put("partner", "other").put("ends", day(181)).put("showings", 1).finish()
+    too_long = json.object().put("ends", day(181)).put("showings", 1).finish()
+    expect refusal(bank.amend(id, all_wrong)) == "400 bad_request"
+    expect refusal(bank.amend(id, too_long)) == "400 bad_dates"
+    expect refusal(bank.set_showings(id, 1)) == "409 already_delivered"
+
+    bank.withdraw(id)
+    expect refusal(bank.amend(id, all_wrong)) == "409 ended"
   })
 }
 

@@ -1,7 +1,8 @@
 import tasks
 import server/scenarios { move_clock }
-import ../samples { sample_offer }
-import ../scenes { new_bank, titles, with_server }
+import ../offer { Terms }
+import ../samples { loan, sample_offer }
+import ../scenes { evening_bank, new_bank, titles, with_server }
 
 with scenarios
 
@@ -28,6 +29,33 @@ test "a visit pages through the posts, newest first, while posts come and go" {
 
     // Neither a reload nor an empty page counts as use.
     expect bank.app.get("/readers/ann").int_at("recent_pages") == 2
+  })
+}
+
+test "a visit's 500th page is its last, though there are more posts" {
+  set_time_limit(120s)
+  with_server(() => {
+    bank = evening_bank(posts: 5_001)
+    pages = bank.visit("reader-0")
+    for number in 1..=499 {
+      expect bank.load(pages, number).json_at("has_more") == "true"
+    }
+
+    expect bank.load(pages, 500).json_at("has_more") == "false"
+    expect bank.load(pages, 501).status() == 404
+  })
+}
+
+test "a page with no posts has no offer, and is still new once there are some" {
+  with_server(() => {
+    bank = evening_bank(posts: 0)
+    id = bank.promise(Terms { ..loan(10, 0, 0), partner: "loan" })
+    pages = bank.visit("reader-0")
+    empty = bank.load(pages, 1)
+    expect titles(empty) == "" and empty.json_at("has_more") == "false" and bank.delivered(id) == 0
+
+    _ = bank.add_posts(5)
+    expect titles(bank.load(pages, 1)) == "5 4 loan 3 2 1" and bank.delivered(id) == 1
   })
 }
 

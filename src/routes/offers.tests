@@ -4,8 +4,8 @@ import server/scenarios { move_clock }
 import ../names { Names }
 import ../offer { Audience, Terms }
 import ../reader { OptOuts }
-import ../samples { day, loan_for, next_week, sample_offer }
-import ../scenes { new_bank, offer_body, with_server }
+import ../samples { day, loan, loan_for, next_week, sample_offer }
+import ../scenes { evening_bank, new_bank, offer_body, refusal, titles, with_server }
 
 with scenarios
 
@@ -23,6 +23,40 @@ test "a manager posts an offer, reads it back and withdraws it" {
     for _ in 0..2 { bank.withdraw(id) }
 
     expect bank.manager.get("/offers/{id}").text_at("status") == "withdrawn"
+  })
+}
+
+test "offers are listed newest first, a page at a time, with the withdrawn ones" {
+  with_server(() => {
+    bank = evening_bank()
+    ids = List.filled_by(3, _ => bank.promise(loan(1, 1, 7)))
+    bank.withdraw(ids[1])
+
+    first = bank.manager.get("/offers?limit=2")
+    expect first.int_at("offers.size") == 2
+    expect [0, 1].map(i => first.text_at("offers.{i}.id")) == [ids[2], ids[1]]
+    expect [0, 1].map(i => first.text_at("offers.{i}.status")) == ["scheduled", "withdrawn"]
+
+    second = bank.manager.get("/offers?limit=2&from={first.text_at("next")}")
+    expect second.int_at("offers.size") == 1 and second.text_at("offers.0.id") == ids[0]
+    expect not second.body.contains(`"next"`)
+    for limit in [0, 201] {
+      expect bank.manager.get("/offers?limit={limit}").status() == 400
+    }
+  })
+}
+
+test "an offer that's delivered and then withdrawn says so, but has stopped" {
+  with_server(() => {
+    bank = evening_bank()
+    id = bank.promise(loan(1, 0, 0))
+    pages = bank.visit("reader-0")
+    expect titles(bank.load(pages, 1)) == "5 4 loans 3 2 1"
+
+    expect bank.try_withdraw(id).text_at("status") == "delivered"
+    expect titles(bank.load(pages, 1)) == "5 4 3 2 1"
+    expect refusal(bank.set_showings(id, 2)) == "409 ended"
+    expect refusal(bank.remedies(id)) == "409 ended"
   })
 }
 
@@ -48,6 +82,19 @@ test "dates that are past, far off or backward are refused" {
 
     expect status_with == [400, 400, 400, 201]
     expect bank.manager.post("/offers", body.replace("{day(9)}", "9999-12-31")).status() == 400
+  })
+}
+
+test "a new offer is refused for its dates, then for the brand's quota, and then for room" {
+  with_server(() => {
+    bank = evening_bank()
+    ids = List.filled_by(60, _ => bank.promise(loan(1, 1, 7)))
+    expect refusal(bank.post_offer(loan(1_000, -1, 7))) == "400 bad_dates"
+    expect refusal(bank.post_offer(loan(1_000, 1, 181))) == "400 bad_dates"
+    expect refusal(bank.post_offer(loan(1_000, 1, 7))) == "409 over_quota"
+
+    bank.withdraw(ids[0])
+    expect refusal(bank.post_offer(loan(1_000, 1, 7))) == "409 no_room 11"
   })
 }
 

@@ -1,6 +1,7 @@
 import json
 import server/scenarios { TestClient }
-import ../scenes { declines_everything, new_bank, with_server }
+import ../samples { at }
+import ../scenes { declines_everything, evening_bank, new_bank, refusal, with_server }
 
 with scenarios
 
@@ -31,10 +32,10 @@ test "opt-outs that are incomplete, or spelled so as never to match, are refused
   })
 }
 
-fn import_of(at: Str) -> Text {
+fn import_of(visited_at: Str) -> Text {
   `{"readers":[{"id":"ann","segments":["savers"],"visits":[{"at":"AT","pages":3}]}]}`.replace(
     "AT",
-    at,
+    visited_at,
   )
 }
 
@@ -52,6 +53,22 @@ test "an import replaces past use and keeps opt-outs" {
     expect app.post("/reader-imports", import_of("2026-02-20T10:00:00Z")).status() == 204
     ann = app.get("/readers/ann")
     expect ann.int_at("recent_pages") == 0 and ann.json_at("opt_outs") == declines_everything
+  })
+}
+
+test "an import that's too long, or has a visit in the future, adds none of its readers" {
+  with_server(() => {
+    bank = evening_bank()
+    readers = List.filled_by(1_001, number => scenes.PastReader { id: "new-{number}" })
+    expect bank.import_readers(readers).status() == 400
+    expect bank.app.get("/readers/new-0").status() == 404
+
+    var pair = copy readers[..2]
+    pair[1].visits = [scenes.PastVisit { at: at(1, 9), pages: 1 }]
+    expect refusal(bank.import_readers(pair)) == "400 future_visit"
+    expect bank.app.get("/readers/new-0").status() == 404
+
+    expect bank.import_readers(readers[..1_000]).status() == 204
   })
 }
 
