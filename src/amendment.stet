@@ -3,7 +3,8 @@ import error
 import json { Json }
 import time { Date }
 import ./names { Name }
-import ./offer { Audience, Offer, PaceStart, ReaderLimit, Showings, Terms, max_days_ahead }
+import ./offer { Audience, Offer, PaceStart, ReaderLimit, Showings, Terms }
+import ./refusals { bad_dates, check_end, check_start, has_ended }
 
 // What a manager asks to change. The partner and the category may only be the offer's own.
 pub data Changes {
@@ -21,9 +22,7 @@ pub Changes is Json { null_is_none = false }
 
 // An offer's stage is still `open` after its last day, until the next hourly review.
 pub fn check_open(offer: Offer, today: Date) {
-  if offer.stage is not :open or offer.terms.ends < today {
-    fail error.conflict("it has ended", code: "ended")
-  }
+  if offer.stage is not :open or offer.terms.ends < today { fail has_ended() }
 }
 
 // Returns the offer's terms with these changes, or fails if it can't have them, whatever the room.
@@ -74,21 +73,14 @@ pub fn Changes.applied_to(self, offer: Offer, today: Date) -> Terms {
 }
 
 fn check_dates(was: Terms, starts: Date, ends: Date, today: Date) {
-  if was.starts <= today and starts != was.starts {
-    fail error.bad_request("starts can't change once that day has come", code: "bad_dates")
+  if was.starts > today {
+    check_start(starts, today)
+  } else if starts != was.starts {
+    fail bad_dates("starts can't change once that day has come")
   }
 
-  if was.starts > today and starts < today {
-    fail error.bad_request("starts is in the past", code: "bad_dates")
-  }
-
-  if ends < max(starts, today) {
-    fail error.bad_request("ends is in the past, or before starts", code: "bad_dates")
-  }
-
-  if time.days_between(today, ends) > max_days_ahead {
-    fail error.bad_request("ends is more than 180 days away", code: "bad_dates")
-  }
+  if ends < max(starts, today) { fail bad_dates("ends is in the past, or before starts") }
+  check_end(ends, today)
 }
 
 // An offer that's short may always lower its promise, though what's left still doesn't fit.

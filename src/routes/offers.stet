@@ -7,8 +7,9 @@ import server/verbs { Verbs }
 import ../access { Viewer }
 import ../assessment { Assessment, assess, if_current }
 import ../names { Body, Title }
-import ../offer { Offer, Status, Terms, max_days_ahead }
+import ../offer { Offer, Status, Terms }
 import ../paging { Paging }
+import ../refusals { check_end, check_quota, check_start, has_ended }
 import ../reviews
 import ../state { Post, State, database }
 
@@ -23,9 +24,6 @@ pub fn add_routes(edit router: http.Router<Text>) {
   router.write("POST /offers/:id/withdrawal", withdraw_offer)
   router.read("GET /warnings", list_warnings)
 }
-
-// This bounds the work of a forecast.
-const max_open_offers = 60
 
 data NewOffer is Json { title: Title, body: Body = "", terms: Terms }
 
@@ -53,21 +51,9 @@ pub fn offer_json(state: State, viewer: Viewer, offer: Offer, today: Date) -> Of
 }
 
 fn check_limits(terms: Terms, open_offers: [Offer], today: Date) {
-  if terms.starts < today {
-    fail error.bad_request("starts is in the past", code: "bad_dates")
-  }
-
-  if time.days_between(today, terms.ends) > max_days_ahead {
-    fail error.bad_request("ends is more than 180 days away", code: "bad_dates")
-  }
-
+  check_start(terms.starts, today)
+  check_end(terms.ends, today)
   check_quota(open_offers)
-}
-
-pub fn check_quota(open_offers: [Offer]) {
-  if open_offers.size >= max_open_offers {
-    fail error.conflict("the brand has too many open offers", code: "over_quota")
-  }
 }
 
 // Returns none for an offer that `check_limits` refuses.
@@ -183,7 +169,7 @@ fn withdraw_offer(caller: SignedIn<Text>, request: Request, id: Str) -> Response
     viewer = access.writer_for(state, tx, :manager)
     today = time.date(tx.now)
     var offer = viewer.offer(state, id)
-    if offer.status(today) is :fell_short { fail error.conflict("it has ended", code: "ended") }
+    if offer.status(today) is :fell_short { fail has_ended() }
     if offer.stage is :open { offer.stage = :reinstatable(tx.now) }
     viewer.put_offer(edit state, offer)
     reviews.request(edit tx, viewer.brand())

@@ -6,6 +6,7 @@ import server/verbs { Verbs }
 import ../access { Viewer }
 import ../assessment { Assessment, assess, if_current }
 import ../offer { Offer }
+import ../refusals { check_quota, has_ended }
 import ../reviews
 import ../state { State, database }
 import ./amendments { put_assessment }
@@ -26,16 +27,14 @@ fn check_may_reinstate(offer: Offer, open_offers: [Offer], now: Moment) {
       :withdrawn | :ended => false
     })
 
-  if offer.stage is :ended or offer.terms.ends < time.date(now) {
-    fail error.conflict("it has ended", code: "ended")
-  }
+  if offer.stage is :ended or offer.terms.ends < time.date(now) { fail has_ended() }
 
   if offer.stage is :open { return }
   if not offer.is_in_time_to_reinstate(now) {
     fail error.conflict("its withdrawal can no longer be undone", code: "too_late")
   }
 
-  offers.check_quota(open_offers)
+  check_quota(open_offers)
 }
 
 // Returns none for an offer that's refused anyway, or needs no room.
