@@ -9,22 +9,22 @@ import ./state { State }
 
 pub data Promise { id: Text, terms: Terms }
 
-// Whether the terms fitted on this day, beside these other promises. `amends` is the id of the
+// Whether the terms fitted on this day, beside these other promises. `existing_id` is that of the
 // offer that's amended or reinstated, or none for a new one. `only_room_for` is none if they did,
 // and otherwise includes what that offer has delivered.
 pub type Assessment {
   pub readonly brand: Text,
-  pub readonly amends: Text?,
+  pub readonly existing_id: Text?,
   pub readonly terms: Terms,
   pub readonly day: Date,
   pub readonly beside: List<Promise>,
   pub readonly only_room_for: Size?,
 }
 
-pub fn Assessment.passed(self, brand: Str, amends: Text?, terms: Terms, day: Date) -> Bool {
+pub fn Assessment.passed(self, brand: Str, existing_id: Text?, terms: Terms, day: Date) -> Bool {
   @only_room_for is none
     and @brand == brand
-    and @amends == amends
+    and @existing_id == existing_id
     and @terms == terms
     and @day == day
 }
@@ -36,18 +36,18 @@ pub fn assess(
   viewer: Viewer,
   terms: Terms,
   now: Moment,
-  amends: Text? = none,
+  existing_id: Text? = none,
 ) -> Assessment {
   claim if succeeds {
     result.brand == viewer.brand()
-      and result.amends == amends
+      and result.existing_id == existing_id
       and result.terms == terms
       and result.day == time.date(now)
   }
 
   // It passes the terms only if admission did, for all that's undelivered of them, beside just
   // those others as they're stored.
-  spec delivered = if amends is some(id) {
+  spec delivered = if existing_id is some(id) {
     viewer.stored_offer(state, id)?.delivered
   } else {
     some(0)
@@ -56,7 +56,7 @@ pub fn assess(
   claim if succeeds and result.only_room_for is none {
     any admission.decide(_, offers) returned :fits(_) {
       offers.size == result.beside.size + 1
-        and offers.last()?.id == (amends else "")
+        and offers.last()?.id == (existing_id else "")
         and offers.last()?.terms == terms
         and offers.last()?.delivered == delivered
         and every position, other in result.beside {
@@ -75,13 +75,13 @@ pub fn assess(
       and at == now
   }
 
-  proposed = if amends is some(id) {
+  proposed = if existing_id is some(id) {
     Offer { id, terms, delivered: viewer.offer(state, id).delivered }
   } else {
     Offer { id: "", terms }
   }
 
-  others = other_than(amends, viewer.open_offers(state))
+  others = other_than(existing_id, viewer.open_offers(state))
   offers = others + [proposed]
   expected = forecast(visit => viewer.each_reader(state, visit), offers, now)
   only_room_for: Size? = match admission.decide(expected, offers) {
@@ -90,7 +90,14 @@ pub fn assess(
   }
 
   beside = promises_of(others)
-  Assessment { brand: viewer.brand(), amends, terms, day: time.date(now), beside, only_room_for }
+  Assessment {
+    brand: viewer.brand(),
+    existing_id,
+    terms,
+    day: time.date(now),
+    beside,
+    only_room_for,
+  }
 }
 
 fn other_than(id: Text?, offers: [Offer]) -> List<Offer> { offers.filter(offer => offer.id != id) }
@@ -107,22 +114,23 @@ pub fn if_current(
   viewer: Viewer,
   terms: Terms,
   today: Date,
-  amends: Text? = none,
+  existing_id: Text? = none,
 ) -> Assessment? {
   claim if result is some(made) {
     made.brand == viewer.brand()
-      and made.amends == amends
+      and made.existing_id == existing_id
       and made.terms == terms
       and made.day == today
       and every key in viewer.open_keys(state) {
-        key.1 == amends
+        key.1 == existing_id
           or (viewer.stored_offer(state, key.1) is some(other)
             and made.beside.any(promise => promise.id == key.1 and promise.terms == other.terms))
       }
   }
 
   made = try assessment
-  is_of_these = made.brand == viewer.brand() and made.amends == amends and made.terms == terms
-  beside = promises_of(other_than(amends, viewer.open_offers(state)))
+  is_of_these =
+    made.brand == viewer.brand() and made.existing_id == existing_id and made.terms == terms
+  beside = promises_of(other_than(existing_id, viewer.open_offers(state)))
   if is_of_these and made.day == today and made.beside == beside { made } else { none }
 }

@@ -26,11 +26,11 @@ test "a reader's showings so far count against an amended offer's limits" {
 test "an assessment is out of date once another offer's terms change, but not its count" {
   var state = sample_state()
   (viewer, terms) = (north(), loan_for([], 17))
-  made = assess(state, viewer, terms, at(0, 12), amends: "a")
+  made = assess(state, viewer, terms, at(0, 12), existing_id: "a")
   put_offer(edit state, Offer { id: "b", terms: loan_for([], 6), delivered: 1 })
-  expect if_current(made, state, viewer, terms, day(0), amends: "a") is not none
-  expect if_current(made, state, viewer, terms, day(0), amends: each(none, some("b"))) is none
+  expect if_current(made, state, viewer, terms, day(0), existing_id: "a") is not none
+  expect if_current(made, state, viewer, terms, day(0), existing_id: each(none, some("b"))) is none
 
   put_offer(edit state, Offer { id: "b", terms: loan_for([], 7), delivered: 1 })
-  expect if_current(made, state, viewer, terms, day(0), amends: "a") is none
+  expect if_current(made, state, viewer, terms, day(0), existing_id: "a") is none
 }

@@ -92,7 +92,8 @@ test "nor does it get them by a reinstatement, a remedy or an amendment" {
   brand.add(loan(190_000, 1, 100, ["savers"]))
   brand.add_small_offers(28, 1, 100, each(false, true))
 
-  room = only_room_for(brand.state(), to_students(150_000), at(0, 0), amends: "00") else 150_000
+  room =
+    only_room_for(brand.state(), to_students(150_000), at(0, 0), existing_id: "00") else 150_000
   expect 85_500 <= room <= 90_000
   expect only_room_for(brand.state(), to_students(1_000), at(0, 0)) is none
 
@@ -100,7 +101,8 @@ test "nor does it get them by a reinstatement, a remedy or an amendment" {
   (state, offer) = (brand.state(), brand.offers[60])
   found = remedies(state, north(), offer, at(0, 0))
   expect 85_500 <= (found.showings else 0) <= 90_000
-  expect only_room_for(state, to_students(150_000), at(0, 0), amends: offer.id) == found.showings
+  expect only_room_for(state, to_students(150_000), at(0, 0), existing_id: offer.id)
+    == found.showings
 }
 
 test "nor does it get them when the readers keep every kind of week" {

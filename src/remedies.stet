@@ -22,7 +22,7 @@ pub fn remedies(state: State, viewer: Viewer, offer: Offer, now: Moment) -> Reme
   }
 
   largest = Terms { ..offer.terms, showings: max_showings }
-  room = assess(state, viewer, largest, now, amends: offer.id).only_room_for else max_showings
+  room = assess(state, viewer, largest, now, existing_id: offer.id).only_room_for else max_showings
   showings = Showings.of(room)
   if room >= offer.terms.showings { return Remedies { showings, ends: offer.terms.ends } }
 
@@ -30,7 +30,7 @@ pub fn remedies(state: State, viewer: Viewer, offer: Offer, now: Moment) -> Reme
   later = offer.terms.ends.through(last_day).filter(day => day > offer.terms.ends)
   ends = first_fit(later, day => {
     extended = Terms { ..offer.terms, ends: day }
-    assess(state, viewer, extended, now, amends: offer.id).only_room_for is none
+    assess(state, viewer, extended, now, existing_id: offer.id).only_room_for is none
   })
 
   Remedies { showings, ends }

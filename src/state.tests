@@ -76,8 +76,14 @@ test "only a brand's app changes its readers" {
 }
 
 // Assesses the offer for a brand, and files that as north's latest assessment.
-fn put_assessment(edit state: State, brand: Str, offer: Offer, now: Moment, amends: Text? = none) {
-  made = assess(state, access.viewer_for_review(brand), offer.terms, now, amends)
+fn put_assessment(
+  edit state: State,
+  brand: Str,
+  offer: Offer,
+  now: Moment,
+  existing_id: Text? = none,
+) {
+  made = assess(state, access.viewer_for_review(brand), offer.terms, now, existing_id)
   state.assessments.put("north", Private("north", made))
 }
 
@@ -117,7 +123,7 @@ fn broken_by_replacing(was: Offer, offer: Offer, user_id: Str = "north manager")
   var before = sample_state()
   put_offer(edit before, was)
   broken_from(before, user_id, state => {
-    put_assessment(edit state, "north", offer, noon(), amends: offer.id)
+    put_assessment(edit state, "north", offer, noon(), existing_id: offer.id)
     put_offer(edit state, offer)
   })
 }
@@ -179,7 +185,7 @@ test "a new offer needs an assessment of its own" {
         put_assessment(edit state, "north", offer, noon())
         put_offer(edit state, Offer { ..offer, id: "twin" })
       }
-      :an_amendments => put_assessment(edit state, "north", offer, noon(), amends: "loans")
+      :an_amendments => put_assessment(edit state, "north", offer, noon(), existing_id: "loans")
       :outdated => {
         put_offer(edit state, sample_offer("loans", 4))
         put_assessment(edit state, "north", offer, noon())
@@ -229,7 +235,7 @@ test "a reinstated offer has to fit, unless it owes nothing" {
     put_offer(edit before, Offer { ..open, stage: :reinstatable(noon()) })
     broken_from(before, "north manager", state => {
       if is_assessed {
-        put_assessment(edit state, "north", open, noon(), amends: "loans")
+        put_assessment(edit state, "north", open, noon(), existing_id: "loans")
       }
 
       put_offer(edit state, open)
@@ -263,7 +269,7 @@ fn broken_by_amending(
   put_offer(edit before, was)
   broken_from(before, user_id, state => {
     offer = amend(was, terms, day(0))
-    put_assessment(edit state, "north", offer, noon(), amends: "loans")
+    put_assessment(edit state, "north", offer, noon(), existing_id: "loans")
     put_offer(edit state, offer)
     put_entry(edit state, 0, entry_for(was, terms))
     then(edit state)

@@ -24,6 +24,6 @@ pub fn state_with(readers: [Reader], offers: [Offer]) -> State {
 }
 
 // It's none if the terms fit, as a new offer, an amendment or a reinstatement.
-pub fn only_room_for(state: State, terms: Terms, now: Moment, amends: Text? = none) -> Size? {
-  assess(state, north(), terms, now, amends).only_room_for
+pub fn only_room_for(state: State, terms: Terms, now: Moment, existing_id: Text? = none) -> Size? {
+  assess(state, north(), terms, now, existing_id).only_room_for
 }

@@ -49,7 +49,7 @@ fn assess_if_needed(
 ) -> Assessment? {
   offer = viewer.offer(state, id)
   terms = terms_asked(state, viewer, offer, changes, time.date(now)) catch _ { return none }
-  if needs_room(offer, terms) { assess(state, viewer, terms, now, amends: id) } else { none }
+  if needs_room(offer, terms) { assess(state, viewer, terms, now, existing_id: id) } else { none }
 }
 
 fn amend_offer(caller: SignedIn<Text>, request: Request, id: Str, changes: Changes) -> Response {
@@ -81,7 +81,7 @@ fn save_amendment(
     }
 
     if needs_room(was, terms) {
-      made = if_current(assessment, state, viewer, terms, today, amends: id) else {
+      made = if_current(assessment, state, viewer, terms, today, existing_id: id) else {
         tx.rollback()
         fail offers.changed_meanwhile()
       }
@@ -109,7 +109,9 @@ fn save_amendment(
 }
 
 pub fn put_assessment(edit state: State, viewer: Viewer, id: Str, made: Assessment) {
-  proved require made.only_room_for is none and made.brand == viewer.brand() and made.amends == id
+  proved require made.only_room_for is none
+    and made.brand == viewer.brand()
+    and made.existing_id == id
   proved require state.others_are_among(viewer.brand(), id, made.beside)
   claim state.was_found_to_fit(viewer.brand(), id, false, made.terms, made.day)
 

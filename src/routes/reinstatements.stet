@@ -42,7 +42,7 @@ fn assess_if_needed(state: State, viewer: Viewer, id: Str, now: Moment) -> Asses
   offer = viewer.offer(state, id)
   check_may_reinstate(offer, viewer.open_offers(state), now) catch _ { return none }
   if offer.stage is :open or offer.owed() == 0 { return none }
-  assess(state, viewer, offer.terms, now, amends: id)
+  assess(state, viewer, offer.terms, now, existing_id: id)
 }
 
 fn reinstate_offer(caller: SignedIn<Text>, request: Request, id: Str) -> Response {
@@ -72,7 +72,7 @@ fn save_reinstatement(
     }
 
     if was.owed() > 0 {
-      made = if_current(assessment, state, viewer, was.terms, today, amends: id) else {
+      made = if_current(assessment, state, viewer, was.terms, today, existing_id: id) else {
         tx.rollback()
         fail offers.changed_meanwhile()
       }
