@@ -1,23 +1,21 @@
 // The routes by which managers post offers and follow them.
-import error
 import json { Json }
 import time { Date }
 import server/http { Created, Reply, Request, Response, SignedIn }
+import server/saved_state { Tx }
 import server/verbs { Verbs }
 import ../access { Viewer }
-import ../assessment { Assessment, assess, if_current }
 import ../names { Body, Title }
-import ../offer { Offer, Status, Terms }
+import ../offer { Offer, Terms }
 import ../paging { Paging }
 import ../refusals { check_end, check_quota, check_start, has_ended }
 import ../reviews
 import ../state { Post, State, database }
-
-// The longest text and the largest audience come to just over 100 KB.
-pub const assessing = http.Options { max_body: 131_072, cpu: 30s, memory: 1 << 30, time_limit: 2m }
+import ./offer_json { OfferJson, offer_json, offer_reply }
+import ./room { Proposal }
 
 pub fn add_routes(edit router: http.Router<Text>) {
-  router.with(assessing, group => group.write("POST /offers", add_offer))
+  router.with(room.assessing, group => group.write("POST /offers", add_offer))
 
   router.read("GET /offers", list_offers)
   router.read("GET /offers/:id", show_offer)
@@ -27,115 +25,43 @@ pub fn add_routes(edit router: http.Router<Text>) {
 
 data NewOffer is Json { title: Title, body: Body = "", terms: Terms }
 
-pub data OfferJson is Json {
-  id: Text,
-  title: Text,
-  body: Text,
-  terms: Terms,
-  status: Status,
-  delivered: Size,
-}
-
 data OfferList is Json { offers: List<OfferJson>, next: Text? }
 
-pub fn offer_json(state: State, viewer: Viewer, offer: Offer, today: Date) -> OfferJson {
-  post = viewer.promoted_post(state, offer.id)
-  OfferJson {
-    id: offer.id,
-    title: post.title,
-    body: post.body,
-    terms: offer.terms,
-    status: offer.status(today),
-    delivered: offer.delivered,
-  }
+fn add_offer(caller: SignedIn<Text>, request: Request, new: NewOffer) -> Response {
+  room.save_if_it_fits(
+    caller,
+    request,
+    (state, viewer, now) => propose(state, viewer, new.terms, time.date(now)),
+    (state, tx, viewer, terms) => save(edit state, edit tx, viewer, new, terms),
+  )
 }
 
-fn check_limits(terms: Terms, open_offers: [Offer], today: Date) {
+fn propose(state: State, viewer: Viewer, terms: Terms, today: Date) -> Proposal {
   check_start(terms.starts, today)
   check_end(terms.ends, today)
-  check_quota(open_offers)
+  check_quota(viewer.open_offers(state))
+  Proposal { existing: none, terms, needs_room: true }
 }
 
-// Returns none for an offer that `check_limits` refuses.
-fn assess_if_valid(state: State, viewer: Viewer, terms: Terms, now: Moment) -> Assessment? {
-  check_limits(terms, viewer.open_offers(state), time.date(now)) catch _ { return none }
-  assess(state, viewer, terms, now)
-}
-
-const max_attempts = 5
-
-pub fn changed_meanwhile() -> error.Error {
-  error.conflict("the brand's offers changed meanwhile", code: "try_again")
-}
-
-// The flow is solved outside the change, since readers' pages would have to wait for it. If the
-// brand's offers change meanwhile, it's solved again.
-pub fn with_retries(assess_and_save: fn() -> Response fails error.Error) -> Response {
-  var attempts = 0
-  loop {
-    attempts += 1
-    return assess_and_save() catch e {
-      if e.client_code() == "try_again" and attempts < max_attempts { continue }
-      fail e
-    }
-  }
-}
-
-fn add_offer(caller: SignedIn<Text>, request: Request, new: NewOffer) -> Response {
-  with_retries(() => {
-    now = Clock.now()
-    assessment = database.read(request, state => {
-      assess_if_valid(state, access.viewer_for(state, caller, [:manager]), new.terms, now)
-    })
-
-    save_offer(caller, request, new, assessment)
-  })
-}
-
-data NoRoom is Json { error: Text, message: Text, room: Size }
-
-pub fn no_room(room: Size) -> Response {
-  message = "the forecast has room for only {room} of these showings"
-  http.json(409, json.encode(NoRoom { error: "no_room", message, room }))
-}
-
-// Refusals are made here too, so that a repeat of a request that was accepted gets its first reply.
-fn save_offer(
-  caller: SignedIn<Text>,
-  request: Request,
-  new: NewOffer,
-  assessment: Assessment?,
-) -> Response {
-  database.write(request, caller, (state, tx) => {
-    viewer = access.writer_for(state, tx, :manager)
-    today = time.date(tx.now)
-    check_limits(new.terms, viewer.open_offers(state), today)
-
-    made = if_current(assessment, state, viewer, new.terms, today) else {
-      tx.rollback()
-      fail changed_meanwhile()
-    }
-
-    if made.only_room_for is some(room) { return no_room(room) }
-
-    offer = Offer { id: tx.new_id(), terms: new.terms }
-    post = Post { title: new.title, body: new.body, posted_at: tx.now }
-    prove state.others_are_among(viewer.brand(), offer.id, made.beside)
-    insert_offer(edit state, viewer, offer)
-    prove state.others_are_among(viewer.brand(), offer.id, made.beside)
-    state.assessments.put(viewer.brand(), viewer.own(made))
-    state.promoted_posts.insert(viewer.key(offer.id), viewer.own(post))
-    reviews.request(edit tx, viewer.brand())
-    Created(offer_json(state, viewer, offer, today)).respond()
-  })
+fn save(edit state: State, edit tx: Tx, viewer: Viewer, new: NewOffer, terms: Terms) -> Response {
+  offer = Offer { id: tx.new_id(), terms }
+  post = Post { title: new.title, body: new.body, posted_at: tx.now }
+  insert_offer(edit state, viewer, offer)
+  state.promoted_posts.insert(viewer.key(offer.id), viewer.own(post))
+  reviews.request(edit tx, viewer.brand())
+  Created(offer_json(state, viewer, offer, time.date(tx.now))).respond()
 }
 
 fn insert_offer(edit state: State, viewer: Viewer, offer: Offer) {
   claim (old state).offers.row(viewer.key(offer.id)) is none
   claim identical(viewer.stored_offer(state, offer.id), some(offer))
   claim state.offers.differs_only_at((old state).offers, viewer.key(offer.id))
-  claim every key in viewer.open_keys(state) {
-    key.1 == offer.id or viewer.open_keys(old state).has(key)
+  claim every terms: Terms {
+    every day: Date {
+      if (old state).was_found_to_fit(viewer.brand(), offer.id, true, terms, day) {
+        state.was_found_to_fit(viewer.brand(), offer.id, true, terms, day)
+      }
+    }
   }
 
   state.offers.insert(viewer.key(offer.id), viewer.own(offer))
@@ -173,7 +99,7 @@ fn withdraw_offer(caller: SignedIn<Text>, request: Request, id: Str) -> Response
     if offer.stage is :open { offer.stage = :reinstatable(tx.now) }
     viewer.put_offer(edit state, offer)
     reviews.request(edit tx, viewer.brand())
-    http.json_of(200, offer_json(state, viewer, offer, today))
+    offer_reply(state, viewer, offer, today)
   })
 }
 

@@ -253,3 +253,13 @@ test "a retry of a reinstatement that changed nothing doesn't undo a later withd
     expect bank.manager.get("/offers/{id}").text_at("status") == "withdrawn"
   })
 }
+
+test "an offer that isn't there gets 404, even with a key that's been used" {
+  with_server(() => {
+    bank = small_bank()
+    retrying = Bank { ..bank, manager: bank.manager.with_header("idempotency-key", "k") }
+    _ = retrying.promise(loan(10, 0, 9))
+    expect retrying.reinstate("missing").status() == 404
+    expect retrying.set_showings("missing", 5).status() == 404
+  })
+}
