@@ -1,4 +1,6 @@
 // The stored data, and the rules that every change to it has to follow.
+part state_rules
+
 import error
 import time { Date }
 import server/private_rows { Private }
@@ -75,136 +77,73 @@ pub State is saved_state.Stored {
     }
   }
 
+  // state_rules.stet has a function for each of these.
   fn rules(before: State, after: State, edit tx: Tx) {
-    // A new table won't compile until it's listed here.
-    State { brands, keys, posts, readers, offers, promoted_posts, amendments, assessments: _ } =
-      after
+    // A new table won't compile until it's listed here, as a reminder to give it a rule.
+    State {
+      brands: _,
+      keys: _,
+      posts: _,
+      readers: _,
+      offers: _,
+      promoted_posts: _,
+      amendments: _,
+      assessments: _,
+    } = after
 
-    is_operator = tx.role >= operator_role
-    by_operator = brands.all_changes(before.brands, (_, _, _) => is_operator)
-      and keys.all_changes(before.keys, (_, _, _) => is_operator)
-    kept_by_operator = tx.keeps_rule("only the operator sets up brands and keys", by_operator)
-    proved require kept_by_operator
+    by_operator = tx.keeps_rule(
+      "only the operator sets up brands and keys",
+      only_operator_sets_up(before, after, tx.role >= operator_role),
+    )
+    proved require by_operator
 
-    by_managers = before.is_manager_edit(tx.user_id, before.posts, posts)
-      and before.is_manager_edit(tx.user_id, before.promoted_posts, promoted_posts)
-    kept_by_managers = tx.keeps_rule("only a brand's managers change its posts", by_managers)
-    proved require kept_by_managers
+    by_managers = tx.keeps_rule(
+      "only a brand's managers change its posts",
+      only_managers_change_posts(before, after, tx.user_id),
+    )
+    proved require by_managers
 
-    by_app = readers.all_changes(before.readers, ((brand, _), _, row) => {
-      before.has_role(tx.user_id, brand, :app) and is_owned_by(row, brand)
-    })
+    by_app = tx.keeps_rule(
+      "only a brand's app changes its readers",
+      only_app_changes_readers(before, after, tx.user_id),
+    )
+    proved require by_app
 
-    kept_by_app = tx.keeps_rule("only a brand's app changes its readers", by_app)
-    proved require kept_by_app
-
-    promises_stand = offers.all_changes(before.offers, ((brand, id), old_row, new_row) => {
-      rows = private_rows.read_as(brand)
-      offer = new_row?.read(rows) else return false
-      is_manager = before.has_role(tx.user_id, brand, :manager)
-      was = old_row?.read(rows) else return is_manager and offer.id == id
-      is_review = tx.user_id == ""
-      is_over = was.terms.ends < time.date(tx.now)
-      may_take_stage = match (was.stage, offer.stage) {
-        (:open, :ended) => is_review and is_over
-        (:open, :reinstatable(at)) => is_manager and at == tx.now
-        (:reinstatable(at), :open) => is_manager
-          and not is_over
-          and tx.now <= at + 24h
-          and offer.delivered == was.delivered
-          and offer.outlook is none
-        (:reinstatable(at), :withdrawn) => is_review and (is_over or tx.now > at + 24h)
-        else => false
-      }
-
-      keeps_terms = offer.terms == was.terms
-        and offer.paced_from == was.paced_from
-        and (offer.stage == was.stage or may_take_stage)
-        and (offer.outlook == was.outlook or is_review or is_reopened(was, offer))
-      offer.id == id and (keeps_terms or (is_manager and may_amend(was, offer, time.date(tx.now))))
-    })
-
-    kept_promises_stand = tx.keeps_rule(
+    stand = tx.keeps_rule(
       "only a brand's managers make, amend, withdraw and reinstate its promises",
-      promises_stand,
+      promises_stand(before, after, tx.user_id, tx.now),
     )
-    proved require kept_promises_stand
+    proved require stand
 
-    are_recorded = offers.all_changes(before.offers, ((brand, id), old_row, new_row) => {
-      rows = private_rows.read_as(brand)
-      was = old_row?.read(rows) else return true
-      offer = new_row?.read(rows) else return false
-      key = before.next_amendment(brand, id)
-      offer.terms == was.terms
-        or (not before.amendments.has(key)
-          and amendments.get(key)?.read(rows) is some(entry)
-          and entry.at == tx.now
-          and entry.by == before.keys.get(tx.user_id)?.label
-          and entry.delivered == was.delivered
-          and entry.before == was.terms
-          and entry.after == offer.terms)
-    })
-
-    are_real = amendments.all_changes(before.amendments, (key, old_row, _) => {
-      (brand, id, _) = key
-      rows = private_rows.read_as(brand)
-      was = before.offers.get((brand, id))?.read(rows) else return false
-      offer = offers.get((brand, id))?.read(rows) else return false
-      old_row is none and key == before.next_amendment(brand, id) and offer.terms != was.terms
-    })
-
-    kept_record = tx.keeps_rule(
+    are_recorded = tx.keeps_rule(
       "an offer's record has just the changes to its terms",
-      are_recorded and are_real,
+      amendments_are_recorded(before, after, tx.user_id, tx.now)
+        and entries_are_real(before, after),
     )
-    proved require kept_record
+    proved require are_recorded
 
-    are_assessed = offers.all_changes(before.offers, ((brand, id), old_row, new_row) => {
-      rows = private_rows.read_as(brand)
-      offer = new_row?.read(rows) else return false
-      if old_row?.read(rows) is some(was) and not takes_room(was, offer) { return true }
-
-      after.has_assessment(brand, id, old_row is none, offer.terms, time.date(tx.now))
-    })
-
-    kept_are_assessed =
-      tx.keeps_rule("new terms were found to fit that day, beside all that are open", are_assessed)
-    proved require kept_are_assessed
+    are_assessed = tx.keeps_rule(
+      "new terms were found to fit that day, beside all that are open",
+      room_was_assessed(before, after, time.date(tx.now)),
+    )
+    proved require are_assessed
 
     tx.guard_rule(
       "a visit keeps its pages, until the reader has been away for half an hour",
-      readers.all_changes(before.readers, ((brand, _), old_row, new_row) => {
-        rows = private_rows.read_as(brand)
-        was = old_row?.read(rows) else Reader.new()
-        new_row?.read(rows) is some(reader) and audit.keeps_visit(was, reader, tx.now)
-      }),
+      visits_keep_pages(before, after, tx.now),
     )
 
-    // The showings that readers' rows have gained and offers' rows haven't yet been seen to match.
-    var unmatched = Map<(Text, Text), Int>()
-    are_allowed = readers.all_changes(before.readers, ((brand, _), old_row, new_row) => {
-      rows = private_rows.read_as(brand)
-      reader = new_row?.read(rows) else return false
-      was = old_row?.read(rows) else Reader.new()
-      counted = audit.counted_offers(was, reader, time.date(tx.now), id => {
-        row = try before.offers.get((brand, id))
-        copy try row.read(rows)
-      })
-
-      for id in counted else return false { unmatched.increment((brand, id)) }
-      true
-    })
-
-    tx.guard_rule("a showing is on a new page, is allowed, and is never forgotten", are_allowed)
-
-    _ = offers.all_changes(before.offers, (key, old_row, new_row) => {
-      rows = private_rows.read_as(key.0)
-      gained = (new_row?.read(rows)?.delivered else 0) - (old_row?.read(rows)?.delivered else 0)
-      unmatched.get_or_insert(key, 0) -= gained
-      true
-    })
-
-    tx.guard_rule("an offer counts just its readers' showings", unmatched.all((_, n) => n == 0))
+    counted = allowed_showings(before, after, time.date(tx.now))
+    tx.guard_rule(
+      "a showing is on a new page, is allowed, and is never forgotten",
+      counted is not none,
+    )
+    if take counted is some(showings) {
+      tx.guard_rule(
+        "an offer counts just its readers' showings",
+        counts_match(before, after, showings),
+      )
+    }
   }
 }
 
@@ -235,62 +174,4 @@ pub spec fn State.was_found_to_fit(
   @assessments.row(brand)?.read(private_rows.read_as(brand)) is some(made)
     and made.passed(brand, if is_new { none } else { id }, terms, today)
     and @others_are_among(brand, id, made.beside)
-}
-
-fn State.has_assessment(
-  self,
-  brand: Str,
-  id: Str,
-  is_new: Bool,
-  terms: Terms,
-  today: Date,
-) -> Bool {
-  claim result == @was_found_to_fit(brand, id, is_new, terms, today)
-
-  rows = private_rows.read_as(brand)
-  made = @assessments.get(brand)?.read(rows) else return false
-  made.passed(brand, if is_new { none } else { id }, terms, today)
-    and @offers.all_with_key(it => it.open_in_brand, brand).keys().all(key => {
-      key.1 == id
-        or (@offers.get((brand, key.1))?.read(rows) is some(other)
-          and made.beside.any(promise => promise.id == key.1 and promise.terms == other.terms))
-    })
-}
-
-fn is_reopened(was: Offer, offer: Offer) -> Bool { was.stage is not :open and offer.stage is :open }
-
-// A withdrawal freed all of an offer's room, so it needs some again for whatever it still owes.
-fn takes_room(was: Offer, offer: Offer) -> Bool {
-  needs_room(was, offer.terms) or (is_reopened(was, offer) and offer.owed() > 0)
-}
-
-// An offer is amended only while it's open, and keeps its count, its partner and its category.
-fn may_amend(was: Offer, offer: Offer, today: Date) -> Bool {
-  offer.terms != was.terms
-    and was.stage is :open
-    and offer.stage is :open
-    and today <= was.terms.ends
-    and offer.delivered == was.delivered
-    and offer.terms.partner == was.terms.partner
-    and offer.terms.category == was.terms.category
-}
-
-fn State.is_manager_edit(
-  self,
-  key_id: Str,
-  old_posts: store.Table<(Text, Text), Private<Post>>,
-  new_posts: store.Table<(Text, Text), Private<Post>>,
-) -> Bool {
-  new_posts.all_changes(old_posts, ((brand, _), _, row) => {
-    @has_role(key_id, brand, :manager) and is_owned_by(row, brand)
-  })
-}
-
-fn State.has_role(self, key_id: Str, brand: Str, role: Role) -> Bool {
-  @keys.get(key_id) is some(key) and key.brand == brand and key.role == role
-}
-
-// A row's owner decides who can read it, so it has to be the brand in the row's key.
-fn is_owned_by<T>(row: Private<T>?, brand: Str) -> Bool {
-  if row is some(stored) { stored.owner == brand } else { true }
 }
