@@ -8,6 +8,7 @@ part totals
 import time { Date }
 import ./matcher { Matcher }
 import ./offer { Offer }
+import ./offer_set { OfferSet, max_offers, no_offers }
 import ./reader { Reader, times_on }
 import ./sampling { Pick, Prospect }
 import ./schedule { AlikeDays, Pages, Schedule, Span }
@@ -116,8 +117,8 @@ fn Cycle.span_of(self, offer: Offer, other: Offer) -> Span {
 }
 
 // What's the same for every reader. `dates` begins with today. `spans` goes with `offers`, and so
-// does `spans_with_last`, for the days that each has in common with the last one. `rivals` has a
-// bit for each offer that competes with that.
+// does `spans_with_last`, for the days that each has in common with the last one. `rivals` are the
+// offers that compete with that.
 type Forecaster {
   cycle: Cycle,
   today: Date,
@@ -126,23 +127,22 @@ type Forecaster {
   offers: [Offer],
   spans: List<Span>,
   spans_with_last: List<Span>,
-  rivals: u64,
+  rivals: OfferSet,
   schedule: Schedule,
   matcher: Matcher,
 }
 
 // The positions of the offers that the reader could still add a showing to, on some day.
-fn Forecaster.offers_for(self, reader: Reader, accepted: u64) -> List<Size> {
+fn Forecaster.offers_for(self, reader: Reader, accepted: OfferSet) -> List<Size> {
   claim every position in result {
     position < @offers.size
-      and ((accepted >> position) & 1) == 1
+      and accepted.has(position)
       and reader.days_shown(@offers[position].id).size < @offers[position].terms.max_per_reader
   }
 
   var positions = List<Size>()
   for position, offer in @offers {
-    is_accepted = ((accepted >> position) & 1) == 1
-    if is_accepted and offer.owed() > 0 and reader.showings_left(offer) > 0 {
+    if accepted.has(position) and offer.owed() > 0 and reader.showings_left(offer) > 0 {
       positions.push(position)
     }
   }
@@ -166,18 +166,18 @@ fn Forecaster.days_kept_apart(self, reader: Reader) -> Size {
 }
 
 // How many allowances the reader's cohort would have, for these offers.
-fn Forecaster.work_for(self, reader: Reader, pages: Pages, offers: u64) -> Size {
-  offers.count_ones() + @schedule.size_for(offers, pages, @days_kept_apart(reader))
+fn Forecaster.work_for(self, reader: Reader, pages: Pages, offers: OfferSet) -> Size {
+  offers.size() + @schedule.size_for(offers, pages, @days_kept_apart(reader))
 }
 
 // Adds a reader's pages to the trend of each offer that they accept, even if they've seen enough of
 // it. Leaving those readers out would make the rest look like an audience that has stopped coming.
-fn add_to_trends(edit trends: [Trend], accepted: u64, pages: Pages) {
+fn add_to_trends(edit trends: [Trend], accepted: OfferSet, pages: Pages) {
   (last_week, total) = (pages.in_last_days(7), pages.in_last_days(pages.cycle_length))
-  sampling.each_bit(accepted, offer => {
+  for offer in accepted.positions() {
     trends[offer].last_week += last_week
     trends[offer].total += total
-  })
+  }
 }
 
 // A cohort of readers like this one. It leaves out the offers that they have no pages for, which
@@ -192,9 +192,7 @@ fn Forecaster.cohort_for(self, reader: Reader, pick: Pick) -> Cohort {
   }
 
   // It's only for an offer that the matcher found for the reader.
-  claim every total in result.allowances {
-    ((@matcher.accepted_by(reader) >> total.offer) & 1) == 1
-  }
+  claim every total in result.allowances { @matcher.accepted_by(reader).has(total.offer) }
 
   // A day has allowances only for the offers that run on it. A reader who's over the day's limit
   // has an allowance of 0.
@@ -211,8 +209,7 @@ fn Forecaster.cohort_for(self, reader: Reader, pick: Pick) -> Cohort {
     }
   }
 
-  offers = @offers_for(reader, @matcher.accepted_by(reader))
-    .filter(offer => ((pick.offers >> offer) & 1) == 1)
+  offers = @offers_for(reader, @matcher.accepted_by(reader)).filter(offer => pick.offers.has(offer))
 
   joined = @schedule.days_for(pick.offers, @pages_of(reader), @days_kept_apart(reader))
   var days = List<ReaderDay>()
@@ -240,7 +237,7 @@ pub fn forecast(
   now: Moment,
   max_work: Size = 500_000,
 ) -> Forecast {
-  require offers.size <= sampling.max_offers
+  require offers.size <= max_offers
 
   var traffic = Traffic.new(day_of(now))
   each_reader(reader => traffic.add(reader.usage))
@@ -268,7 +265,7 @@ pub fn forecast(
     (accepted, pages) = (forecaster.matcher.accepted_by(reader), forecaster.pages_of(reader))
     add_to_trends(edit trends, accepted, pages)
     reaching = forecaster.add_to_totals(reader, pages, accepted, edit totals)
-    if reaching != 0 {
+    if not reaching.is_empty() {
       prospects.push(Prospect {
         position,
         offers: reaching,
@@ -286,7 +283,8 @@ pub fn forecast(
   // An offer has some room if it has as many readers as one showing needs at its turnout.
   expected = Forecast { turnout, own_turnouts }
   fewest = List.filled_by(offers.size, offer => expected.to_book(offer, 1))
-  focus = forecaster.rivals | (1 << (offers.size - 1))
+  var focus = copy forecaster.rivals
+  focus.add(offers.size - 1)
   var chosen = sampling.choose(prospects, max_work, focus)
   sampling.fill_gaps(edit chosen, prospects, fewest)
 

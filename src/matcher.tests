@@ -34,15 +34,11 @@ test "the matcher agrees with asking the reader about each offer" (
   reader.opt_outs.partners = names(partners)
   reader.opt_outs.categories = names(categories)
 
-  var expected: u64 = 0
-  for position, offer in offers {
-    if reader.accepts(offer.terms) { expected |= 1 << position }
-  }
-
+  expected = OfferSet.of_those(offers, offer => reader.accepts(offer.terms))
   expect Matcher.new(offers).accepted_by(reader) == expected
 }
 
 test "the matcher has a bit for each of the most offers" {
   offers = List.filled(max_offers, sample_offer("a", 1))
-  expect Matcher.new(offers).accepted_by(Reader.new()) == u64.max_value()
+  expect Matcher.new(offers).accepted_by(Reader.new()).size() == 64
 }

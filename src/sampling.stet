@@ -4,15 +4,14 @@
 // sampled at the rate that suits the smallest audience that they're in, and every audience keeps
 // about the same number of readers, or all that it has. Keen readers and those in several small
 // audiences are sampled more often, since they have the most to do with what rivals share.
+import ./offer_set { OfferSet, max_offers, no_offers }
 
-pub const max_offers = 64
-
-// A reader who could be shown something. `offers` has a bit for each offer that could reach them,
-// and `work` is how many allowances they'd add to the forecast.
-pub data Prospect { position: Size, offers: u64, pages: Size, work: Size }
+// A reader who could be shown something. `offers` are those that could reach them, and
+// `work` is how many allowances they'd add to the forecast.
+pub data Prospect { position: Size, offers: OfferSet, pages: Size, work: Size }
 
 // A chosen reader stands for so many, and the forecast has them for just these offers.
-pub data Pick { readers: Size, offers: u64 }
+pub data Pick { readers: Size, offers: OfferSet }
 
 // A prospect who matters about as much as the average reader of an audience of `one_in`.
 data Member { prospect: Prospect, one_in: Size }
@@ -40,8 +39,12 @@ fn work_of(strata: [Stratum], quota: Size) -> Size {
 }
 
 // Returns the chosen readers, by their positions. Everyone stands for themselves if their work adds
-// up to no more than `max_work`. `focus` has a bit for each offer whose overlaps matter the most.
-pub fn choose(prospects: [Prospect], max_work: Size, focus: u64 = 0) -> Map<Size, Pick> {
+// up to no more than `max_work`. `focus` has the offers whose overlaps matter the most.
+pub fn choose(
+  prospects: [Prospect],
+  max_work: Size,
+  focus: OfferSet = no_offers,
+) -> Map<Size, Pick> {
   strata = strata_of(prospects, focus)
   var quota = strata.map(stratum => stratum[stratum.size - 1].one_in).max() else 1
   while quota > 1 and work_of(strata, quota) > max_work { quota = quota * 9 / 10 }
@@ -59,10 +62,10 @@ data Audience { readers: Size = 0, pages: Size = 0 }
 fn audiences_of(prospects: [Prospect]) -> List<Audience> {
   var audiences = List.filled(max_offers, Audience {})
   for prospect in prospects {
-    each_bit(prospect.offers, offer => {
+    for offer in prospect.offers.positions() {
       audiences[offer].readers += 1
       audiences[offer].pages += prospect.pages
-    })
+    }
   }
 
   audiences
@@ -72,11 +75,11 @@ fn audiences_of(prospects: [Prospect]) -> List<Audience> {
 // either one what matters. It's rounded to a power of two, so that many readers have the same.
 fn one_in(prospect: Prospect, audiences: [Audience]) -> Size {
   var squares = 0.0
-  each_bit(prospect.offers, offer => {
+  for offer in prospect.offers.positions() {
     Audience { readers, pages } = audiences[offer]
     part = (1.0 / F64(readers) + F64(prospect.pages) / F64(pages)) / 2.0
     squares += part * part
-  })
+  }
 
   1 << (-squares.sqrt().log2()).round().to_int_clamped(0, 30)
 }
@@ -85,17 +88,17 @@ fn one_in(prospect: Prospect, audiences: [Audience]) -> Size {
 // smaller.
 const focus_factor = 8
 
-fn strata_of(prospects: [Prospect], focus: u64) -> List<Stratum> {
+fn strata_of(prospects: [Prospect], focus: OfferSet) -> List<Stratum> {
   audiences = audiences_of(prospects)
 
   // These go by the offer and not by the size, or two audiences of one size would share a sample.
   var strata = Map<Size, Stratum>()
   for prospect in prospects {
     var smallest = (Int.max_value(), Size(max_offers))
-    each_bit(prospect.offers, offer => {
-      factor = if ((focus >> offer) & 1) == 1 { 1 } else { focus_factor }
+    for offer in prospect.offers.positions() {
+      factor = if focus.has(offer) { 1 } else { focus_factor }
       smallest = min(smallest, (factor * audiences[offer].readers, offer))
-    })
+    }
 
     strata.get_or_insert(smallest.1, [])
       .push(Member { prospect, one_in: one_in(prospect, audiences) })
@@ -104,7 +107,7 @@ fn strata_of(prospects: [Prospect], focus: u64) -> List<Stratum> {
   for _, edit stratum in strata {
     stratum.sort_by(member => {
       Prospect { offers, pages, .. } = member.prospect
-      (member.one_in, offers & focus, pages, offers)
+      (member.one_in, offers.intersection(focus), pages, offers)
     })
   }
 
@@ -116,45 +119,37 @@ fn strata_of(prospects: [Prospect], focus: u64) -> List<Stratum> {
 pub fn fill_gaps(edit chosen: Map<Size, Pick>, prospects: [Prospect], fewest: [Size]) {
   var kept = List.filled(max_offers, Size(0)), stood_for = List.filled(max_offers, Size(0))
   for _, pick in chosen {
-    each_bit(pick.offers, offer => {
+    for offer in pick.offers.positions() {
       kept[offer] += 1
       stood_for[offer] += pick.readers
-    })
+    }
   }
 
-  var missed: u64 = 0, too_few: u64 = 0
+  var missed = no_offers, too_few = no_offers
   for offer, audience in audiences_of(prospects)[..fewest.size] {
-    if stood_for[offer] * 2 < audience.readers { missed |= 1 << offer }
-    if kept[offer] < fewest[offer] { too_few |= 1 << offer }
+    if stood_for[offer] * 2 < audience.readers { missed.add(offer) }
+    if kept[offer] < fewest[offer] { too_few.add(offer) }
   }
 
   for prospect in prospects {
-    if (prospect.offers & (missed | too_few)) == 0 or chosen.has(prospect.position) { continue }
+    (is_missed, wanting) = (prospect.offers.overlaps(missed), prospect.offers.intersection(too_few))
+    if (not is_missed and wanting.is_empty()) or chosen.has(prospect.position) { continue }
 
     // Weighting can make one who stands for a second reader stand for any number. One who only
     // makes up the count has no other offers, since there may be thousands of those. But the last
     // offer's readers keep theirs, or it would have pages that its rivals need.
-    wanting = prospect.offers & too_few
-    pick = if (prospect.offers & missed) != 0 {
+    pick = if is_missed {
       Pick { readers: 2, offers: prospect.offers }
     } else {
-      is_for_last = (wanting >> (fewest.size - 1)) == 1
+      is_for_last = wanting.has(fewest.size - 1)
       Pick { readers: 1, offers: if is_for_last { prospect.offers } else { wanting } }
     }
 
     chosen[prospect.position] = pick
-    missed &= ~pick.offers
-    each_bit(wanting, offer => {
+    missed.remove_all(pick.offers)
+    for offer in wanting.positions() {
       kept[offer] += 1
-      if kept[offer] == fewest[offer] { too_few &= ~(u64(1) << offer) }
-    })
-  }
-}
-
-pub fn each_bit(bits: u64, visit: fn(Size)) {
-  var left = bits
-  while left != 0 {
-    visit(left.trailing_zeros())
-    left &= left - 1
+      if kept[offer] == fewest[offer] { too_few.remove(offer) }
+    }
   }
 }

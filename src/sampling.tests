@@ -1,7 +1,14 @@
+fn set_of(offers: [Size]) -> OfferSet {
+  var set = no_offers
+  for offer in offers { set.add(offer) }
+  set
+}
+
 // Offer 0 is for all of 10,000 readers, and offer 1 for the first 30 of them.
 fn prospects() -> List<Prospect> {
   List.filled_by(10_000, position => {
-    Prospect { position, offers: if position < 30 { 3 } else { 1 }, pages: position % 7, work: 1 }
+    offers = if position < 30 { set_of([0, 1]) } else { set_of([0]) }
+    Prospect { position, offers, pages: position % 7, work: 1 }
   })
 }
 
@@ -24,10 +31,10 @@ test "a sample keeps the few readers who open half of an audience's pages" {
   expect chosen.size <= 100 and all[..10].all(keen => chosen.get(keen.position)?.readers == 1)
 }
 
-test "a sample stands for each reader once" (kinds: List<(u8, u8, u8)>, max_work: u8) {
+test "a sample stands for each reader once" (kinds: List<([Bool; 8], u8, u8)>, max_work: u8) {
   all = List.filled_by(kinds.size, position => {
-    (offers, pages, work) = kinds[position]
-    Prospect { position, offers, pages, work }
+    (reaches, pages, work) = kinds[position]
+    Prospect { position, offers: OfferSet.of_those(reaches, is_reached => is_reached), pages, work }
   })
 
   expect choose(all, max_work).values().sum(pick => pick.readers) == all.size
@@ -35,12 +42,12 @@ test "a sample stands for each reader once" (kinds: List<(u8, u8, u8)>, max_work
 
 test "an audience that was missed gets a reader to stand for it, and as many more as it needs" {
   var chosen = Map<Size, Pick>()
-  chosen[9_999] = Pick { readers: 10_000, offers: 1 }
+  chosen[9_999] = Pick { readers: 10_000, offers: set_of([0]) }
   fill_gaps(edit chosen, prospects(), [1, 3, 1])
   expect chosen.values()[1..] == [
-    Pick { readers: 2, offers: 3 },
-    Pick { readers: 1, offers: 2 },
-    Pick { readers: 1, offers: 2 },
+    Pick { readers: 2, offers: set_of([0, 1]) },
+    Pick { readers: 1, offers: set_of([1]) },
+    Pick { readers: 1, offers: set_of([1]) },
   ]
 
   fill_gaps(edit chosen, prospects(), [1, 100])

@@ -4,13 +4,14 @@
 // be dealt out evenly among such days, so joining them neither adds room nor loses any.
 import time { Date }
 import ./offer { Offer }
+import ./offer_set { OfferSet, no_offers }
 
-// So many days with these pages each. `first` is how far ahead the earliest is, and `offers` has a
-// bit for each offer that runs on them.
-pub data AlikeDays { first: Size, count: Size, pages: Size, offers: u64 }
+// So many days with these pages each. `first` is how far ahead the earliest is, and `offers` are
+// those that run on them.
+pub data AlikeDays { first: Size, count: Size, pages: Size, offers: OfferSet }
 
 // The same offers run from this many days ahead, until the next change.
-data Change { from: Size, offers: u64 }
+data Change { from: Size, offers: OfferSet }
 
 // The last change is to no offers at all.
 pub type Schedule { changes: List<Change> = [] }
@@ -19,17 +20,13 @@ pub type Schedule { changes: List<Change> = [] }
 pub fn Schedule.new(offers: [Offer], dates: [Date]) -> Schedule {
   var changes = List<Change>()
   for days_ahead, date in dates {
-    var running: u64 = 0
-    for position, offer in offers {
-      if offer.terms.runs_on(date) { running |= 1 << position }
-    }
-
+    running = OfferSet.of_those(offers, offer => offer.terms.runs_on(date))
     if changes.last()?.offers != running {
       changes.push(Change { from: days_ahead, offers: running })
     }
   }
 
-  changes.push(Change { from: dates.size, offers: 0 })
+  changes.push(Change { from: dates.size, offers: no_offers })
   Schedule { changes }
 }
 
@@ -77,28 +74,39 @@ pub fn Pages.in_last_days(self, count: Size) -> Size {
 
 // Visits each run of days after today on which the same of these offers run, with its first day and
 // its length. The days up to `kept_apart` are each a run of their own.
-fn Schedule.each_run(self, offers: u64, kept_apart: Size, visit: fn(Size, Size, u64)) {
-  var from = 1, running = @changes[0].offers & offers
+fn Schedule.each_run(self, offers: OfferSet, kept_apart: Size, visit: fn(Size, Size, OfferSet)) {
+  var from = 1, running = @changes[0].offers.intersection(offers)
   for change in @changes {
-    if (change.offers & offers) == running { continue }
+    if change.offers.intersection(offers) == running { continue }
 
-    while from < change.from and running != 0 {
+    while from < change.from and not running.is_empty() {
       length = if from <= kept_apart { 1 } else { change.from - from }
       visit(from, length, running)
       from += length
     }
 
     from = change.from
-    running = change.offers & offers
+    running = change.offers.intersection(offers)
   }
 }
 
 // The days on which a reader has pages and any of these offers runs. Today, and any others up to
 // `kept_apart` days ahead, are joined to none.
-pub fn Schedule.days_for(self, offers: u64, pages: Pages, kept_apart: Size) -> List<AlikeDays> {
+pub fn Schedule.days_for(
+  self,
+  offers: OfferSet,
+  pages: Pages,
+  kept_apart: Size,
+) -> List<AlikeDays> {
   var found = List<AlikeDays>()
-  today = AlikeDays { first: 0, count: 1, pages: pages.today, offers: @changes[0].offers & offers }
-  if today.pages > 0 and today.offers != 0 { found.push(today) }
+  today = AlikeDays {
+    first: 0,
+    count: 1,
+    pages: pages.today,
+    offers: @changes[0].offers.intersection(offers),
+  }
+
+  if today.pages > 0 and not today.offers.is_empty() { found.push(today) }
 
   @each_run(offers, kept_apart, (from, length, running) => {
     span = Span.new(from, length, pages.cycle_length)
@@ -115,12 +123,12 @@ pub fn Schedule.days_for(self, offers: u64, pages: Pages, kept_apart: Size) -> L
 }
 
 // How many offers those days have in all. It's asked of every reader, so it doesn't list the days.
-pub fn Schedule.size_for(self, offers: u64, pages: Pages, kept_apart: Size) -> Size {
-  var size = if pages.today > 0 { (@changes[0].offers & offers).count_ones() } else { 0 }
+pub fn Schedule.size_for(self, offers: OfferSet, pages: Pages, kept_apart: Size) -> Size {
+  var size = if pages.today > 0 { @changes[0].offers.intersection(offers).size() } else { 0 }
   @each_run(offers, kept_apart, (from, length, running) => {
     span = Span.new(from, length, pages.cycle_length)
     covered = if span.laps > 0 { u64.max_value() } else { span.rest }
-    size += running.count_ones() * pages.habits.count(habit => (habit.days & covered) != 0)
+    size += running.size() * pages.habits.count(habit => (habit.days & covered) != 0)
   })
 
   size

@@ -8,7 +8,7 @@ type Soon = Int where 0 <= it <= 3
 
 test "joined days have the pages and the offers that each day has by itself" (
   spans: [(Ahead, Ahead); 4],
-  accepted: u8,
+  accepts: [Bool; 4],
   pages: [FewPages; 28],
   weeks: Weeks,
   pages_today: FewPages,
@@ -22,25 +22,27 @@ test "joined days have the pages and the offers that each day has by itself" (
   })
 
   (cycle, dates) = (pages[..7 * weeks].map(count => Size(count)), day(0).through(day(180)))
-  var alone = List<(Int, u64)>()
+  var alone = List<(Int, OfferSet)>()
   for ahead, date in dates {
-    var running: u64 = 0
+    var running = no_offers
     for position, offer in offers {
-      if offer.terms.runs_on(date) { running |= (1 << position) & accepted }
+      if offer.terms.runs_on(date) and accepts[position] { running.add(position) }
     }
 
     alone.push((if ahead == 0 { pages_today } else { cycle[ahead % cycle.size] }, running))
   }
 
-  var joined = List<(Int, u64)>()
+  var joined = List<(Int, OfferSet)>()
   (schedule, own) = (Schedule.new(offers, dates), Pages.new(pages_today, cycle))
+  accepted = OfferSet.of_those(accepts, is_accepted => is_accepted)
   days = schedule.days_for(accepted, own, kept_apart)
-  expect schedule.size_for(accepted, own, kept_apart) == days.sum(each => each.offers.count_ones())
+  expect schedule.size_for(accepted, own, kept_apart) == days.sum(each => each.offers.size())
   for alike in days {
     expect alone[alike.first] == (alike.pages, alike.offers)
     expect alike.count == 1 or alike.first > kept_apart
     joined.grow_by(alike.count, (alike.pages, alike.offers))
   }
 
-  expect joined.sorted() == alone.filter(((count, running)) => count > 0 and running != 0).sorted()
+  expect joined.sorted()
+    == alone.filter(((count, running)) => count > 0 and not running.is_empty()).sorted()
 }

@@ -42,10 +42,8 @@ fn Totals.new(offer_count: Size) -> Totals {
 // each offer's reach. Beside one rival, the last offer has what that leaves, and at most as much
 // more as the rival's reach is above its promise. So a sample within these adds nothing to its
 // room.
-fn Totals.bounds(self, rivals: u64) -> List<Size> {
-  var bounds = List<Size>()
-  sampling.each_bit(rivals, rival => bounds.push(@reaches[@reaches.size - 1] - @lost_to[rival]))
-  bounds + @reaches
+fn Totals.bounds(self, rivals: OfferSet) -> List<Size> {
+  rivals.positions().map(rival => Size(@reaches[@reaches.size - 1] - @lost_to[rival])) + @reaches
 }
 
 // Adds the reader to the totals, for the offers in `accepted`. Returns those that reach them.
@@ -53,19 +51,19 @@ fn Forecaster.add_to_totals(
   self,
   reader: Reader,
   pages: Pages,
-  accepted: u64,
+  accepted: OfferSet,
   edit totals: Totals,
-) -> u64 {
-  var reaching: u64 = 0, of_last = Reach {}
+) -> OfferSet {
+  var reaching = no_offers, of_last = Reach {}
   for index in reverse @offers_for(reader, accepted) {
     reach = @reach_of(reader, pages, index)
     if reach.in_all == 0 { continue }
 
-    reaching |= 1 << index
+    reaching.add(index)
     totals.reaches[index] += reach.in_all
     if index == @offers.size - 1 {
       of_last = reach
-    } else if of_last.in_all > 0 and ((@rivals >> index) & 1) == 1 {
+    } else if of_last.in_all > 0 and @rivals.has(index) {
       totals.lost_to[index] += @lost_to(index, reach, of_last, pages)
     }
   }
@@ -73,11 +71,7 @@ fn Forecaster.add_to_totals(
   reaching
 }
 
-fn rivals_of_last(offers: [Offer]) -> u64 {
-  var rivals: u64 = 0
-  for position, offer in offers[..offers.size - 1] {
-    if offer.terms.category == offers[offers.size - 1].terms.category { rivals |= 1 << position }
-  }
-
-  rivals
+fn rivals_of_last(offers: [Offer]) -> OfferSet {
+  last = offers.size - 1
+  OfferSet.of_those(offers[..last], offer => offer.terms.category == offers[last].terms.category)
 }
