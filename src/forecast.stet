@@ -116,9 +116,7 @@ fn Cycle.span_of(self, offer: Offer, other: Offer) -> Span {
   Span.new(first, max(last - first + 1, 0), 7 * @weeks)
 }
 
-// What's the same for every reader. `dates` begins with today. `spans` goes with `offers`, and so
-// does `spans_with_last`, for the days that each has in common with the last one. `rivals` are the
-// offers that compete with that.
+// What's the same for every reader. `dates` begins with today, and `spans` goes with `offers`.
 type Forecaster {
   cycle: Cycle,
   today: Date,
@@ -126,10 +124,26 @@ type Forecaster {
   dates: List<Date>,
   offers: [Offer],
   spans: List<Span>,
-  spans_with_last: List<Span>,
-  rivals: OfferSet,
+  focus: Focus,
   schedule: Schedule,
   matcher: Matcher,
+}
+
+fn Forecaster.new(offers: [Offer], now: Moment, weeks: Size) -> Forecaster {
+  last_day = offers.map(offer => offer.terms.ends).max() else panic("there are offers")
+  dates = time.date(now).through(last_day)
+  cycle = Cycle { today: day_of(now), weeks }
+  Forecaster {
+    cycle,
+    today: time.date(now),
+    hour: time.time_of_day(now).hour,
+    dates,
+    offers,
+    spans: offers.map(offer => cycle.span_of(offer, offer)),
+    focus: Focus.on_last(offers, cycle),
+    schedule: Schedule.new(offers, dates),
+    matcher: Matcher.new(offers),
+  }
 }
 
 // The positions of the offers that the reader could still add a showing to, on some day.
@@ -168,16 +182,6 @@ fn Forecaster.days_kept_apart(self, reader: Reader) -> Size {
 // How many allowances the reader's cohort would have, for these offers.
 fn Forecaster.work_for(self, reader: Reader, pages: Pages, offers: OfferSet) -> Size {
   offers.size() + @schedule.size_for(offers, pages, @days_kept_apart(reader))
-}
-
-// Adds a reader's pages to the trend of each offer that they accept, even if they've seen enough of
-// it. Leaving those readers out would make the rest look like an audience that has stopped coming.
-fn add_to_trends(edit trends: [Trend], accepted: OfferSet, pages: Pages) {
-  (last_week, total) = (pages.in_last_days(7), pages.in_last_days(pages.cycle_length))
-  for offer in accepted.positions() {
-    trends[offer].last_week += last_week
-    trends[offer].total += total
-  }
 }
 
 // A cohort of readers like this one. It leaves out the offers that they have no pages for, which
@@ -228,9 +232,94 @@ fn Forecaster.cohort_for(self, reader: Reader, pick: Pick) -> Cohort {
   Cohort { readers: pick.readers, allowances: in_all, days }
 }
 
+// What a look at every reader finds. `trends` goes with the offers.
+data Census { prospects: List<Prospect>, trends: List<Trend>, totals: Totals }
+
+fn Forecaster.take_census(self, each_reader: EachReader) -> Census {
+  var prospects = List<Prospect>(), trends = List.filled(@offers.size, Trend {})
+  var totals = Totals.new(@offers.size)
+  each_numbered(each_reader, (position, reader) => {
+    (accepted, pages) = (@matcher.accepted_by(reader), @pages_of(reader))
+    add_to_trends(edit trends, accepted, pages)
+    reaching = @add_to_totals(reader, pages, accepted, edit totals)
+    if reaching.is_empty() { return }
+
+    prospects.push(Prospect {
+      position,
+      offers: reaching,
+      pages: pages.in_last_days(pages.cycle_length),
+      work: @work_for(reader, pages, reaching),
+    })
+  })
+
+  Census { prospects, trends, totals }
+}
+
+// Adds a reader's pages to the trend of each offer that they accept, even if they've seen enough of
+// it. Leaving those readers out would make the rest look like an audience that has stopped coming.
+fn add_to_trends(edit trends: [Trend], accepted: OfferSet, pages: Pages) {
+  (last_week, total) = (pages.in_last_days(7), pages.in_last_days(pages.cycle_length))
+  for offer in accepted.positions() {
+    trends[offer].last_week += last_week
+    trends[offer].total += total
+  }
+}
+
+// A forecast that has its turnouts, and no cohorts yet.
+fn with_turnouts(traffic: Traffic, trends: [Trend]) -> Forecast {
+  turnout = traffic.turnout() else panic("a brand with no turnout has no forecast")
+  var own_turnouts = Map<Size, Size>()
+  for offer, trend in trends {
+    if traffic.own_turnout(trend) is some(percent) { own_turnouts[offer] = percent }
+  }
+
+  Forecast { turnout, own_turnouts }
+}
+
+// Returns the readers who are to stand for the rest, by their positions.
+fn Forecaster.sample(
+  self,
+  prospects: [Prospect],
+  expected: Forecast,
+  max_work: Size,
+) -> Map<Size, Pick> {
+  var chosen = sampling.choose(prospects, max_work, @focus.with_rivals())
+
+  // An offer has some room if it has as many readers as one showing needs at its turnout.
+  fewest = List.filled_by(@offers.size, offer => expected.to_book(offer, 1))
+  sampling.fill_gaps(edit chosen, prospects, fewest, @focus.offer)
+  chosen
+}
+
+// A cohort for each of the chosen readers, weighted so that together they keep to the totals.
+fn Forecaster.cohorts_for(
+  self,
+  each_reader: EachReader,
+  chosen: Map<Size, Pick>,
+  totals: Totals,
+) -> List<Cohort> {
+  var cohorts = List<Cohort>(), sums = totals.bounds(@focus).map(of_all => Sum { of_all })
+  each_numbered(each_reader, (position, reader) => {
+    pick = chosen.get(position) else return
+    var own = Totals.new(@offers.size)
+    _ = @add_to_totals(reader, @pages_of(reader), pick.offers, edit own)
+    for index, size in own.bounds(@focus) {
+      if size > 0 { sums[index].parts.push(Part { reader: cohorts.size, size }) }
+    }
+
+    cohorts.push(@cohort_for(reader, pick))
+  })
+
+  for position, readers in weighting.reweigh(cohorts.map(cohort => cohort.readers), sums) {
+    cohorts[position].readers = readers
+  }
+
+  cohorts
+}
+
 // Covers the time from `now` to the end of the last of these offers. Readers are sampled if the
 // forecast would have more than about `max_work` allowances. An offer that's to be decided comes
-// last, since that's the one whose room beside each rival the sample is held to.
+// last, which makes it the sample's `Focus`.
 pub fn forecast(
   each_reader: EachReader,
   offers: [Offer],
@@ -241,71 +330,13 @@ pub fn forecast(
 
   var traffic = Traffic.new(day_of(now))
   each_reader(reader => traffic.add(reader.usage))
-  turnout = traffic.turnout() else return Forecast {}
-  last_day = offers.map(offer => offer.terms.ends).max() else return Forecast {}
-  last = offers[offers.size - 1]
-  dates = time.date(now).through(last_day)
-  cycle = Cycle { today: day_of(now), weeks: traffic.weeks() }
-  forecaster = Forecaster {
-    cycle,
-    today: time.date(now),
-    hour: time.time_of_day(now).hour,
-    dates,
-    offers,
-    spans: offers.map(offer => cycle.span_of(offer, offer)),
-    spans_with_last: offers.map(offer => cycle.span_of(offer, last)),
-    rivals: rivals_of_last(offers),
-    schedule: Schedule.new(offers, dates),
-    matcher: Matcher.new(offers),
-  }
+  if traffic.turnout() is none or offers.is_empty() { return Forecast {} }
 
-  var prospects = List<Prospect>(), trends = List.filled(offers.size, Trend {})
-  var totals = Totals.new(offers.size)
-  each_numbered(each_reader, (position, reader) => {
-    (accepted, pages) = (forecaster.matcher.accepted_by(reader), forecaster.pages_of(reader))
-    add_to_trends(edit trends, accepted, pages)
-    reaching = forecaster.add_to_totals(reader, pages, accepted, edit totals)
-    if not reaching.is_empty() {
-      prospects.push(Prospect {
-        position,
-        offers: reaching,
-        pages: pages.in_last_days(pages.cycle_length),
-        work: forecaster.work_for(reader, pages, reaching),
-      })
-    }
-  })
-
-  var own_turnouts = Map<Size, Size>()
-  for offer, trend in trends {
-    if traffic.own_turnout(trend) is some(percent) { own_turnouts[offer] = percent }
-  }
-
-  // An offer has some room if it has as many readers as one showing needs at its turnout.
-  expected = Forecast { turnout, own_turnouts }
-  fewest = List.filled_by(offers.size, offer => expected.to_book(offer, 1))
-  var focus = copy forecaster.rivals
-  focus.add(offers.size - 1)
-  var chosen = sampling.choose(prospects, max_work, focus)
-  sampling.fill_gaps(edit chosen, prospects, fewest)
-
-  var cohorts = List<Cohort>()
-  var sums = totals.bounds(forecaster.rivals).map(of_all => Sum { of_all })
-  each_numbered(each_reader, (position, reader) => {
-    pick = chosen.get(position) else return
-    var own = Totals.new(offers.size)
-    _ = forecaster.add_to_totals(reader, forecaster.pages_of(reader), pick.offers, edit own)
-    for index, size in own.bounds(forecaster.rivals) {
-      if size > 0 { sums[index].parts.push(Part { reader: cohorts.size, size }) }
-    }
-
-    cohorts.push(forecaster.cohort_for(reader, pick))
-  })
-
-  for position, readers in weighting.reweigh(cohorts.map(cohort => cohort.readers), sums) {
-    cohorts[position].readers = readers
-  }
-
-  Forecast { ..expected, cohorts }
+  forecaster = Forecaster.new(offers, now, traffic.weeks())
+  census = forecaster.take_census(each_reader)
+  expected = with_turnouts(traffic, census.trends)
+  chosen = forecaster.sample(census.prospects, expected, max_work)
+  Forecast { ..expected, cohorts: forecaster.cohorts_for(each_reader, chosen, census.totals) }
 }
 
 fn each_numbered(each_reader: EachReader, visit: fn(Size, Reader)) {

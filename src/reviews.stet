@@ -99,7 +99,7 @@ fn review(job: jobs.Job<Text>) -> Map<Text, Finding> {
   (state, now) = (database.state(), Clock.now())
   found = cores.compute(() => {
     viewer = access.viewer_for_review(job.value)
-    offers = viewer.open_offers(state)
+    offers = viewer.open_offers(state)  // The newest is last, and so is the forecast's focus.
     expected = forecast(visit => viewer.each_reader(state, visit), offers, now)
 
     var by_id = Map<Text, Finding>()

@@ -39,13 +39,13 @@ fn work_of(strata: [Stratum], quota: Size) -> Size {
 }
 
 // Returns the chosen readers, by their positions. Everyone stands for themselves if their work adds
-// up to no more than `max_work`. `focus` has the offers whose overlaps matter the most.
+// up to no more than `max_work`. `in_focus` has the offers whose overlaps matter the most.
 pub fn choose(
   prospects: [Prospect],
   max_work: Size,
-  focus: OfferSet = no_offers,
+  in_focus: OfferSet = no_offers,
 ) -> Map<Size, Pick> {
-  strata = strata_of(prospects, focus)
+  strata = strata_of(prospects, in_focus)
   var quota = strata.map(stratum => stratum[stratum.size - 1].one_in).max() else 1
   while quota > 1 and work_of(strata, quota) > max_work { quota = quota * 9 / 10 }
 
@@ -88,7 +88,7 @@ fn one_in(prospect: Prospect, audiences: [Audience]) -> Size {
 // smaller.
 const focus_factor = 8
 
-fn strata_of(prospects: [Prospect], focus: OfferSet) -> List<Stratum> {
+fn strata_of(prospects: [Prospect], in_focus: OfferSet) -> List<Stratum> {
   audiences = audiences_of(prospects)
 
   // These go by the offer and not by the size, or two audiences of one size would share a sample.
@@ -96,7 +96,7 @@ fn strata_of(prospects: [Prospect], focus: OfferSet) -> List<Stratum> {
   for prospect in prospects {
     var smallest = (Int.max_value(), Size(max_offers))
     for offer in prospect.offers.positions() {
-      factor = if focus.has(offer) { 1 } else { focus_factor }
+      factor = if in_focus.has(offer) { 1 } else { focus_factor }
       smallest = min(smallest, (factor * audiences[offer].readers, offer))
     }
 
@@ -107,7 +107,7 @@ fn strata_of(prospects: [Prospect], focus: OfferSet) -> List<Stratum> {
   for _, edit stratum in strata {
     stratum.sort_by(member => {
       Prospect { offers, pages, .. } = member.prospect
-      (member.one_in, offers.intersection(focus), pages, offers)
+      (member.one_in, offers.intersection(in_focus), pages, offers)
     })
   }
 
@@ -115,8 +115,8 @@ fn strata_of(prospects: [Prospect], focus: OfferSet) -> List<Stratum> {
 }
 
 // Adds readers for the audiences that a sample has missed by chance. Each offer then has as many as
-// `fewest` gives for it, or all that there are.
-pub fn fill_gaps(edit chosen: Map<Size, Pick>, prospects: [Prospect], fewest: [Size]) {
+// `fewest` gives for it, or all that there are. `focus` is the offer that may be decided.
+pub fn fill_gaps(edit chosen: Map<Size, Pick>, prospects: [Prospect], fewest: [Size], focus: Size) {
   var kept = List.filled(max_offers, Size(0)), stood_for = List.filled(max_offers, Size(0))
   for _, pick in chosen {
     for offer in pick.offers.positions() {
@@ -136,13 +136,12 @@ pub fn fill_gaps(edit chosen: Map<Size, Pick>, prospects: [Prospect], fewest: [S
     if (not is_missed and wanting.is_empty()) or chosen.has(prospect.position) { continue }
 
     // Weighting can make one who stands for a second reader stand for any number. One who only
-    // makes up the count has no other offers, since there may be thousands of those. But the last
-    // offer's readers keep theirs, or it would have pages that its rivals need.
+    // makes up the count has no other offers, since there may be thousands of those. But the
+    // focus's readers keep theirs, or it would have pages that its rivals need.
     pick = if is_missed {
       Pick { readers: 2, offers: prospect.offers }
     } else {
-      is_for_last = wanting.has(fewest.size - 1)
-      Pick { readers: 1, offers: if is_for_last { prospect.offers } else { wanting } }
+      Pick { readers: 1, offers: if wanting.has(focus) { prospect.offers } else { wanting } }
     }
 
     chosen[prospect.position] = pick

@@ -43,13 +43,13 @@ test "a sample stands for each reader once" (kinds: List<([Bool; 8], u8, u8)>, m
 test "an audience that was missed gets a reader to stand for it, and as many more as it needs" {
   var chosen = Map<Size, Pick>()
   chosen[9_999] = Pick { readers: 10_000, offers: set_of([0]) }
-  fill_gaps(edit chosen, prospects(), [1, 3, 1])
+  fill_gaps(edit chosen, prospects(), [1, 3, 1], focus: 2)
   expect chosen.values()[1..] == [
     Pick { readers: 2, offers: set_of([0, 1]) },
     Pick { readers: 1, offers: set_of([1]) },
     Pick { readers: 1, offers: set_of([1]) },
   ]
 
-  fill_gaps(edit chosen, prospects(), [1, 100])
+  fill_gaps(edit chosen, prospects(), [1, 100], focus: 1)
   expect chosen.size == 31
 }
