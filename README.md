@@ -282,14 +282,16 @@ review and the store's rules can open a brand's rows.
   least 1%, and that one of the brand's readers came on two days in the last four weeks.
 - At a turnout of 0, a new offer has no room, and a review finds an open one short by all that it
   owes (9).
-- The forecast allows a reader an offer only on its dates, and only for what their showings so far
-  leave of its limits. One who's over a lowered limit has nothing left of it (3). Days that are alike
-  for a reader count as the first of them repeated, and this is proved of that first day.
+- The forecast allows a reader an offer only for what their showings so far leave of its limit in
+  all. One who's over a lowered limit has nothing left of it (3).
 
-That those days are alike, adding up an audience's pages, passing its turnout to its offers, and
-saving and listing the warning are only tested.
+Adding up an audience's pages, passing its turnout to its offers, and saving and listing the warning
+are only tested.
 
 **Checked on every call:**
+- The forecast joins the days that are alike for a reader, and checks each joining. It's proved that
+  what passes allows an offer only on its dates (6), and only for what the reader's showings leave of
+  its daily limit (3), on every one of the joined days. That those have the same pages is only tested.
 - The flow solver isn't proved, so admission checks its answers, and saves nothing if one is wrong
   (1). It's proved that what passes those checks is right for the forecast that admission was given:
   - An accepted offer has a plan with all of it, which keeps each reader's limits, two offers to a

@@ -11,7 +11,7 @@ import ./offer { Offer }
 import ./offer_set { OfferSet, max_offers, no_offers }
 import ./reader { Reader, times_on }
 import ./sampling { Pick, Prospect }
-import ./schedule { AlikeDays, Pages, Schedule, Span }
+import ./schedule { AlikeDays, Pages, Run, Schedule, Span }
 import ./traffic { Percent, Traffic, Trend }
 import ./usage { Usage, day_of }
 import ./weighting { Part, Sum }
@@ -20,9 +20,9 @@ import ./weighting { Part, Sum }
 pub data Allowance { offer: Size, limit: Size }
 
 // One reader's pages on a day, and the allowance that day for each offer that they may be shown.
-// Days that are alike are joined to the first of them, which then has `count` times as much of
-// both.
-pub data ReaderDay { days_ahead: Size, pages: Size, allowances: List<Allowance>, count: Size = 1 }
+// Days that are alike are joined, so this is for `count` of the run's days, and has that many times
+// as much of both. Today is joined to no other.
+pub data ReaderDay { run: Run, pages: Size, allowances: List<Allowance>, count: Size = 1 }
 
 // A number of readers who are alike. `allowances` are for all of the days together.
 pub data Cohort { readers: Size, allowances: List<Allowance>, days: List<ReaderDay> }
@@ -184,6 +184,63 @@ fn Forecaster.work_for(self, reader: Reader, pages: Pages, offers: OfferSet) -> 
   offers.size() + @schedule.size_for(offers, pages, @days_kept_apart(reader))
 }
 
+// What the offer's daily limit leaves the reader on each of the days from `first` to `last`. It's
+// none if the offer misses any of them, or if there are several and the reader's showings reach
+// them. This checks the schedule's work, which isn't proved.
+fn left_each_day(reader: Reader, offer: Offer, first: Date, last: Date) -> Size? {
+  claim if result is some(left) {
+    first <= last and every date: Date {
+      if first <= date <= last {
+        offer.terms.starts <= date <= offer.terms.ends
+          and left == max(
+            offer.terms.max_per_reader_per_day - times_on(reader.days_shown(offer.id), date),
+            0,
+          )
+      }
+    }
+  }
+
+  if not (offer.terms.starts <= first <= last <= offer.terms.ends) { return none }
+  if first == last { return reader.showings_left_on(offer, first) }
+  if reader.days_shown(offer.id).any(day => day >= first) { return none }
+  offer.terms.max_per_reader_per_day
+}
+
+// Whether each allowance is for an offer that runs on every one of the joined days, and is what its
+// daily limit leaves on each. A reader who's over the day's limit has an allowance of 0.
+spec fn Forecaster.keeps_terms_throughout(self, reader: Reader, day: ReaderDay) -> Bool {
+  day.count <= day.run.length
+    and @dates.get(day.run.from) is some(first)
+    and @dates.get(day.run.from + day.run.length - 1) is some(last)
+    and every daily in day.allowances {
+      @offers.get(daily.offer) is some(offer) and first <= last and every date: Date {
+        if first <= date <= last {
+          offer.terms.starts <= date <= offer.terms.ends
+            and daily.limit
+              == day.count * max(
+                offer.terms.max_per_reader_per_day - times_on(reader.days_shown(offer.id), date),
+                0,
+              )
+        }
+      }
+    }
+}
+
+fn Forecaster.day_for(self, reader: Reader, offers: [Size], alike: AlikeDays) -> ReaderDay {
+  proved require alike.count <= alike.run.length
+  claim @keeps_terms_throughout(reader, result)
+
+  AlikeDays { run, count, pages, .. } = alike
+  (first, last) = (@dates[run.from], @dates[run.from + run.length - 1])
+  running = offers.filter(offer => @offers[offer].terms.runs_on(first))
+  allowances = running.map(offer => {
+    left = left_each_day(reader, @offers[offer], first, last) else panic("joined days are alike")
+    Allowance { offer, limit: count * left }
+  })
+
+  ReaderDay { run, pages: count * pages, allowances, count }
+}
+
 // A cohort of readers like this one. It leaves out the offers that they have no pages for, which
 // the budget hasn't counted.
 fn Forecaster.cohort_for(self, reader: Reader, pick: Pick) -> Cohort {
@@ -198,36 +255,15 @@ fn Forecaster.cohort_for(self, reader: Reader, pick: Pick) -> Cohort {
   // It's only for an offer that the matcher found for the reader.
   claim every total in result.allowances { @matcher.accepted_by(reader).has(total.offer) }
 
-  // A day has allowances only for the offers that run on it. A reader who's over the day's limit
-  // has an allowance of 0.
-  claim every day in result.days {
-    every daily in day.allowances {
-      @dates.get(day.days_ahead) is some(date)
-        and @offers.get(daily.offer) is some(offer)
-        and offer.terms.starts <= date <= offer.terms.ends
-        and daily.limit
-          == day.count * max(
-            offer.terms.max_per_reader_per_day - times_on(reader.days_shown(offer.id), date),
-            0,
-          )
-    }
-  }
+  // It keeps each offer's dates and daily limit, on all of the days that are joined.
+  claim every day in result.days { @keeps_terms_throughout(reader, day) }
 
   offers = @offers_for(reader, @matcher.accepted_by(reader)).filter(offer => pick.offers.has(offer))
 
   joined = @schedule.days_for(pick.offers, @pages_of(reader), @days_kept_apart(reader))
-  var days = List<ReaderDay>()
-  for AlikeDays { first, count, pages, .. } in joined {
-    date = @dates[first]
-    running = offers.filter(offer => @offers[offer].terms.runs_on(date))
-    daily = running.map(offer => Allowance {
-      offer,
-      limit: count * reader.showings_left_on(@offers[offer], date),
-    })
+  if not schedule.are_distinct(joined) { panic("no day is joined twice") }
 
-    days.push(ReaderDay { days_ahead: first, pages: count * pages, allowances: daily, count })
-  }
-
+  days = joined.map(alike => @day_for(reader, offers, alike))
   in_all = offers.map(offer => Allowance { offer, limit: reader.showings_left(@offers[offer]) })
   Cohort { readers: pick.readers, allowances: in_all, days }
 }

@@ -14,7 +14,7 @@ fn pages_of(reader: Reader, last_day: Int, now: Moment) -> Text {
   })
 
   days = forecast_of([reader], offers, now).cohorts.flat_map(cohort => copy cohort.days)
-  days.map(each => "{each.days_ahead}:{each.pages}").join(" ")
+  days.map(each => "{each.run.from}:{each.pages}").join(" ")
 }
 
 test "the last four weeks repeat, weekday for weekday" {
@@ -82,6 +82,18 @@ test "days that are alike are joined, but not one that has showings from before 
 
   days = forecast_of([reader], [offer], at(0, 0)).cohorts[0].days
   expect days.map(each => "{each.pages}/{each.allowances[0].limit}") == ["3/2", "3/1", "24/16"]
+}
+
+test "days can't be joined past an offer's dates, or to one that has had showings" {
+  var offer = sample_offer("a", 100), reader = Reader.new()
+  offer.terms.max_per_reader_per_day = 2
+  reader.count_showing(offer, day(3))
+
+  left = [(3, 3), (4, 9), (3, 9), (2, 4), (4, 10), (-1, -1)].map(((first, last)) => {
+    left_each_day(reader, offer, day(first), day(last))
+  })
+
+  expect left == [1, 2, none, none, none, none]
 }
 
 test "a reader who's over a lowered limit adds no room while that lasts, and takes none away" {

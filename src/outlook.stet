@@ -54,10 +54,7 @@ fn gaps(cohorts: [Cohort], offers: [Offer], wanted: [Size]) -> List<Gap> {
 }
 
 fn on_days(cohorts: [Cohort], is_kept: fn(Size) -> Bool) -> List<Cohort> {
-  cohorts.map(cohort => Cohort {
-    ..cohort,
-    days: cohort.days.filter(day => is_kept(day.days_ahead)),
-  })
+  cohorts.map(cohort => Cohort { ..cohort, days: cohort.days.filter(day => is_kept(day.run.from)) })
 }
 
 // What each offer's warning leaves it of what it wants.

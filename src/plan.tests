@@ -1,5 +1,6 @@
 import ./forecast { ReaderDay }
 import ./samples { sample_offer }
+import ./schedule { Run }
 
 // Ten readers have two pages on each of two days. Offer 0 is limited to one a day, and offer 1 to
 // three in all. Offers 2 and 3 compete, and offer 4 isn't for them.
@@ -7,7 +8,12 @@ fn is_possible(bookings: [(Size, Size, Size)]) -> Bool {
   offers = ["a", "b", "c", "c", "d"].map(id => sample_offer(id, 1))
   in_all = List.filled_by(4, offer => Allowance { offer, limit: if offer == 1 { 3 } else { 9 } })
   daily = List.filled_by(4, offer => Allowance { offer, limit: if offer == 0 { 1 } else { 9 } })
-  days = List.filled_by(2, days_ahead => ReaderDay { days_ahead, pages: 2, allowances: daily })
+  days = List.filled_by(2, from => ReaderDay {
+    run: Run { from, length: 1 },
+    pages: 2,
+    allowances: daily,
+  })
+
   plan = Plan { bookings: [bookings.map(((day, offer, count)) => Booking { day, offer, count })] }
   plan.is_possible([Cohort { readers: 10, allowances: in_all, days }], offers)
 }

@@ -6,9 +6,11 @@ import time { Date }
 import ./offer { Offer }
 import ./offer_set { OfferSet, no_offers }
 
-// So many days with these pages each. `first` is how far ahead the earliest is, and `offers` are
-// those that run on them.
-pub data AlikeDays { first: Size, count: Size, pages: Size, offers: OfferSet }
+// The `length` days that begin so many days ahead.
+pub data Run { from: Size, length: Size }
+
+// The `count` days of a run that have these pages each. `offers` run on all of its days.
+pub data AlikeDays { run: Run, count: Size, pages: Size, offers: OfferSet }
 
 // The same offers run from this many days ahead, until the next change.
 data Change { from: Size, offers: OfferSet }
@@ -72,16 +74,16 @@ pub fn Pages.in_last_days(self, count: Size) -> Size {
   @habits.sum(habit => habit.days_in(span) * habit.pages)
 }
 
-// Visits each run of days after today on which the same of these offers run, with its first day and
-// its length. The days up to `kept_apart` are each a run of their own.
-fn Schedule.each_run(self, offers: OfferSet, kept_apart: Size, visit: fn(Size, Size, OfferSet)) {
+// Visits each run of days after today on which the same of these offers run. The days up to
+// `kept_apart` are each a run of their own.
+fn Schedule.each_run(self, offers: OfferSet, kept_apart: Size, visit: fn(Run, OfferSet)) {
   var from = 1, running = @changes[0].offers.intersection(offers)
   for change in @changes {
     if change.offers.intersection(offers) == running { continue }
 
     while from < change.from and not running.is_empty() {
       length = if from <= kept_apart { 1 } else { change.from - from }
-      visit(from, length, running)
+      visit(Run { from, length }, running)
       from += length
     }
 
@@ -100,7 +102,7 @@ pub fn Schedule.days_for(
 ) -> List<AlikeDays> {
   var found = List<AlikeDays>()
   today = AlikeDays {
-    first: 0,
+    run: Run { from: 0, length: 1 },
     count: 1,
     pages: pages.today,
     offers: @changes[0].offers.intersection(offers),
@@ -108,13 +110,12 @@ pub fn Schedule.days_for(
 
   if today.pages > 0 and not today.offers.is_empty() { found.push(today) }
 
-  @each_run(offers, kept_apart, (from, length, running) => {
-    span = Span.new(from, length, pages.cycle_length)
+  @each_run(offers, kept_apart, (run, running) => {
+    span = Span.new(run.from, run.length, pages.cycle_length)
     for habit in pages.habits {
-      first = from + (habit.days >> (from % pages.cycle_length)).trailing_zeros()
       count = habit.days_in(span)
       if count > 0 {
-        found.push(AlikeDays { first, count, pages: habit.pages, offers: running })
+        found.push(AlikeDays { run, count, pages: habit.pages, offers: running })
       }
     }
   })
@@ -122,11 +123,27 @@ pub fn Schedule.days_for(
   found
 }
 
+// A second look at `days_for`: whether each of the joined days can be a different day of its run.
+// A day that was counted twice would have twice its daily limits.
+pub fn are_distinct(joined: [AlikeDays]) -> Bool {
+  claim if result {
+    every alike in joined { alike.count <= alike.run.length }
+  }
+
+  var next_free = 0
+  for alike in joined {
+    next_free = max(next_free, alike.run.from) + alike.count
+    if next_free > alike.run.from + alike.run.length { return false }
+  }
+
+  true
+}
+
 // How many offers those days have in all. It's asked of every reader, so it doesn't list the days.
 pub fn Schedule.size_for(self, offers: OfferSet, pages: Pages, kept_apart: Size) -> Size {
   var size = if pages.today > 0 { @changes[0].offers.intersection(offers).size() } else { 0 }
-  @each_run(offers, kept_apart, (from, length, running) => {
-    span = Span.new(from, length, pages.cycle_length)
+  @each_run(offers, kept_apart, (run, running) => {
+    span = Span.new(run.from, run.length, pages.cycle_length)
     covered = if span.laps > 0 { u64.max_value() } else { span.rest }
     size += running.size() * pages.habits.count(habit => (habit.days & covered) != 0)
   })

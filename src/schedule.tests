@@ -37,12 +37,28 @@ test "joined days have the pages and the offers that each day has by itself" (
   accepted = OfferSet.of_those(accepts, is_accepted => is_accepted)
   days = schedule.days_for(accepted, own, kept_apart)
   expect schedule.size_for(accepted, own, kept_apart) == days.sum(each => each.offers.size())
+  expect are_distinct(days)
   for alike in days {
-    expect alone[alike.first] == (alike.pages, alike.offers)
-    expect alike.count == 1 or alike.first > kept_apart
+    in_run = alone[alike.run.from..alike.run.from + alike.run.length]
+    expect in_run.all(each => each.1 == alike.offers)
+    expect in_run.count(each => each.0 == alike.pages) == alike.count
+    expect alike.run.length == 1 or alike.run.from > kept_apart
     joined.grow_by(alike.count, (alike.pages, alike.offers))
   }
 
   expect joined.sorted()
     == alone.filter(((count, running)) => count > 0 and not running.is_empty()).sorted()
+}
+
+// Each of these is a run's first day and its length, and how many of its days are joined.
+fn could_be_joined(days: [(Size, Size, Size)]) -> Bool {
+  are_distinct(days.map(((from, length, count)) => {
+    AlikeDays { run: Run { from, length }, count, pages: 1, offers: no_offers }
+  }))
+}
+
+test "joined days can't be more than their runs have" {
+  expect could_be_joined([(0, 1, 1), (1, 7, 5), (1, 7, 2), (8, 2, 2)])
+  expect not could_be_joined([(1, 7, 8)]) and not could_be_joined([(1, 7, 5), (1, 7, 3)])
+  expect not could_be_joined([(1, 7, 7), (7, 2, 2)])
 }
