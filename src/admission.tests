@@ -75,13 +75,20 @@ fn long_offer(id: Str, take segments: Names, showings: Int) -> Offer {
   offer
 }
 
+// Offers on the same days are joined so well that the service's budget keeps every reader. So these
+// end on different days, or have a smaller budget, or both.
 test "many long offers don't change how much room a town has" {
+  (are_staggered, max_work, most_kept) =
+    each((true, 500_000, 800), (true, 50_000, 120), (false, 10_000, 120))
   pages = 65 * 168 + 35 * 6
   others = List.filled_by(59, number => {
-    long_offer("offer-{number}", if number < 29 { ["town-{number}"] } else { [] }, 1)
+    var offer = long_offer("offer-{number}", if number < 29 { ["town-{number}"] } else { [] }, 1)
+    if are_staggered { offer.terms.ends = day(167 - number) }
+    offer
   })
 
   offers = others + [long_offer("new", ["town-{each(0, 1)}"], 1_000_000)]
-  room = room_in(forecast_of(towns(29), offers, at(0, 0)), offers)
-  expect pages * 9 / 10 <= room <= pages
+  sampled = forecast_of(towns(29), offers, at(0, 0), max_work)
+  expect sampled.cohorts.size <= most_kept
+  expect pages * 9 / 10 <= room_in(sampled, offers) <= pages
 }
