@@ -101,7 +101,7 @@ test "an offer that readers see once doesn't lose those who won't be back to one
 }
 
 // README.md gives this as a limit. Of 1,200 pages, 1,180 are sold.
-test "it can lose some of them to one that can't wait either" {
+test "it can lose some of them to one that's urgent too" {
   expect play_with_monday_readers(weekdays, 1_100).delivered() == [1_100, 66]
 }
 

@@ -95,7 +95,7 @@ test "an offer on its last day loses no page to those that can wait, whenever th
 }
 
 // The long offer needs all of the later pages, and whatever the short one leaves of day 2's.
-test "it leaves a long offer the pages that can't wait, whenever the readers come" (
+test "it leaves a long offer the pages that it needs today, whenever the readers come" (
   groups: [Group; 4],
   short: OfADay,
 ) {

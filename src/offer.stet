@@ -59,12 +59,12 @@ pub data Outlook {
   // What it owes, for each thousand chances that it has left to be shown.
   pressure: Size = 0,
 
-  // Its showings up to this count can't wait, even if the days after go just as forecast. It's
-  // 0 if all of them can.
+  // Its showings up to this count are urgent: the days after can't give them, even if they go just
+  // as forecast, and that day still has pages forecast for it. It's 0 if none are.
   urgent_until: Size = 0,
 
-  // Once that day has no more pages forecast for it, nothing is urgent, but readers may still come
-  // late. This is then the count up to which the later days can't make up its showings.
+  // The same for the next rank, "can't wait", which is for readers who come late. It's 0 until that
+  // day has no more pages forecast for the offer, and by then none of its showings is urgent.
   cannot_wait_until: Size = 0,
 
   // How often it could be shown in the rest of that day, if it had the feed to itself.

@@ -42,8 +42,8 @@ fn lag(offer: Offer, today: Date) -> Size {
   max(due - offer.delivered, 0) * 1_000_000_000 / offer.terms.showings
 }
 
-// What's undelivered of all that's due by tonight, in billionths of that. Offers that can't wait
-// count today too, since one that has only today is never behind until it's too late.
+// What's undelivered of all that's due by tonight, in billionths of that. Pressing offers count
+// today too, since one that has only today is never behind until it's too late.
 fn lag_tonight(offer: Offer, today: Date) -> Size {
   due = due_by_tonight(offer, today)
   if offer.delivered >= due { 0 } else { (due - offer.delivered) * 1_000_000_000 / due }
@@ -57,11 +57,19 @@ pub fn wanting(open: [Offer], today: Date) -> List<Offer> {
   open.filter(offer => offer.delivered < target(offer, today))
 }
 
-// An urgent offer can't wait for later days, and the forecast has pages for it today. The next kind
-// can't wait either, and takes any others that turn up. One that's at risk could wait, but only if
-// the later days brought nearly all that's forecast. One that has just had its urgent showings is
-// more at risk, since it may be short, or have had the wrong readers for its limits.
-type Need = urgent | cannot_wait | still_at_risk | at_risk | can_wait
+// The ranks in which offers get a place. The first two are called pressing.
+type Need =
+  // The later days can't give it this showing, and the forecast has pages for it today.
+  | urgent
+  // It isn't urgent, but it's on its last day, or is short and has no more pages forecast today. So
+  // it takes the readers who come late, or weren't expected.
+  | cannot_wait
+  // It's at risk, and has just had its urgent showings. So it may be short, or have had the wrong
+  // readers for its limits.
+  | still_at_risk
+  // The later days would do, but only if they brought nearly all that's forecast.
+  | at_risk
+  | can_wait
 
 fn need_of(offer: Offer, today: Date) -> Need {
   if offer.delivered < (offer.outlook?.urgent_until else 0) { return :urgent }
@@ -110,9 +118,9 @@ pub spec fn pressing_come_first(offers: [Offer], today: Date) -> Bool {
   }
 }
 
-// Orders the offers that want one page. Those that can wait give way to those that can't, and
-// otherwise the furthest behind goes first. Of those that aren't behind, the ones that an even pace
-// calls for come before those that are running ahead, and then the one under the most pressure.
+// Orders the offers that want one page. They go by their `Need`, and then the furthest behind goes
+// first. Of those that aren't behind, the ones that an even pace calls for come before those that
+// are running ahead, and then the one under the most pressure.
 pub fn ranked(candidates: [Offer], today: Date) -> List<Offer> {
   claim every offer in result { candidates.has(offer) }
   claim every offer in candidates { result.has(offer) }

@@ -101,8 +101,8 @@ pub fn load_page(
     }
   }
 
-  // An offer that can't wait for a later day never loses its place to one that can, nor an urgent
-  // one to one that isn't.
+  // A pressing offer never loses its place to one that isn't, nor an urgent one to one that isn't
+  // urgent.
   claim if not is_reload {
     every offer in open {
       if is_due_for(old reader, offer, today) { yields_only_to_pressing(offer, result, 0, today) }
