@@ -3,40 +3,21 @@
 
 READERS sets the size of the brand. It prints how long each part took.
 """
-import http.client
-import json
 import os
 import random
-import subprocess
+import sys
 import time
 from concurrent.futures import ThreadPoolExecutor
 from datetime import datetime, timedelta, timezone
 
+from service import Server, call, new_brand
+
 READERS = int(os.environ.get("READERS", 5_000))
 OFFERS = 60
-OPERATOR = "a-token-for-the-operator-in-tests"
 SEGMENTS = [f"segment-{number}" for number in range(40)]
 NOW = datetime.now(timezone.utc)
 PAST_DAYS = [(NOW - timedelta(days=ago)).isoformat(timespec="seconds") for ago in range(1, 29)]
 rng = random.Random(1)
-
-
-def call(token, method, path, body=None, status=200):
-    connection = http.client.HTTPConnection("127.0.0.1", int(os.environ["PORT"]), timeout=150)
-    headers = {"authorization": f"Bearer {token}", "content-type": "application/json"}
-    connection.request(method, path, None if body is None else json.dumps(body), headers)
-    response = connection.getresponse()
-    text = response.read()
-    connection.close()
-    assert response.status == status, (method, path, response.status, text[:300])
-    return json.loads(text) if text else None
-
-
-def start():
-    settings = {**os.environ, "OPERATOR_TOKENS": f"olga:{OPERATOR}"}
-    server = subprocess.Popen([os.environ["PROGRAM"]], env=settings, stdout=subprocess.PIPE)
-    assert server.stdout.readline(), "the server didn't start"
-    return server
 
 
 def timed(name, work):
@@ -175,31 +156,23 @@ def undo_withdrawal(manager, app, shown):
 
 
 def main():
-    server = start()
-    try:
-        call(OPERATOR, "POST", "/brands", {"id": "north", "name": "North"}, 201)
-        manager, app = (
-            call(OPERATOR, "POST", "/brands/north/keys", {"role": role, "label": role}, 201)["token"]
-            for role in ["manager", "app"]
-        )
+    with Server(log=sys.stderr) as server:
+        manager, app = new_brand()
         shown = fill_brand(manager, app)
         mend_offer(manager, app, shown)
         undo_withdrawal(manager, app, shown)
         shown = [id for page in shown.values() for id in page]
         print(f"{len(shown)} showings")
-        os.system(f"grep -E 'VmHWM|VmRSS' /proc/{server.pid}/status")
+        os.system(f"grep -E 'VmHWM|VmRSS' /proc/{server.process.pid}/status")
 
         server.kill()
-        server.wait()
-        server = timed("restarting", start)
+        timed("restarting", server.start)
         offers = call(manager, "GET", "/offers?limit=200")["offers"]
         assert len(offers) == OFFERS
         assert all(each["delivered"] == shown.count(each["id"]) for each in offers)
 
-        server.terminate()
-        assert server.wait(60) == 0
-    finally:
-        server.kill()
+        server.process.terminate()
+        assert server.process.wait(60) == 0
 
 
 main()
