@@ -35,12 +35,8 @@ None.
 Rules 2 to 4 hold however urgent or far behind an offer is.
 
 ## Other rules
-- Any two offers of one category compete, even if they're from one partner.
-- Days are those of UTC, for every brand.
 - An offer may be accepted while another is already falling short, if it fits in full and the
   forecast leaves every earlier promise as much as it had without it.
-- Managers are warned by a list that they read, and a line in the log. Nothing is sent.
-- A brand with no use before today has no room for any offer. Importing past use gives it some.
 - In the week after a launch, the weekdays still to come have only the pages that they had before
   it, if any. Today counts only for the hours that are left.
 - An offer whose audience has stopped still holds the pages that it would need if they came back.
@@ -74,8 +70,6 @@ Rules 2 to 4 hold however urgent or far behind an offer is.
   page.
 - A page with no posts counts nothing, but is still a look at the feed, which keeps the visit going.
   A request that's refused isn't one.
-- A visit's pages are first loaded in order, and it has at most 500. Only a reader's latest visit
-  can be loaded.
 - A reload has fresh posts and the same offers. An offer drops off if it has stopped, or the reader
   has opted out or left its audience, and nothing takes its place. One that's reinstated is back on
   the pages that had it, and isn't counted again.
