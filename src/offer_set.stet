@@ -29,7 +29,6 @@ pub fn OfferSet.size(self) -> Size { @bits.count_ones() }
 
 pub fn OfferSet.add(edit self, offer: Size) { @bits |= 1 << offer }
 pub fn OfferSet.remove(edit self, offer: Size) { @bits &= ~(u64(1) << offer) }
-pub fn OfferSet.add_all(edit self, other: OfferSet) { @bits |= other.bits }
 pub fn OfferSet.remove_all(edit self, other: OfferSet) { @bits &= ~other.bits }
 
 pub fn OfferSet.intersection(self, other: OfferSet) -> OfferSet {

@@ -21,8 +21,6 @@ test "a set of offers agrees with a plain list of their positions" (
   expect set.overlaps(other) == ours.any(each => theirs.has(each))
 
   var changed = copy set
-  changed.add_all(other)
-  expect changed == set_of(ours + theirs)
   changed.remove_all(other)
   changed.remove(offer)
   expect changed == set_of(ours.filter(each => not theirs.has(each) and each != offer))
